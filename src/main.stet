@@ -1,0 +1,55 @@
+// The command: it reads the files and prints the report.
+import cli
+import io
+import system
+import ./positions
+import ./tables { InvalidInput }
+
+// Separates each station's movement into drift, seasonal sway, jumps and settling.
+data Options {
+  positions: cli.File,  // CSV with the columns station, date, east_mm, north_mm and up_mm
+}
+
+Options is cli.Cli { positions as "POSITIONS" }
+
+// The ways that a run can fail. Each one holds the message for the user.
+type Failure = invalid_input(Text) | read_failed(Text) | write_failed(Text)
+
+fn load<T: Owned>(file: cli.File, parse: fn(Str) -> T fails InvalidInput) -> T {
+  text = io.read_text(file.path()) catch e { fail Failure.read_failed("{e}") }
+  parse(text) catch e {
+    fail Failure.invalid_input("{file.text()}: line {e.line}: {e.problem}")
+  }
+}
+
+fn print(text: Str) {
+  io.with_stdout(add => add(text)) catch e {
+    fail Failure.write_failed("the output is incomplete: {e}")
+  }
+}
+
+fn run(options: Options) {
+  stations = load(options.positions, text => positions.parse(text))
+  if stations.is_empty() {
+    fail Failure.invalid_input("{options.positions.text()}: there are no positions")
+  }
+
+  for station in stations { print("{station.name}: {station.days.size} days\n") }
+}
+
+fn report_error(exit_code: u8, message: Str) -> u8 {
+  io.report(exit_code, "groundmotion: {system.unquoted_line(message)}")
+}
+
+fn main() -> u8 {
+  options = cli.read<Options>("groundmotion") catch e { return cli.report(e) }
+  run(options) catch failure {
+    return match failure {
+      :invalid_input(message) => report_error(1, message)
+      :read_failed(message) => report_error(2, message)
+      :write_failed(message) => report_error(3, message)
+    }
+  }
+
+  0
+}
