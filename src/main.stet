@@ -2,15 +2,18 @@
 import cli
 import io
 import system
+import ./events
 import ./positions
+import ./screening
 import ./tables { InvalidInput }
 
 // Separates each station's movement into drift, seasonal sway, jumps and settling.
 data Options {
   positions: cli.File,  // CSV with the columns station, date, east_mm, north_mm and up_mm
+  events: cli.File,     // CSV with the columns station, date and kind (earthquake or antenna)
 }
 
-Options is cli.Cli { positions as "POSITIONS" }
+Options is cli.Cli { positions as "POSITIONS", events as "EVENTS" }
 
 // The ways that a run can fail. Each one holds the message for the user.
 type Failure = invalid_input(Text) | read_failed(Text) | write_failed(Text)
@@ -34,7 +37,17 @@ fn run(options: Options) {
     fail Failure.invalid_input("{options.positions.text()}: there are no positions")
   }
 
-  for station in stations { print("{station.name}: {station.days.size} days\n") }
+  listings = load(options.events, text => events.parse(text))
+  for name in events.unknown_stations(listings, stations.map(station => station.name)) {
+    io.print_error("groundmotion: warning: {name} has events but no positions")
+  }
+
+  for station in stations {
+    own_events = events.at_station(listings, station.name)
+    verdicts = station.days.map(day => screening.screen(day, own_events))
+    print("{station.name}: {screening.observations(verdicts).size} days\n")
+    for day in screening.exclusions(verdicts) { print("  {day.date}  {day.reason.title}\n") }
+  }
 }
 
 fn report_error(exit_code: u8, message: Str) -> u8 {

@@ -1,0 +1,36 @@
+// Decides which of a station's days may be fitted.
+import time { Date }
+import ./axes { Vector }
+import ./events { Event }
+import ./positions { Day }
+
+pub table Reason | title: Str {
+  unreadable     | "the position is blank or unreadable"
+  conflicting    | "several rows give different positions"
+  event_day      | "an event falls on this day"
+}
+
+pub data Observation { date: Date, position: Vector }
+pub data Exclusion { date: Date, reason: Reason }
+
+pub type Verdict = used(Observation) | excluded(Exclusion)
+
+pub fn screen(day: Day, events: [Event]) -> Verdict {
+  date = day.date
+  match day.reading {
+    :unreadable => :excluded(Exclusion { date, reason: :unreadable })
+    :conflicting => :excluded(Exclusion { date, reason: :conflicting })
+    // Such a position is an average of where the station was before the event and after it.
+    :position(_) if events.any(event => event.date == date) =>
+      :excluded(Exclusion { date, reason: :event_day })
+    :position(position) => :used(Observation { date, position })
+  }
+}
+
+pub fn observations(verdicts: [Verdict]) -> List<Observation> {
+  verdicts.filter_map(verdict => if verdict is :used(observation) { observation } else { none })
+}
+
+pub fn exclusions(verdicts: [Verdict]) -> List<Exclusion> {
+  verdicts.filter_map(verdict => if verdict is :excluded(exclusion) { exclusion } else { none })
+}
