@@ -1,0 +1,105 @@
+// Gathers the events that a record can't tell apart, because no observation lies between them.
+import time { Date }
+import ./events { Earthquake, Event }
+
+// The events that fall between two neighboring observations. They share one jump.
+pub data Episode {
+  // How many observations come before the events. It's 0 for events before the record begins.
+  observed_before: Size,
+  events: List<Event>,
+}
+
+spec fn is_observed_between(observed: [Date], earlier: Event, later: Event) -> Bool {
+  any date in observed { earlier.date <= date and date < later.date }
+}
+
+// Returns the episodes, and the events in each, in order of date.
+pub fn gather(events: [Event], observed: [Date]) -> List<Episode> {
+  // No event is lost, repeated or made up.
+  claim is_permutation(result.flat_map(episode => episode.events), events)
+
+  // No observation lies between two events of one episode.
+  claim every episode in result {
+    every a in episode.events {
+      every b in episode.events { not is_observed_between(observed, a, b) }
+    }
+  }
+
+  // An observation lies between any two events of different episodes.
+  claim every j, later in result {
+    every earlier in result[..j] {
+      every a in earlier.events {
+        every b in later.events { is_observed_between(observed, a, b) }
+      }
+    }
+  }
+
+  episodes = gather_by_count(events, observed)
+  prove every a in events {
+    every b in events {
+      is_observed_between(observed, a, b) == (count_before(observed, a) < count_before(observed, b))
+    }
+  } by {
+    counts_differ(observed, a, b)
+  }
+
+  episodes
+}
+
+fn count_before(observed: [Date], event: Event) -> Size {
+  observed.count(date => date < event.date)
+}
+
+proof fn counts_differ(observed: [Date], a: Event, b: Event) {
+  claim is_observed_between(observed, a, b)
+    == (count_before(observed, a) < count_before(observed, b))
+}
+
+fn gather_by_count(events: [Event], observed: [Date]) -> List<Episode> {
+  claim is_permutation(result.flat_map(episode => episode.events), events)
+  claim every episode in result {
+    every event in episode.events {
+      events.has(event) and count_before(observed, event) == episode.observed_before
+    }
+  }
+
+  claim every j, later in result {
+    every earlier in result[..j] { earlier.observed_before < later.observed_before }
+  }
+
+  in_order = events.sorted_by(each => each.date)
+  var episodes = List<Episode>()
+  for at, event in in_order {
+    invariant episodes.flat_map(episode => episode.events) == in_order[..at]
+    invariant every episode in episodes {
+      every each in episode.events {
+        events.has(each) and count_before(observed, each) == episode.observed_before
+      }
+    }
+
+    invariant every j, later in episodes {
+      every earlier in episodes[..j] { earlier.observed_before < later.observed_before }
+    }
+
+    invariant every episode in episodes {
+      at > 0 and episode.observed_before <= count_before(observed, in_order[at - 1])
+    }
+
+    if at > 0 {
+      proof counts_differ(observed, event, in_order[at - 1])
+    }
+
+    observed_before = count_before(observed, event)
+    if episodes.size > 0 and episodes[episodes.size - 1].observed_before == observed_before {
+      episodes[episodes.size - 1].events.push(event)
+    } else {
+      episodes.push(Episode { observed_before, events: [event] })
+    }
+  }
+
+  episodes
+}
+
+pub fn Episode.earthquakes(self) -> List<Earthquake> {
+  @events.filter_map(event => Earthquake.of(event))
+}
