@@ -1,0 +1,46 @@
+// The kinds of motion that a model is a sum of.
+import math { pi, tau }
+import time { Date }
+import ./events { Earthquake }
+import ./libm { Libm }
+
+pub const days_per_year = 365.25
+
+pub table Season | cycles_per_year: F64 {
+  annual         | 1
+  semiannual     | 2
+}
+
+// The shape log(1 + days since the earthquake / time constant). Its type rules out antenna changes.
+pub data Curve { earthquake: Earthquake, time_constant: F64 }
+
+pub type Term = drift(origin: Date) | sway(Season) | jump(Date) | settling(Curve)
+
+// A shape's value on each day of a record.
+pub type Column = List<F64>
+
+pub fn day_number(date: Date) -> F64 { F64(date.day_number()) }
+
+// Returns the shapes whose sizes have to be fitted. The drift's are the position at its origin and
+// then the speed per year, and a sway's are a sine and then a cosine.
+pub fn Term.columns(self, days: [F64]) -> List<Column> {
+  match self {
+    :drift(origin) => {
+      start = day_number(origin)
+      [List.filled(days.size, 1.0), days.map(day => (day - start) / days_per_year)]
+    }
+    :sway(season) => {
+      radians_per_day = tau * season.cycles_per_year / days_per_year
+      [Libm.wave(days, radians_per_day, 0), Libm.wave(days, radians_per_day, pi / 2)]
+    }
+    :jump(date) => {
+      start = day_number(date)
+      [days.map(day => if day >= start { 1.0 } else { 0.0 })]
+    }
+    :settling(curve) => [curve.shape(days)]
+  }
+}
+
+pub fn Curve.shape(self, days: [F64]) -> Column {
+  Libm.settling(days, day_number(@earthquake.date), @time_constant)
+}
