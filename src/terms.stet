@@ -21,9 +21,18 @@ pub type Column = List<F64>
 
 pub fn day_number(date: Date) -> F64 { F64(date.day_number()) }
 
+pub fn Term.column_count(self) -> Size {
+  match self {
+    :drift(_) | :sway(_) => 2
+    :jump(_) | :settling(_) => 1
+  }
+}
+
 // Returns the shapes whose sizes have to be fitted. The drift's are the position at its origin and
 // then the speed per year, and a sway's are a sine and then a cosine.
 pub fn Term.columns(self, days: [F64]) -> List<Column> {
+  claim result.size == @column_count()
+
   match self {
     :drift(origin) => {
       start = day_number(origin)

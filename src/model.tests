@@ -1,0 +1,54 @@
+import ./events { Event }
+import ./synthetic { Motion, day, is_within, mm, record }
+import ./terms { Curve }
+
+const motions: List<Motion> = [
+  :speed(mm(30, 10, -2)),
+  :annual(mm(1, 2, 6)),
+  :jump(300, mm(-3000, -700, 40)),
+  :settling(300, 20, mm(-80, 5, 9)),
+]
+
+fn true_model(observations: [Observation], flicker: F64) -> Model {
+  curve = Curve { earthquake: Event { date: day(300), kind: :earthquake }, time_constant: 20 }
+  Model(observations, flicker).adding_all([:sway(:annual), :jump(day(300)), :settling(curve)])
+    else panic("the terms are independent")
+}
+
+test "the true terms reproduce a record that has no noise" {
+  observations = record(800, motions, noise: 0)
+  model = true_model(observations, each(0.0, 4.0))
+  expect is_within(model.size(0, column: 1), mm(30, 10, -2), 1e-6)
+  expect is_within(model.size(2), mm(-3000, -700, 40), 1e-6)
+  expect is_within(model.size(3), mm(-80, 5, 9), 1e-6)
+  for at, position in model.motion(model.record.days, _ => true) {
+    expect is_within(position, observations[at].position, 1e-6)
+  }
+}
+
+test "the error of a speed is the textbook's, under white noise" {
+  model = Model(record(1000, [], noise: 2), 0)
+  expected = 2 * 365.25 * (12 / 1e9).sqrt()
+  expect is_within(model.error(0, column: 1), mm(expected, expected, expected), 0.05 * expected)
+}
+
+test "a real term lowers the score, and a needless one raises it" {
+  model = true_model(record(800, motions), 0)
+  for at in 1..model.terms.size {
+    expect model.removing(at).score() > model.score()
+    expect (model.removing(at).score() - model.score_without(at)).abs() < 1e-6
+  }
+
+  larger = model.adding(each(Term.jump(day(600)), Term.sway(:semiannual))) else panic("it's new")
+  expect larger.score() > model.score()
+}
+
+test "a term that the record can't measure is refused" {
+  expect Model(record(50, []), 0).adding(:jump(day(each(-5, 60)))) is none
+  expect Model(record(4, []), 0).adding(:jump(day(2))) is none
+}
+
+test "white noise is recognized" {
+  observations = record(800, motions)
+  expect true_model(observations, 0).noise_score() < true_model(observations, 0.5).noise_score()
+}

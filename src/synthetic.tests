@@ -1,0 +1,55 @@
+// Makes up records whose true motion is known. It shares no arithmetic with the program.
+import math { tau }
+import random
+import time { Date }
+import ./axes { Axis, Vector, each_axis }
+import ./screening { Observation }
+
+// Days are counted from 2010-01-01, and sizes are in millimeters.
+pub type Motion =
+  | speed(Vector)  // per year
+  | annual(Vector)
+  | semiannual(Vector)
+  | jump(Int, Vector)           // on a day
+  | settling(Int, F64, Vector)  // from a day, with a time constant
+  | shift(Int, Int, Vector)     // from a first day to a last one
+
+pub fn mm(east: F64, north: F64, up: F64) -> Vector { Vector { east, north, up } }
+
+pub fn day(number: Int) -> Date {
+  Date { year: 2010, month: 1, day: 1 }.plus_days(number) else panic("a test's day is in range")
+}
+
+fn displacement(motion: Motion, number: Int, axis: Axis) -> F64 {
+  years = F64(number) / 365.25
+  (size, shape) = match motion {
+    :speed(size) => (size, years)
+    :annual(size) => (size, (tau * years + 1).sin())
+    :semiannual(size) => (size, (2 * tau * years + 2).sin())
+    :jump(start, size) => (size, if number >= start { 1.0 } else { 0.0 })
+    :settling(start, days, size) => (size, (1 + F64(max(number - start, 0)) / days).ln())
+    :shift(first, last, size) => (size, if first <= number <= last { 1.0 } else { 0.0 })
+  }
+
+  size.along(axis) * shape
+}
+
+// Returns days 0 to `day_count - 1`, with white noise that has a standard deviation of `noise`.
+pub fn record(
+  day_count: Size,
+  motions: [Motion],
+  noise: F64 = 1,
+  seed: u64 = 1,
+) -> List<Observation> {
+  var rng = random.new(seed)
+  List.filled_by(day_count, number => Observation {
+    date: day(number),
+    position: each_axis(axis => {
+      motions.sum(motion => displacement(motion, number, axis)) + noise * rng.normal()
+    }),
+  })
+}
+
+pub fn is_within(found: Vector, expected: Vector, tolerance: F64) -> Bool {
+  Axis.all.all(axis => (found.along(axis) - expected.along(axis)).abs() <= tolerance)
+}
