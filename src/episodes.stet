@@ -1,6 +1,7 @@
 // Gathers the events that a record can't tell apart, because no observation lies between them.
 import time { Date }
 import ./events { Earthquake, Event }
+import ./terms { Term }
 
 // The events that fall between two neighboring observations. They share one jump.
 pub data Episode {
@@ -102,4 +103,12 @@ fn gather_by_count(events: [Event], observed: [Date]) -> List<Episode> {
 
 pub fn Episode.earthquakes(self) -> List<Earthquake> {
   @events.filter_map(event => Earthquake.of(event))
+}
+
+// Any of the episode's dates would do, since no observation tells them apart.
+pub fn Episode.jump(self) -> Term { :jump(@events[0].date) }
+
+// Returns true if `term` is the settling of one of the episode's earthquakes.
+pub fn Episode.is_settling(self, term: Term) -> Bool {
+  term is :settling(curve) and @events.has(curve.earthquake)
 }

@@ -99,6 +99,9 @@ pub fn Model.score(self) -> F64 {
   @record.score(@misfits(), @terms.sum(term => price(term)), @spare_days())
 }
 
+// A smaller difference than this may be only rounding, which a search could chase forever.
+pub fn Model.is_better_than(self, other: Model) -> Bool { @score() < other.score() - 0.01 }
+
 // Returns the score that `removing(at)` would have, much sooner than that could.
 pub fn Model.score_without(self, at: Int) -> F64 {
   term = @terms[at]

@@ -1,5 +1,4 @@
-import ./events { Event }
-import ./synthetic { Motion, day, is_within, mm, record }
+import ./synthetic { Motion, day, earthquake_on, is_within, mm, record }
 import ./terms { Curve }
 
 const motions: List<Motion> = [
@@ -10,7 +9,7 @@ const motions: List<Motion> = [
 ]
 
 fn true_model(observations: [Observation], flicker: F64) -> Model {
-  curve = Curve { earthquake: Event { date: day(300), kind: :earthquake }, time_constant: 20 }
+  curve = Curve { earthquake: earthquake_on(300), time_constant: 20 }
   Model(observations, flicker).adding_all([:sway(:annual), :jump(day(300)), :settling(curve)])
     else panic("the terms are independent")
 }

@@ -3,6 +3,7 @@ import math { tau }
 import random
 import time { Date }
 import ./axes { Axis, Vector, each_axis }
+import ./events { Earthquake, Event }
 import ./screening { Observation }
 
 // Days are counted from 2010-01-01, and sizes are in millimeters.
@@ -19,6 +20,10 @@ pub fn mm(east: F64, north: F64, up: F64) -> Vector { Vector { east, north, up }
 pub fn day(number: Int) -> Date {
   Date { year: 2010, month: 1, day: 1 }.plus_days(number) else panic("a test's day is in range")
 }
+
+pub fn earthquake_on(number: Int) -> Earthquake { Event { date: day(number), kind: :earthquake } }
+
+pub fn antenna_on(number: Int) -> Event { Event { date: day(number), kind: :antenna } }
 
 fn displacement(motion: Motion, number: Int, axis: Axis) -> F64 {
   years = F64(number) / 365.25

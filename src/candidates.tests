@@ -1,0 +1,30 @@
+import ./episodes { gather }
+import ./events { Event }
+import ./synthetic { antenna_on, day, earthquake_on }
+
+fn days(count: Size) -> List<Date> { List.filled_by(count, number => day(number)) }
+
+fn tried(events: [Event], day_count: Size) -> List<Term> {
+  list(gather(events, days(day_count)), days(day_count))
+}
+
+fn has_settling(terms: [Term]) -> Bool { terms.any(term => term is :settling(_)) }
+
+expect tried([], 365).is_empty()
+expect tried([], 366) == [:sway(:annual), :sway(:semiannual)]
+expect tried([antenna_on(50)], 100) == [:jump(day(50))]
+expect tried([antenna_on(-1), earthquake_on(100)], 100).is_empty()
+
+test "settling needs ten days of its own, and may have begun before the record" {
+  expect has_settling(tried([earthquake_on(90)], 100))
+  expect not has_settling(tried([earthquake_on(91)], 100))
+  expect has_settling(tried([earthquake_on(-99)], 100))
+  expect not has_settling(tried([earthquake_on(-100)], 100))
+}
+
+test "an episode that has a settling curve isn't offered another" {
+  episodes = gather([earthquake_on(-9), earthquake_on(-5), earthquake_on(50)], days(100))
+  kept = Term.settling(Curve { earthquake: earthquake_on(-9), time_constant: 17 })
+  expect remaining(list(episodes, days(100)), [kept, :jump(day(50))], episodes)
+    == tried([earthquake_on(50)], 100)[1..]
+}

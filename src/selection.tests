@@ -1,0 +1,60 @@
+import ./episodes { gather }
+import ./events { Event }
+import ./screening { Observation }
+import ./synthetic { antenna_on, day, earthquake_on, mm, record }
+
+fn chosen(observations: [Observation], events: [Event]) -> Model {
+  observed = observations.map(each => each.date)
+  choose(Model(observations, 0), gather(events, observed), observed)
+}
+
+// Describes the terms after the drift, in alphabetical order.
+fn names(model: Model) -> List<Text> {
+  model.terms[1..]
+    .map(term => match term {
+      :drift(_) => "drift"
+      :sway(season) => "{season.name}"
+      :jump(date) => "jump {date.day_number() - day(0).day_number()}"
+      :settling(curve) => "settling {curve.earthquake.date.day_number() - day(0).day_number()}"
+    })
+    .sorted()
+}
+
+const four_events: List<Event> = [
+  antenna_on(200),
+  earthquake_on(400),
+  antenna_on(600),
+  earthquake_on(800),
+]
+
+test "a station that only drifts keeps no other term" {
+  observations = record(1000, [:speed(mm(30, 10, 0))], noise: each(0.0, 1.0, 5.0))
+  expect names(chosen(observations, four_events)).is_empty()
+}
+
+test "the terms that are there stay, and the others are dropped" {
+  observations = record(
+    1000,
+    [
+      :annual(mm(0, 0, 4)),
+      :jump(200, mm(0, 0, 3)),
+      :jump(400, mm(-50, 20, 0)),
+      :settling(400, 30, mm(-10, 3, 0)),
+      :jump(800, mm(4, 0, 0)),
+    ],
+    noise: each(0.0, 1.0),
+  )
+  expect names(chosen(observations, four_events))
+    == ["annual", "jump 200", "jump 400", "jump 800", "settling 400"]
+}
+
+test "settling after an antenna change gets no curve, however well one would fit" {
+  observations = record(1000, [:settling(400, 30, mm(-40, 0, 0))])
+  expect names(chosen(observations, [earthquake_on(400)])) == ["settling 400"]
+  expect not chosen(observations, [antenna_on(400)]).terms.any(term => term is :settling(_))
+}
+
+test "a record with an event on every day still leaves days to spare" {
+  model = chosen(record(20, []), List.filled_by(20, number => earthquake_on(number)))
+  expect names(model).is_empty()
+}
