@@ -83,6 +83,12 @@ pub fn Solution.remove(edit self, column: Int) {
 
 pub fn Solution.residual(self, target: Int) -> [F64] { @targets[target].residual }
 
+// Returns what would be left of `values` if they were a target.
+pub fn Solution.residual_of(self, take values: List<F64>) -> List<F64> {
+  for direction in @basis { _ = remove_part_along(edit values, direction.value) }
+  values
+}
+
 // Returns the sum of the squared residuals.
 pub fn Solution.misfit(self, target: Int) -> F64 { dot(@residual(target), @residual(target)) }
 

@@ -58,3 +58,16 @@ test "a record with an event on every day still leaves days to spare" {
   model = chosen(record(20, []), List.filled_by(20, number => earthquake_on(number)))
   expect names(model).is_empty()
 }
+
+test "a large curve's misfit isn't blamed on the aftershocks, or on a jump" {
+  observations = record(1000, [:settling(400, each(1.7, 9.0, 95.0, 600.0), mm(-200, 40, 20))])
+  shocks: List<Event> = [398, 400, 403, 420, 500].map(number => earthquake_on(number))
+  expect names(chosen(observations, shocks)) == ["settling 400"]
+}
+
+test "in a gap with several events, the curve starts at the earthquake that fits" {
+  observations = record(1000, [:jump(440, mm(-300, 0, 0)), :settling(440, 2, mm(-200, 40, 20))])
+  events: List<Event> = [antenna_on(405), earthquake_on(410), earthquake_on(440)]
+  expect names(chosen(observations[..400] + observations[441..], events))
+    == ["jump 405", "settling 440"]
+}

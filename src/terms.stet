@@ -53,3 +53,9 @@ pub fn Term.columns(self, days: [F64]) -> List<Column> {
 pub fn Curve.shape(self, days: [F64]) -> Column {
   Libm.settling(days, day_number(@earthquake.date), @time_constant)
 }
+
+// Returns the derivative of the shape with respect to the logarithm of the time constant.
+pub fn Curve.sensitivity(self, days: [F64]) -> Column {
+  start = day_number(@earthquake.date)
+  days.map(day => if day > start { (start - day) / (day - start + @time_constant) } else { 0.0 })
+}
