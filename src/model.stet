@@ -69,10 +69,33 @@ pub fn Model.size(self, at: Int, column: Int = 0) -> Vector {
   each_axis(axis => @solution.coefficient(@first_column(at) + column, Int(axis)))
 }
 
-// Returns the standard error of `size`.
-pub fn Model.error(self, at: Int, column: Int = 0) -> Vector {
-  unit_error = @solution.unit_error(@first_column(at) + column)
-  each_axis(axis => unit_error * @white_noise(axis))
+// A fitted size, and its standard error.
+pub data Estimate { value: Vector, error: Vector }
+
+// A term, with an estimate for each of its columns.
+pub data FittedTerm { term: Term, sizes: List<Estimate> }
+
+pub fn Model.fitted_terms(self) -> List<FittedTerm> {
+  // The time constants were fitted too. A column for each brings their doubt into the errors,
+  // unless the other columns already cover it.
+  var widened = copy @solution
+  for term in @terms {
+    if term is :settling(curve) {
+      _ = widened.add(@record.whiten(curve.sensitivity(@record.days)))
+    }
+  }
+
+  List.filled_by(@terms.size, at => {
+    sizes = List.filled_by(@terms[at].column_count(), column => {
+      unit_error = widened.unit_error(@first_column(at) + column)
+      Estimate {
+        value: @size(at, column),
+        error: each_axis(axis => unit_error * @white_noise(axis)),
+      }
+    })
+
+    FittedTerm { term: @terms[at], sizes }
+  })
 }
 
 // Returns the standard deviation of the white noise.

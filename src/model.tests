@@ -28,7 +28,8 @@ test "the true terms reproduce a record that has no noise" {
 test "the error of a speed is the textbook's, under white noise" {
   model = Model(record(1000, [], noise: 2), 0)
   expected = 2 * 365.25 * (12 / 1e9).sqrt()
-  expect is_within(model.error(0, column: 1), mm(expected, expected, expected), 0.05 * expected)
+  speed = model.fitted_terms()[0].sizes[1]
+  expect is_within(speed.error, mm(expected, expected, expected), 0.05 * expected)
 }
 
 test "a real term lowers the score, and a needless one raises it" {

@@ -8,6 +8,7 @@ pub table Reason | title: Str {
   unreadable     | "the position is blank or unreadable"
   conflicting    | "several rows give different positions"
   event_day      | "an event falls on this day"
+  too_few_days   | "the station has too few days to fit"
 }
 
 pub data Observation { date: Date, position: Vector }
@@ -25,6 +26,14 @@ pub fn screen(day: Day, events: [Event]) -> Verdict {
       :excluded(Exclusion { date, reason: :event_day })
     :position(position) => :used(Observation { date, position })
   }
+}
+
+// Excludes the used days that `is_bad` picks.
+pub fn exclude(verdicts: [Verdict], reason: Reason, is_bad: fn(Date) -> Bool) -> List<Verdict> {
+  verdicts.map(verdict => match verdict {
+    :used(day) if is_bad(day.date) => :excluded(Exclusion { date: day.date, reason })
+    else => verdict
+  })
 }
 
 pub fn observations(verdicts: [Verdict]) -> List<Observation> {

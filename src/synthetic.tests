@@ -4,6 +4,7 @@ import random
 import time { Date }
 import ./axes { Axis, Vector, each_axis }
 import ./events { Earthquake, Event }
+import ./positions { Day, Station }
 import ./screening { Observation }
 
 // Days are counted from 2010-01-01, and sizes are in millimeters.
@@ -53,6 +54,11 @@ pub fn record(
       motions.sum(motion => displacement(motion, number, axis)) + noise * rng.normal()
     }),
   })
+}
+
+pub fn station(observations: [Observation]) -> Station {
+  days = observations.map(each => Day { date: each.date, reading: :position(each.position) })
+  Station { name: "CONZ", days }
 }
 
 pub fn is_within(found: Vector, expected: Vector, tolerance: F64) -> Bool {

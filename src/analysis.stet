@@ -1,0 +1,42 @@
+// Analyzes one station, from its days and events to all that's reported about it.
+import ./candidates
+import ./episodes { gather }
+import ./events { Event }
+import ./findings { EpisodeFinding, Outcomes, SeasonFinding }
+import ./fitting
+import ./model { Estimate }
+import ./positions { Station }
+import ./screening { Exclusion, Observation }
+import ./terms { Season }
+
+pub data Analysis {
+  station: Text,
+  used: List<Observation>,
+  excluded: List<Exclusion>,
+  speed: Estimate?,  // It's none if the station has too few days to fit.
+  seasons: List<SeasonFinding>,
+  episodes: List<EpisodeFinding>,
+}
+
+pub fn analyze(station: Station, events: [Event]) -> Analysis {
+  var verdicts = station.days.map(day => screening.screen(day, events))
+  usable = screening.observations(verdicts)
+  model = if usable.size >= fitting.min_days { some(fitting.fit(usable, events)) } else { none }
+  if model is none {
+    verdicts = screening.exclude(verdicts, :too_few_days, _ => true)
+  }
+
+  used = screening.observations(verdicts)
+  observed = used.map(each => each.date)
+  episodes = gather(events, observed)
+  outcomes = model.map(fitted => Outcomes.of(fitted, candidates.list(episodes, observed)))
+    else Outcomes.without_a_model()
+  Analysis {
+    station: station.name,
+    used,
+    excluded: screening.exclusions(verdicts),
+    speed: outcomes.speed(),
+    seasons: Season.all.map(season => outcomes.season(season)),
+    episodes: episodes.map(episode => outcomes.episode(episode, observed)),
+  }
+}

@@ -1,0 +1,59 @@
+import ./axes { Axis, Vector }
+import ./synthetic { antenna_on, day, earthquake_on, is_within, mm, record, station }
+
+// Returns true if the truth is within four standard errors, none of which is above `max_error`.
+fn Estimate.agrees(self, truth: Vector, max_error: F64) -> Bool {
+  Axis.all.all(axis => {
+    error = @error.along(axis)
+    (@value.along(axis) - truth.along(axis)).abs() <= 4 * error and error <= max_error
+  })
+}
+
+test "a great earthquake is separated into its parts" {
+  observations = record(2000, [
+    :speed(mm(33, 19, -2)),
+    :annual(mm(1, 2, 6)),
+    :jump(700, mm(-2900, -680, -40)),
+    :settling(700, 17, mm(-80, -9, 12)),
+    :jump(1400, mm(0, 0, 15)),
+  ])
+
+  found = analyze(station(observations), [antenna_on(1400), earthquake_on(700), earthquake_on(300)])
+  expect found.speed is some(speed) and speed.agrees(mm(33, 19, -2), 0.2)
+  expect found.seasons[0].sway is :kept(sway) and is_within(sway.amplitude, mm(1, 2, 6), 0.2)
+  expect found.seasons[1].sway is :dropped
+
+  [distant, great, repair] = found.episodes else panic("there are three episodes")
+  expect distant.jump is :dropped and distant.settling is some(:dropped)
+  expect great.last_day_before == day(699) and great.first_day_after == day(701)
+  expect great.jump is :kept(jump) and jump.agrees(mm(-2900, -680, -40), 1)
+  expect great.settling is some(:kept(settling))
+    and settling.amplitude.agrees(mm(-80, -9, 12), 0.5)
+    and (settling.time_constant_days - 17).abs() < 0.5
+  expect repair.jump is :kept(jump) and jump.agrees(mm(0, 0, 15), 0.5)
+  expect repair.settling is none
+}
+
+test "two events in one gap are one jump, whose size is their sum" {
+  all = record(1000, [:jump(410, mm(-100, 0, 0)), :jump(430, mm(20, 0, 9))])
+  found = analyze(station(all[..400] + all[450..]), [earthquake_on(410), antenna_on(430)])
+  [combined] = found.episodes else panic("there's one episode")
+  expect combined.events == [earthquake_on(410), antenna_on(430)]
+  expect combined.jump is :kept(jump) and jump.agrees(mm(-80, 0, 9), 0.5)
+  expect found.used.size == 950 and found.excluded.is_empty()
+}
+
+test "a station that was set up after an earthquake settles, but has no jump" {
+  observations = record(1500, [:speed(mm(30, 0, 0)), :settling(-20, 40, mm(-60, 0, 0))])
+  found = analyze(station(observations), [earthquake_on(-20)])
+  expect found.episodes[0].jump is :unmeasurable and found.episodes[0].settling is some(:kept(_))
+  expect found.speed is some(speed) and speed.agrees(mm(30, 0, 0), 0.5)
+}
+
+test "a station with too few days isn't fitted, and its days and events are listed" {
+  found = analyze(station(record(10, [])), [earthquake_on(4)])
+  expect found.speed is none and found.used.is_empty()
+  expect found.excluded.count(each => each.reason is :too_few_days) == 9
+  expect found.episodes[0].jump is :unmeasurable
+  expect analyze(station(record(10, [])), []).speed is not none
+}

@@ -1,0 +1,86 @@
+// What a fitted model says about a station, in the researcher's terms. Lengths are in millimeters.
+import time { Date }
+import ./axes { Vector, each_axis }
+import ./episodes { Episode }
+import ./events { Earthquake, Event }
+import ./model { Estimate, FittedTerm, Model }
+import ./terms { Season, Term }
+
+pub type Finding<T> =
+  | kept(T)
+  | dropped       // It was fitted, and added too little.
+  | unmeasurable  // The record has too few days, or none in the right place, to fit it.
+
+pub data Sway { amplitude: Vector }
+pub data SeasonFinding { season: Season, sway: Finding<Sway> }
+
+// The station moves by amplitude * log(1 + days since the earthquake / time constant).
+pub data Settling { earthquake: Earthquake, time_constant_days: F64, amplitude: Estimate }
+
+pub data EpisodeFinding {
+  events: List<Event>,
+  last_day_before: Date?,
+  first_day_after: Date?,
+  jump: Finding<Estimate>,
+  settling: Finding<Settling>?,  // It's none if the episode has no earthquake.
+}
+
+// What became of the candidate terms.
+pub type Outcomes { kept: List<FittedTerm>, dropped: List<Term> }
+
+pub fn Outcomes.of(model: Model, candidates: [Term]) -> Outcomes {
+  Outcomes {
+    kept: model.fitted_terms(),
+    dropped: candidates.filter(term => model.adding(term) is not none),
+  }
+}
+
+pub fn Outcomes.without_a_model() -> Outcomes { Outcomes { kept: [], dropped: [] } }
+
+// Returns the speed per year, or none if there's no model.
+pub fn Outcomes.speed(self) -> Estimate? {
+  @kept.first_where(each => each.term is :drift(_)).map(drift => drift.sizes[1])
+}
+
+pub fn Outcomes.season(self, season: Season) -> SeasonFinding {
+  sway = @find(
+    term => term == :sway(season),
+    fitted => {
+      (sine, cosine) = (fitted.sizes[0].value, fitted.sizes[1].value)
+      Sway { amplitude: each_axis(axis => sine.along(axis).hypot(cosine.along(axis))) }
+    },
+  )
+
+  SeasonFinding { season, sway }
+}
+
+pub fn Outcomes.episode(self, episode: Episode, observed: [Date]) -> EpisodeFinding {
+  settling = @find(
+    term => episode.is_settling(term),
+    fitted => {
+      :settling(curve) = fitted.term else panic("only a settling term is an episode's settling")
+      Settling {
+        earthquake: curve.earthquake,
+        time_constant_days: curve.time_constant,
+        amplitude: fitted.sizes[0],
+      }
+    },
+  )
+
+  EpisodeFinding {
+    events: episode.events,
+    last_day_before: observed.get(episode.observed_before - 1),
+    first_day_after: observed.get(episode.observed_before),
+    jump: @find(term => term == episode.jump(), fitted => fitted.sizes[0]),
+    settling: if episode.earthquakes().is_empty() { none } else { settling },
+  }
+}
+
+fn Outcomes.find<T: Owned>(
+  self,
+  is_it: fn(Term) -> Bool,
+  describe: fn(FittedTerm) -> T,
+) -> Finding<T> {
+  if @kept.first_where(each => is_it(each.term)) is some(fitted) { return :kept(describe(fitted)) }
+  if @dropped.any(is_it) { :dropped } else { :unmeasurable }
+}
