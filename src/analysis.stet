@@ -1,4 +1,5 @@
 // Analyzes one station, from its days and events to all that's reported about it.
+import time { Date, days_between }
 import ./candidates
 import ./episodes { gather }
 import ./events { Event }
@@ -11,6 +12,8 @@ import ./terms { Season }
 
 pub data Analysis {
   station: Text,
+  first_day: Date,
+  last_day: Date,
   used: List<Observation>,
   excluded: List<Exclusion>,
   speed: Estimate?,  // It's none if the station has too few days to fit.
@@ -33,10 +36,17 @@ pub fn analyze(station: Station, events: [Event]) -> Analysis {
     else Outcomes.without_a_model()
   Analysis {
     station: station.name,
+    first_day: station.days[0].date,
+    last_day: station.days[station.days.size - 1].date,
     used,
     excluded: screening.exclusions(verdicts),
     speed: outcomes.speed(),
     seasons: Season.all.map(season => outcomes.season(season)),
     episodes: episodes.map(episode => outcomes.episode(episode, observed)),
   }
+}
+
+// Counts the days between the first and the last that weren't supplied at all.
+pub fn Analysis.missing_days(self) -> Int {
+  days_between(@first_day, @last_day) + 1 - @used.size - @excluded.size
 }

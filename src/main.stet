@@ -2,10 +2,11 @@
 import cli
 import io
 import system
+import ./analysis { analyze }
 import ./events
 import ./positions
-import ./screening
 import ./tables { InvalidInput }
+import ./text_report
 
 // Separates each station's movement into drift, seasonal sway, jumps and settling.
 data Options {
@@ -42,11 +43,9 @@ fn run(options: Options) {
     io.print_error("groundmotion: warning: {name} has events but no positions")
   }
 
-  for station in stations {
-    own_events = events.at_station(listings, station.name)
-    verdicts = station.days.map(day => screening.screen(day, own_events))
-    print("{station.name}: {screening.observations(verdicts).size} days\n")
-    for day in screening.exclusions(verdicts) { print("  {day.date}  {day.reason.title}\n") }
+  for at, station in stations {
+    if at > 0 { print("\n") }
+    print(text_report.write(analyze(station, events.at_station(listings, station.name))))
   }
 }
 

@@ -1,5 +1,6 @@
 // These tests run the real main on a simulated machine.
 import server/scenarios { CommandResult, run_command, write_file }
+import ./synthetic { mm, record }
 
 const header = "station,date,east_mm,north_mm,up_mm\n"
 
@@ -16,9 +17,46 @@ fn refusal(exit_code: u8, message: Str) -> CommandResult {
   CommandResult { exit_code, stderr: "groundmotion: {message}\n" }
 }
 
-test "a station's days are counted" with scenarios {
+// The record has no noise, so each size in the report is the one that went in.
+fn write_sample() {
+  all = record(
+    1100,
+    [
+      :speed(mm(33, 19, -2)),
+      :annual(mm(1, 2, 6)),
+      :jump(410, mm(-2900, -680, -40)),
+      :settling(410, 17, mm(-80, -9, 12)),
+      :jump(412, mm(0, 0, 10)),
+      :jump(800, mm(0, 0, 15)),
+    ],
+    noise: 0,
+  )
+
+  rows = (all[..410] + all[415..]).map(each => {
+    "CONZ,{each.date},{each.position.east},{each.position.north},{each.position.up}\n"
+  })
+
+  write_file("p.csv", header + rows.join("") + "CONZ,2013-01-05,,,\nNEW,2013-01-01,1,2,3\n")
+  write_file(
+    "e.csv",
+    """
+      station,date,kind
+      *,2011-02-15,earthquake
+      CONZ,2011-02-17,antenna
+      CONZ,2012-03-11,antenna
+      CONZ,2012-08-01,earthquake
+      CONZ,1960-05-22,earthquake
+      CONZ,2020-01-01,antenna
+      """,
+  )
+}
+
+const sample_report: [u8] = embed "../test/sample_report.txt"
+
+test "the whole report" with scenarios {
   with_tool(() => {
-    expect run_command("p.csv e.csv") == CommandResult { stdout: "A: 1 days\n" }
+    write_sample()
+    expect run_command("p.csv e.csv") == CommandResult { stdout: sample_report.utf8_lossy() }
   })
 }
 

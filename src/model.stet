@@ -36,15 +36,15 @@ pub fn Model.new(observations: [Observation], flicker: F64) -> Model {
 }
 
 // Returns none if the record can't tell this term from those that the model has.
-pub fn Model.adding(self, term: Term) -> Model? {
+pub fn Model.adding(take self, term: Term) -> Model? {
   if @spare_days() - term.column_count() < min_spare_days { return none }
 
-  var solution = copy @solution
   for column in term.columns(@record.days) {
-    if not solution.add(@record.whiten(column)) { return none }
+    if not @solution.add(@record.whiten(column)) { return none }
   }
 
-  Model { record: @record, terms: @terms + [term], solution }
+  @terms.push(term)
+  self
 }
 
 pub fn Model.adding_all(self, terms: [Term]) -> Model? {

@@ -18,7 +18,7 @@ pub type Reading =
 pub data Day { date: Date, reading: Reading }
 
 pub data Station { name: Text, days: List<Day> }
-  where every at in 1..days.size { days[at - 1].date < days[at].date }
+  where days.size > 0, every at in 1..days.size { days[at - 1].date < days[at].date }
 
 // Returns the stations in the order in which the file first names them.
 pub fn parse(text: Str) -> List<Station> {

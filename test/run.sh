@@ -21,7 +21,7 @@ expect_text() {
 printf 'station,date,east_mm,north_mm,up_mm\nA,2010-01-01,1,2,3\n' > positions.csv
 printf 'station,date,kind\n' > events.csv
 expect_exit 0 "$PROGRAM" positions.csv events.csv
-expect_text out 'A: 1 days'
+expect_text out '2010-01-01  the station has too few days to fit'
 
 expect_exit 2 "$PROGRAM" missing events.csv
 expect_text err 'no such file or folder'

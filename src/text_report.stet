@@ -1,0 +1,113 @@
+// The report that a person reads.
+import time { days_between }
+import ./analysis { Analysis }
+import ./axes { Axis, Vector }
+import ./findings { EpisodeFinding, Finding }
+import ./model { Estimate }
+import ./terms { days_per_year }
+
+// On a shorter record, seasonal motion biases the speed (Blewitt and Lavallée, 2002).
+const reliable_years = 2.5
+
+const label_width = 30
+const value_width = 10
+const error_width = 9
+
+pub fn write(analysis: Analysis) -> Text {
+  var lines: List<Text> = [
+    "Station {analysis.station}, {analysis.first_day} to {analysis.last_day}",
+    "Days: {analysis.used.size} used, {analysis.excluded.size} excluded, {analysis.missing_days()} missing",
+    "",
+  ]
+
+  lines.append(steady_motion(analysis))
+  lines.append(section("Events", analysis.episodes.flat_map(episode => episode_lines(episode))))
+  lines.append(
+    section("Excluded days", analysis.excluded.map(day => "{day.date}  {day.reason.title}"))
+  )
+  lines.map(line => "{line.trim_end()}\n").join("")
+}
+
+fn section(title: Str, lines: [Text]) -> List<Text> {
+  var all: List<Text> = ["", if lines.is_empty() { "{title}: none" } else { title }]
+  all.append(lines.map(line => "  {line}"))
+  all
+}
+
+fn steady_motion(analysis: Analysis) -> List<Text> {
+  speed = analysis.speed else return ["Not fitted: there are too few usable days."]
+  var lines: List<Text> = [
+    row("Motion", columns(axis => (axis.name, ""))),
+    row("  speed (mm/year)", estimate_columns(speed)),
+  ]
+
+  for each in analysis.seasons {
+    sway = describe(each.sway, kept => vector_columns(kept.amplitude))
+    lines.push(row("  {each.season.name} sway (mm)", sway))
+  }
+
+  span = days_between(analysis.used[0].date, analysis.used[analysis.used.size - 1].date)
+  if F64(span) < reliable_years * days_per_year {
+    lines.push(
+      "  Caution: with under {reliable_years} years of record, the speed may not be the long-term one."
+    )
+  }
+
+  lines
+}
+
+fn episode_lines(episode: EpisodeFinding) -> List<Text> {
+  var lines: List<Text> = [
+    episode.events.map(event => "{event.date} {event.kind.title}").join(" + "),
+  ]
+  label = if episode.events.size > 1 { "combined jump (mm)" } else { "jump (mm)" }
+  lines.push(event_row(label, match (episode.last_day_before, episode.first_day_after) {
+    (none, some(_)) => "not measurable: before the record"
+    (some(_), none) => "not measurable: after the record"
+    else => describe(episode.jump, size => estimate_columns(size))
+  }))
+
+  settling = episode.settling else return lines
+  lines.push(
+    event_row("settling (mm)", describe(settling, kept => estimate_columns(kept.amplitude)))
+  )
+  if settling is :kept(kept) {
+    lines.push(
+      "    times log(1 + days since {kept.earthquake.date} / {kept.time_constant_days.to_fixed(1)})"
+    )
+  }
+
+  lines
+}
+
+fn describe<T: Owned>(finding: Finding<T>, describe_kept: fn(T) -> Text) -> Text {
+  match finding {
+    :kept(value) => describe_kept(value)
+    :dropped => "dropped: it adds too little"
+    :unmeasurable => "not measurable from this record"
+  }
+}
+
+fn row(label: Str, rest: Str) -> Text { label.pad_end(label_width) + rest }
+
+// This lines up with `row` once its section has indented it.
+fn event_row(label: Str, rest: Str) -> Text { "  " + label.pad_end(label_width - 4) + rest }
+
+// Each axis has a value, and a note that follows it.
+fn columns(cell: fn(Axis) -> (Text, Text)) -> Text {
+  Axis.all
+    .map(axis => {
+      (value, note) = cell(axis)
+      value.pad_start(value_width) + note.pad_end(error_width)
+    })
+    .join(" ")
+}
+
+fn vector_columns(vector: Vector) -> Text { columns(axis => (number(vector.along(axis)), "")) }
+
+fn estimate_columns(estimate: Estimate) -> Text {
+  columns(axis => (number(estimate.value.along(axis)), " +- {number(estimate.error.along(axis))}"))
+}
+
+// Rounding first keeps a tiny negative number from printing as -0.00.
+pub fn number(millimeters: F64) -> Text { millimeters.round_to(2).to_fixed(2) }
