@@ -24,15 +24,17 @@ pub data Analysis {
 pub fn analyze(station: Station, events: [Event]) -> Analysis {
   var verdicts = station.days.map(day => screening.screen(day, events))
   usable = screening.observations(verdicts)
-  model = if usable.size >= fitting.min_days { some(fitting.fit(usable, events)) } else { none }
-  if model is none {
-    verdicts = screening.exclude(verdicts, :too_few_days, _ => true)
+  fit = if usable.size >= fitting.min_days { some(fitting.fit(usable, events)) } else { none }
+  verdicts = if fit is some(fitted) {
+    screening.exclude(verdicts, :outlier, date => fitted.outliers.has(date))
+  } else {
+    screening.exclude(verdicts, :too_few_days, _ => true)
   }
 
   used = screening.observations(verdicts)
   observed = used.map(each => each.date)
   episodes = gather(events, observed)
-  outcomes = model.map(fitted => Outcomes.of(fitted, candidates.list(episodes, observed)))
+  outcomes = fit.map(fitted => Outcomes.of(fitted.model, candidates.list(episodes, observed)))
     else Outcomes.without_a_model()
   Analysis {
     station: station.name,

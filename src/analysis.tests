@@ -57,3 +57,29 @@ test "a station with too few days isn't fitted, and its days and events are list
   expect found.episodes[0].jump is :unmeasurable
   expect analyze(station(record(10, [])), []).speed is not none
 }
+
+test "wild days are listed, and don't disturb the fit" {
+  size = each(20.0, 1e10)
+  observations = record(1000, [
+    :speed(mm(30, 0, 0)),
+    :jump(500, mm(10, 0, 0)),
+    :shift(0, 0, mm(size, 0, 0)),
+    :shift(501, 502, mm(0, -size, 0)),
+  ])
+
+  found = analyze(station(observations), [earthquake_on(500)])
+  expect found.excluded == [
+    Exclusion { date: day(0), reason: :outlier },
+    Exclusion { date: day(500), reason: :event_day },
+    Exclusion { date: day(501), reason: :outlier },
+    Exclusion { date: day(502), reason: :outlier },
+  ]
+  expect found.speed is some(speed) and speed.agrees(mm(30, 0, 0), 0.2)
+  expect found.episodes[0].jump is :kept(jump) and jump.agrees(mm(10, 0, 0), 0.3)
+}
+
+test "the quick first days of settling aren't outliers" {
+  observations = record(1000, [:settling(500, each(1.0, 4.0, 30.0), mm(-300, 50, 0))])
+  expect analyze(station(observations), [earthquake_on(500)]).excluded
+    == [Exclusion { date: day(500), reason: :event_day }]
+}

@@ -1,9 +1,14 @@
-// Chooses a record's terms and its noise. Each depends on the other, so they take turns.
+// Chooses a record's terms, its noise and its outliers. Each depends on the others, so they take
+// turns.
+import time { Date }
+import ./axes { each_axis }
 import ./episodes { gather }
 import ./events { Event }
 import ./model { Model }
+import ./residuals { Residual, outliers }
 import ./screening { Observation }
 import ./selection { choose }
+import ./terms { day_number }
 
 // With fewer usable days, a station's noise can't be measured, and it isn't fitted.
 pub const min_days = 10
@@ -16,18 +21,40 @@ const first_flicker = 0.25
 // stands.
 const max_rounds = 6
 
-pub fn fit(observations: [Observation], events: [Event]) -> Model {
-  require observations.size >= min_days
+// The model is fitted to all the usable days apart from `outliers`.
+pub data Fit { model: Model, outliers: Set<Date> }
 
-  observed = observations.map(each => each.date)
+pub fn fit(usable: [Observation], events: [Event]) -> Fit {
+  require usable.size >= min_days
+
+  // The first look is at the raw positions, so that a wild one can't distort the first model.
+  var strays =
+    outliers(usable.map(each => Residual { date: each.date, offset: each.position }), events)
   var flicker = first_flicker, round = 1
   loop {
-    model = choose(Model(observations, flicker), gather(events, observed), observed)
-    next_flicker = likeliest_flicker(observations, model)
-    if next_flicker == flicker or round == max_rounds { return model }
+    used = usable.filter(each => not strays.has(each.date))
+    observed = used.map(each => each.date)
+    model = choose(Model(used, flicker), gather(events, observed), observed)
+
+    // Every day is judged again, so one that only looked stray, as in quick settling, comes back.
+    next_strays = outliers(residuals_of(model, usable), events)
+    next_flicker = likeliest_flicker(used, model)
+    if (next_flicker == flicker and next_strays == strays) or round == max_rounds {
+      return Fit { model, outliers: strays }
+    }
+
+    strays = next_strays
     flicker = next_flicker
     round += 1
   }
+}
+
+pub fn residuals_of(model: Model, observations: [Observation]) -> List<Residual> {
+  modeled = model.motion(observations.map(each => day_number(each.date)), _ => true)
+  List.filled_by(observations.size, at => Residual {
+    date: observations[at].date,
+    offset: each_axis(axis => observations[at].position.along(axis) - modeled[at].along(axis)),
+  })
 }
 
 fn likeliest_flicker(observations: [Observation], model: Model) -> F64 {

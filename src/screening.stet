@@ -8,6 +8,7 @@ pub table Reason | title: Str {
   unreadable     | "the position is blank or unreadable"
   conflicting    | "several rows give different positions"
   event_day      | "an event falls on this day"
+  outlier        | "it is an outlier, far from the days around it"
   too_few_days   | "the station has too few days to fit"
 }
 

@@ -1,0 +1,96 @@
+// Looks at what a model leaves over. Medians are used throughout, so that a bad day doesn't make
+// its neighbors look bad, and a step stays sharp.
+import sorted
+import time { Date, days_between }
+import ./axes { Axis, Vector, each_axis }
+import ./events { Event }
+
+// How far a day's position is from the model, in millimeters.
+pub data Residual { date: Date, offset: Vector }
+
+// A day is compared with this many days around it, counting itself. An excursion that lasts for
+// over half of them is motion, and a shorter one is outliers.
+const window = 11
+
+// Days on two sides of a longer gap aren't compared.
+const max_gap_days = 30
+
+// No real station repeats its daily position better than this many millimeters. Without a floor,
+// rounding alone would put outliers in a very smooth record.
+const min_scatter = 0.5
+
+const outlier_scatters = 5.0
+const min_days_to_compare = 5
+
+// Returns the usual change from one day to the next, as the standard deviation of white noise that
+// would cause it. Unlike the residuals' own spread, it isn't raised by motion that the model
+// missed.
+pub fn scatter(residuals: [Residual]) -> Vector {
+  require residuals.size >= 2
+
+  each_axis(axis => {
+    changes = List.filled_by(residuals.size - 1, at => {
+      (residuals[at + 1].offset.along(axis) - residuals[at].offset.along(axis)).abs()
+    })
+
+    // Three quarters of the differences between two standard normal values are below 1.627.
+    max(quantile(changes, 0.75) / 1.627, min_scatter)
+  })
+}
+
+// Returns the days that are far from their neighbors. Neighbors never lie across an event, and most
+// of the days between two events always stay, so excluding these never combines two jumps.
+pub fn outliers(residuals: [Residual], events: [Event]) -> Set<Date> {
+  usual = scatter(residuals)
+  var found = Set<Date>()
+  for run in runs(residuals, events) {
+    if run.size < min_days_to_compare { continue }
+
+    var strays = List<Date>()
+    for at, day in run {
+      median = local_median(run, at)
+      distance = each_axis(axis => day.offset.along(axis) - median.along(axis))
+      if in_scatters(distance, usual) > outlier_scatters { strays.push(day.date) }
+    }
+
+    // If half of the days disagree, there's no telling which are right.
+    if 2 * strays.size < run.size { found.extend(strays) }
+  }
+
+  found
+}
+
+// Splits the record at each long gap, and at each event.
+fn runs(residuals: [Residual], events: [Event]) -> List<[Residual]> {
+  var found = List<[Residual]>(), start = 0
+  for end in 1..=residuals.size {
+    if end == residuals.size or is_break(residuals[end - 1].date, residuals[end].date, events) {
+      found.push(residuals[start..end])
+      start = end
+    }
+  }
+
+  found
+}
+
+fn is_break(before: Date, after: Date, events: [Event]) -> Bool {
+  days_between(before, after) - 1 > max_gap_days
+    or events.any(event => before < event.date <= after)
+}
+
+// Near an end of the run, the window slides inward and keeps its size.
+fn local_median(run: [Residual], at: Int) -> Vector {
+  start = max(min(at - window / 2, run.size - window), 0)
+  nearby = run[start..].first_items(window)
+  each_axis(axis => quantile(nearby.map(day => day.offset.along(axis)), 0.5))
+}
+
+// Returns the largest of the three components, each in units of its own scatter.
+fn in_scatters(offset: Vector, usual: Vector) -> F64 {
+  sizes = each_axis(axis => offset.along(axis).abs() / usual.along(axis))
+  max(sizes.east, max(sizes.north, sizes.up))
+}
+
+fn quantile(values: [F64], fraction: F64) -> F64 {
+  (sorted.quantiles(values, [fraction]) else panic("there are values, and all are numbers"))[0]
+}

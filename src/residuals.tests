@@ -1,0 +1,33 @@
+import ./synthetic { Motion, antenna_on, day, is_within, mm, record }
+
+fn leftover(day_count: Size, motions: [Motion], noise: F64 = 1) -> List<Residual> {
+  record(day_count, motions, noise).map(each => Residual { date: each.date, offset: each.position })
+}
+
+test "scatter is the noise, whatever else the station does" {
+  residuals = leftover(3000, [:jump(900, mm(500, 0, 0)), :annual(mm(0, 20, 0))], noise: 2)
+  expect is_within(scatter(residuals), mm(2, 2, 2), 0.1)
+  expect scatter(leftover(20, [], noise: 0)) == mm(0.5, 0.5, 0.5)
+}
+
+test "a stray day is found, even at an end of the record or beside an event" {
+  stray = each(0, 49, 50, 70, 99)
+  residuals = leftover(100, [:jump(50, mm(0, 0, 30)), :shift(stray, stray, mm(0, 0, -30))])
+  expect outliers(residuals, [antenna_on(50)]) == Set.of([day(stray)])
+}
+
+test "five days away are outliers, but six are motion" {
+  expect outliers(leftover(100, [:shift(40, 44, mm(50, 0, 0))], noise: 0), []).size == 5
+  expect outliers(leftover(100, [:shift(40, 45, mm(50, 0, 0))], noise: 0), []).is_empty()
+}
+
+test "a few days between two events, or after a long gap, are left alone" {
+  residuals = leftover(100, [:shift(97, 99, mm(50, 0, 0))])
+  expect outliers(residuals, [antenna_on(97)]).is_empty()
+  expect outliers(residuals[..60] + residuals[97..], []).is_empty()
+}
+
+test "a run whose days all disagree keeps them all" {
+  residuals = leftover(100, [:shift(94, 96, mm(50, 0, 0))])
+  expect outliers(residuals, [antenna_on(94)]).is_empty()
+}
