@@ -36,20 +36,19 @@ pub fn Model.new(observations: [Observation], flicker: F64) -> Model {
 }
 
 // Returns none if the record can't tell this term from those that the model has.
-pub fn Model.adding(take self, term: Term) -> Model? {
-  if @spare_days() - term.column_count() < min_spare_days { return none }
-
-  for column in term.columns(@record.days) {
-    if not @solution.add(@record.whiten(column)) { return none }
-  }
-
-  @terms.push(term)
-  self
-}
+pub fn Model.adding(self, term: Term) -> Model? { @adding_all([term]) }
 
 pub fn Model.adding_all(self, terms: [Term]) -> Model? {
   var model = copy self
-  for term in terms { model = try model.adding(term) }
+  for term in terms {
+    if model.spare_days() - term.column_count() < min_spare_days { return none }
+    for column in term.columns(@record.days) {
+      if not model.solution.add(@record.whiten(column)) { return none }
+    }
+
+    model.terms.push(term)
+  }
+
   model
 }
 
