@@ -7,6 +7,7 @@ import ./findings { EpisodeFinding, Outcomes, SeasonFinding }
 import ./fitting
 import ./model { Estimate }
 import ./positions { Station }
+import ./residuals { Stretch, stretches }
 import ./screening { Exclusion, Observation }
 import ./terms { Season }
 
@@ -19,6 +20,7 @@ pub data Analysis {
   speed: Estimate?,  // It's none if the station has too few days to fit.
   seasons: List<SeasonFinding>,
   episodes: List<EpisodeFinding>,
+  unexplained: List<Stretch>,
 }
 
 pub fn analyze(station: Station, events: [Event]) -> Analysis {
@@ -45,6 +47,7 @@ pub fn analyze(station: Station, events: [Event]) -> Analysis {
     speed: outcomes.speed(),
     seasons: Season.all.map(season => outcomes.season(season)),
     episodes: episodes.map(episode => outcomes.episode(episode, observed)),
+    unexplained: fit.map(fitted => stretches(fitting.residuals_of(fitted.model, used))) else [],
   }
 }
 

@@ -83,3 +83,21 @@ test "the quick first days of settling aren't outliers" {
   expect analyze(station(observations), [earthquake_on(500)]).excluded
     == [Exclusion { date: day(500), reason: :event_day }]
 }
+
+test "a slow slip that no event explains is reported as a stretch" {
+  observations = record(2000, [:speed(mm(30, 0, 0)), :shift(900, 959, mm(-15, 0, 0))])
+  found = analyze(station(observations), [])
+  expect found.unexplained.map(each => (each.first_day, each.last_day)) == [(day(900), day(959))]
+  expect found.excluded.is_empty()
+}
+
+test "settling after an antenna change is left unexplained" {
+  found = analyze(station(record(1500, [:settling(500, 10, mm(-30, 0, 0))])), [antenna_on(500)])
+  expect found.episodes[0].settling is none
+  expect found.unexplained.any(each => day(500) < each.peak.date < day(520))
+}
+
+test "a jump that the events file lacks is where a stretch peaks" {
+  found = analyze(station(record(2000, [:jump(900, mm(0, 40, 0))])), [])
+  expect found.unexplained.any(each => days_between(each.peak.date, day(900)).abs() < 60)
+}

@@ -1,5 +1,6 @@
 // These tests run the real main on a simulated machine.
 import server/scenarios { CommandResult, run_command, write_file }
+import ./screening { Observation }
 import ./synthetic { mm, record }
 
 const header = "station,date,east_mm,north_mm,up_mm\n"
@@ -17,6 +18,14 @@ fn refusal(exit_code: u8, message: Str) -> CommandResult {
   CommandResult { exit_code, stderr: "groundmotion: {message}\n" }
 }
 
+fn rows(observations: [Observation]) -> Text {
+  observations
+    .map(each => {
+      "CONZ,{each.date},{each.position.east},{each.position.north},{each.position.up}\n"
+    })
+    .join("")
+}
+
 // The record has no noise, so each size in the report is the one that went in.
 fn write_sample() {
   all = record(
@@ -32,11 +41,10 @@ fn write_sample() {
     noise: 0,
   )
 
-  rows = (all[..410] + all[415..]).map(each => {
-    "CONZ,{each.date},{each.position.east},{each.position.north},{each.position.up}\n"
-  })
-
-  write_file("p.csv", header + rows.join("") + "CONZ,2013-01-05,,,\nNEW,2013-01-01,1,2,3\n")
+  write_file(
+    "p.csv",
+    header + rows(all[..410] + all[415..]) + "CONZ,2013-01-05,,,\nNEW,2013-01-01,1,2,3\n",
+  )
   write_file(
     "e.csv",
     """
@@ -81,5 +89,13 @@ test "an events file with a mistake is refused, and an unknown station gets a wa
     outcome = run_command("p.csv e.csv")
     expect outcome.exit_code == 0
     expect outcome.stderr == "groundmotion: warning: B has events but no positions\n"
+  })
+}
+
+test "a stretch of unexplained motion is printed with its dates" with scenarios {
+  with_tool(() => {
+    write_file("p.csv", header + rows(record(300, [:shift(140, 159, mm(0, 9, 0))], noise: 0)))
+    expect run_command("p.csv e.csv").stdout
+      .contains("Unexplained motion\n  2010-05-21 to 2010-06-09, 20 days observed\n    peak on ")
   })
 }

@@ -22,6 +22,13 @@ const min_scatter = 0.5
 const outlier_scatters = 5.0
 const min_days_to_compare = 5
 
+// A stretch has to reach the first distance from the model, and lasts while it's beyond the second.
+const stretch_peak_scatters = 3.0
+const stretch_edge_scatters = 2.0
+
+// Days on which the station was away from the model. `peak` is the farthest that it went, smoothed.
+pub data Stretch { first_day: Date, last_day: Date, days_observed: Size, peak: Residual }
+
 // Returns the usual change from one day to the next, as the standard deviation of white noise that
 // would cause it. Unlike the residuals' own spread, it isn't raised by motion that the model
 // missed.
@@ -55,6 +62,28 @@ pub fn outliers(residuals: [Residual], events: [Event]) -> Set<Date> {
 
     // If half of the days disagree, there's no telling which are right.
     if 2 * strays.size < run.size { found.extend(strays) }
+  }
+
+  found
+}
+
+// Returns the stretches of unexplained motion, in order.
+pub fn stretches(residuals: [Residual]) -> List<Stretch> {
+  usual = scatter(residuals)
+  var found = List<Stretch>()
+  for run in runs(residuals, []) {
+    smoothed =
+      List.filled_by(run.size, at => Residual { date: run[at].date, offset: local_median(run, at) })
+    for days in smoothed.chunks_by(day => in_scatters(day.offset, usual) > stretch_edge_scatters) {
+      peak = days.max_by(day => in_scatters(day.offset, usual)) else panic("no chunk is empty")
+      if in_scatters(peak.offset, usual) <= stretch_peak_scatters { continue }
+      found.push(Stretch {
+        first_day: days[0].date,
+        last_day: days[days.size - 1].date,
+        days_observed: days.size,
+        peak,
+      })
+    }
   }
 
   found

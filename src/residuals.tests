@@ -31,3 +31,17 @@ test "a run whose days all disagree keeps them all" {
   residuals = leftover(100, [:shift(94, 96, mm(50, 0, 0))])
   expect outliers(residuals, [antenna_on(94)]).is_empty()
 }
+
+expect stretches(leftover(5000, [])).is_empty()
+
+test "a stretch has the dates and the size of the motion" {
+  [found] = stretches(leftover(300, [:shift(100, 139, mm(0, -12, 0))])) else panic("there's one")
+  expect (found.first_day, found.last_day, found.days_observed) == (day(100), day(139), 40)
+  expect is_within(found.peak.offset, mm(0, -12, 0), 1.5)
+}
+
+test "a stretch counts only observed days, and ends at a gap of over 30" {
+  residuals = leftover(300, [:shift(100, 199, mm(9, 0, 0))])
+  expect stretches(residuals[..120] + residuals[150..]).map(each => each.days_observed) == [70]
+  expect stretches(residuals[..120] + residuals[151..]).map(each => each.days_observed) == [20, 49]
+}

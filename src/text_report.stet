@@ -4,6 +4,7 @@ import ./analysis { Analysis }
 import ./axes { Axis, Vector }
 import ./findings { EpisodeFinding, Finding }
 import ./model { Estimate }
+import ./residuals { Stretch }
 import ./terms { days_per_year }
 
 // On a shorter record, seasonal motion biases the speed (Blewitt and Lavallée, 2002).
@@ -22,6 +23,12 @@ pub fn write(analysis: Analysis) -> Text {
 
   lines.append(steady_motion(analysis))
   lines.append(section("Events", analysis.episodes.flat_map(episode => episode_lines(episode))))
+  if analysis.speed is not none {
+    lines.append(
+      section("Unexplained motion", analysis.unexplained.flat_map(each => stretch_lines(each)))
+    )
+  }
+
   lines.append(
     section("Excluded days", analysis.excluded.map(day => "{day.date}  {day.reason.title}"))
   )
@@ -61,7 +68,7 @@ fn episode_lines(episode: EpisodeFinding) -> List<Text> {
     episode.events.map(event => "{event.date} {event.kind.title}").join(" + "),
   ]
   label = if episode.events.size > 1 { "combined jump (mm)" } else { "jump (mm)" }
-  lines.push(event_row(label, match (episode.last_day_before, episode.first_day_after) {
+  lines.push(detail_row(label, match (episode.last_day_before, episode.first_day_after) {
     (none, some(_)) => "not measurable: before the record"
     (some(_), none) => "not measurable: after the record"
     else => describe(episode.jump, size => estimate_columns(size))
@@ -69,7 +76,7 @@ fn episode_lines(episode: EpisodeFinding) -> List<Text> {
 
   settling = episode.settling else return lines
   lines.push(
-    event_row("settling (mm)", describe(settling, kept => estimate_columns(kept.amplitude)))
+    detail_row("settling (mm)", describe(settling, kept => estimate_columns(kept.amplitude)))
   )
   if settling is :kept(kept) {
     lines.push(
@@ -78,6 +85,13 @@ fn episode_lines(episode: EpisodeFinding) -> List<Text> {
   }
 
   lines
+}
+
+fn stretch_lines(stretch: Stretch) -> List<Text> {
+  [
+    "{stretch.first_day} to {stretch.last_day}, {stretch.days_observed.with_noun("day", "days")} observed",
+    detail_row("peak on {stretch.peak.date} (mm)", vector_columns(stretch.peak.offset)),
+  ]
 }
 
 fn describe<T: Owned>(finding: Finding<T>, describe_kept: fn(T) -> Text) -> Text {
@@ -91,7 +105,7 @@ fn describe<T: Owned>(finding: Finding<T>, describe_kept: fn(T) -> Text) -> Text
 fn row(label: Str, rest: Str) -> Text { label.pad_end(label_width) + rest }
 
 // This lines up with `row` once its section has indented it.
-fn event_row(label: Str, rest: Str) -> Text { "  " + label.pad_end(label_width - 4) + rest }
+fn detail_row(label: Str, rest: Str) -> Text { "  " + label.pad_end(label_width - 4) + rest }
 
 // Each axis has a value, and a note that follows it.
 fn columns(cell: fn(Axis) -> (Text, Text)) -> Text {

@@ -22,6 +22,8 @@ Events
   2020-01-01 antenna change
     jump (mm)                 not measurable: after the record
 
+Unexplained motion: none
+
 Excluded days
   2012-03-11  an event falls on this day
   2012-08-01  an event falls on this day
