@@ -93,7 +93,7 @@ test "a slow slip that no event explains is reported as a stretch" {
 
 test "settling after an antenna change is left unexplained" {
   found = analyze(station(record(1500, [:settling(500, 10, mm(-30, 0, 0))])), [antenna_on(500)])
-  expect found.episodes[0].settling is none
+  expect found.episodes[0].settling is none and found.excluded.size == 1
   expect found.unexplained.any(each => day(500) < each.peak.date < day(520))
 }
 

@@ -55,9 +55,7 @@ pub fn outliers(residuals: [Residual], events: [Event]) -> Set<Date> {
 
     var strays = List<Date>()
     for at, day in run {
-      median = local_median(run, at)
-      distance = each_axis(axis => day.offset.along(axis) - median.along(axis))
-      if in_scatters(distance, usual) > outlier_scatters { strays.push(day.date) }
+      if is_stray(day, window_at(run, at), usual) { strays.push(day.date) }
     }
 
     // If half of the days disagree, there's no telling which are right.
@@ -67,13 +65,30 @@ pub fn outliers(residuals: [Residual], events: [Event]) -> Set<Date> {
   found
 }
 
+// Where the station moves quickly, the days around spread out, and the limit rises with them.
+fn is_stray(day: Residual, nearby: [Residual], usual: Vector) -> Bool {
+  center = median(nearby)
+  Axis.all.any(axis => {
+    distance = (day.offset.along(axis) - center.along(axis)).abs()
+    distance > outlier_scatters * usual.along(axis)
+      and distance > outlier_scatters * spread(nearby, axis, center.along(axis))
+  })
+}
+
+fn spread(days: [Residual], axis: Axis, center: F64) -> F64 {
+  quantile(days.map(day => (day.offset.along(axis) - center).abs()), 0.5)
+}
+
 // Returns the stretches of unexplained motion, in order.
 pub fn stretches(residuals: [Residual]) -> List<Stretch> {
   usual = scatter(residuals)
   var found = List<Stretch>()
   for run in runs(residuals, []) {
-    smoothed =
-      List.filled_by(run.size, at => Residual { date: run[at].date, offset: local_median(run, at) })
+    smoothed = List.filled_by(run.size, at => Residual {
+      date: run[at].date,
+      offset: median(window_at(run, at)),
+    })
+
     for days in smoothed.chunks_by(day => in_scatters(day.offset, usual) > stretch_edge_scatters) {
       peak = days.max_by(day => in_scatters(day.offset, usual)) else panic("no chunk is empty")
       if in_scatters(peak.offset, usual) <= stretch_peak_scatters { continue }
@@ -108,10 +123,13 @@ fn is_break(before: Date, after: Date, events: [Event]) -> Bool {
 }
 
 // Near an end of the run, the window slides inward and keeps its size.
-fn local_median(run: [Residual], at: Int) -> Vector {
+fn window_at(run: [Residual], at: Int) -> [Residual] {
   start = max(min(at - window / 2, run.size - window), 0)
-  nearby = run[start..].first_items(window)
-  each_axis(axis => quantile(nearby.map(day => day.offset.along(axis)), 0.5))
+  run[start..].first_items(window)
+}
+
+fn median(days: [Residual]) -> Vector {
+  each_axis(axis => quantile(days.map(day => day.offset.along(axis)), 0.5))
 }
 
 // Returns the largest of the three components, each in units of its own scatter.

@@ -21,15 +21,27 @@ test "five days away are outliers, but six are motion" {
   expect outliers(leftover(100, [:shift(40, 45, mm(50, 0, 0))], noise: 0), []).is_empty()
 }
 
+test "quick motion at the start of a run isn't outliers" {
+  residuals = leftover(100, [:settling(49, each(1.0, 10.0), mm(-30, 0, 0))])
+  expect outliers(residuals, [antenna_on(50)]).is_empty()
+}
+
 test "a few days between two events, or after a long gap, are left alone" {
   residuals = leftover(100, [:shift(97, 99, mm(50, 0, 0))])
   expect outliers(residuals, [antenna_on(97)]).is_empty()
   expect outliers(residuals[..60] + residuals[97..], []).is_empty()
 }
 
-test "a run whose days all disagree keeps them all" {
-  residuals = leftover(100, [:shift(94, 96, mm(50, 0, 0))])
+test "a run in which half of the days disagree keeps them all" {
+  residuals = leftover(100, [
+    :shift(94, 94, mm(50, 0, 0)),
+    :shift(95, 95, mm(0, 50, 0)),
+    :shift(96, 96, mm(0, 0, 50)),
+  ])
+
   expect outliers(residuals, [antenna_on(94)]).is_empty()
+  expect outliers(residuals, [antenna_on(93)]).size == 3
+  expect outliers(leftover(100, [:shift(94, 96, mm(50, 0, 0))]), [antenna_on(94)]).is_empty()
 }
 
 expect stretches(leftover(5000, [])).is_empty()
