@@ -12,12 +12,14 @@ pub fn each_axis<T: Owned>(value_for: fn(Axis) -> T) -> Axes<T> {
   Axes { east: value_for(:east), north: value_for(:north), up: value_for(:up) }
 }
 
-pub fn Axes.along(self, axis: Axis) -> read T {
+pub fn Axes.along(self, axis: Axis) -> edit T {
   match axis {
     :east => @east
     :north => @north
     :up => @up
   }
 }
+
+pub fn Axes.sum(self, f: fn(T) -> F64) -> F64 { f(@east) + f(@north) + f(@up) }
 
 expect Axis.all.all(axis => each_axis(each => each).along(axis) == axis)

@@ -5,10 +5,12 @@ import ./axes { each_axis }
 import ./episodes { gather }
 import ./events { Event }
 import ./model { Model }
+import ./noise { Filter }
 import ./residuals { Residual, outliers }
 import ./screening { Observation }
 import ./selection { choose }
-import ./terms { day_number }
+import ./series { Series }
+import ./terms { Column, day_number }
 
 // With fewer usable days, a station's noise can't be measured, and it isn't fitted.
 pub const min_days = 10
@@ -30,7 +32,7 @@ pub fn fit(usable: [Observation], events: [Event]) -> Fit {
   // The first look is at the raw positions, so that a wild one can't distort the first model.
   var strays =
     outliers(usable.map(each => Residual { date: each.date, offset: each.position }), events)
-  var flicker = first_flicker, round = 1
+  var flicker = each_axis(_ => first_flicker), round = 1
   loop {
     used = usable.filter(each => not strays.has(each.date))
     observed = used.map(each => each.date)
@@ -38,7 +40,8 @@ pub fn fit(usable: [Observation], events: [Event]) -> Fit {
 
     // Every day is judged again, so one that only looked stray, as in quick settling, comes back.
     next_strays = outliers(residuals_of(model, usable), events)
-    next_flicker = likeliest_flicker(used, model)
+    next_flicker =
+      each_axis(axis => likeliest_flicker(model, used.map(each => each.position.along(axis))))
     if (next_flicker == flicker and next_strays == strays) or round == max_rounds {
       return Fit { model, outliers: strays }
     }
@@ -57,8 +60,14 @@ pub fn residuals_of(model: Model, observations: [Observation]) -> List<Residual>
   })
 }
 
-fn likeliest_flicker(observations: [Observation], model: Model) -> F64 {
+fn likeliest_flicker(model: Model, positions: Column) -> F64 {
+  columns = model.terms.flat_map(term => term.columns(model.days.value))
   flickers.min_by(flicker => {
-    Model(observations, flicker).adding_all(model.terms[1..])?.noise_score() else F64.infinity()
+    var series = Series(Filter(model.days.value, flicker), positions)
+    for column in columns {
+      if not series.add(column) { return F64.infinity() }
+    }
+
+    series.noise_score()
   }) else panic("there are strengths to try")
 }

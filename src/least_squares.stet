@@ -8,24 +8,18 @@ import math { dot }
 // A column is refused if less than this fraction of its length is new.
 const min_independence = 1e-6
 
-// The best fit of each of several targets, all by the same columns.
+// The best fit of a target, which is the sum of `coordinates` times the basis, and `residual`.
 pub type Solution {
   // Q, which is orthonormal. Copies of a Solution share these.
   basis: List<Frozen<List<F64>>>,
   // R, by columns, so that column j has j + 1 numbers.
   triangle: List<List<F64>>,
-  targets: List<Target>,
+  coordinates: List<F64>,
+  pub readonly residual: List<F64>,
 }
 
-// A target is the sum of `coordinates` times the basis, and `residual`.
-type Target { coordinates: List<F64>, residual: List<F64> }
-
-pub fn Solution.new(targets: [List<F64>]) -> Solution {
-  Solution {
-    basis: [],
-    triangle: [],
-    targets: targets.map(target => Target { coordinates: [], residual: target }),
-  }
+pub fn Solution.new(take target: List<F64>) -> Solution {
+  Solution { basis: [], triangle: [], coordinates: [], residual: target }
 }
 
 pub fn Solution.column_count(self) -> Size { @basis.size }
@@ -46,10 +40,7 @@ pub fn Solution.add(edit self, take column: List<F64>) -> Bool {
   if new_length <= min_independence * full_length { return false }
 
   for edit value in column { value /= new_length }
-  for edit target in @targets {
-    target.coordinates.push(remove_part_along(edit target.residual, column))
-  }
-
+  @coordinates.push(remove_part_along(edit @residual, column))
   weights.push(new_length)
   @triangle.push(weights)
   @basis.push(Frozen.of(column))
@@ -63,7 +54,7 @@ pub fn Solution.remove(edit self, column: Int) {
     rotation = Rotation.zeroing(@triangle[row][row], @triangle[row][row + 1])
     for edit later in @triangle[row..] { rotation.turn_neighbors(edit later, row) }
     _ = @triangle[row].pop()
-    for edit target in @targets { rotation.turn_neighbors(edit target.coordinates, row) }
+    rotation.turn_neighbors(edit @coordinates, row)
 
     var first = copy @basis[row].value, second = copy @basis[row + 1].value
     for at in 0..first.size {
@@ -75,33 +66,26 @@ pub fn Solution.remove(edit self, column: Int) {
   }
 
   unused = @basis.pop() else panic("the column was in the basis")
-  for edit target in @targets {
-    coordinate = target.coordinates.pop() else panic("each direction has a coordinate")
-    add_scaled(edit target.residual, coordinate, unused.value)
-  }
+  coordinate = @coordinates.pop() else panic("each direction has a coordinate")
+  add_scaled(edit @residual, coordinate, unused.value)
 }
 
-pub fn Solution.residual(self, target: Int) -> [F64] { @targets[target].residual }
-
-// Returns what would be left of `values` if they were a target.
+// Returns what would be left of `values` if they were the target.
 pub fn Solution.residual_of(self, take values: List<F64>) -> List<F64> {
   for direction in @basis { _ = remove_part_along(edit values, direction.value) }
   values
 }
 
 // Returns the sum of the squared residuals.
-pub fn Solution.misfit(self, target: Int) -> F64 { dot(@residual(target), @residual(target)) }
+pub fn Solution.misfit(self) -> F64 { dot(@residual, @residual) }
 
-pub fn Solution.coefficient(self, column: Int, target: Int) -> F64 {
-  dot(@inverse_row(column), @targets[target].coordinates)
-}
+pub fn Solution.coefficient(self, column: Int) -> F64 { dot(@inverse_row(column), @coordinates) }
 
 // Returns the standard error that a coefficient would have if the noise had a variance of 1.
 pub fn Solution.unit_error(self, column: Int) -> F64 { length(@inverse_row(column)) }
 
-// Returns what each target's misfit would be without `count` columns, starting at `first`. It takes
-// no longer for long columns than for short ones, apart from finding the present misfit.
-pub fn Solution.misfits_without(self, first: Int, count: Int) -> List<F64> {
+// Returns what the misfit would be without `count` columns, starting at `first`.
+pub fn Solution.misfit_without(self, first: Int, count: Int) -> F64 {
   // These rows of R's inverse span the directions that only those columns reach.
   var lost = List<List<F64>>()
   for column in first..first + count {
@@ -111,9 +95,7 @@ pub fn Solution.misfits_without(self, first: Int, count: Int) -> List<F64> {
     lost.push(row.map(value => value / row_length))
   }
 
-  List.filled_by(@targets.size, target => {
-    @misfit(target) + lost.sum(direction => dot(direction, @targets[target].coordinates).powi(2))
-  })
+  @misfit() + lost.sum(direction => dot(direction, @coordinates).powi(2))
 }
 
 // Returns the logarithm of the determinant of the normal equations.

@@ -95,7 +95,8 @@ test "an events file with a mistake is refused, and an unknown station gets a wa
 test "a stretch of unexplained motion is printed with its dates" with scenarios {
   with_tool(() => {
     write_file("p.csv", header + rows(record(300, [:shift(140, 159, mm(0, 9, 0))], noise: 0)))
-    expect run_command("p.csv e.csv").stdout
-      .contains("Unexplained motion\n  2010-05-21 to 2010-06-09, 20 days observed\n    peak on ")
+    report = run_command("p.csv e.csv").stdout
+    expect report.contains("Unexplained motion\n  2010-05-21 to 2010-06-09, 20 days observed\n")
+    expect report.contains("Caution: the unexplained motion below may bias the speed")
   })
 }

@@ -1,4 +1,4 @@
-import ./synthetic { Motion, day, earthquake_on, is_within, mm, record }
+import ./synthetic { Motion, day, earthquake_on, is_within, mm, record, white }
 import ./terms { Curve }
 
 const motions: List<Motion> = [
@@ -8,7 +8,7 @@ const motions: List<Motion> = [
   :settling(300, 20, mm(-80, 5, 9)),
 ]
 
-fn true_model(observations: [Observation], flicker: F64) -> Model {
+fn true_model(observations: [Observation], flicker: Axes<F64>) -> Model {
   curve = Curve { earthquake: earthquake_on(300), time_constant: 20 }
   Model(observations, flicker).adding_all([:sway(:annual), :jump(day(300)), :settling(curve)])
     else panic("the terms are independent")
@@ -16,24 +16,24 @@ fn true_model(observations: [Observation], flicker: F64) -> Model {
 
 test "the true terms reproduce a record that has no noise" {
   observations = record(800, motions, noise: 0)
-  model = true_model(observations, each(0.0, 4.0))
+  model = true_model(observations, each(white, mm(4, 0, 0.5)))
   expect is_within(model.size(0, column: 1), mm(30, 10, -2), 1e-6)
   expect is_within(model.size(2), mm(-3000, -700, 40), 1e-6)
   expect is_within(model.size(3), mm(-80, 5, 9), 1e-6)
-  for at, position in model.motion(model.record.days, _ => true) {
+  for at, position in model.motion(model.days.value, _ => true) {
     expect is_within(position, observations[at].position, 1e-6)
   }
 }
 
 test "the error of a speed is the textbook's, under white noise" {
-  model = Model(record(1000, [], noise: 2), 0)
+  model = Model(record(1000, [], noise: 2), white)
   expected = 2 * 365.25 * (12 / 1e9).sqrt()
   speed = model.fitted_terms()[0].sizes[1]
   expect is_within(speed.error, mm(expected, expected, expected), 0.05 * expected)
 }
 
 test "a real term lowers the score, and a needless one raises it" {
-  model = true_model(record(800, motions), 0)
+  model = true_model(record(800, motions), white)
   for at in 1..model.terms.size {
     expect model.removing(at).score() > model.score()
     expect (model.removing(at).score() - model.score_without(at)).abs() < 1e-6
@@ -44,11 +44,12 @@ test "a real term lowers the score, and a needless one raises it" {
 }
 
 test "a term that the record can't measure is refused" {
-  expect Model(record(50, []), 0).adding(:jump(day(each(-5, 60)))) is none
-  expect Model(record(4, []), 0).adding(:jump(day(2))) is none
+  expect Model(record(50, []), white).adding(:jump(day(each(-5, 60)))) is none
+  expect Model(record(4, []), white).adding(:jump(day(2))) is none
 }
 
 test "white noise is recognized" {
   observations = record(800, motions)
-  expect true_model(observations, 0).noise_score() < true_model(observations, 0.5).noise_score()
+  expect true_model(observations, white).series.up.noise_score()
+    < true_model(observations, mm(0, 0, 0.5)).series.up.noise_score()
 }

@@ -1,11 +1,11 @@
 import ./episodes { gather }
 import ./events { Event }
 import ./screening { Observation }
-import ./synthetic { antenna_on, day, earthquake_on, mm, record }
+import ./synthetic { antenna_on, day, earthquake_on, mm, record, white }
 
 fn chosen(observations: [Observation], events: [Event]) -> Model {
   observed = observations.map(each => each.date)
-  choose(Model(observations, 0), gather(events, observed), observed)
+  choose(Model(observations, white), gather(events, observed), observed)
 }
 
 // Describes the terms after the drift, in alphabetical order.

@@ -64,3 +64,6 @@ pub fn station(observations: [Observation]) -> Station {
 pub fn is_within(found: Vector, expected: Vector, tolerance: F64) -> Bool {
   Axis.all.all(axis => (found.along(axis) - expected.along(axis)).abs() <= tolerance)
 }
+
+// Tells a model that its noise is white.
+pub const white = each_axis(_ => 0.0)

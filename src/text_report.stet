@@ -60,6 +60,10 @@ fn steady_motion(analysis: Analysis) -> List<Text> {
     )
   }
 
+  if not analysis.unexplained.is_empty() {
+    lines.push("  Caution: the unexplained motion below may bias the speed and the other terms.")
+  }
+
   lines
 }
 

@@ -26,7 +26,7 @@ pub fn tune(take model: Model) -> Model {
 }
 
 fn improve(model: Model, without_curves: Model) -> Model? {
-  residual = stacked(model, axis => copy model.solution.residual(Int(axis)))
+  residual = stacked(model, axis => copy model.series.along(axis).solution.residual)
   var curves = List<Curve>(), slopes = List<Column>()
   for at, term in model.terms {
     :settling(curve) = term else continue
@@ -46,15 +46,17 @@ fn improve(model: Model, without_curves: Model) -> Model? {
 // Joins the three axes into one column, each in units of its own noise.
 fn stacked(model: Model, column_for: fn(Axis) -> Column) -> Column {
   Axis.all.flat_map(axis => {
-    noise = model.white_noise(axis)
+    noise = model.series.along(axis).white_noise()
     column_for(axis).map(value => value / noise)
   })
 }
 
 // Returns how the fit moves with the curve's time constant, once every size has been fitted again.
 fn slope(model: Model, curve: Curve, size: Vector, residual: Column) -> Column {
-  shape = model.solution.residual_of(model.record.whiten(curve.sensitivity(model.record.days)))
-  column = stacked(model, axis => shape.map(value => value * size.along(axis)))
+  sensitivity = curve.sensitivity(model.days.value)
+  column = stacked(model, axis => {
+    model.series.along(axis).new_part(sensitivity).map(value => value * size.along(axis))
+  })
 
   // A time constant that's pressed against a limit is held still, or it would mislead the others.
   limit = if dot(column, residual) > 0 { max_time_constant } else { min_time_constant }
@@ -63,7 +65,7 @@ fn slope(model: Model, curve: Curve, size: Vector, residual: Column) -> Column {
 
 // Returns the steps that best explain the residual, at a cost of `damping` times each one's square.
 fn damped_steps(slopes: [Column], residual: Column, damping: F64) -> List<F64> {
-  var solution = Solution([residual + List.filled(slopes.size, 0.0)])
+  var solution = Solution(residual + List.filled(slopes.size, 0.0))
   columns = List.filled_by(slopes.size, at => {
     var cost = List.filled(slopes.size, 0.0)
     cost[at] = damping.sqrt()
@@ -71,7 +73,7 @@ fn damped_steps(slopes: [Column], residual: Column, damping: F64) -> List<F64> {
   })
 
   // A curve whose slope repeats the others' is left where it is.
-  columns.map(column => column.map(at => solution.coefficient(at, 0)) else 0.0)
+  columns.map(column => column.map(at => solution.coefficient(at)) else 0.0)
 }
 
 fn stepped(curve: Curve, step: F64) -> Curve {

@@ -1,4 +1,4 @@
-import ./synthetic { Motion, day, earthquake_on, mm, record }
+import ./synthetic { Motion, day, earthquake_on, mm, record, white }
 
 // Returns the tuned time constants of earthquakes on days 200 and 260, starting both at 30 days.
 fn tuned(first: F64, second: F64) -> List<F64> {
@@ -8,7 +8,7 @@ fn tuned(first: F64, second: F64) -> List<F64> {
     :settling(260, second, mm(-30, -40, 0)),
   ]
 
-  var model = Model(record(1500, motions, noise: 0), 0)
+  var model = Model(record(1500, motions, noise: 0), white)
   for start in [200, 260] {
     curve = Curve { earthquake: earthquake_on(start), time_constant: 30 }
     model =
