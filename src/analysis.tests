@@ -94,10 +94,16 @@ test "a slow slip that no event explains is reported as a stretch" {
 test "settling after an antenna change is left unexplained" {
   found = analyze(station(record(1500, [:settling(500, 10, mm(-30, 0, 0))])), [antenna_on(500)])
   expect found.episodes[0].settling is none and found.excluded.size == 1
-  expect found.unexplained.any(each => day(500) < each.peak.date < day(520))
+  expect found.unexplained.any(each => {
+    day(480) < each.peak.date < day(520) and each.last_day > day(520)
+  })
 }
 
 test "a jump that the events file lacks is where a stretch peaks" {
   found = analyze(station(record(2000, [:jump(900, mm(0, 40, 0))])), [])
   expect found.unexplained.any(each => days_between(each.peak.date, day(900)).abs() < 60)
+
+  // It does bias the speed, and the error has to show that.
+  expect found.speed is some(speed) and speed.agrees(mm(0, 0, 0), 15)
+  expect found.seasons.all(each => each.sway is :dropped)
 }

@@ -5,7 +5,7 @@ import ./axes { each_axis }
 import ./episodes { gather }
 import ./events { Event }
 import ./model { Model }
-import ./noise { Filter }
+import ./noise { Filter, Noise }
 import ./residuals { Residual, outliers }
 import ./screening { Observation }
 import ./selection { choose }
@@ -15,9 +15,15 @@ import ./terms { Column, day_number }
 // With fewer usable days, a station's noise can't be measured, and it isn't fitted.
 pub const min_days = 10
 
-// The strengths of flicker noise that are tried, as `noise.Filter` takes them.
-const flickers: List<F64> = [0.0][..] + List.filled_by(11, step => 1.0.ldexp(step - 6))
-const first_flicker = 0.25
+// The strengths of noise that are tried.
+const flickers: List<F64> = [0.0][..] + List.filled_by(11, step => 2.0.powi(step - 6))
+const walks: List<F64> = [0.0][..] + List.filled_by(11, step => 4.0.powi(step - 7))
+
+// This is about what real stations show.
+const first_noise = Noise { flicker: 0.25, walk: 0 }
+
+// The noise only changes if that lowers its score by this much, so that the rounds come to rest.
+const min_noise_gain = 1.0
 
 // The choices nearly always agree by the third round. If they go on alternating, the last one
 // stands.
@@ -32,22 +38,24 @@ pub fn fit(usable: [Observation], events: [Event]) -> Fit {
   // The first look is at the raw positions, so that a wild one can't distort the first model.
   var strays =
     outliers(usable.map(each => Residual { date: each.date, offset: each.position }), events)
-  var flicker = each_axis(_ => first_flicker), round = 1
+  var noise = each_axis(_ => first_noise), round = 1
   loop {
     used = usable.filter(each => not strays.has(each.date))
     observed = used.map(each => each.date)
-    model = choose(Model(used, flicker), gather(events, observed), observed)
+    model = choose(Model(used, noise), gather(events, observed), observed)
 
     // Every day is judged again, so one that only looked stray, as in quick settling, comes back.
     next_strays = outliers(residuals_of(model, usable), events)
-    next_flicker =
-      each_axis(axis => likeliest_flicker(model, used.map(each => each.position.along(axis))))
-    if (next_flicker == flicker and next_strays == strays) or round == max_rounds {
+    next_noise = each_axis(axis => {
+      likelier_noise(noise.along(axis), model, used.map(each => each.position.along(axis)))
+    })
+
+    if (next_noise == noise and next_strays == strays) or round == max_rounds {
       return Fit { model, outliers: strays }
     }
 
     strays = next_strays
-    flicker = next_flicker
+    noise = next_noise
     round += 1
   }
 }
@@ -60,14 +68,26 @@ pub fn residuals_of(model: Model, observations: [Observation]) -> List<Residual>
   })
 }
 
-fn likeliest_flicker(model: Model, positions: Column) -> F64 {
-  columns = model.terms.flat_map(term => term.columns(model.days.value))
-  flickers.min_by(flicker => {
-    var series = Series(Filter(model.days.value, flicker), positions)
-    for column in columns {
-      if not series.add(column) { return F64.infinity() }
-    }
+// Tries every strength of flicker, and then every strength of walk with the best of those.
+fn likelier_noise(start: Noise, model: Model, positions: Column) -> Noise {
+  days = model.days.value
+  columns = model.terms.flat_map(term => term.columns(days))
+  with_flicker =
+    likeliest(flickers.map(flicker => Noise { ..start, flicker }), days, positions, columns)
+  best = likeliest(walks.map(walk => Noise { ..with_flicker, walk }), days, positions, columns)
+  gain = score(start, days, positions, columns) - score(best, days, positions, columns)
+  if gain > min_noise_gain { best } else { start }
+}
 
-    series.noise_score()
-  }) else panic("there are strengths to try")
+fn likeliest(choices: [Noise], days: [F64], positions: Column, columns: [Column]) -> Noise {
+  choices.min_by(noise => score(noise, days, positions, columns)) else panic("there are choices")
+}
+
+fn score(noise: Noise, days: [F64], positions: Column, columns: [Column]) -> F64 {
+  var series = Series(Filter(days, noise), positions)
+  for column in columns {
+    if not series.add(column) { return F64.infinity() }
+  }
+
+  series.noise_score()
 }

@@ -1,7 +1,7 @@
 // A set of terms that's fitted to a record, and a score that says whether they earn their place.
 import ./axes { Axes, Axis, Vector, each_axis }
 import ./libm { Libm }
-import ./noise { Filter }
+import ./noise { Filter, Noise }
 import ./screening { Observation }
 import ./series { Series }
 import ./terms { Term, day_number }
@@ -17,12 +17,12 @@ pub type Model {
 }
 
 // Returns the model with only a drift, which is always the first term.
-pub fn Model.new(observations: [Observation], flickers: Axes<F64>) -> Model {
+pub fn Model.new(observations: [Observation], noise: Axes<Noise>) -> Model {
   require observations.size >= 2 + min_spare_days
 
   days = observations.map(each => day_number(each.date))
   series = each_axis(axis => {
-    Series(Filter(days, flickers.along(axis)), observations.map(each => each.position.along(axis)))
+    Series(Filter(days, noise.along(axis)), observations.map(each => each.position.along(axis)))
   })
 
   Model { days: Frozen.of(days), terms: [], series }.adding(:drift(observations[0].date))

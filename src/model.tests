@@ -8,15 +8,17 @@ const motions: List<Motion> = [
   :settling(300, 20, mm(-80, 5, 9)),
 ]
 
-fn true_model(observations: [Observation], flicker: Axes<F64>) -> Model {
+const wandering = each_axis(_ => Noise { flicker: 0.5, walk: 0.01 })
+
+fn true_model(observations: [Observation], noise: Axes<Noise>) -> Model {
   curve = Curve { earthquake: earthquake_on(300), time_constant: 20 }
-  Model(observations, flicker).adding_all([:sway(:annual), :jump(day(300)), :settling(curve)])
+  Model(observations, noise).adding_all([:sway(:annual), :jump(day(300)), :settling(curve)])
     else panic("the terms are independent")
 }
 
 test "the true terms reproduce a record that has no noise" {
   observations = record(800, motions, noise: 0)
-  model = true_model(observations, each(white, mm(4, 0, 0.5)))
+  model = true_model(observations, each(white, wandering))
   expect is_within(model.size(0, column: 1), mm(30, 10, -2), 1e-6)
   expect is_within(model.size(2), mm(-3000, -700, 40), 1e-6)
   expect is_within(model.size(3), mm(-80, 5, 9), 1e-6)
@@ -51,5 +53,5 @@ test "a term that the record can't measure is refused" {
 test "white noise is recognized" {
   observations = record(800, motions)
   expect true_model(observations, white).series.up.noise_score()
-    < true_model(observations, mm(0, 0, 0.5)).series.up.noise_score()
+    < true_model(observations, wandering).series.up.noise_score()
 }

@@ -1,13 +1,23 @@
-// The noise in daily positions: white noise, plus flicker noise that wanders over weeks and years.
-// A fit that ignored the wandering would take it for real motion, and be far too sure of its
-// speeds.
+// The noise in daily positions: white noise, flicker noise that wanders over weeks and years, and a
+// random walk that never comes back. A fit that ignored the wandering would take it for real terms,
+// and be far too sure of its speeds.
 //
-// Flicker noise is modeled as the sum of a few equally strong Gauss-Markov processes. A Kalman
-// filter turns such a series into independent values, and steps over gaps without filling them in.
+// The wandering is modeled as a sum of Gauss-Markov processes. A Kalman filter turns such a series
+// into independent values, and steps over gaps without filling them in.
 
-// How many days each process remembers. Spacing them evenly in logarithm gives a 1/f spectrum.
-const memories: [F64; process_count] = [2, 16, 128, 1024]
-const process_count = 4
+// Both are variances, as multiples of the white noise's: `flicker` of each of its four processes,
+// and `walk` of one day's step.
+pub data Noise { flicker: F64, walk: F64 }
+
+// How many days each process remembers. The first four are spaced evenly in logarithm, which gives
+// flicker's 1/f spectrum. The last outlasts any record, which makes it a random walk.
+const memories: PerProcess = [2, 16, 128, 1024, walk_memory]
+const walk_memory = 100_000.0
+const process_count = 5
+
+fn Noise.variances(self) -> PerProcess {
+  [@flicker, @flicker, @flicker, @flicker, @walk * walk_memory / 2]
+}
 
 type PerProcess = [F64; process_count]
 
@@ -16,8 +26,9 @@ type Step { decay: PerProcess, gain: PerProcess, deviation: F64 }
 
 pub type Filter { steps: List<Step> }
 
-// `flicker` is each process's variance, as a multiple of the white noise's. `days` are in order.
-pub fn Filter.new(days: [F64], flicker: F64) -> Filter {
+// `days` are in order.
+pub fn Filter.new(days: [F64], noise: Noise) -> Filter {
+  variances = noise.variances()
   var steps = List<Step>()
   var covariance = [[0.0; process_count]; process_count]
   var previous_day = -F64.infinity()
@@ -26,7 +37,7 @@ pub fn Filter.new(days: [F64], flicker: F64) -> Filter {
     for i, memory in memories { decay[i] = ((previous_day - day) / memory).exp() }
     for i in 0..process_count {
       for j in 0..process_count { covariance[i][j] *= decay[i] * decay[j] }
-      covariance[i][i] += flicker * (1 - decay[i] * decay[i])
+      covariance[i][i] += variances[i] * (1 - decay[i] * decay[i])
     }
 
     variance = 1 + covariance.sum(row => row.sum())

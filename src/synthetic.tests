@@ -4,6 +4,7 @@ import random
 import time { Date }
 import ./axes { Axis, Vector, each_axis }
 import ./events { Earthquake, Event }
+import ./noise { Noise }
 import ./positions { Day, Station }
 import ./screening { Observation }
 
@@ -66,4 +67,4 @@ pub fn is_within(found: Vector, expected: Vector, tolerance: F64) -> Bool {
 }
 
 // Tells a model that its noise is white.
-pub const white = each_axis(_ => 0.0)
+pub const white = each_axis(_ => Noise { flicker: 0, walk: 0 })
