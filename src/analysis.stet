@@ -3,19 +3,19 @@ import time { Date, days_between }
 import ./candidates
 import ./episodes { gather }
 import ./events { Event }
-import ./findings { EpisodeFinding, Outcomes, SeasonFinding }
+import ./findings { EpisodeFinding, FittedDay, Outcomes, SeasonFinding, separate }
 import ./fitting
 import ./model { Estimate }
 import ./positions { Station }
 import ./residuals { Stretch, stretches }
-import ./screening { Exclusion, Observation }
+import ./screening { Exclusion }
 import ./terms { Season }
 
 pub data Analysis {
   station: Text,
   first_day: Date,
   last_day: Date,
-  used: List<Observation>,
+  used: List<FittedDay>,
   excluded: List<Exclusion>,
   speed: Estimate?,  // It's none if the station has too few days to fit.
   seasons: List<SeasonFinding>,
@@ -42,7 +42,7 @@ pub fn analyze(station: Station, events: [Event]) -> Analysis {
     station: station.name,
     first_day: station.days[0].date,
     last_day: station.days[station.days.size - 1].date,
-    used,
+    used: fit.map(fitted => separate(fitted.model, used)) else [],
     excluded: screening.exclusions(verdicts),
     speed: outcomes.speed(),
     seasons: Season.all.map(season => outcomes.season(season)),

@@ -4,7 +4,8 @@ import ./axes { Vector, each_axis }
 import ./episodes { Episode }
 import ./events { Earthquake, Event }
 import ./model { Estimate, FittedTerm, Model }
-import ./terms { Season, Term }
+import ./screening { Observation }
+import ./terms { Season, Term, day_number }
 
 pub type Finding<T> =
   | kept(T)
@@ -23,6 +24,40 @@ pub data EpisodeFinding {
   first_day_after: Date?,
   jump: Finding<Estimate>,
   settling: Finding<Settling>?,  // It's none if the episode has no earthquake.
+}
+
+// An observation, and the model's parts on its day.
+pub data FittedDay {
+  observation: Observation,
+  drift: Vector,
+  sway: Vector,
+  jumps: Vector,
+  settling: Vector,
+}
+
+pub fn FittedDay.residual(self) -> Vector {
+  each_axis(axis => {
+    @observation.position.along(axis)
+      - @drift.along(axis)
+      - @sway.along(axis)
+      - @jumps.along(axis)
+      - @settling.along(axis)
+  })
+}
+
+pub fn separate(model: Model, observations: [Observation]) -> List<FittedDay> {
+  days = observations.map(each => day_number(each.date))
+  drift = model.motion(days, term => term is :drift(_))
+  sway = model.motion(days, term => term is :sway(_))
+  jumps = model.motion(days, term => term is :jump(_))
+  settling = model.motion(days, term => term is :settling(_))
+  List.filled_by(observations.size, at => FittedDay {
+    observation: observations[at],
+    drift: drift[at],
+    sway: sway[at],
+    jumps: jumps[at],
+    settling: settling[at],
+  })
 }
 
 // What became of the candidate terms.

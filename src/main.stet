@@ -3,6 +3,7 @@ import cli
 import io
 import system
 import ./analysis { analyze }
+import ./daily_report
 import ./events
 import ./positions
 import ./tables { InvalidInput }
@@ -10,11 +11,16 @@ import ./text_report
 
 // Separates each station's movement into drift, seasonal sway, jumps and settling.
 data Options {
-  positions: cli.File,  // CSV with the columns station, date, east_mm, north_mm and up_mm
-  events: cli.File,     // CSV with the columns station, date and kind (earthquake or antenna)
+  positions: cli.File,     // CSV with the columns station, date, east_mm, north_mm and up_mm
+  events: cli.File,        // CSV with the columns station, date and kind (earthquake or antenna)
+  format: Format = :text,  // daily is CSV with the parts of each day's position
 }
 
-Options is cli.Cli { positions as "POSITIONS", events as "EVENTS" }
+type Format = text | daily
+
+Options is cli.Cli {
+  positions as "POSITIONS", events as "EVENTS", format as "--format"
+}
 
 // The ways that a run can fail. Each one holds the message for the user.
 type Failure = invalid_input(Text) | read_failed(Text) | write_failed(Text)
@@ -44,8 +50,11 @@ fn run(options: Options) {
   }
 
   for at, station in stations {
-    if at > 0 { print("\n") }
-    print(text_report.write(analyze(station, events.at_station(listings, station.name))))
+    analysis = analyze(station, events.at_station(listings, station.name))
+    print(match options.format {
+      :text => (if at == 0 { "" } else { "\n" }) + text_report.write(analysis)
+      :daily => (if at == 0 { daily_report.header() } else { "" }) + daily_report.write(analysis)
+    })
   }
 }
 

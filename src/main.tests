@@ -100,3 +100,23 @@ test "a stretch of unexplained motion is printed with its dates" with scenarios 
     expect report.contains("Caution: the unexplained motion below may bias the speed")
   })
 }
+
+test "the daily format has a row for each day that was supplied, and no others" with scenarios {
+  with_tool(() => {
+    write_sample()
+    output = run_command("p.csv e.csv --format daily").stdout
+    lines = output.lines()
+    expect lines.size == 1 + 1096 + 1
+    expect lines[0].starts_with("station,date,status,east_observed_mm,east_drift_mm,east_sway_mm,")
+    expect lines[410].starts_with("CONZ,2011-02-14,used,")
+    expect lines[411].starts_with("CONZ,2011-02-20,used,")
+    expect lines[796] == "CONZ,2012-03-11,event_day" + ",".repeat(18)
+    expect lines[1097] == "NEW,2013-01-01,too_few_days" + ",".repeat(18)
+
+    // On day 415, these are 33 * 415 / 365.25, the sway, the jump and -80 * log(1 + 5 / 17).
+    east = lines[411].split(',').list()[3..9].map(cell => cell.to_float() else panic("a number"))
+    for at, expected in [-2882.172, 37.495, 0.960, -2900, -20.626, 0] {
+      expect (east[at] - expected).abs() < 0.005
+    }
+  })
+}

@@ -53,7 +53,8 @@ fn steady_motion(analysis: Analysis) -> List<Text> {
     lines.push(row("  {each.season.name} sway (mm)", sway))
   }
 
-  span = days_between(analysis.used[0].date, analysis.used[analysis.used.size - 1].date)
+  (first, last) = (analysis.used[0], analysis.used[analysis.used.size - 1])
+  span = days_between(first.observation.date, last.observation.date)
   if F64(span) < reliable_years * days_per_year {
     lines.push(
       "  Caution: with under {reliable_years} years of record, the speed may not be the long-term one."
