@@ -1,4 +1,5 @@
 // What a fitted model says about a station, in the researcher's terms. Lengths are in millimeters.
+import json { Json }
 import time { Date }
 import ./axes { Vector, each_axis }
 import ./episodes { Episode }
@@ -11,6 +12,8 @@ pub type Finding<T> =
   | kept(T)
   | dropped       // It was fitted, and added too little.
   | unmeasurable  // The record has too few days, or none in the right place, to fit it.
+
+pub Finding<T: Json> is Json { tag = :member("status") }
 
 pub data Sway { amplitude: Vector }
 pub data SeasonFinding { season: Season, sway: Finding<Sway> }

@@ -5,6 +5,7 @@ import system
 import ./analysis { analyze }
 import ./daily_report
 import ./events
+import ./json_report
 import ./positions
 import ./tables { InvalidInput }
 import ./text_report
@@ -16,7 +17,7 @@ data Options {
   format: Format = :text,  // daily is CSV with the parts of each day's position
 }
 
-type Format = text | daily
+type Format = text | json | daily
 
 Options is cli.Cli {
   positions as "POSITIONS", events as "EVENTS", format as "--format"
@@ -53,6 +54,7 @@ fn run(options: Options) {
     analysis = analyze(station, events.at_station(listings, station.name))
     print(match options.format {
       :text => (if at == 0 { "" } else { "\n" }) + text_report.write(analysis)
+      :json => json_report.write(analysis)
       :daily => (if at == 0 { daily_report.header() } else { "" }) + daily_report.write(analysis)
     })
   }

@@ -1,4 +1,5 @@
 // These tests run the real main on a simulated machine.
+import json
 import server/scenarios { CommandResult, run_command, write_file }
 import ./screening { Observation }
 import ./synthetic { mm, record }
@@ -118,5 +119,23 @@ test "the daily format has a row for each day that was supplied, and no others" 
     for at, expected in [-2882.172, 37.495, 0.960, -2900, -20.626, 0] {
       expect (east[at] - expected).abs() < 0.005
     }
+  })
+}
+
+test "the JSON format has a line for each station" with scenarios {
+  with_tool(() => {
+    write_sample()
+    output = run_command("p.csv e.csv --format json").stdout
+    [fitted, unfitted] = output.lines() else panic("there are two stations")
+    conz = json.parse(fitted)
+    expect (conz.at("speed").at("value").at("east").float() - 33).abs() < 0.01
+    combined = conz.at("episodes").item(1)
+    expect combined.at("events").item(1).at("kind").text() == "antenna"
+    expect combined.at("jump").at("status").text() == "kept"
+    expect (combined.at("jump").at("value").at("up").float() + 30).abs() < 0.01
+    expect (combined.at("settling").at("time_constant_days").float() - 17).abs() < 0.01
+    expect conz.at("episodes").item(3).at("jump").at("status").text() == "dropped"
+    expect unfitted.contains(`"excluded":[{"date":"2013-01-01","reason":"too_few_days"}]`)
+    expect not unfitted.contains("speed")
   })
 }
