@@ -23,8 +23,12 @@ const outlier_scatters = 5.0
 const min_days_to_compare = 5
 
 // A stretch has to reach the first distance from the model, and lasts while it's beyond the second.
-const stretch_peak_scatters = 3.0
-const stretch_edge_scatters = 2.0
+// Both are multiples of `usual_distance`.
+const stretch_peak = 3.0
+const stretch_edge = 2.0
+
+// Ordinary noise takes a station up to about this many times its scatter from the model.
+const max_wander_scatters = 2.0
 
 // Days on which the station was away from the model. `peak` is the farthest that it went, smoothed.
 pub data Stretch { first_day: Date, last_day: Date, days_observed: Size, peak: Residual }
@@ -81,7 +85,7 @@ fn spread(days: [Residual], axis: Axis, center: F64) -> F64 {
 
 // Returns the stretches of unexplained motion, in order.
 pub fn stretches(residuals: [Residual]) -> List<Stretch> {
-  usual = scatter(residuals)
+  usual = usual_distance(residuals)
   var found = List<Stretch>()
   for run in runs(residuals, []) {
     smoothed = List.filled_by(run.size, at => Residual {
@@ -89,9 +93,9 @@ pub fn stretches(residuals: [Residual]) -> List<Stretch> {
       offset: median(window_at(run, at)),
     })
 
-    for days in smoothed.chunks_by(day => in_scatters(day.offset, usual) > stretch_edge_scatters) {
-      peak = days.max_by(day => in_scatters(day.offset, usual)) else panic("no chunk is empty")
-      if in_scatters(peak.offset, usual) <= stretch_peak_scatters { continue }
+    for days in smoothed.chunks_by(day => relative_size(day.offset, usual) > stretch_edge) {
+      peak = days.max_by(day => relative_size(day.offset, usual)) else panic("no chunk is empty")
+      if relative_size(peak.offset, usual) <= stretch_peak { continue }
       found.push(Stretch {
         first_day: days[0].date,
         last_day: days[days.size - 1].date,
@@ -102,6 +106,17 @@ pub fn stretches(residuals: [Residual]) -> List<Stretch> {
   }
 
   found
+}
+
+// Returns the residuals' standard deviation, so that flicker noise isn't reported as motion. It's
+// capped, or motion that spoils the whole record would hide itself.
+fn usual_distance(residuals: [Residual]) -> Vector {
+  daily = scatter(residuals)
+  each_axis(axis => {
+    // Half of all standard normal values are within 0.6745 of 0.
+    deviation = spread(residuals, axis, 0) / 0.6745
+    deviation.clamp(daily.along(axis), max_wander_scatters * daily.along(axis))
+  })
 }
 
 // Splits the record at each long gap, and at each event.
@@ -132,8 +147,8 @@ fn median(days: [Residual]) -> Vector {
   each_axis(axis => quantile(days.map(day => day.offset.along(axis)), 0.5))
 }
 
-// Returns the largest of the three components, each in units of its own scatter.
-fn in_scatters(offset: Vector, usual: Vector) -> F64 {
+// Returns the largest of the three components, each in units of its usual size.
+fn relative_size(offset: Vector, usual: Vector) -> F64 {
   sizes = each_axis(axis => offset.along(axis).abs() / usual.along(axis))
   max(sizes.east, max(sizes.north, sizes.up))
 }
