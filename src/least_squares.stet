@@ -29,8 +29,12 @@ pub fn Solution.add(edit self, take column: List<F64>) -> Bool {
   full_length = length(column)
   var weights = List.filled(@basis.size, 0.0)
 
-  // The second pass removes what rounding left after the first.
-  for _ in 0..2 {
+  for at, direction in @basis {
+    weights[at] = remove_part_along(edit column, direction.value)
+  }
+
+  // If nearly all of the column cancelled, rounding is a large part of what's left, so go again.
+  if length(column) < 0.01 * full_length {
     for at, direction in @basis {
       weights[at] += remove_part_along(edit column, direction.value)
     }

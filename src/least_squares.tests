@@ -33,6 +33,12 @@ test "millimeters survive beside a jump of kilometers" {
   expect (fit.misfit() - 4).abs() < 1e-4
 }
 
+test "nearly parallel columns are told apart" {
+  columns = List.filled_by(8, power => List.filled_by(50, at => (F64(at) / 50).powi(power)))
+  fit = solved(columns, List.filled_by(50, at => columns.sum(column => column[at])))
+  expect every at in 0..8 { is_close(fit.coefficient(at), 1) }
+}
+
 // These two conditions define the least-squares answer.
 test "the residual is what the coefficients leave, and no column can reduce it" (seed: u16) {
   all = random_columns(seed, 7)
