@@ -29,6 +29,14 @@ pub data EpisodeFinding {
   settling: Finding<Settling>?,  // It's none if the episode has no earthquake.
 }
 
+pub spec fn EpisodeFinding.settles_only_after_earthquake(self) -> Bool {
+  if @settling is some(:kept(curve)) {
+    curve.earthquake.kind is :earthquake and @events.has(curve.earthquake)
+  } else {
+    true
+  }
+}
+
 // An observation, and the model's parts on its day.
 pub data FittedDay {
   observation: Observation,
@@ -49,6 +57,9 @@ pub fn FittedDay.residual(self) -> Vector {
 }
 
 pub fn separate(model: Model, observations: [Observation]) -> List<FittedDay> {
+  claim result.size == observations.size
+  claim every at, day in result { identical(day.observation, observations[at]) }
+
   days = observations.map(each => day_number(each.date))
   drift = model.motion(days, term => term is :drift(_))
   sway = model.motion(days, term => term is :sway(_))
@@ -93,6 +104,8 @@ pub fn Outcomes.season(self, season: Season) -> SeasonFinding {
 }
 
 pub fn Outcomes.episode(self, episode: Episode, observed: [Date]) -> EpisodeFinding {
+  claim result.events == episode.events and result.settles_only_after_earthquake()
+
   settling = @find(
     term => episode.is_settling(term),
     fitted => {

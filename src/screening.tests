@@ -10,9 +10,9 @@ test "damaged days and the days of events are excluded" {
   ]
 
   event = each(earthquake("2010-01-03"), antenna("2010-01-03"))
-  verdicts = days.map(day => screen(day, [event]))
-  expect observations(verdicts) == [Observation { date: date("2010-01-04"), position }]
-  expect exclusions(verdicts) == [
+  (used, excluded) = split(days.map(day => screen(day, [event])))
+  expect used == [Observation { date: date("2010-01-04"), position }]
+  expect excluded == [
     Exclusion { date: date("2010-01-01"), reason: :unreadable },
     Exclusion { date: date("2010-01-02"), reason: :conflicting },
     Exclusion { date: date("2010-01-03"), reason: :event_day },
