@@ -1,4 +1,8 @@
 import ./axes { Axis, Vector }
+import ./daily_report
+import ./positions { Reading }
+import ./terms { day_number }
+import ./text_report
 import ./synthetic { antenna_on, day, earthquake_on, is_within, mm, record, station }
 
 // Returns true if the truth is within four standard errors, none of which is above `max_error`.
@@ -106,4 +110,57 @@ test "a jump that the events file lacks is where a stretch peaks" {
   // It does bias the speed, and the error has to show that.
   expect found.speed is some(speed) and speed.agrees(mm(0, 0, 0), 15)
   expect found.seasons.all(each => each.sway is :dropped)
+}
+
+// A day of an awkward record: how long after the last it comes, and what happens on it.
+table Gap | days: Int {
+  next    | 1
+  again   | 1
+  week    | 7
+  season  | 100
+  century | 36_525
+}
+
+table Move | size: F64 {
+  still    | 0
+  small    | 0.3
+  back     | -7
+  large    | 3000
+  absurd   | 1e9
+}
+
+type Happening = nothing | quiet | calm | earthquake | antenna | earthquake_in_gap | blank
+
+test "any record is analyzed, and every number that's reported is finite" (
+  steps: [(Gap, Move, Happening); 40],
+) {
+  var days = List<Day>(), events = List<Event>(), number = 0, east = 0.0
+  for (gap, move, happening) in steps {
+    if happening is :earthquake_in_gap { events.push(earthquake_on(number + gap.days / 2)) }
+    number += gap.days
+    east += move.size
+    if happening is :earthquake { events.push(earthquake_on(number)) }
+    if happening is :antenna { events.push(antenna_on(number)) }
+    reading: Reading = if happening is :blank {
+      :unreadable
+    } else {
+      :position(mm(east, move.size, 5))
+    }
+
+    days.push(Day { date: day(number), reading })
+  }
+
+  awkward = Station { name: "A", days }
+  found = analyze(awkward, events)
+  report = text_report.write(found) + daily_report.write(found)
+  expect not report.contains("NaN") and not report.contains("Infinity")
+
+  // The days that the model was fitted to are exactly those that are reported as used.
+  fitted_days = fit_and_judge(days, events).0.map(fit => copy fit.model.days.value) else []
+  expect fitted_days == found.used.map(each => day_number(each.observation.date))
+
+  // Excluding outliers never combines two events.
+  usable = screening.split(days.map(each => screening.screen(each, events))).0
+  expect found.speed is none
+    or found.episodes.size == gather(events, usable.map(each => each.date)).size
 }

@@ -71,3 +71,34 @@ test "in a gap with several events, the curve starts at the earthquake that fits
   expect names(chosen(observations[..400] + observations[441..], events))
     == ["jump 405", "settling 440"]
 }
+
+// Each rival is fitted from nothing, without the shortcuts that the search takes.
+test "no model with one jump or sway more or less is better" (sizes: [i8; 5], seed: u16) {
+  size = sizes[..].map(each => mm(F64(each) / 64, 0, 0))
+  observations = record(
+    400,
+    [
+      :jump(100, size[0]),
+      :jump(110, size[1]),
+      :jump(300, size[2]),
+      :annual(size[3]),
+      :semiannual(size[4]),
+    ],
+    seed: seed,
+  )
+
+  model = chosen(observations, [antenna_on(100), antenna_on(110), antenna_on(300)])
+  kept = model.terms[1..]
+  all: List<Term> = [
+    :jump(day(100)),
+    :jump(day(110)),
+    :jump(day(300)),
+    :sway(:annual),
+    :sway(:semiannual),
+  ]
+  for term in all {
+    terms = all.filter(each => kept.has(each) != (each == term))
+    rival = Model(observations, white).adding_all(terms) else panic("the terms are independent")
+    expect not rival.is_better_than(model)
+  }
+}
