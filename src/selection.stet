@@ -18,6 +18,8 @@ pub fn choose(drift_only: Model, episodes: [Episode], observed: [Date]) -> Model
     if term is not :settling(_) and model.adding(term) is some(larger) { model = larger }
   }
 
+  // Most of them usually go, which makes each later trial much cheaper.
+  model = pruned(model)
   loop {
     while best_addition(model, candidates.remaining(all, model.terms, episodes)) is some(larger)
         and larger.is_better_than(model) {
