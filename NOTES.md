@@ -17,3 +17,27 @@
 4. Every day that I supplied is either used in the fit or listed as excluded, with the reason.
 5. A term is reported only if my record supports it, and one that it clearly supports isn't dropped.
 6. The speeds and jumps are the station's real ones, within about the uncertainty that's printed.
+   (README.md names the exception: settling that's too slow and small to tell from drift.)
+
+## Other rules
+- A date with a blank, unreadable or absurd (over 1e11 mm) coordinate is excluded, and so is one whose
+  rows differ. Identical rows count once. A row with no valid date or station stops the run.
+- All days weigh the same. Columns of formal errors are ignored.
+- Events of a station that has no positions get a warning. An event that's listed twice is shown twice,
+  in one group.
+- A station with under 10 usable days isn't fitted. All its days are listed as excluded, so its events
+  are shown as one group that can't be measured.
+- Sways are tried only if the used days span 365 days. Under 2.5 years, the speed gets a caution.
+- Events before the first used day, or after the last, are listed as a group with no jump.
+- Settling is tried if 10 used days follow the earthquake. An earthquake before the record can settle,
+  unless it's further from the record's start than the record is long.
+- A group has at most one settling curve, from whichever of its earthquakes fits best. It's kept or
+  dropped apart from the jump. Its time constant is from 1 to 1,826 days, and the axes share it.
+- A jump is the step at the event itself. Settling during a gap counts as settling.
+- Scatter is the usual day-to-day noise, and at least 0.5 mm. Errors assume noise of at least 0.1 mm.
+- An outlier is over 5 scatters from the median of the 11 days around it, and over 5 times those days'
+  own median deviation. Days aren't compared across an event or a gap of over 30 days. A run of under
+  5 days keeps them all, and so does one in which half would go.
+- A stretch is where the residuals' 11-day median is over 2 times their usual size, and somewhere over
+  3 times. The usual size is their standard deviation, taken from the median, and held between 1 and 2
+  scatters. A stretch ends at a gap of over 30 days, and its days stay in the fit.

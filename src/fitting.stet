@@ -25,8 +25,7 @@ const first_noise = Noise { flicker: 0.25, walk: 0 }
 // The noise only changes if that lowers its score by this much, so that the rounds come to rest.
 const min_noise_gain = 1.0
 
-// The choices nearly always agree by the third round. If they go on alternating, the last one
-// stands.
+// If the choices are still changing after this many rounds, the last model stands.
 const max_rounds = 6
 
 // The model is fitted to all the usable days apart from `outliers`.

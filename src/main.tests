@@ -98,6 +98,7 @@ test "a stretch of unexplained motion is printed with its dates" with scenarios 
     write_file("p.csv", header + rows(record(300, [:shift(140, 159, mm(0, 9, 0))], noise: 0)))
     report = run_command("p.csv e.csv").stdout
     expect report.contains("Unexplained motion\n  2010-05-21 to 2010-06-09, 20 days observed\n")
+    expect report.contains("Caution: under 2.5 years is too short")
     expect report.contains("Caution: the unexplained motion below may bias the speed")
   })
 }

@@ -15,9 +15,10 @@ const value_width = 10
 const error_width = 9
 
 pub fn write(analysis: Analysis) -> Text {
+  (used, excluded) = (analysis.used.size, analysis.excluded.size)
   var lines: List<Text> = [
     "Station {analysis.station}, {analysis.first_day} to {analysis.last_day}",
-    "Days: {analysis.used.size} used, {analysis.excluded.size} excluded, {analysis.missing_days()} missing",
+    "Days: {used} used, {excluded} excluded, {analysis.missing_days()} missing",
     "",
   ]
 
@@ -57,7 +58,7 @@ fn steady_motion(analysis: Analysis) -> List<Text> {
   span = days_between(first.observation.date, last.observation.date)
   if F64(span) < reliable_years * days_per_year {
     lines.push(
-      "  Caution: with under {reliable_years} years of record, the speed may not be the long-term one."
+      "  Caution: under {reliable_years} years is too short for a reliable long-term speed."
     )
   }
 
@@ -93,8 +94,9 @@ fn episode_lines(episode: EpisodeFinding) -> List<Text> {
 }
 
 fn stretch_lines(stretch: Stretch) -> List<Text> {
+  days = stretch.days_observed.with_noun("day", "days")
   [
-    "{stretch.first_day} to {stretch.last_day}, {stretch.days_observed.with_noun("day", "days")} observed",
+    "{stretch.first_day} to {stretch.last_day}, {days} observed",
     detail_row("peak on {stretch.peak.date} (mm)", vector_columns(stretch.peak.offset)),
   ]
 }
@@ -129,4 +131,4 @@ fn estimate_columns(estimate: Estimate) -> Text {
 }
 
 // Rounding first keeps a tiny negative number from printing as -0.00.
-pub fn number(millimeters: F64) -> Text { millimeters.round_to(2).to_fixed(2) }
+fn number(millimeters: F64) -> Text { millimeters.round_to(2).to_fixed(2) }

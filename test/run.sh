@@ -23,6 +23,18 @@ printf 'station,date,kind\n' > events.csv
 expect_exit 0 "$PROGRAM" positions.csv events.csv
 expect_text out '2010-01-01  the station has too few days to fit'
 
+expect_exit 3 sh -c '"$PROGRAM" positions.csv events.csv > /dev/full'
+expect_text err 'the output is incomplete'
+
+example=$(dirname "$0")/../example
+expect_exit 0 "$PROGRAM" "$example/positions.csv" "$example/events.csv"
+expect_text out '2010-02-27 earthquake + 2010-03-04 antenna change'
+expect_text out '2009-03-20 to 2009-04-18, 30 days observed'
+expect_text out '2008-11-17  it is an outlier'
+
+expect_exit 1 "$PROGRAM" events.csv positions.csv
+expect_text err "there's no column named east_mm"
+
 expect_exit 2 "$PROGRAM" missing events.csv
 expect_text err 'no such file or folder'
 
