@@ -36,6 +36,8 @@ pub fn gather(events: [Event], observed: [Date]) -> List<Episode> {
   }
 
   episodes = gather_by_count(events, observed)
+
+  // Counting is enough: an observation parts two events just when more come before the later one.
   prove every a in events {
     every b in events {
       is_observed_between(observed, a, b) == (count_before(observed, a) < count_before(observed, b))
