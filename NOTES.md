@@ -36,8 +36,11 @@
 - A jump is the step at the event itself. Settling during a gap counts as settling.
 - Scatter is the usual day-to-day noise, and at least 0.5 mm. Errors assume noise of at least 0.1 mm.
 - An outlier is over 5 scatters from the median of the 11 days around it, and over 5 times those days'
-  own median deviation. Days aren't compared across an event or a gap of over 30 days. A run of under
-  5 days keeps them all, and so does one in which half would go.
+  own median deviation. Days are never compared across an event. Under 5 days between two events all
+  stay, and so do those of which half would go.
+- Events and gaps of over 30 days split a record into runs. A day in a run of under 5 is isolated, and
+  only such a day is compared across a gap. It's an outlier only if, as well, the best model that
+  includes it is as much worse as a miss of 5 standard errors would make it.
 - A stretch is where the residuals' 11-day median is over 2 times their usual size, and somewhere over
   3 times. The usual size is their standard deviation, taken from the median, and held between 1 and 2
   scatters. A stretch ends at a gap of over 30 days, and its days stay in the fit.

@@ -82,6 +82,43 @@ test "wild days are listed, and don't disturb the fit" {
   expect found.episodes[0].jump is :kept(jump) and jump.agrees(mm(10, 0, 0), 0.3)
 }
 
+test "a wild day that stands alone is listed, and doesn't disturb the fit" {
+  (lone, resumed) = each((0, 50), (950, 1000), (1999, 2000))
+  all = record(2000, [
+    :speed(mm(30, 0, 0)),
+    :annual(mm(1.5, 0, 0)),
+    :shift(lone, lone, mm(each(20.0, 500.0, 1e10), 0, 0)),
+  ])
+
+  found = analyze(station(all[..max(lone - 50, 0)] + [all[lone]] + all[resumed..]), [])
+  expect found.excluded == [Exclusion { date: day(lone), reason: :outlier }]
+  expect found.speed is some(speed) and speed.agrees(mm(30, 0, 0), 0.2)
+  expect found.seasons[0].sway is :kept(sway) and is_within(sway.amplitude, mm(1.5, 0, 0), 0.2)
+}
+
+test "a wild day is found in a record where every day stands alone" {
+  wild = each(0, 1750, 3465)
+  all = record(3500, [:speed(mm(30, 0, 0)), :shift(wild, wild, mm(0, 500, 0))])
+  found = analyze(station(List.filled_by(100, visit => all[35 * visit])), [])
+  expect found.excluded == [Exclusion { date: day(wild), reason: :outlier }]
+  expect found.speed is some(speed) and speed.agrees(mm(30, 0, 0), 0.2)
+}
+
+// The later days alone would mistake the sway for a speed, and so miss the first day by far.
+test "a good day from years before the others is used, and fixes the speed" {
+  all = record(2000, [:speed(mm(30, 0, 0)), :annual(mm(2, 2, 6))])
+  found = analyze(station(all[..1] + all[1800..]), [])
+  expect found.excluded.is_empty()
+  expect found.speed is some(speed) and speed.agrees(mm(30, 0, 0), 0.5)
+}
+
+test "a good day between an earthquake and a long outage is used, and fixes the jump" {
+  all = record(2000, [:jump(800, mm(-2000, 0, 0)), :settling(800, 3, mm(-60, 0, 0))])
+  found = analyze(station(all[..800] + [all[801]] + all[1000..]), [earthquake_on(800)])
+  expect found.excluded.is_empty()
+  expect found.episodes[0].jump is :kept(jump) and jump.agrees(mm(-2000, 0, 0), 2)
+}
+
 test "the quick first days of settling aren't outliers" {
   observations = record(1000, [:settling(500, each(1.0, 4.0, 30.0), mm(-300, 50, 0))])
   expect analyze(station(observations), [earthquake_on(500)]).excluded

@@ -1,12 +1,12 @@
 // Chooses a record's terms, its noise and its outliers. Each depends on the others, so they take
 // turns.
 import time { Date }
-import ./axes { each_axis }
+import ./axes { Axes, each_axis }
 import ./episodes { gather }
 import ./events { Event }
 import ./model { Model }
 import ./noise { Filter, Noise }
-import ./residuals { Residual, outliers }
+import ./residuals { Residual, isolated_days, outliers }
 import ./screening { Observation }
 import ./selection { choose }
 import ./series { Series }
@@ -28,35 +28,70 @@ const min_noise_gain = 1.0
 // If the choices are still changing after this many rounds, the last model stands.
 const max_rounds = 6
 
+// An isolated day is an outlier only if it raises the best score by this much more than an ordinary
+// day would. That's the cost of a day that's 5 standard errors from its prediction.
+const max_surprise = 25.0
+
 // The model is fitted to all the usable days apart from `outliers`.
-pub data Fit { model: Model, outliers: Set<Date> }
+pub data Fit { model: Model, noise: Axes<Noise>, outliers: Set<Date> }
 
 pub fn fit(usable: [Observation], events: [Event]) -> Fit {
   require usable.size >= min_days
 
+  // A model that was fitted without an isolated day may just be a poor guide to it, as it is years
+  // before the other days or right after an earthquake. Those are the days that have most to tell,
+  // so each one that looks stray gets a trial.
+  isolated = isolated_days(raw_positions(usable), events)
+  var trusted = Set<Date>()
+  loop {
+    fitted = fit_in_rounds(usable, events, trusted)
+    cleared = fitted.outliers.intersection(isolated)
+      .filter(date => { can_be_explained(date, fitted, usable, events) })
+
+    if cleared.is_empty() { return fitted }
+    trusted.add_all(cleared)
+  }
+}
+
+// Returns true if some model has room for this outlier, under the noise that the other days show.
+fn can_be_explained(outlier: Date, fit: Fit, usable: [Observation], events: [Event]) -> Bool {
+  days = usable.filter(each => each.date == outlier or not fit.outliers.has(each.date))
+  rise = best_model(days, fit.noise, events).score() - fit.model.score()
+  rise - fit.model.score_per_day() <= max_surprise
+}
+
+// No day in `trusted` becomes an outlier.
+fn fit_in_rounds(usable: [Observation], events: [Event], trusted: Set<Date>) -> Fit {
   // The first look is at the raw positions, so that a wild one can't distort the first model.
-  var strays =
-    outliers(usable.map(each => Residual { date: each.date, offset: each.position }), events)
+  var strays = outliers(raw_positions(usable), events).difference(trusted)
   var noise = each_axis(_ => first_noise), round = 1
   loop {
     used = usable.filter(each => not strays.has(each.date))
-    observed = used.map(each => each.date)
-    model = choose(Model(used, noise), gather(events, observed), observed)
+    model = best_model(used, noise, events)
 
     // Every day is judged again, so one that only looked stray, as in quick settling, comes back.
-    next_strays = outliers(residuals_of(model, usable), events)
+    next_strays = outliers(residuals_of(model, usable), events).difference(trusted)
     next_noise = each_axis(axis => {
       likelier_noise(noise.along(axis), model, used.map(each => each.position.along(axis)))
     })
 
     if (next_noise == noise and next_strays == strays) or round == max_rounds {
-      return Fit { model, outliers: strays }
+      return Fit { model, noise, outliers: strays }
     }
 
     strays = next_strays
     noise = next_noise
     round += 1
   }
+}
+
+fn best_model(used: [Observation], noise: Axes<Noise>, events: [Event]) -> Model {
+  observed = used.map(each => each.date)
+  choose(Model(used, noise), gather(events, observed), observed)
+}
+
+fn raw_positions(observations: [Observation]) -> List<Residual> {
+  observations.map(each => Residual { date: each.date, offset: each.position })
 }
 
 pub fn residuals_of(model: Model, observations: [Observation]) -> List<Residual> {

@@ -116,6 +116,11 @@ pub fn Model.score(self) -> F64 {
   @series.sum(each => each.deviance(each.solution.misfit())) + @total_price(@terms)
 }
 
+// Returns how much one more ordinary day would add to the score.
+pub fn Model.score_per_day(self) -> F64 {
+  @series.sum(each => each.deviance(each.solution.misfit())) / F64(@days.value.size)
+}
+
 // A smaller difference than this may be only rounding, which a search could chase forever.
 pub fn Model.is_better_than(self, other: Model) -> Bool { @score() < other.score() - 0.01 }
 

@@ -12,8 +12,11 @@ pub data Residual { date: Date, offset: Vector }
 // over half of them is motion, and a shorter one is outliers.
 const window = 11
 
-// Days on two sides of a longer gap aren't compared.
+// A longer gap ends a run of days, and so does an event.
 const max_gap_days = 30
+
+// The days of a shorter run are isolated, and have to be compared with days across a gap.
+const min_run_days = 5
 
 // No real station repeats its daily position better than this many millimeters. Without a floor,
 // rounding alone would put outliers in a very smooth record.
@@ -54,19 +57,38 @@ pub fn scatter(residuals: [Residual]) -> Vector {
 pub fn outliers(residuals: [Residual], events: [Event]) -> Set<Date> {
   usual = scatter(residuals)
   var found = Set<Date>()
-  for run in runs(residuals, events) {
-    if run.size < min_days_to_compare { continue }
-
-    var strays = List<Date>()
-    for at, day in run {
-      if is_stray(day, window_at(run, at), usual) { strays.push(day.date) }
-    }
+  for period in periods(residuals, events) {
+    if period.size < min_days_to_compare { continue }
 
     // If half of the days disagree, there's no telling which are right.
-    if 2 * strays.size < run.size { found.extend(strays) }
+    strays = strays_in(period, usual)
+    if 2 * strays.size < period.size { found.extend(strays) }
   }
 
   found
+}
+
+// Returns the days that have too few close neighbors for `outliers` to be sure about them.
+pub fn isolated_days(residuals: [Residual], events: [Event]) -> Set<Date> {
+  short_runs =
+    periods(residuals, events).flat_map(period => runs(period)).filter(run => is_isolated(run))
+  Set.of(short_runs.flat_map(run => run.map(day => day.date)))
+}
+
+fn is_isolated(run: [Residual]) -> Bool { run.size < min_run_days }
+
+fn strays_in(period: [Residual], usual: Vector) -> List<Date> {
+  var strays = List<Date>(), start = 0
+  for run in runs(period) {
+    for at, day in run {
+      nearby = if is_isolated(run) { window_at(period, start + at) } else { window_at(run, at) }
+      if is_stray(day, nearby, usual) { strays.push(day.date) }
+    }
+
+    start += run.size
+  }
+
+  strays
 }
 
 // Where the station moves quickly, the days around spread out, and the limit rises with them.
@@ -87,7 +109,7 @@ fn spread(days: [Residual], axis: Axis, center: F64) -> F64 {
 pub fn stretches(residuals: [Residual]) -> List<Stretch> {
   usual = usual_distance(residuals)
   var found = List<Stretch>()
-  for run in runs(residuals, []) {
+  for run in runs(residuals) {
     smoothed = List.filled_by(run.size, at => Residual {
       date: run[at].date,
       offset: median(window_at(run, at)),
@@ -119,22 +141,26 @@ fn usual_distance(residuals: [Residual]) -> Vector {
   })
 }
 
-// Splits the record at each long gap, and at each event.
-fn runs(residuals: [Residual], events: [Event]) -> List<[Residual]> {
+// Splits the record at each event.
+fn periods(residuals: [Residual], events: [Event]) -> List<[Residual]> {
+  split(residuals, (before, after) => events.any(event => before < event.date <= after))
+}
+
+// Splits the days at each long gap.
+fn runs(days: [Residual]) -> List<[Residual]> {
+  split(days, (before, after) => days_between(before, after) - 1 > max_gap_days)
+}
+
+fn split(days: [Residual], is_break: fn(Date, Date) -> Bool) -> List<[Residual]> {
   var found = List<[Residual]>(), start = 0
-  for end in 1..=residuals.size {
-    if end == residuals.size or is_break(residuals[end - 1].date, residuals[end].date, events) {
-      found.push(residuals[start..end])
+  for end in 1..=days.size {
+    if end == days.size or is_break(days[end - 1].date, days[end].date) {
+      found.push(days[start..end])
       start = end
     }
   }
 
   found
-}
-
-fn is_break(before: Date, after: Date, events: [Event]) -> Bool {
-  days_between(before, after) - 1 > max_gap_days
-    or events.any(event => before < event.date <= after)
 }
 
 // Near an end of the run, the window slides inward and keeps its size.

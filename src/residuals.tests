@@ -26,13 +26,22 @@ test "quick motion at the start of a run isn't outliers" {
   expect outliers(residuals, [antenna_on(50)]).is_empty()
 }
 
-test "a few days between two events, or after a long gap, are left alone" {
+test "a few days after an event are left alone" {
   residuals = leftover(100, [:shift(97, 99, mm(50, 0, 0))])
   expect outliers(residuals, [antenna_on(97)]).is_empty()
-  expect outliers(residuals[..60] + residuals[97..], []).is_empty()
 }
 
-test "a run in which half of the days disagree keeps them all" {
+test "up to four days after a long gap are compared across it, and five stand by themselves" {
+  residuals = leftover(100, [:shift(95, 99, mm(50, 0, 0))])
+  last_four = Set.of([day(96), day(97), day(98), day(99)])
+  expect outliers(residuals[..60] + residuals[96..], []) == last_four
+  expect isolated_days(residuals[..60] + residuals[96..], []) == last_four
+  expect outliers(residuals[..60] + residuals[96..], [antenna_on(80)]).is_empty()
+  expect outliers(residuals[..60] + residuals[95..], []).is_empty()
+  expect isolated_days(residuals[..60] + residuals[95..], []).is_empty()
+}
+
+test "if half of the days after an event disagree, they all stay" {
   residuals = leftover(100, [
     :shift(94, 94, mm(50, 0, 0)),
     :shift(95, 95, mm(0, 50, 0)),
