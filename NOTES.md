@@ -36,8 +36,8 @@
 - A jump is the step at the event itself. Settling during a gap counts as settling.
 - Scatter is the usual day-to-day noise, and at least 0.5 mm. Errors assume noise of at least 0.1 mm.
 - An outlier is over 5 scatters from the median of the 11 days around it, and over 5 times those days'
-  own median deviation. Days are never compared across an event. Under 5 days between two events all
-  stay, and so do those of which half would go.
+  own median deviation. Days are never compared across an event. If half of the days between two
+  events would go, they all stay, so it takes 3 days there to find an outlier.
 - Events and gaps of over 30 days split a record into runs. A day in a run of under 5 is isolated, and
   only such a day is compared across a gap. It's an outlier only if, as well, the best model that
   includes it is as much worse as a miss of 5 standard errors would make it.

@@ -104,6 +104,27 @@ test "a wild day is found in a record where every day stands alone" {
   expect found.speed is some(speed) and speed.agrees(mm(30, 0, 0), 0.2)
 }
 
+test "a wild day among the few between two events doesn't spoil their jumps" {
+  wild = each(501, 502, 503)
+  observations = record(1000, [
+    :jump(500, mm(-200, 0, 0)),
+    :jump(504, mm(0, 0, 30)),
+    :shift(wild, wild, mm(500, 0, 0)),
+  ])
+
+  found = analyze(station(observations), [earthquake_on(500), antenna_on(504)])
+  expect found.excluded.filter(each => each.reason is :outlier).map(each => each.date)
+    == [day(wild)]
+  expect found.episodes[0].jump is :kept(jump) and jump.agrees(mm(-200, 0, 0), 1)
+  expect found.episodes[1].jump is :kept(jump) and jump.agrees(mm(0, 0, 30), 1)
+}
+
+test "quick settling between close aftershocks isn't outliers" {
+  observations = record(1000, [:settling(500, each(1.0, 4.0), mm(-300, 50, 0))])
+  shocks: List<Event> = [500, 504, 509].map(number => earthquake_on(number))
+  expect analyze(station(observations), shocks).excluded.all(each => each.reason is :event_day)
+}
+
 // The later days alone would mistake the sway for a speed, and so miss the first day by far.
 test "a good day from years before the others is used, and fixes the speed" {
   all = record(2000, [:speed(mm(30, 0, 0)), :annual(mm(2, 2, 6))])

@@ -15,7 +15,7 @@ const window = 11
 // A longer gap ends a run of days, and so does an event.
 const max_gap_days = 30
 
-// The days of a shorter run are isolated, and have to be compared with days across a gap.
+// The days of a shorter run are isolated, and are compared with any days across a gap as well.
 const min_run_days = 5
 
 // No real station repeats its daily position better than this many millimeters. Without a floor,
@@ -23,7 +23,9 @@ const min_run_days = 5
 const min_scatter = 0.5
 
 const outlier_scatters = 5.0
-const min_days_to_compare = 5
+
+// With fewer days between two events, no majority can outvote a wild one.
+const min_days_to_compare = 3
 
 // A stretch has to reach the first distance from the model, and lasts while it's beyond the second.
 // Both are multiples of `usual_distance`.

@@ -31,6 +31,12 @@ test "a few days after an event are left alone" {
   expect outliers(residuals, [antenna_on(97)]).is_empty()
 }
 
+test "three days between two events can outvote one, and two can't" {
+  residuals = leftover(100, [:shift(50, 50, mm(50, 0, 0))])
+  expect outliers(residuals, [antenna_on(50), antenna_on(each(53, 54))]) == Set.of([day(50)])
+  expect outliers(residuals, [antenna_on(50), antenna_on(each(51, 52))]).is_empty()
+}
+
 test "up to four days after a long gap are compared across it, and five stand by themselves" {
   residuals = leftover(100, [:shift(95, 99, mm(50, 0, 0))])
   last_four = Set.of([day(96), day(97), day(98), day(99)])
