@@ -34,6 +34,8 @@
 - A group has at most one settling curve, from whichever of its earthquakes fits best. It's kept or
   dropped apart from the jump. Its time constant is from 1 to 1,826 days, and the axes share it.
 - A jump is the step at the event itself. Settling during a gap counts as settling.
+- Errors are widened until any fit with another time constant that's k standard errors worse, for k
+  from 1 to 5, has its sizes within k errors. It matters most if settling began in a long gap.
 - Scatter is the usual day-to-day noise, and at least 0.5 mm. Errors assume noise of at least 0.1 mm.
 - An outlier is over 5 scatters from the median of the 11 days around it, and over 5 times those days'
   own median deviation. Days are never compared across an event. If half of the days between two

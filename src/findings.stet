@@ -7,6 +7,7 @@ import ./events { Earthquake, Event }
 import ./model { Estimate, FittedTerm, Model }
 import ./screening { Observation }
 import ./terms { Season, Term, day_number }
+import ./uncertainty
 
 pub type Finding<T> =
   | kept(T)
@@ -79,7 +80,7 @@ pub type Outcomes { kept: List<FittedTerm>, dropped: List<Term> }
 
 pub fn Outcomes.of(model: Model, candidates: [Term]) -> Outcomes {
   Outcomes {
-    kept: model.fitted_terms(),
+    kept: uncertainty.estimates(model),
     dropped: candidates.filter(term => model.adding(term) is not none),
   }
 }

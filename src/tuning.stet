@@ -7,8 +7,8 @@ import ./model { Model }
 import ./terms { Column, Curve, Term }
 
 // In days. Daily positions can't resolve a quicker curve, and a slower one is nearly a drift.
-const min_time_constant = 1.0
-const max_time_constant = 1826.0
+pub const min_time_constant = 1.0
+pub const max_time_constant = 1826.0
 
 // Each is tried in turn until a step helps. More damping makes a shorter, safer step.
 const dampings: [F64; 5] = [0.1, 10, 1e3, 1e5, 1e7]

@@ -1,0 +1,71 @@
+// Widens a model's errors where the record leaves a time constant in doubt.
+//
+// The model's own errors take each size to change in step with the time constants. That fails if
+// the first months of settling weren't observed: a far quicker curve may then fit nearly as well,
+// with a very different jump.
+import ./axes { Vector, each_axis }
+import ./model { Estimate, FittedTerm, Model }
+import ./terms { Curve }
+import ./tuning { max_time_constant, min_time_constant }
+
+// The record rules out a time constant that's more standard errors than this from the best.
+const max_distance = 5.0
+
+// The fit with one time constant changed. It has a size for each column of each term, and is worse
+// than the best fit by `distance` standard errors, which is at least 1.
+type Rival { sizes: List<List<Vector>>, distance: F64 }
+
+// Returns the model's terms, with errors so wide that no rival is further off than its distance.
+pub fn estimates(model: Model) -> List<FittedTerm> {
+  rivals = List.filled_by(model.terms.size, at => rivals_of(model, at)).flat_map(each => each)
+  fitted = model.fitted_terms()
+  List.filled_by(fitted.size, at => FittedTerm {
+    term: fitted[at].term,
+    sizes: List.filled_by(fitted[at].sizes.size, column => {
+      var estimate = fitted[at].sizes[column]
+      for rival in rivals {
+        estimate = widened(estimate, rival.sizes[at][column], rival.distance)
+      }
+
+      estimate
+    }),
+  })
+}
+
+fn widened(estimate: Estimate, rival_size: Vector, distance: F64) -> Estimate {
+  error = each_axis(axis => {
+    difference = (rival_size.along(axis) - estimate.value.along(axis)).abs()
+    max(estimate.error.along(axis), difference / distance)
+  })
+
+  Estimate { ..estimate, error }
+}
+
+// Halves the time constant of the term at `at`, and doubles it, for as long as the record allows.
+fn rivals_of(model: Model, at: Int) -> List<Rival> {
+  :settling(curve) = model.terms[at] else return []
+  without = model.removing(at)
+  var rivals = List<Rival>()
+  for factor in [0.5, 2.0] {
+    var time_constant = factor * curve.time_constant
+    while min_time_constant <= time_constant <= max_time_constant {
+      changed = without.adding(:settling(Curve { ..curve, time_constant })) else break
+      distance = max(changed.score() - model.score(), 1).sqrt()
+      if distance > max_distance { break }
+
+      // The changed curve was added last, so its size has to go back to its place.
+      var sizes = all_sizes(changed)
+      sizes.insert(at, sizes.pop() else panic("the curve was added"))
+      rivals.push(Rival { sizes, distance })
+      time_constant *= factor
+    }
+  }
+
+  rivals
+}
+
+fn all_sizes(model: Model) -> List<List<Vector>> {
+  List.filled_by(model.terms.size, at => {
+    List.filled_by(model.terms[at].column_count(), column => model.size(at, column))
+  })
+}

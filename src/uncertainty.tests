@@ -1,0 +1,42 @@
+import ./screening { Observation }
+import ./synthetic { day, earthquake_on, is_within, mm, record, white }
+import ./terms { Term }
+import ./tuning { tune }
+
+// The station is off the air from its earthquake on day 200 until day 400.
+fn with_outage(seed: u64) -> List<Observation> {
+  all = record(900, [:jump(200, mm(-2000, 0, 0)), :settling(200, 5, mm(-5, 0, 0))], seed: seed)
+  all[..200] + all[400..]
+}
+
+fn tuned(observations: [Observation]) -> Model {
+  curve = Curve { earthquake: earthquake_on(200), time_constant: 30 }
+  tune(
+    Model(observations, white).adding_all([:jump(day(200)), :settling(curve)])
+      else panic("the terms are independent")
+  )
+}
+
+// Returns how many of its standard errors the jump is from the truth.
+fn miss(fitted: [FittedTerm]) -> F64 {
+  jump = fitted[1].sizes[0]
+  (jump.value.east + 2000).abs() / jump.error.east
+}
+
+test "a jump whose settling began in a long outage is within its errors" {
+  models = List.filled_by(40, seed => tuned(with_outage(u64(seed))))
+  expect models.all(model => miss(estimates(model)) < 3)
+  expect models.any(model => miss(model.fitted_terms()) > 4)
+}
+
+test "errors stay as they are if the record fixes the time constant" {
+  model = tuned(record(900, [:jump(200, mm(-2000, 0, 0)), :settling(200, 5, mm(-60, 0, 0))]))
+  expect estimates(model) == model.fitted_terms()
+}
+
+test "a term has the same errors wherever it comes in the model" {
+  model = tuned(with_outage(31))
+  jump_last = model.removing(1).adding(Term.jump(day(200))) else panic("it was there before")
+  (first, last) = (estimates(model)[1].sizes[0], estimates(jump_last)[2].sizes[0])
+  expect is_within(first.error, last.error, 1e-6)
+}
