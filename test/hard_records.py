@@ -1,0 +1,174 @@
+#!/usr/bin/env python3
+"""Runs the built program on records that are short, sparse or damaged, or that move in ways that
+the model lacks, and compares it with their true motion.
+
+Usage: hard_records.py [STATIONS], which is the number for each kind of record.
+"""
+import math
+import statistics
+import sys
+
+from made_up import analyze, check_errors, date, misses, rng, vector
+
+STATIONS = int(sys.argv[1]) if sys.argv[1:] else 8
+
+
+def logarithm(days, time_constant):
+    return math.log(1 + days / time_constant)
+
+
+class Station:
+    """`great` and `antenna` are the days of events that move it, and `quiet` of those that don't."""
+
+    def __init__(self, days, wild=(), great=None, antenna=None, quiet=(), settles=None, other=None):
+        self.days, self.wild = list(days), set(wild)
+        self.great, self.quiet = great, quiet
+        self.speed, self.annual, self.phase = vector(30, 15, 3), vector(2, 2, 6), rng.uniform(0, 6)
+        self.events = [(day, "earthquake") for day in quiet]
+        self.jumps = {}
+        if great is not None:
+            self.events.append((great, "earthquake"))
+            self.jumps[great] = vector(2000, 500, 100)
+        if antenna is not None:
+            self.events.append((antenna, "antenna"))
+            self.jumps[antenna] = vector(10, 10, 30)
+
+        time_constant = math.exp(rng.uniform(1, 5.5))
+        self.settling = vector(60, 15, 15)
+        self.settles = settles or (lambda days: logarithm(days, time_constant))
+        self.other, self.other_size = other or (lambda day: 0), vector(1, 1, 3)
+
+    def position(self, day, axis):
+        years = day / 365.25
+        has_settled = self.great is not None and day > self.great
+        return (self.speed[axis] * years
+                + self.annual[axis] * math.cos(math.tau * years + self.phase)
+                + sum(size[axis] for start, size in self.jumps.items() if day >= start)
+                + (self.settling[axis] * self.settles(day - self.great) if has_settled else 0)
+                + self.other_size[axis] * self.other(day)
+                + (500 if day in self.wild and axis == day % 3 else 0))
+
+
+def run(make):
+    stations = [make() for _ in range(STATIONS)]
+    return list(zip(stations, analyze(stations, 1 + max(each.days[-1] for each in stations))))
+
+
+def episode(report, day):
+    [found] = [each for each in report["episodes"] if each["events"][0]["date"] == date(day)]
+    return found
+
+
+def jump_misses(station, report):
+    return [miss for day, size in station.jumps.items()
+            for miss in misses(episode(report, day)["jump"], size)]
+
+
+def east_speed_error(results):
+    return statistics.median(report["speed"]["error"]["east"] for _, report in results)
+
+
+def campaigns():
+    """Three days in a row, once a year."""
+    starts = [365 * year + rng.randrange(300) for year in range(10)]
+    return [start + day for start in starts for day in range(3)]
+
+
+def with_wild(days, count, **details):
+    return Station(days, wild=rng.sample(list(days), count), **details)
+
+
+# The errors have to be honest on these. Huge errors would be honest too, so each kind has a limit
+# for that of its east speed, in mm/year.
+HONEST = [
+    ("a wild first day, alone", 0.5, lambda: Station([0, *range(50, 2000)], wild=[0])),
+    ("four wild last days, alone", 0.5,
+     lambda: Station([*range(1900), *range(1996, 2000)], wild=range(1996, 2000))),
+    ("a wild day alone before an earthquake", 1.2,
+     lambda: Station([*range(700), 790, *range(801, 2000)], wild=[790], great=800)),
+    ("a good day alone after an earthquake", 1.2,
+     lambda: Station([*range(800), 801, *range(1000, 2000)], great=800)),
+    ("a good day alone, years before a short record", 1, lambda: Station([0, *range(1800, 2000)])),
+    ("a wild day among three between events", 1.2,
+     lambda: Station(range(2000), wild=[rng.randrange(801, 804)], great=800, antenna=804)),
+    ("one day in 20 is wild", 0.5, lambda: with_wild(range(2000), 100, antenna=800)),
+    ("weekly", 0.8, lambda: with_wild(range(0, 3000, 7), 3, great=1200, quiet=[500])),
+    ("monthly", 0.8, lambda: with_wild(range(0, 3600, 35), 2, great=1200, quiet=[500])),
+    ("yearly campaigns", 0.5, lambda: with_wild(campaigns(), 1)),
+    ("summers only", 0.5,
+     lambda: Station([day for day in range(2000) if day % 365 < 90], antenna=1130, quiet=[400])),
+    ("most days missing", 1.2,
+     lambda: Station(sorted(rng.sample(range(2000), 700)), great=800, antenna=1300, quiet=[400])),
+    ("an earthquake in a long outage", 1.5,
+     lambda: Station([*range(700), *range(1000, 2000)], great=800, quiet=[400])),
+    ("just over a year", 2.5, lambda: Station(range(400), quiet=[200])),
+    ("two years", 4, lambda: Station(range(730), great=300, antenna=550, quiet=[150])),
+    ("a sway that changes from year to year, and so counts as noise", 1.2,
+     lambda: Station(range(2000), antenna=800,
+                     other=lambda day: math.sin(day / 300) * math.sin(math.tau * day / 365.25))),
+]
+
+speeds, jumps = [], []
+absent_terms, false_outliers, all_days = [], 0, 0
+for name, max_error, make in HONEST:
+    results = run(make)
+    print(f"{name}: the east speed's error is {east_speed_error(results):.2f} mm/year")
+    assert east_speed_error(results) < max_error
+    for station, report in results:
+        excluded = {each["date"]: each["reason"] for each in report["excluded"]}
+        wild = {date(day) for day in station.wild - set(station.jumps)}
+        outliers = {day for day, reason in excluded.items() if reason == "outlier"}
+        assert report["days_used"] + len(excluded) == len(station.days)
+        assert wild <= outliers, name
+        false_outliers += len(outliers - wild)
+        all_days += len(station.days)
+
+        assert all(episode(report, day)["jump"]["status"] == "kept" for day in station.jumps), name
+        if station.great is not None:
+            assert episode(report, station.great)["settling"]["status"] == "kept", name
+        absent_terms += [episode(report, day)[term]["status"]
+                         for day in station.quiet for term in ["jump", "settling"]]
+        speeds += misses(report["speed"], station.speed)
+        jumps += jump_misses(station, report)
+
+print(f"{absent_terms.count('kept')} of {len(absent_terms)} absent terms were kept")
+print(f"of {all_days} days, {false_outliers} good ones were excluded")
+check_errors("speeds", speeds)
+check_errors("jumps", jumps)
+assert absent_terms.count("kept") <= 0.02 * len(absent_terms)
+assert false_outliers <= 0.001 * all_days
+
+
+def quick_and_slow():
+    quick, slow = rng.uniform(1, 8), rng.uniform(100, 500)
+    return lambda days: logarithm(days, quick) + logarithm(days, slow)
+
+
+def exponential():
+    time_constant = rng.uniform(20, 300)
+    return lambda days: 2 * (1 - math.exp(-days / time_constant))
+
+
+# The model can't fit these, and README.md says that their errors may be too small. The report has
+# to show unexplained motion, which is what brings its caution.
+MISSHAPEN = [
+    ("settling with a quick part and a slow part",
+     lambda: Station(range(3650), great=1200, settles=quick_and_slow())),
+    ("exponential settling", lambda: Station(range(2000), great=800, settles=exponential())),
+    ("an unlisted jump in an outage",
+     lambda: Station([*range(850), *range(950, 2000)], other=lambda day: 100 * (day > 900))),
+    ("slow slip",
+     lambda: Station(range(2000), other=lambda day: 20 * min(max((day - 900) / 60, 0), 1))),
+    ("five wild first days, alone", lambda: Station([*range(5), *range(50, 2000)],
+                                                   other=lambda day: 500 * (day < 5))),
+]
+
+for name, make in MISSHAPEN:
+    results = run(make)
+    speeds_out = sum(max(map(abs, misses(report["speed"], station.speed))) > 4
+                     for station, report in results)
+    jumps_out = sum(any(abs(miss) > 4 for miss in jump_misses(*result)) for result in results)
+    cautioned = sum(bool(report["unexplained"]) for _, report in results)
+    print(f"{name}: of {STATIONS} stations, {cautioned} have a caution, and {speeds_out} speeds "
+          f"and {jumps_out} jumps are over 4 errors out")
+    assert cautioned == STATIONS

@@ -1,0 +1,76 @@
+"""What the scripts share to make up stations, and to run the built program on them.
+
+The noise is real 1/f noise, from a spectrum, and not the approximation that the program uses.
+"""
+import cmath
+import datetime
+import json
+import math
+import os
+import random
+import subprocess
+
+AXES = ["east", "north", "up"]
+WHITE_NOISE = [1.0, 1.0, 3.0]
+FIRST_DAY = datetime.date(1996, 1, 1)
+rng = random.Random(2010)
+
+
+def date(day):
+    return str(FIRST_DAY + datetime.timedelta(day))
+
+
+def fourier(values):
+    if len(values) == 1:
+        return values
+    even, odd = fourier(values[::2]), fourier(values[1::2])
+    odd = [cmath.exp(-1j * math.tau * k / len(values)) * value for k, value in enumerate(odd)]
+    return [a + b for a, b in zip(even, odd)] + [a - b for a, b in zip(even, odd)]
+
+
+def noise(white, day_count):
+    """White noise, and flicker noise of about 1.5 times its size."""
+    size = 1 << day_count.bit_length()
+    spectrum = [complex(rng.gauss(0, 1), rng.gauss(0, 1)) / math.sqrt(k) if 0 < k < size / 2 else 0
+                for k in range(size)]
+    return [white * (rng.gauss(0, 1) + 0.5 * value.real) for value in fourier(spectrum)[:day_count]]
+
+
+def vector(*sizes):
+    return [rng.choice([-1, 1]) * rng.uniform(0.5, 1.5) * size for size in sizes]
+
+
+def rows(name, station, day_count):
+    errors = [noise(white, day_count) for white in WHITE_NOISE]
+    for day in station.days:
+        cells = [f"{station.position(day, axis) + errors[axis][day]:.2f}" for axis in range(3)]
+        yield ",".join([name, date(day)] + cells) + "\n"
+
+
+def analyze(stations, day_count):
+    """Returns the JSON report of each station, which has days, events and position(day, axis)."""
+    names = [f"S{number:03}" for number in range(len(stations))]
+    with open("positions.csv", "w") as positions, open("events.csv", "w") as events:
+        positions.write("station,date,east_mm,north_mm,up_mm\n")
+        events.write("station,date,kind\n")
+        for name, station in zip(names, stations):
+            positions.writelines(rows(name, station, day_count))
+            events.writelines(f"{name},{date(day)},{kind}\n" for day, kind in station.events)
+
+    command = [os.environ["PROGRAM"], "positions.csv", "events.csv", "--format", "json"]
+    reports = [json.loads(line) for line in subprocess.check_output(command).splitlines()]
+    assert [report["station"] for report in reports] == names
+    return reports
+
+
+def misses(estimate, truth):
+    """How far each axis is from the truth, in its own standard errors."""
+    return [(estimate["value"][axis] - true) / estimate["error"][axis]
+            for axis, true in zip(AXES, truth)]
+
+
+def check_errors(name, found):
+    typical = math.sqrt(sum(miss * miss for miss in found) / len(found))
+    worst = max(map(abs, found))
+    print(f"{name}: typically {typical:.2f} standard errors off, and at worst {worst:.2f}")
+    assert 0.6 < typical < 1.4 and worst < 4.5
