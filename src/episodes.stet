@@ -10,7 +10,7 @@ pub data Episode {
   events: List<Event>,
 }
 
-spec fn is_observed_between(observed: [Date], earlier: Event, later: Event) -> Bool {
+pub spec fn is_observed_between(observed: [Date], earlier: Event, later: Event) -> Bool {
   any date in observed { earlier.date <= date and date < later.date }
 }
 

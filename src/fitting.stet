@@ -6,6 +6,7 @@ import ./episodes { gather }
 import ./events { Event }
 import ./model { Model }
 import ./noise { Filter, Noise }
+import ./periods { spares_enough }
 import ./residuals { Residual, isolated_days, outliers }
 import ./screening { Observation }
 import ./selection { choose }
@@ -37,6 +38,7 @@ pub data Fit { model: Model, noise: Axes<Noise>, outliers: Set<Date> }
 
 pub fn fit(usable: [Observation], events: [Event]) -> Fit {
   require usable.size >= min_days
+  claim spares_enough(result.outliers, usable.map(each => each.date), events)
 
   // A model that was fitted without an isolated day may just be a poor guide to it, as it is years
   // before the other days or right after an earthquake. Those are the days that have most to tell,
@@ -62,15 +64,19 @@ fn can_be_explained(outlier: Date, fit: Fit, usable: [Observation], events: [Eve
 
 // No day in `trusted` becomes an outlier.
 fn fit_in_rounds(usable: [Observation], events: [Event], trusted: Set<Date>) -> Fit {
+  claim spares_enough(result.outliers, usable.map(each => each.date), events)
+
   // The first look is at the raw positions, so that a wild one can't distort the first model.
-  var strays = outliers(raw_positions(usable), events).difference(trusted)
+  var strays = outliers(raw_positions(usable), events, trusted)
   var noise = each_axis(_ => first_noise), round = 1
   loop {
+    invariant spares_enough(strays, usable.map(each => each.date), events)
+
     used = usable.filter(each => not strays.has(each.date))
     model = best_model(used, noise, events)
 
     // Every day is judged again, so one that only looked stray, as in quick settling, comes back.
-    next_strays = outliers(residuals_of(model, usable), events).difference(trusted)
+    next_strays = outliers(residuals_of(model, usable), events, trusted)
     next_noise = each_axis(axis => {
       likelier_noise(noise.along(axis), model, used.map(each => each.position.along(axis)))
     })
@@ -91,10 +97,14 @@ fn best_model(used: [Observation], noise: Axes<Noise>, events: [Event]) -> Model
 }
 
 fn raw_positions(observations: [Observation]) -> List<Residual> {
+  claim result.map(day => day.date) == observations.map(each => each.date)
+
   observations.map(each => Residual { date: each.date, offset: each.position })
 }
 
 pub fn residuals_of(model: Model, observations: [Observation]) -> List<Residual> {
+  claim result.map(day => day.date) == observations.map(each => each.date)
+
   modeled = model.motion(observations.map(each => day_number(each.date)), _ => true)
   List.filled_by(observations.size, at => Residual {
     date: observations[at].date,

@@ -4,6 +4,7 @@ import sorted
 import time { Date, days_between }
 import ./axes { Axis, Vector, each_axis }
 import ./events { Event }
+import ./periods { outvoted, period_of, spares_enough }
 
 // How far a day's position is from the model, in millimeters.
 pub data Residual { date: Date, offset: Vector }
@@ -23,9 +24,6 @@ const min_run_days = 5
 const min_scatter = 0.5
 
 const outlier_scatters = 5.0
-
-// With fewer days between two events, no majority can outvote a wild one.
-const min_days_to_compare = 3
 
 // A stretch has to reach the first distance from the model, and lasts while it's beyond the second.
 // Both are multiples of `usual_distance`.
@@ -54,26 +52,21 @@ pub fn scatter(residuals: [Residual]) -> Vector {
   })
 }
 
-// Returns the days that are far from their neighbors. Neighbors never lie across an event, and most
-// of the days between two events always stay, so excluding these never combines two jumps.
-pub fn outliers(residuals: [Residual], events: [Event]) -> Set<Date> {
+// Returns the days that are far from their neighbors, unless they're `trusted`. Neighbors never lie
+// across an event.
+pub fn outliers(residuals: [Residual], events: [Event], trusted: Set<Date> = Set()) -> Set<Date> {
+  claim spares_enough(result, residuals.map(day => day.date), events)
+
   usual = scatter(residuals)
-  var found = Set<Date>()
-  for period in periods(residuals, events) {
-    if period.size < min_days_to_compare { continue }
-
-    // If half of the days disagree, there's no telling which are right.
-    strays = strays_in(period, usual)
-    if 2 * strays.size < period.size { found.extend(strays) }
-  }
-
-  found
+  strays = Set.of(split_at_events(residuals, events).flat_map(period => strays_in(period, usual)))
+  outvoted(strays.difference(trusted), residuals.map(day => day.date), events)
 }
 
 // Returns the days that have too few close neighbors for `outliers` to be sure about them.
 pub fn isolated_days(residuals: [Residual], events: [Event]) -> Set<Date> {
-  short_runs =
-    periods(residuals, events).flat_map(period => runs(period)).filter(run => is_isolated(run))
+  short_runs = split_at_events(residuals, events)
+    .flat_map(period => runs(period))
+    .filter(run => is_isolated(run))
   Set.of(short_runs.flat_map(run => run.map(day => day.date)))
 }
 
@@ -143,20 +136,15 @@ fn usual_distance(residuals: [Residual]) -> Vector {
   })
 }
 
-// Splits the record at each event.
-fn periods(residuals: [Residual], events: [Event]) -> List<[Residual]> {
-  split(residuals, (before, after) => events.any(event => before < event.date <= after))
+fn split_at_events(residuals: [Residual], events: [Event]) -> List<[Residual]> {
+  residuals.chunks_by(day => period_of(day.date, events))
 }
 
 // Splits the days at each long gap.
 fn runs(days: [Residual]) -> List<[Residual]> {
-  split(days, (before, after) => days_between(before, after) - 1 > max_gap_days)
-}
-
-fn split(days: [Residual], is_break: fn(Date, Date) -> Bool) -> List<[Residual]> {
   var found = List<[Residual]>(), start = 0
   for end in 1..=days.size {
-    if end == days.size or is_break(days[end - 1].date, days[end].date) {
+    if end == days.size or days_between(days[end - 1].date, days[end].date) - 1 > max_gap_days {
       found.push(days[start..end])
       start = end
     }
