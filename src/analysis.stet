@@ -6,9 +6,10 @@ import ./events { Event }
 import ./findings { EpisodeFinding, FittedDay, Outcomes, SeasonFinding, separate }
 import ./fitting { Fit }
 import ./model { Estimate }
+import ./periods { are_enough }
 import ./positions { Day, Station }
 import ./residuals { Stretch, stretches }
-import ./screening { Exclusion, Verdict, accounts_for, are_about }
+import ./screening { Exclusion, Observation, accounts_for, are_fair, is_true_of, usable_dates }
 import ./terms { Season }
 
 pub data Analysis {
@@ -23,8 +24,34 @@ pub data Analysis {
   unexplained: List<Stretch>,
 }
 
+// A station is fitted if it has 10 usable days. This doesn't share `fitting.min_days`, on purpose.
+spec fn can_be_fitted(days: [Day], events: [Event]) -> Bool {
+  usable_dates(days, events).size >= 10
+}
+
+spec fn gives_true_reasons(days: [Day], events: [Event], excluded: [Exclusion]) -> Bool {
+  every exclusion in excluded {
+    any day in days {
+      day.date == exclusion.date
+        and is_true_of(exclusion.reason, day, events, can_be_fitted(days, events))
+    }
+  }
+}
+
+// Only usable days are used. Outliers are never half of them, nor all that lay between two events.
+spec fn uses_enough(days: [Day], events: [Event], used: [Observation]) -> Bool {
+  if not can_be_fitted(days, events) { return used.is_empty() }
+  are_enough(used.map(each => each.date), usable_dates(days, events), events)
+    and every observation in used {
+      every event in events { event.date != observation.date }
+    }
+}
+
 pub fn analyze(station: Station, events: [Event]) -> Analysis {
-  claim accounts_for(station.days, result.used.map(day => day.observation), result.excluded)
+  spec observations = result.used.map(day => day.observation)
+  claim accounts_for(station.days, observations, result.excluded)
+  claim gives_true_reasons(station.days, events, result.excluded)
+  claim uses_enough(station.days, events, observations)
 
   // The episodes are those of the days that were used, with all that `gather` proves about them.
   claim result.episodes.map(episode => episode.events)
@@ -32,8 +59,10 @@ pub fn analyze(station: Station, events: [Event]) -> Analysis {
 
   claim every episode in result.episodes { episode.settles_only_after_earthquake() }
 
-  (fit, verdicts) = fit_and_judge(station.days, events)
-  (used, excluded) = screening.split(verdicts)
+  Judgment { fit, used, excluded } = judge(station.days, events)
+  days = fit.map(fitted => separate(fitted.model, used)) else []
+  prove identical(days.map(day => day.observation), used)
+
   observed = used.map(each => each.date)
   episodes = gather(events, observed)
   outcomes = fit.map(fitted => Outcomes.of(fitted.model, candidates.list(episodes, observed)))
@@ -42,7 +71,7 @@ pub fn analyze(station: Station, events: [Event]) -> Analysis {
     station: station.name,
     first_day: station.days[0].date,
     last_day: station.days[station.days.size - 1].date,
-    used: fit.map(fitted => separate(fitted.model, used)) else [],
+    used: days,
     excluded,
     speed: outcomes.speed(),
     seasons: Season.all.map(season => outcomes.season(season)),
@@ -51,19 +80,31 @@ pub fn analyze(station: Station, events: [Event]) -> Analysis {
   }
 }
 
-// Returns the fit, if there are enough days for one, and the last word on each day.
-fn fit_and_judge(days: [Day], events: [Event]) -> (Fit?, List<Verdict>) {
-  claim are_about(result.1, days)
-  claim result.0 is not none or result.1.all(verdict => verdict is :excluded(_))
+// The fit, if there are enough days for one, and the last word on each day.
+data Judgment { fit: Fit?, used: List<Observation>, excluded: List<Exclusion> }
 
-  verdicts = days.map(day => screening.screen(day, events))
-  usable = screening.split(verdicts).0
-  if usable.size < fitting.min_days {
-    return (none, screening.exclude(verdicts, :too_few_days, _ => true))
+fn judge(days: [Day], events: [Event]) -> Judgment {
+  claim (result.fit is not none) == can_be_fitted(days, events)
+  claim accounts_for(days, result.used, result.excluded)
+  claim gives_true_reasons(days, events, result.excluded)
+  claim uses_enough(days, events, result.used)
+
+  screened = screening.screen_all(days, events)
+  usable = screening.split(screened).0
+  fit = if usable.size < fitting.min_days { none } else { some(fitting.fit(usable, events)) }
+  verdicts = match fit {
+    some(fitted) => screening.exclude(screened, :outlier, fitted.outliers)
+    none => screening.exclude(screened, :too_few_days, Set.of(usable.map(day => day.date)))
   }
 
-  fit = fitting.fit(usable, events)
-  (fit, screening.exclude(verdicts, :outlier, date => fit.outliers.has(date)))
+  prove are_fair(verdicts, days, events, can_be_fitted(days, events))
+  (used, excluded) = screening.split(verdicts)
+  prove if fit is some(fitted) {
+    used.map(day => day.date)
+      == usable.map(day => day.date).filter(date => not fitted.outliers.has(date))
+  }
+
+  Judgment { fit, used, excluded }
 }
 
 // Counts the days between the first and the last that weren't supplied at all.

@@ -214,11 +214,11 @@ test "any record is analyzed, and every number that's reported is finite" (
   expect not report.contains("NaN") and not report.contains("Infinity")
 
   // The days that the model was fitted to are exactly those that are reported as used.
-  fitted_days = fit_and_judge(days, events).0.map(fit => copy fit.model.days.value) else []
+  fitted_days = judge(days, events).fit.map(fit => copy fit.model.days.value) else []
   expect fitted_days == found.used.map(each => day_number(each.observation.date))
 
   // Excluding outliers never combines two events.
-  usable = screening.split(days.map(each => screening.screen(each, events))).0
+  usable = screening.split(screening.screen_all(days, events)).0
   expect found.speed is none
     or found.episodes.size == gather(events, usable.map(each => each.date)).size
 }

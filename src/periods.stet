@@ -15,14 +15,17 @@ spec fn loss_of(period: Int, lost: Set<Date>, dates: [Date], events: [Event]) ->
   dates.count(date => period_of(date, events) == period and lost.has(date))
 }
 
-// Losing these days leaves most of them all, and leaves a day between any two events that had one.
-pub spec fn spares_enough(lost: Set<Date>, dates: [Date], events: [Event]) -> Bool {
-  2 * dates.count(date => lost.has(date)) < max(dates.size, 1) and every a in events {
+// The days that are `left` are most of them all, and lie between any two events that `all` did.
+pub spec fn are_enough(left: [Date], all: [Date], events: [Event]) -> Bool {
+  (2 * left.size > all.size or all.is_empty()) and every a in events {
     every b in events {
-      is_observed_between(dates.filter(date => not lost.has(date)), a, b)
-        == is_observed_between(dates, a, b)
+      is_observed_between(left, a, b) == is_observed_between(all, a, b)
     }
   }
+}
+
+pub spec fn spares_enough(lost: Set<Date>, dates: [Date], events: [Event]) -> Bool {
+  are_enough(dates.filter(date => not lost.has(date)), dates, events)
 }
 
 // Returns the suspects, apart from those that make up half of their period or more. There's no
@@ -52,6 +55,8 @@ pub fn outvoted(suspects: Set<Date>, dates: [Date], events: [Event]) -> Set<Date
   }
 
   proof most_are_left(lost, dates, events, events.size + 1)
+  prove 2 * dates.count(date => lost.has(date)) < max(dates.size, 1)
+  prove dates.count(date => lost.has(date)) + dates.count(date => not lost.has(date)) == dates.size
   prove every a in events {
     every b in events {
       is_observed_between(dates.filter(date => not lost.has(date)), a, b)

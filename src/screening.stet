@@ -23,15 +23,37 @@ spec fn is_given(observation: Observation, day: Day) -> Bool {
     and identical(position, observation.position)
 }
 
-spec fn is_about(verdict: Verdict, day: Day) -> Bool {
-  match verdict {
-    :used(observation) => is_given(observation, day)
-    :excluded(exclusion) => exclusion.date == day.date
+// A day can be fitted if it has one readable position, and no event falls on it.
+pub spec fn is_usable(day: Day, events: [Event]) -> Bool {
+  day.reading is :position(_) and every event in events { event.date != day.date }
+}
+
+pub spec fn usable_dates(days: [Day], events: [Event]) -> [Date] {
+  days.filter(day => is_usable(day, events)).map(day => day.date)
+}
+
+// Just one reason can be true of a day. Whether an outlier is far enough out is only tested.
+pub spec fn is_true_of(reason: Reason, day: Day, events: [Event], is_fitted: Bool) -> Bool {
+  match reason {
+    :unreadable => day.reading is :unreadable
+    :conflicting => day.reading is :conflicting
+    :event_day => day.reading is :position(_) and events.any(event => event.date == day.date)
+    :outlier => is_usable(day, events) and is_fitted
+    :too_few_days => is_usable(day, events) and not is_fitted
   }
 }
 
-pub spec fn are_about(verdicts: [Verdict], days: [Day]) -> Bool {
-  verdicts.size == days.size and every at, verdict in verdicts { is_about(verdict, days[at]) }
+spec fn is_fair(verdict: Verdict, day: Day, events: [Event], is_fitted: Bool) -> Bool {
+  match verdict {
+    :used(observation) => is_given(observation, day) and is_usable(day, events)
+    :excluded(exclusion) =>
+      exclusion.date == day.date and is_true_of(exclusion.reason, day, events, is_fitted)
+  }
+}
+
+pub spec fn are_fair(verdicts: [Verdict], days: [Day], events: [Event], is_fitted: Bool) -> Bool {
+  verdicts.size == days.size
+    and every at, verdict in verdicts { is_fair(verdict, days[at], events, is_fitted) }
 }
 
 // No day is filled in, no position is altered, and each day that was supplied is used or is listed.
@@ -47,7 +69,8 @@ pub spec fn accounts_for(days: [Day], used: [Observation], excluded: [Exclusion]
 }
 
 pub fn screen(day: Day, events: [Event]) -> Verdict {
-  claim is_about(result, day)
+  claim (result is :used(_)) == is_usable(day, events)
+  claim is_fair(result, day, events, true) and is_fair(result, day, events, false)
 
   date = day.date
   match day.reading {
@@ -60,16 +83,52 @@ pub fn screen(day: Day, events: [Event]) -> Verdict {
   }
 }
 
-// Excludes the used days that `is_bad` picks.
-pub fn exclude(verdicts: [Verdict], reason: Reason, is_bad: fn(Date) -> Bool) -> List<Verdict> {
-  verdicts.map(verdict => match verdict {
-    :used(day) if is_bad(day.date) => :excluded(Exclusion { date: day.date, reason })
-    else => verdict
-  })
+pub fn screen_all(days: [Day], events: [Event]) -> List<Verdict> {
+  claim used_days(result).map(each => each.date) == usable_dates(days, events)
+  claim are_fair(result, days, events, true) and are_fair(result, days, events, false)
+
+  days.map(day => screen(day, events))
+}
+
+// Excludes the used days that are among `dates`.
+pub fn exclude(verdicts: [Verdict], reason: Reason, dates: Set<Date>) -> List<Verdict> {
+  claim identical(used_days(result), used_days(verdicts).filter(day => not dates.has(day.date)))
+
+  claim result.size == verdicts.size and every at, verdict in verdicts {
+    if verdict is :used(day) and dates.has(day.date) {
+      identical(result[at], :excluded(Exclusion { date: day.date, reason }))
+    } else {
+      identical(result[at], verdict)
+    }
+  }
+
+  var revised = List<Verdict>()
+  for at, verdict in verdicts {
+    invariant identical(
+      used_days(revised),
+      used_days(verdicts[..at]).filter(day => not dates.has(day.date)),
+    )
+
+    revised.push(match verdict {
+      :used(day) if dates.has(day.date) => :excluded(Exclusion { date: day.date, reason })
+      else => verdict
+    })
+  }
+
+  revised
+}
+
+pub spec fn used_days(verdicts: [Verdict]) -> [Observation] {
+  verdicts.filter_map(verdict => if verdict is :used(day) { day } else { none })
 }
 
 pub fn split(verdicts: [Verdict]) -> (List<Observation>, List<Exclusion>) {
+  claim identical(result.0, used_days(verdicts))
   claim result.0.size + result.1.size == verdicts.size
+  claim every exclusion in result.1 {
+    any verdict in verdicts { identical(verdict, :excluded(exclusion)) }
+  }
+
   claim every observation in result.0 {
     any verdict in verdicts { identical(verdict, :used(observation)) }
   }
