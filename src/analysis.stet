@@ -5,7 +5,7 @@ import ./episodes { gather }
 import ./events { Event }
 import ./findings { EpisodeFinding, FittedDay, Outcomes, SeasonFinding, separate }
 import ./fitting { Fit }
-import ./model { Estimate }
+import ./model { Estimate, Model }
 import ./periods { are_enough }
 import ./positions { Day, Station }
 import ./residuals { Stretch, stretches }
@@ -22,6 +22,7 @@ pub data Analysis {
   seasons: List<SeasonFinding>,
   episodes: List<EpisodeFinding>,
   unexplained: List<Stretch>,
+  model: ProofOnly<Model?>,  // All of the sizes come from this.
 }
 
 // A station is fitted if it has 10 usable days. This doesn't share `fitting.min_days`, on purpose.
@@ -53,6 +54,13 @@ pub fn analyze(station: Station, events: [Event]) -> Analysis {
   claim gives_true_reasons(station.days, events, result.excluded)
   claim uses_enough(station.days, events, observations)
 
+  // The model was fitted to exactly the days that are reported as used.
+  claim if result.model is some(model) {
+    identical(model.record, observations)
+  } else {
+    observations.is_empty()
+  }
+
   // The episodes are those of the days that were used, with all that `gather` proves about them.
   claim result.episodes.map(episode => episode.events)
     == gather(events, result.used.map(day => day.observation.date)).map(episode => episode.events)
@@ -77,6 +85,7 @@ pub fn analyze(station: Station, events: [Event]) -> Analysis {
     seasons: Season.all.map(season => outcomes.season(season)),
     episodes: episodes.map(episode => outcomes.episode(episode, observed)),
     unexplained: fit.map(fitted => stretches(fitting.residuals_of(fitted.model, used))) else [],
+    model: proof_only(if fit is some(fitted) { some(fitted.model) } else { none }),
   }
 }
 
@@ -88,6 +97,7 @@ fn judge(days: [Day], events: [Event]) -> Judgment {
   claim accounts_for(days, result.used, result.excluded)
   claim gives_true_reasons(days, events, result.excluded)
   claim uses_enough(days, events, result.used)
+  claim if result.fit is some(fit) { identical(fit.model.record, result.used) }
 
   screened = screening.screen_all(days, events)
   usable = screening.split(screened).0

@@ -39,6 +39,7 @@ pub data Fit { model: Model, noise: Axes<Noise>, outliers: Set<Date> }
 pub fn fit(usable: [Observation], events: [Event]) -> Fit {
   require usable.size >= min_days
   claim spares_enough(result.outliers, usable.map(each => each.date), events)
+  claim identical(result.model.record, usable.filter(each => not result.outliers.has(each.date)))
 
   // A model that was fitted without an isolated day may just be a poor guide to it, as it is years
   // before the other days or right after an earthquake. Those are the days that have most to tell,
@@ -65,6 +66,7 @@ fn can_be_explained(outlier: Date, fit: Fit, usable: [Observation], events: [Eve
 // No day in `trusted` becomes an outlier.
 fn fit_in_rounds(usable: [Observation], events: [Event], trusted: Set<Date>) -> Fit {
   claim spares_enough(result.outliers, usable.map(each => each.date), events)
+  claim identical(result.model.record, usable.filter(each => not result.outliers.has(each.date)))
 
   // The first look is at the raw positions, so that a wild one can't distort the first model.
   var strays = outliers(raw_positions(usable), events, trusted)

@@ -14,25 +14,34 @@ pub type Model {
   pub readonly days: Frozen<List<F64>>,
   pub readonly terms: List<Term>,
   pub readonly series: Axes<Series>,
+  pub readonly record: ProofOnly<List<Observation>>,  // It's fitted to these days, and no others.
 }
+  claim identical(@days.value, @record.map(each => day_number(each.date)))
+  claim identical(@series.east.positions, @record.map(each => each.position.east))
+  claim identical(@series.north.positions, @record.map(each => each.position.north))
+  claim identical(@series.up.positions, @record.map(each => each.position.up))
 
 // Returns the model with only a drift, which is always the first term.
 pub fn Model.new(observations: [Observation], noise: Axes<Noise>) -> Model {
   require observations.size >= 2 + min_spare_days
+  claim identical(result.record, observations)
 
   days = observations.map(each => day_number(each.date))
   series = each_axis(axis => {
     Series(Filter(days, noise.along(axis)), observations.map(each => each.position.along(axis)))
   })
 
-  Model { days: Frozen.of(days), terms: [], series }.adding(:drift(observations[0].date))
-    else panic("observations are on different days")
+  Model { days: Frozen.of(days), terms: [], series, record: proof_only(observations) }.adding(
+    :drift(observations[0].date)
+  ) else panic("observations are on different days")
 }
 
 // Returns none if the record can't tell this term from those that the model has.
 pub fn Model.adding(self, term: Term) -> Model? { @adding_all([term]) }
 
 pub fn Model.adding_all(self, terms: [Term]) -> Model? {
+  claim if result is some(larger) { identical(larger.record, @record) }
+
   var model = copy self
   for term in terms {
     if model.spare_days() - term.column_count() < min_spare_days { return none }
@@ -49,6 +58,8 @@ pub fn Model.adding_all(self, terms: [Term]) -> Model? {
 }
 
 pub fn Model.removing(self, at: Int) -> Model {
+  claim identical(result.record, @record)
+
   var model = copy self
   term = model.terms.remove(at)
   for _ in 0..term.column_count() {

@@ -10,6 +10,8 @@ import ./tuning { tune }
 // Returns a model that no step of the search can improve. Every step that's taken lowers the score,
 // so the search ends.
 pub fn choose(drift_only: Model, episodes: [Episode], observed: [Date]) -> Model {
+  claim identical(result.record, drift_only.record)
+
   all = candidates.list(episodes, observed)
 
   // Every jump and sway is there at first, so that none is missed for want of another.
@@ -21,8 +23,12 @@ pub fn choose(drift_only: Model, episodes: [Episode], observed: [Date]) -> Model
   // Most of them usually go, which makes each later trial much cheaper.
   model = pruned(model)
   loop {
+    invariant identical(model.record, drift_only.record)
+
     while best_addition(model, candidates.remaining(all, model.terms, episodes)) is some(larger)
         and larger.is_better_than(model) {
+      invariant identical(model.record, drift_only.record)
+
       model = larger
     }
 
@@ -36,12 +42,16 @@ pub fn choose(drift_only: Model, episodes: [Episode], observed: [Date]) -> Model
 }
 
 fn best_addition(model: Model, terms: [Term]) -> Model? {
+  claim if result is some(larger) { identical(larger.record, model.record) }
+
   best = try terms.min_by(term => model.adding(term)?.score() else F64.infinity())
   tune(try model.adding(best))
 }
 
 // Drops the weakest term until all earn their place. The drift, which comes first, always stays.
 fn pruned(take model: Model) -> Model {
+  claim identical(result.record, old model.record)
+
   loop {
     droppable = List.filled_by(model.terms.size - 1, at => at + 1)
     weakest = droppable.min_by(at => model.score_without(at)) else break
@@ -56,6 +66,8 @@ fn pruned(take model: Model) -> Model {
 // Looks for a term that's needless once the time constants adapt to its loss, or for a settling
 // curve that belongs to a neighboring earthquake. Returns none if there's neither.
 fn reconsidered(model: Model, all: [Term], episodes: [Episode]) -> Model? {
+  claim if result is some(better) { identical(better.record, model.record) }
+
   for at in 1..model.terms.size {
     without = model.removing(at)
     smaller = tune(without)

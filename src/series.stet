@@ -8,11 +8,19 @@ import ./terms { Column }
 const min_noise = 0.1
 
 // `solution` is of the whitened positions and columns.
-pub type Series { filter: Frozen<Filter>, pub readonly solution: Solution }
+pub type Series {
+  filter: Frozen<Filter>,
+  pub readonly solution: Solution,
+  pub readonly positions: ProofOnly<Column>,
+}
 
 pub fn Series.new(take filter: Filter, take positions: Column) -> Series {
+  claim identical(result.positions, old positions)
+  claim identical(result.solution, Solution((old filter).whiten(old positions)))
+
+  spec given = positions
   solution = Solution(filter.whiten(positions))
-  Series { filter: Frozen.of(filter), solution }
+  Series { filter: Frozen.of(filter), solution, positions: proof_only(given) }
 }
 
 // Returns false, and changes nothing, if the other columns can already produce this one.

@@ -15,6 +15,8 @@ const dampings: [F64; 5] = [0.1, 10, 1e3, 1e5, 1e7]
 
 // Returns a model with the same terms apart from their time constants, and no worse a score.
 pub fn tune(take model: Model) -> Model {
+  claim identical(result.record, old model.record)
+
   var without_curves = copy model
   for at, term in reverse model.terms {
     if term is :settling(_) { without_curves = without_curves.removing(at) }
@@ -26,6 +28,8 @@ pub fn tune(take model: Model) -> Model {
 }
 
 fn improve(model: Model, without_curves: Model) -> Model? {
+  claim if result is some(next) { identical(next.record, without_curves.record) }
+
   residual = stacked(model, axis => copy model.series.along(axis).solution.residual)
   var curves = List<Curve>(), slopes = List<Column>()
   for at, term in model.terms {
