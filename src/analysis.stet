@@ -4,7 +4,7 @@ import ./candidates
 import ./episodes { gather }
 import ./events { Event }
 import ./findings { EpisodeFinding, FittedDay, Outcomes, SeasonFinding, separate }
-import ./fitting { Fit }
+import ./fitting { Fit, is_model_of }
 import ./model { Estimate, Model }
 import ./periods { are_enough }
 import ./positions { Day, Station }
@@ -56,7 +56,7 @@ pub fn analyze(station: Station, events: [Event]) -> Analysis {
 
   // The model was fitted to exactly the days that are reported as used.
   claim if result.model is some(model) {
-    identical(model.record, observations)
+    is_model_of(model, observations, events)
   } else {
     observations.is_empty()
   }
@@ -97,7 +97,7 @@ fn judge(days: [Day], events: [Event]) -> Judgment {
   claim accounts_for(days, result.used, result.excluded)
   claim gives_true_reasons(days, events, result.excluded)
   claim uses_enough(days, events, result.used)
-  claim if result.fit is some(fit) { identical(fit.model.record, result.used) }
+  claim if result.fit is some(fit) { is_model_of(fit.model, result.used, events) }
 
   screened = screening.screen_all(days, events)
   usable = screening.split(screened).0

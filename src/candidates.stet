@@ -2,7 +2,7 @@
 import time { Date, days_between }
 import ./episodes { Episode }
 import ./events { Earthquake }
-import ./terms { Curve, Season, Term }
+import ./terms { Curve, Season, Term, jump_dates, settling_starts, starts_with_drift }
 
 // With less than a full cycle, a sway can't be told from the drift.
 const min_days_for_sway = 365
@@ -13,9 +13,67 @@ const min_observations_of_settling = 10
 // Settling is first tried with each of these time constants, in days.
 const first_time_constants: [F64; 3] = [3, 30, 300]
 
+// The drift comes first. Each jump and curve is an episode's, and no episode has two of either.
+pub spec fn are_allowed(terms: [Term], episodes: [Episode]) -> Bool {
+  starts_with_drift(terms)
+    and (every date in jump_dates(terms) {
+      jump_dates(terms).count_of(date) == 1 and episodes.any(episode => episode.starts_on(date))
+    })
+    and (every start in settling_starts(terms) {
+      episodes.any(episode => episode.events.has(start))
+    })
+    and (every episode in episodes {
+      settling_starts(terms).count(start => episode.events.has(start)) <= 1
+    })
+}
+
+pub spec fn belongs(term: Term, episodes: [Episode]) -> Bool {
+  match term {
+    :drift(_) | :sway(_) => true
+    :jump(date) => episodes.any(episode => episode.starts_on(date))
+    :settling(curve) => episodes.any(episode => episode.events.has(curve.earthquake))
+  }
+}
+
+// If `term` is a curve, its episode has none among `kept`.
+pub spec fn has_room(term: Term, kept: [Term], episodes: [Episode]) -> Bool {
+  :settling(curve) = term else return true
+  every episode in episodes {
+    not episode.events.has(curve.earthquake)
+      or every start in settling_starts(kept) { not episode.events.has(start) }
+  }
+}
+
+pub proof fn adding_is_allowed(terms: [Term], term: Term, episodes: [Episode]) {
+  claim if are_allowed(terms, episodes)
+      and belongs(term, episodes)
+      and has_room(term, terms, episodes)
+      and not terms.has(term) {
+    are_allowed(terms + [term], episodes)
+  }
+
+  prove jump_dates(terms + [term]) == jump_dates(terms) + jump_dates([term])
+  prove settling_starts(terms + [term]) == settling_starts(terms) + settling_starts([term])
+  prove if term is :jump(date) and not terms.has(term) { jump_dates(terms).count_of(date) == 0 }
+}
+
+pub proof fn removing_is_allowed(terms: [Term], at: Int, episodes: [Episode]) {
+  require 1 <= at < terms.size
+  claim if are_allowed(terms, episodes) { are_allowed(terms[..at] + terms[at + 1..], episodes) }
+
+  (before, after) = (terms[..at], terms[at + 1..])
+  prove identical(terms, before + [terms[at]] + after)
+  prove jump_dates(terms) == jump_dates(before) + jump_dates([terms[at]]) + jump_dates(after)
+  prove jump_dates(before + after) == jump_dates(before) + jump_dates(after)
+  prove settling_starts(terms)
+    == settling_starts(before) + settling_starts([terms[at]]) + settling_starts(after)
+  prove settling_starts(before + after) == settling_starts(before) + settling_starts(after)
+}
+
 // Returns the terms, with each earthquake's settling at several time constants.
 pub fn list(episodes: [Episode], observed: [Date]) -> List<Term> {
   require observed.size > 0
+  claim every term in result { belongs(term, episodes) }
 
   var terms = List<Term>()
   if span(observed) >= min_days_for_sway { terms.extend(Season.all.map(season => :sway(season))) }
@@ -45,6 +103,10 @@ fn span(observed: [Date]) -> Int { days_between(observed[0], observed[observed.s
 
 // Returns the candidates that could join `kept`. An episode has at most one settling curve.
 pub fn remaining(candidates: [Term], kept: [Term], episodes: [Episode]) -> List<Term> {
+  claim every term in result {
+    has_room(term, kept, episodes) and any each in candidates { identical(each, term) }
+  }
+
   settled = episodes.filter(episode => kept.any(term => episode.is_settling(term)))
   candidates.filter(term => not kept.has(term) and not settled.any(each => each.is_settling(term)))
 }

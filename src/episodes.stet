@@ -107,6 +107,10 @@ pub fn Episode.earthquakes(self) -> List<Earthquake> {
   @events.filter_map(event => Earthquake.of(event))
 }
 
+pub spec fn Episode.starts_on(self, date: Date) -> Bool {
+  @events.size > 0 and @events[0].date == date
+}
+
 // Any of the episode's dates would do, since no observation tells them apart.
 pub fn Episode.jump(self) -> Term { :jump(@events[0].date) }
 

@@ -2,6 +2,7 @@
 // turns.
 import time { Date }
 import ./axes { Axes, each_axis }
+import ./candidates { are_allowed }
 import ./episodes { gather }
 import ./events { Event }
 import ./model { Model }
@@ -36,10 +37,16 @@ const max_surprise = 25.0
 // The model is fitted to all the usable days apart from `outliers`.
 pub data Fit { model: Model, noise: Axes<Noise>, outliers: Set<Date> }
 
+// The model is fitted to exactly these days, and has only the terms that their episodes allow.
+pub spec fn is_model_of(model: Model, used: [Observation], events: [Event]) -> Bool {
+  identical(model.record, used)
+    and are_allowed(model.terms, gather(events, used.map(each => each.date)))
+}
+
 pub fn fit(usable: [Observation], events: [Event]) -> Fit {
   require usable.size >= min_days
   claim spares_enough(result.outliers, usable.map(each => each.date), events)
-  claim identical(result.model.record, usable.filter(each => not result.outliers.has(each.date)))
+  claim is_model_of(result.model, usable.filter(each => not result.outliers.has(each.date)), events)
 
   // A model that was fitted without an isolated day may just be a poor guide to it, as it is years
   // before the other days or right after an earthquake. Those are the days that have most to tell,
@@ -66,7 +73,7 @@ fn can_be_explained(outlier: Date, fit: Fit, usable: [Observation], events: [Eve
 // No day in `trusted` becomes an outlier.
 fn fit_in_rounds(usable: [Observation], events: [Event], trusted: Set<Date>) -> Fit {
   claim spares_enough(result.outliers, usable.map(each => each.date), events)
-  claim identical(result.model.record, usable.filter(each => not result.outliers.has(each.date)))
+  claim is_model_of(result.model, usable.filter(each => not result.outliers.has(each.date)), events)
 
   // The first look is at the raw positions, so that a wild one can't distort the first model.
   var strays = outliers(raw_positions(usable), events, trusted)
@@ -94,6 +101,8 @@ fn fit_in_rounds(usable: [Observation], events: [Event], trusted: Set<Date>) -> 
 }
 
 fn best_model(used: [Observation], noise: Axes<Noise>, events: [Event]) -> Model {
+  claim is_model_of(result, used, events)
+
   observed = used.map(each => each.date)
   choose(Model(used, noise), gather(events, observed), observed)
 }

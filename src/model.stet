@@ -25,6 +25,7 @@ pub type Model {
 pub fn Model.new(observations: [Observation], noise: Axes<Noise>) -> Model {
   require observations.size >= 2 + min_spare_days
   claim identical(result.record, observations)
+  claim result.terms.size == 1 and result.terms[0] is :drift(_)
 
   days = observations.map(each => day_number(each.date))
   series = each_axis(axis => {
@@ -37,10 +38,20 @@ pub fn Model.new(observations: [Observation], noise: Axes<Noise>) -> Model {
 }
 
 // Returns none if the record can't tell this term from those that the model has.
-pub fn Model.adding(self, term: Term) -> Model? { @adding_all([term]) }
+pub fn Model.adding(self, term: Term) -> Model? {
+  claim if result is some(larger) {
+    identical(larger.record, @record)
+      and identical(larger.terms, @terms + [term])
+      and not @terms.has(term)
+  }
+
+  if @terms.has(term) { none } else { @adding_all([term]) }
+}
 
 pub fn Model.adding_all(self, terms: [Term]) -> Model? {
-  claim if result is some(larger) { identical(larger.record, @record) }
+  claim if result is some(larger) {
+    identical(larger.record, @record) and identical(larger.terms, @terms + terms)
+  }
 
   var model = copy self
   for term in terms {
@@ -59,6 +70,7 @@ pub fn Model.adding_all(self, terms: [Term]) -> Model? {
 
 pub fn Model.removing(self, at: Int) -> Model {
   claim identical(result.record, @record)
+    and identical(result.terms, @terms[..at] + @terms[at + 1..])
 
   var model = copy self
   term = model.terms.remove(at)

@@ -1,33 +1,41 @@
 // Searches for the model with the best score, by adding, dropping and moving one term at a time.
 import time { Date }
-import ./candidates
+import ./candidates { adding_is_allowed, are_allowed, belongs, removing_is_allowed }
 import ./episodes { Episode }
 import ./events { Earthquake }
 import ./model { Model }
 import ./terms { Curve, Term }
 import ./tuning { tune }
 
+// Every step of the search keeps the record, and leaves the terms as the episodes allow.
+spec fn follows(next: Model, model: Model, episodes: [Episode]) -> Bool {
+  identical(next.record, model.record)
+    and (are_allowed(next.terms, episodes) or not are_allowed(model.terms, episodes))
+}
+
 // Returns a model that no step of the search can improve. Every step that's taken lowers the score,
 // so the search ends.
 pub fn choose(drift_only: Model, episodes: [Episode], observed: [Date]) -> Model {
-  claim identical(result.record, drift_only.record)
+  claim follows(result, drift_only, episodes)
 
   all = candidates.list(episodes, observed)
 
   // Every jump and sway is there at first, so that none is missed for want of another.
   var model = copy drift_only
   for term in all {
+    invariant follows(model, drift_only, episodes)
+
+    proof adding_is_allowed(model.terms, term, episodes)
     if term is not :settling(_) and model.adding(term) is some(larger) { model = larger }
   }
 
   // Most of them usually go, which makes each later trial much cheaper.
   model = pruned(model)
   loop {
-    invariant identical(model.record, drift_only.record)
+    invariant follows(model, drift_only, episodes)
 
-    while best_addition(model, candidates.remaining(all, model.terms, episodes)) is some(larger)
-        and larger.is_better_than(model) {
-      invariant identical(model.record, drift_only.record)
+    while best_addition(model, all, episodes) is some(larger) and larger.is_better_than(model) {
+      invariant follows(model, drift_only, episodes)
 
       model = larger
     }
@@ -41,21 +49,30 @@ pub fn choose(drift_only: Model, episodes: [Episode], observed: [Date]) -> Model
   }
 }
 
-fn best_addition(model: Model, terms: [Term]) -> Model? {
-  claim if result is some(larger) { identical(larger.record, model.record) }
+fn best_addition(model: Model, all: [Term], episodes: [Episode]) -> Model? {
+  proved require every term in all { belongs(term, episodes) }
+  claim if result is some(larger) { follows(larger, model, episodes) }
 
+  terms = candidates.remaining(all, model.terms, episodes)
   best = try terms.min_by(term => model.adding(term)?.score() else F64.infinity())
+  proof adding_is_allowed(model.terms, best, episodes)
   tune(try model.adding(best))
 }
 
 // Drops the weakest term until all earn their place. The drift, which comes first, always stays.
 fn pruned(take model: Model) -> Model {
-  claim identical(result.record, old model.record)
+  claim every episodes: List<Episode> { follows(result, old model, episodes) }
 
   loop {
+    invariant every episodes: List<Episode> { follows(model, old model, episodes) }
+
     droppable = List.filled_by(model.terms.size - 1, at => at + 1)
     weakest = droppable.min_by(at => model.score_without(at)) else break
     smaller = model.removing(weakest)
+    prove every episodes: List<Episode> { follows(smaller, model, episodes) } by {
+      removing_is_allowed(model.terms, weakest, episodes)
+    }
+
     if not smaller.is_better_than(model) { break }
     model = smaller
   }
@@ -66,21 +83,27 @@ fn pruned(take model: Model) -> Model {
 // Looks for a term that's needless once the time constants adapt to its loss, or for a settling
 // curve that belongs to a neighboring earthquake. Returns none if there's neither.
 fn reconsidered(model: Model, all: [Term], episodes: [Episode]) -> Model? {
-  claim if result is some(better) { identical(better.record, model.record) }
+  proved require every term in all { belongs(term, episodes) }
+  claim if result is some(better) { follows(better, model, episodes) }
 
   for at in 1..model.terms.size {
     without = model.removing(at)
+    proof removing_is_allowed(model.terms, at, episodes)
     smaller = tune(without)
     if smaller.is_better_than(model) { return smaller }
 
     :settling(curve) = model.terms[at] else continue
     remaining = candidates.remaining(all, without.terms, episodes)
     for earthquake in neighbors(curve.earthquake, remaining) {
-      moved = without.adding(:settling(Curve { ..curve, earthquake })) else continue
+      rival = Term.settling(Curve { ..curve, earthquake })
+      moved = without.adding(rival) else continue
+      proof adding_is_allowed(without.terms, rival, episodes)
+      prove follows(moved, model, episodes)
 
       // The curve may need its new earthquake's jump, and may make its old one's needless.
       jump = episodes.first_where(episode => episode.events.has(earthquake))?.jump()
         else panic("every candidate comes from an episode")
+      proof adding_is_allowed(moved.terms, jump, episodes)
       finished = pruned(tune(moved.adding(jump) else moved))
       if finished.is_better_than(model) { return finished }
     }
@@ -91,6 +114,10 @@ fn reconsidered(model: Model, all: [Term], episodes: [Episode]) -> Model? {
 
 // Returns the nearest earlier and later earthquakes that have a curve among `terms`.
 fn neighbors(earthquake: Earthquake, terms: [Term]) -> List<Earthquake> {
+  claim every other in result {
+    any term in terms { term is :settling(curve) and curve.earthquake == other }
+  }
+
   others = terms.filter_map(term => if term is :settling(curve) { curve.earthquake } else { none })
   var nearest = List<Earthquake>()
   if others.last_where(other => other.date < earthquake.date) is some(other) { nearest.push(other) }

@@ -1,7 +1,7 @@
 // The kinds of motion that a model is a sum of.
 import math { pi, tau }
 import time { Date }
-import ./events { Earthquake }
+import ./events { Earthquake, Event }
 import ./libm { Libm }
 
 pub const days_per_year = 365.25
@@ -15,6 +15,16 @@ pub table Season | cycles_per_year: F64 {
 pub data Curve { earthquake: Earthquake, time_constant: F64 }
 
 pub type Term = drift(origin: Date) | sway(Season) | jump(Date) | settling(Curve)
+
+pub spec fn jump_dates(terms: [Term]) -> [Date] {
+  terms.filter_map(term => if term is :jump(date) { some(date) } else { none })
+}
+
+pub spec fn settling_starts(terms: [Term]) -> [Event] {
+  terms.filter_map(term => if term is :settling(curve) { some(curve.earthquake) } else { none })
+}
+
+pub spec fn starts_with_drift(terms: [Term]) -> Bool { terms.size > 0 and terms[0] is :drift(_) }
 
 // A shape's value on each day of a record.
 pub type Column = List<F64>

@@ -4,7 +4,7 @@ import math { dot }
 import ./axes { Axis, Vector, each_axis }
 import ./least_squares { Solution }
 import ./model { Model }
-import ./terms { Column, Curve, Term }
+import ./terms { Column, Curve, Term, jump_dates, settling_starts, starts_with_drift }
 
 // In days. Daily positions can't resolve a quicker curve, and a slower one is nearly a drift.
 pub const min_time_constant = 1.0
@@ -13,26 +13,53 @@ pub const max_time_constant = 1826.0
 // Each is tried in turn until a step helps. More damping makes a shorter, safer step.
 const dampings: [F64; 5] = [0.1, 10, 1e3, 1e5, 1e7]
 
+spec fn are_retuned(new: [Term], original: [Term]) -> Bool {
+  jump_dates(new) == jump_dates(original)
+    and settling_starts(new) == settling_starts(original)
+    and (starts_with_drift(new) or not starts_with_drift(original))
+}
+
 // Returns a model with the same terms apart from their time constants, and no worse a score.
 pub fn tune(take model: Model) -> Model {
-  claim identical(result.record, old model.record)
+  claim identical(result.record, old model.record) and are_retuned(result.terms, old model.terms)
 
   var without_curves = copy model
   for at, term in reverse model.terms {
+    invariant identical(without_curves.record, model.record)
+    invariant identical(
+      without_curves.terms,
+      model.terms[..at] + model.terms[at..].filter(each => each is not :settling(_)),
+    )
+
     if term is :settling(_) { without_curves = without_curves.removing(at) }
   }
 
   if without_curves.terms.size == model.terms.size { return model }
-  while improve(model, without_curves) is some(better) { model = better }
+  proof curves_are_apart(model.terms)
+  while improve(model, without_curves) is some(better) {
+    invariant identical(model.record, without_curves.record)
+      and are_retuned(model.terms, old model.terms)
+
+    model = better
+  }
+
   model
 }
 
 fn improve(model: Model, without_curves: Model) -> Model? {
-  claim if result is some(next) { identical(next.record, without_curves.record) }
+  claim if result is some(next) {
+    identical(next.record, without_curves.record)
+      and jump_dates(next.terms) == jump_dates(without_curves.terms)
+      and settling_starts(next.terms)
+        == settling_starts(without_curves.terms) + settling_starts(model.terms)
+      and (starts_with_drift(next.terms) or not starts_with_drift(without_curves.terms))
+  }
 
   residual = stacked(model, axis => copy model.series.along(axis).solution.residual)
   var curves = List<Curve>(), slopes = List<Column>()
   for at, term in model.terms {
+    invariant curves.map(each => each.earthquake) == settling_starts(model.terms[..at])
+
     :settling(curve) = term else continue
     curves.push(curve)
     slopes.push(slope(model, curve, model.size(at), residual))
@@ -41,6 +68,7 @@ fn improve(model: Model, without_curves: Model) -> Model? {
   for damping in dampings {
     steps = damped_steps(slopes, residual, damping)
     terms = List.filled_by(curves.size, at => Term.settling(stepped(curves[at], steps[at])))
+    proof only_curves(terms, curves)
     if without_curves.adding_all(terms) is some(next) and next.is_better_than(model) { return next }
   }
 
@@ -83,4 +111,20 @@ fn damped_steps(slopes: [Column], residual: Column, damping: F64) -> List<F64> {
 fn stepped(curve: Curve, step: F64) -> Curve {
   time_constant = (curve.time_constant * step.exp()).clamp(min_time_constant, max_time_constant)
   Curve { ..curve, time_constant }
+}
+
+proof fn curves_are_apart(terms: [Term]) {
+  spec others = terms.filter(each => each is not :settling(_))
+  claim jump_dates(others) == jump_dates(terms) and settling_starts(others).is_empty()
+  claim starts_with_drift(others) or not starts_with_drift(terms)
+}
+
+proof fn only_curves(terms: [Term], curves: [Curve]) {
+  require terms.size == curves.size
+  require every at, term in terms {
+    term is :settling(curve) and curve.earthquake == curves[at].earthquake
+  }
+
+  claim jump_dates(terms).is_empty()
+    and settling_starts(terms) == curves.map(each => each.earthquake)
 }
