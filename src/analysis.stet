@@ -61,6 +61,12 @@ pub fn analyze(station: Station, events: [Event]) -> Analysis {
     observations.is_empty()
   }
 
+  // What's reported is that model, with no jump or curve left out.
+  claim (result.speed is not none) == can_be_fitted(station.days, events)
+  claim every episode in result.episodes {
+    episode.agrees_with(if result.model is some(model) { model.terms } else { [] })
+  }
+
   // The episodes are those of the days that were used, with all that `gather` proves about them.
   claim result.episodes.map(episode => episode.events)
     == gather(events, result.used.map(day => day.observation.date)).map(episode => episode.events)

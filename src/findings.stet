@@ -38,6 +38,13 @@ pub spec fn EpisodeFinding.settles_only_after_earthquake(self) -> Bool {
   }
 }
 
+// A jump or a curve is reported exactly when the model has it.
+pub spec fn EpisodeFinding.agrees_with(self, terms: [Term]) -> Bool {
+  (@jump is :kept(_)) == terms.any(term => term is :jump(date) and @events.first()?.date == date)
+    and (@settling is some(:kept(_)))
+      == terms.any(term => term is :settling(curve) and @events.has(curve.earthquake))
+}
+
 // An observation, and the model's parts on its day.
 pub data FittedDay {
   observation: Observation,
@@ -78,7 +85,11 @@ pub fn separate(model: Model, observations: [Observation]) -> List<FittedDay> {
 // What became of the candidate terms.
 pub type Outcomes { kept: List<FittedTerm>, dropped: List<Term> }
 
+pub spec fn Outcomes.kept_terms(self) -> [Term] { @kept.map(each => each.term) }
+
 pub fn Outcomes.of(model: Model, candidates: [Term]) -> Outcomes {
+  claim identical(result.kept_terms(), model.terms)
+
   Outcomes {
     kept: uncertainty.estimates(model),
     dropped: candidates.filter(term => model.adding(term) is not none),
@@ -89,6 +100,8 @@ pub fn Outcomes.without_a_model() -> Outcomes { Outcomes { kept: [], dropped: []
 
 // Returns the speed per year, or none if there's no model.
 pub fn Outcomes.speed(self) -> Estimate? {
+  claim (result is not none) == @kept_terms().any(term => term is :drift(_))
+
   @kept.first_where(each => each.term is :drift(_)).map(drift => drift.sizes[1])
 }
 
@@ -106,6 +119,7 @@ pub fn Outcomes.season(self, season: Season) -> SeasonFinding {
 
 pub fn Outcomes.episode(self, episode: Episode, observed: [Date]) -> EpisodeFinding {
   claim result.events == episode.events and result.settles_only_after_earthquake()
+  claim result.agrees_with(@kept_terms())
 
   settling = @find(
     term => episode.is_settling(term),

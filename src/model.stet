@@ -97,6 +97,8 @@ pub data Estimate { value: Vector, error: Vector }
 pub data FittedTerm { term: Term, sizes: List<Estimate> }
 
 pub fn Model.fitted_terms(self) -> List<FittedTerm> {
+  claim identical(result.map(each => each.term), @terms)
+
   // The time constants were fitted too. A column for each brings their doubt into the errors,
   // unless the other columns already cover it.
   var widened = copy @series

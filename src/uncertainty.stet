@@ -17,6 +17,8 @@ type Rival { sizes: List<List<Vector>>, distance: F64 }
 
 // Returns the model's terms, with errors so wide that no rival is further off than its distance.
 pub fn estimates(model: Model) -> List<FittedTerm> {
+  claim identical(result.map(each => each.term), model.terms)
+
   rivals = List.filled_by(model.terms.size, at => rivals_of(model, at)).flat_map(each => each)
   fitted = model.fitted_terms()
   List.filled_by(fitted.size, at => FittedTerm {
