@@ -1,10 +1,12 @@
 // Reads the daily positions of every station.
 import time { Date }
 import ./axes { Vector }
-import ./tables { InvalidInput }
+import ./tables { InvalidInput, Row, Rows, Table, are_all_rows }
 
 // This is many times the size of the Earth, so anything larger can't be a position.
 const max_millimeters = 1e11
+
+const columns: List<Text> = ["east_mm", "north_mm", "up_mm"]
 
 // In the events file, this stands for every station.
 pub const every_station = "*"
@@ -23,7 +25,10 @@ pub data Station { name: Text, days: List<Day> }
 // Returns the stations in the order in which the file first names them.
 pub fn parse(text: Str) -> List<Station> {
   var readings = Map<Text, Map<Date, Reading>>()
-  tables.each_row(text, ["east_mm", "north_mm", "up_mm"], row => {
+  var table = Table(text, columns)
+  while table.next_row() is some(row) {
+    invariant table.is_in_step() and table.text == text and table.columns == columns
+
     if row.station == every_station {
       fail InvalidInput { line: row.line, problem: "a station can't be named {every_station}" }
     }
@@ -36,7 +41,7 @@ pub fn parse(text: Str) -> List<Station> {
 
     edit known = readings.get_or_insert(row.station, Map()).get_or_insert(row.date, reading)
     if known != reading { known = :conflicting }
-  })
+  }
 
   readings.map((name, by_date) => {
     days = by_date.map((date, reading) => Day { date, reading })

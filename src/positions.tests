@@ -47,3 +47,9 @@ test "a missing column is named" {
     problem: "there's no column named up_mm",
   }
 }
+
+test "a column that's named twice is refused" {
+  expect parse(
+    "station,date,east_mm,north_mm,up_mm,{each("up_mm", " Up_mm")}\n"
+  ) fails InvalidInput { line: 1, .. }
+}
