@@ -26,23 +26,47 @@ pub fn header() -> Text {
 }
 
 pub fn write(analysis: Analysis) -> Text {
-  var rows = List<(Date, Text, List<Text>)>()
-  for day in analysis.used {
+  claim result == rows(analysis).flat_map(row => csv.format_row(row, row.size, ',') + "\n")
+
+  var text = ""
+  for row in rows(analysis) { csv.add_exact_row(edit text, row, ',', line_ending: :lf) }
+  text
+}
+
+fn rows(analysis: Analysis) -> List<List<Text>> {
+  // Each day has a row, which says that it was used or why it wasn't, and there are no others.
+  claim result.size == analysis.used.size + analysis.excluded.size
+  claim every day in analysis.used {
+    result.any(row => is_row_of(row, analysis.station, day.observation.date, "used"))
+  }
+
+  claim every day in analysis.excluded {
+    result.any(row => is_row_of(row, analysis.station, day.date, day.reason.name))
+  }
+
+  used = analysis.used.map(day => {
     amounts = cells((part, axis) => amount(day, part, axis).round_to(3).to_fixed(3))
-    rows.push((day.observation.date, "used", amounts))
-  }
+    day_row(analysis.station, day.observation.date, "used", amounts)
+  })
 
-  for day in analysis.excluded { rows.push((day.date, day.reason.name, cells((_, _) => ""))) }
-  rows.sort_by(row => row.0)
+  excluded = analysis.excluded.map(
+    day => day_row(analysis.station, day.date, day.reason.name, cells((_, _) => ""))
+  )
 
-  var writer = csv.Writer.for_programs(',', line_ending: :lf)
-  for (date, status, amounts) in rows {
-    for cell in [analysis.station, "{date}", status] { writer.write_cell(cell) }
-    for cell in amounts { writer.write_cell(cell) }
-    writer.end_row()
-  }
+  // Dates are written so that their text sorts in order.
+  (used + excluded).sorted_by(each => each[1][..])
+}
 
-  writer.take_text()
+spec fn is_row_of(row: [Text], station: Str, date: Date, status: Str) -> Bool {
+  row.size >= 3 and row[0] == station and row[1] == "{date}" and row[2] == status
+}
+
+fn day_row(station: Str, date: Date, status: Str, take amounts: List<Text>) -> List<Text> {
+  claim is_row_of(result, station, date, status)
+
+  var all: List<Text> = [station, "{date}", status]
+  all.append(amounts)
+  all
 }
 
 fn cells(cell: fn(Part, Axis) -> Text) -> List<Text> {

@@ -23,6 +23,16 @@ data Summary {
 Summary is Json
 
 pub fn write(analysis: Analysis) -> Text {
+  // The line reads back with every episode and every excluded day.
+  claim any summary: Summary {
+    json.means(result, summary)
+      and summary.station == analysis.station
+      and summary.days_used == analysis.used.size
+      and identical(summary.speed, analysis.speed)
+      and identical(summary.episodes, analysis.episodes)
+      and summary.excluded == analysis.excluded
+  }
+
   summary = Summary {
     station: analysis.station,
     first_day: analysis.first_day,
@@ -36,5 +46,7 @@ pub fn write(analysis: Analysis) -> Text {
     excluded: analysis.excluded,
   }
 
-  json.encode(summary) + "\n"
+  line = json.encode(summary) + "\n"
+  prove json.means(line, summary)
+  line
 }

@@ -15,6 +15,24 @@ const value_width = 10
 const error_width = 9
 
 pub fn write(analysis: Analysis) -> Text {
+  // Each excluded day has a line with its reason, and each episode has one that names its events.
+  claim every day in analysis.excluded { result.contains("  {day.date}  {day.reason.title}\n") }
+  claim every episode in analysis.episodes { result.contains("  {heading(episode)}\n") }
+
+  lines = all_lines(analysis)
+  ended = lines.map(line => "{line}\n")
+  proof join_keeps_parts(ended, "")
+  ended.join("")
+}
+
+proof fn join_keeps_parts(parts: [Text], separator: [u8]) {
+  claim every part in parts { parts.join(separator).contains(part) }
+}
+
+fn all_lines(analysis: Analysis) -> List<Text> {
+  claim every day in analysis.excluded { result.has("  {day.date}  {day.reason.title}") }
+  claim every episode in analysis.episodes { result.has("  {heading(episode)}") }
+
   (used, excluded) = (analysis.used.size, analysis.excluded.size)
   var lines: List<Text> = [
     "Station {analysis.station}, {analysis.first_day} to {analysis.last_day}",
@@ -33,10 +51,12 @@ pub fn write(analysis: Analysis) -> Text {
   lines.append(
     section("Excluded days", analysis.excluded.map(day => "{day.date}  {day.reason.title}"))
   )
-  lines.map(line => "{line.trim_end()}\n").join("")
+  lines
 }
 
 fn section(title: Str, lines: [Text]) -> List<Text> {
+  claim every line in lines { result.has("  {line}") }
+
   var all: List<Text> = ["", if lines.is_empty() { "{title}: none" } else { title }]
   all.append(lines.map(line => "  {line}"))
   all
@@ -69,10 +89,18 @@ fn steady_motion(analysis: Analysis) -> List<Text> {
   lines
 }
 
+fn heading(episode: EpisodeFinding) -> Text {
+  claim every event in episode.events { result.contains("{event.date} {event.kind.title}") }
+
+  names = episode.events.map(event => "{event.date} {event.kind.title}")
+  proof join_keeps_parts(names, " + ")
+  names.join(" + ")
+}
+
 fn episode_lines(episode: EpisodeFinding) -> List<Text> {
-  var lines: List<Text> = [
-    episode.events.map(event => "{event.date} {event.kind.title}").join(" + "),
-  ]
+  claim result.has(heading(episode))
+
+  var lines: List<Text> = [heading(episode)]
   label = if episode.events.size > 1 { "combined jump (mm)" } else { "jump (mm)" }
   lines.push(detail_row(label, match (episode.last_day_before, episode.first_day_after) {
     (none, some(_)) => "not measurable: before the record"
@@ -109,10 +137,12 @@ fn describe<T: Owned>(finding: Finding<T>, describe_kept: fn(T) -> Text) -> Text
   }
 }
 
-fn row(label: Str, rest: Str) -> Text { label.pad_end(label_width) + rest }
+fn row(label: Str, rest: Str) -> Text { label.pad_end(label_width) + rest.trim_end() }
 
 // This lines up with `row` once its section has indented it.
-fn detail_row(label: Str, rest: Str) -> Text { "  " + label.pad_end(label_width - 4) + rest }
+fn detail_row(label: Str, rest: Str) -> Text {
+  "  " + label.pad_end(label_width - 4) + rest.trim_end()
+}
 
 // Each axis has a value, and a note that follows it.
 fn columns(cell: fn(Axis) -> (Text, Text)) -> Text {
