@@ -2,11 +2,11 @@
 import cli
 import io
 import system
-import ./analysis { analyze }
+import ./analysis { Analysis, analyze }
 import ./daily_report
-import ./events
+import ./events { Listing }
 import ./json_report
-import ./positions
+import ./positions { Station }
 import ./tables { InvalidInput }
 import ./text_report
 
@@ -40,6 +40,16 @@ fn print(text: Str) {
 }
 
 fn run(options: Options) {
+  claim before print_reports(stations, _, _) {
+    last positions.parse returned parsed and identical(parsed, stations)
+  }
+
+  claim before print_reports(_, listings, _) {
+    last events.parse returned parsed and parsed == listings
+  }
+
+  claim if succeeds { print_reports returned _ }
+
   stations = load(options.positions, text => positions.parse(text))
   if stations.is_empty() {
     fail Failure.invalid_input("{options.positions.text()}: there are no positions")
@@ -50,13 +60,45 @@ fn run(options: Options) {
     io.print_error("groundmotion: warning: {name} has events but no positions")
   }
 
+  print_reports(stations, listings, options.format)
+}
+
+fn print_reports(stations: [Station], listings: [Listing], format: Format) {
+  // Each station is analyzed with its own events, and its whole report is printed, once and in
+  // order.
+  claim before analyze(station, its_events) {
+    print.calls.size < stations.size
+      and identical(station, stations[print.calls.size])
+      and its_events == events.at_station(listings, station.name)
+  }
+
+  claim before print(text) {
+    analyze.calls.size == print.calls.size + 1
+      and last analyze returned analysis
+      and text.ends_with(report(analysis, format))
+  }
+
+  claim if succeeds { print.calls.size == stations.size }
+
   for at, station in stations {
     analysis = analyze(station, events.at_station(listings, station.name))
-    print(match options.format {
-      :text => (if at == 0 { "" } else { "\n" }) + text_report.write(analysis)
-      :json => json_report.write(analysis)
-      :daily => (if at == 0 { daily_report.header() } else { "" }) + daily_report.write(analysis)
-    })
+    print(preamble(format, at == 0) + report(analysis, format))
+  }
+}
+
+fn preamble(format: Format, is_first: Bool) -> Text {
+  match format {
+    :text if not is_first => "\n"
+    :daily if is_first => daily_report.header()
+    else => ""
+  }
+}
+
+fn report(analysis: Analysis, format: Format) -> Text {
+  match format {
+    :text => text_report.write(analysis)
+    :json => json_report.write(analysis)
+    :daily => daily_report.write(analysis)
   }
 }
 
