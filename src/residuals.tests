@@ -16,6 +16,14 @@ test "a stray day is found, even at an end of the record or beside an event" {
   expect outliers(residuals, [antenna_on(50)]) == Set.of([day(stray)])
 }
 
+// With no noise, the scatter is its floor of 0.5 mm.
+test "an outlier is over 5 scatters out, on any axis" {
+  (axis, size) = (each(Axis.all), each(2.4, -2.4, 2.6, -2.6))
+  offset = each_axis(along => if along == axis { size } else { 0.0 })
+  found = outliers(leftover(100, [:shift(40, 40, offset)], noise: 0), [])
+  expect found.keys() == if size.abs() > 2.5 { [day(40)][..] } else { [] }
+}
+
 test "five days away are outliers, but six are motion" {
   expect outliers(leftover(100, [:shift(40, 44, mm(50, 0, 0))], noise: 0), []).size == 5
   expect outliers(leftover(100, [:shift(40, 45, mm(50, 0, 0))], noise: 0), []).is_empty()
@@ -71,4 +79,15 @@ test "a stretch counts only observed days, and ends at a gap of over 30" {
   residuals = leftover(300, [:shift(100, 199, mm(9, 0, 0))])
   expect stretches(residuals[..120] + residuals[150..]).map(each => each.days_observed) == [70]
   expect stretches(residuals[..120] + residuals[151..]).map(each => each.days_observed) == [20, 49]
+}
+
+// With no noise, the usual distance is 0.5 mm.
+test "a stretch has to pass 3 times the usual distance, and lasts while it's over 2 times" {
+  (shoulders, peak) = (each(0.95, 1.05), each(1.45, 1.55))
+  motions: List<Motion> = [
+    :shift(100, 159, mm(0, 0, shoulders)),
+    :shift(120, 139, mm(0, 0, peak - shoulders)),
+  ]
+  lengths = stretches(leftover(600, motions, noise: 0)).map(each => each.days_observed)
+  expect lengths.sum() == if peak < 1.5 { 0 } else if shoulders < 1 { 20 } else { 60 }
 }

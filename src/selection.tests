@@ -1,7 +1,7 @@
 import ./episodes { gather }
 import ./events { Event }
 import ./screening { Observation }
-import ./synthetic { antenna_on, day, earthquake_on, mm, record, white }
+import ./synthetic { Motion, antenna_on, day, earthquake_on, mm, record, white }
 
 fn chosen(observations: [Observation], events: [Event]) -> Model {
   observed = observations.map(each => each.date)
@@ -46,6 +46,29 @@ test "the terms that are there stay, and the others are dropped" {
   )
   expect names(chosen(observations, four_events))
     == ["annual", "jump 200", "jump 400", "jump 800", "settling 400"]
+}
+
+// Returns the record of `motion`, scaled so that leaving it out would cost `chi_square`. It has no
+// noise, so the model assumes 0.1 mm.
+fn with_strength(day_count: Size, motion: Motion, chi_square: F64) -> List<Observation> {
+  unscaled = record(day_count, [motion], noise: 0)
+  scale = 0.1 * (chi_square / Model(unscaled, white).series.east.solution.misfit()).sqrt()
+  unscaled.map(each => Observation { ..each, position: mm(scale * each.position.east, 0, 0) })
+}
+
+// The strengths are from a table of chi-square, for the 3, 4 and 6 numbers that these terms fit.
+test "a term stays if noise would mimic it once in 2,000 times, and goes if once in 500" {
+  unit = mm(1, 0, 0)
+  jump: Motion = :jump(180, unit)
+  expect names(chosen(with_strength(360, jump, 17.73), [antenna_on(180)])) == ["jump 180"]
+  expect names(chosen(with_strength(360, jump, 14.80), [antenna_on(180)])).is_empty()
+
+  settling: Motion = :settling(-1, 30, unit)
+  expect names(chosen(with_strength(360, settling, 20.00), [earthquake_on(-1)])) == ["settling -1"]
+  expect names(chosen(with_strength(360, settling, 16.92), [earthquake_on(-1)])).is_empty()
+
+  expect names(chosen(with_strength(1000, :annual(unit), 24.10), [])) == ["annual"]
+  expect names(chosen(with_strength(1000, :annual(unit), 20.79), [])).is_empty()
 }
 
 test "settling after an antenna change gets no curve, however well one would fit" {
