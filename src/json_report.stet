@@ -22,16 +22,21 @@ data Summary {
 
 Summary is Json
 
+spec fn Summary.is_of(self, analysis: Analysis) -> Bool {
+  (@station, @first_day, @last_day) == (analysis.station, analysis.first_day, analysis.last_day)
+    and @days_used == analysis.used.size
+    and @excluded == analysis.excluded
+    and @days_used + @excluded.size + @days_missing
+      == @last_day.day_number() - @first_day.day_number() + 1
+    and identical(@speed, analysis.speed)
+    and identical(@seasons, analysis.seasons)
+    and identical(@episodes, analysis.episodes)
+    and identical(@unexplained, analysis.unexplained)
+}
+
 pub fn write(analysis: Analysis) -> Text {
-  // The line reads back with every episode and every excluded day.
-  claim any summary: Summary {
-    json.means(result, summary)
-      and summary.station == analysis.station
-      and summary.days_used == analysis.used.size
-      and identical(summary.speed, analysis.speed)
-      and identical(summary.episodes, analysis.episodes)
-      and summary.excluded == analysis.excluded
-  }
+  // The line reads back with all of the findings, every episode and every excluded day.
+  claim any summary: Summary { json.means(result, summary) and summary.is_of(analysis) }
 
   summary = Summary {
     station: analysis.station,
@@ -47,6 +52,6 @@ pub fn write(analysis: Analysis) -> Text {
   }
 
   line = json.encode(summary) + "\n"
-  prove json.means(line, summary)
+  prove json.means(line, summary) and summary.is_of(analysis)
   line
 }

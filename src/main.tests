@@ -99,8 +99,18 @@ test "a stretch of unexplained motion is printed with its dates" with scenarios 
     write_file("p.csv", header + rows(record(300, [:shift(140, 159, mm(0, 9, 0))], noise: 0)))
     report = run_command("p.csv e.csv").stdout
     expect report.contains("Unexplained motion\n  2010-05-21 to 2010-06-09, 20 days observed\n")
+    peak = report.lines().first_where(line => line.contains("peak on")) else panic("it has a peak")
+    expect peak.words().list()[4..] == ["0.00", "9.00", "0.00"]
     expect report.contains("Caution: under 2.5 years is too short")
     expect report.contains("Caution: the unexplained motion below may bias the speed")
+  })
+}
+
+test "a speed gets a caution if its days span under 2.5 years" with scenarios {
+  with_tool(() => {
+    span = each(913, 914)
+    write_file("p.csv", header + rows(record(span + 1, [], noise: 0)))
+    expect run_command("p.csv e.csv").stdout.contains("Caution: under 2.5 years") == (span == 913)
   })
 }
 
@@ -116,11 +126,13 @@ test "the daily format has a row for each day that was supplied, and no others" 
     expect lines[796] == "CONZ,2012-03-11,event_day" + ",".repeat(18)
     expect lines[1097] == "NEW,2013-01-01,too_few_days" + ",".repeat(18)
 
-    // On day 415, these are 33 * 415 / 365.25, the sway, the jump and -80 * log(1 + 5 / 17).
-    east = lines[411].split(',').list()[3..9].map(cell => cell.to_float() else panic("a number"))
-    for at, expected in [-2882.172, 37.495, 0.960, -2900, -20.626, 0] {
-      expect (east[at] - expected).abs() < 0.005
-    }
+    // On day 415, the parts are the speed times 415 / 365.25, the sway, the jump and the settling's
+    // amplitude times log(1 + 5 / 17).
+    east = [-2882.172, 37.495, 0.960, -2900, -20.626, 0]
+    north = [-658.813, 21.588, 1.920, -680, -2.320, 0]
+    up = [-23.419, -2.272, 5.760, -30, 3.094, 0]
+    cells = lines[411].split(',').list()[3..].map(cell => cell.to_float() else panic("a number"))
+    for at, expected in east[..] + north + up { expect (cells[at] - expected).abs() < 0.005 }
   })
 }
 
