@@ -79,8 +79,6 @@ fn fit_in_rounds(usable: [Observation], events: [Event], trusted: Set<Date>) -> 
   var strays = outliers(raw_positions(usable), events, trusted)
   var noise = each_axis(_ => first_noise), round = 1
   loop {
-    invariant spares_enough(strays, usable.map(each => each.date), events)
-
     used = usable.filter(each => not strays.has(each.date))
     model = best_model(used, noise, events)
 

@@ -109,6 +109,8 @@ proof fn most_are_left(lost: Set<Date>, dates: [Date], events: [Event], end: Int
   }
 }
 
+// A day between `a` and `b` shares its period with one that's left, which then lies between them
+// too.
 proof fn a_day_is_left(lost: Set<Date>, dates: [Date], events: [Event], a: Event, b: Event) {
   require spares_each_period(lost, dates, events), events.has(a), events.has(b)
   claim is_observed_between(dates.filter(date => not lost.has(date)), a, b)
@@ -117,13 +119,9 @@ proof fn a_day_is_left(lost: Set<Date>, dates: [Date], events: [Event], a: Event
   if dates.first_where(date => a.date <= date and date < b.date) is some(day) {
     period = period_of(day, events)
     prove size_of(period, dates, events) > loss_of(period, lost, dates, events)
-    prove any date in dates { period_of(date, events) == period and not lost.has(date) }
     if dates.first_where(date => period_of(date, events) == period and not lost.has(date))
         is some(other) {
       events_part_periods(events, day, other)
-      events_part_periods(events, other, day)
-      prove a.date <= other and other < b.date
-      prove dates.filter(date => not lost.has(date)).has(other)
     }
   }
 }

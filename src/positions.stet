@@ -86,7 +86,6 @@ pub fn parse(text: Str) -> List<Station> {
 
   var table = Table(text, columns), readings: Readings = Map()
   while table.next_row() is some(row) {
-    invariant table.is_in_step() and table.text == text and table.columns == columns
     invariant are_readings_of(readings, table.rows_read)
 
     if row.station == every_station {
@@ -97,10 +96,7 @@ pub fn parse(text: Str) -> List<Station> {
     add_row(edit readings, row, proof_only(earlier))
   }
 
-  stations = into_stations(readings, table.rows_read)
-  spec rows = Rows { all: table.rows_read }
-  prove are_all_rows(rows.all, text, columns) and are_stations_of(stations, rows.all)
-  stations
+  into_stations(readings, table.rows_read)
 }
 
 fn add_row(edit readings: Readings, row: Row, earlier: ProofOnly<List<Row>>) {

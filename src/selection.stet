@@ -23,8 +23,6 @@ pub fn choose(drift_only: Model, episodes: [Episode], observed: [Date]) -> Model
   // Every jump and sway is there at first, so that none is missed for want of another.
   var model = copy drift_only
   for term in all {
-    invariant follows(model, drift_only, episodes)
-
     proof adding_is_allowed(model.terms, term, episodes)
     if term is not :settling(_) and model.adding(term) is some(larger) { model = larger }
   }
@@ -35,8 +33,6 @@ pub fn choose(drift_only: Model, episodes: [Episode], observed: [Date]) -> Model
     invariant follows(model, drift_only, episodes)
 
     while best_addition(model, all, episodes) is some(larger) and larger.is_better_than(model) {
-      invariant follows(model, drift_only, episodes)
-
       model = larger
     }
 

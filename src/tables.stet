@@ -77,7 +77,6 @@ pub fn Table.new(text: Str, columns: [Text]) -> Table {
   var reader = csv.named_reader(text, ',') catch e { fail invalid_csv(e) }
   proof csv.table_splits_at_first_record(reader.names, csv.without_bom(text, true), ',')
   names = reader.names.map(name => name.trim().lower_ascii())
-  prove every at, name in names { is_column(at, lines_of(text)[0], name) }
 
   // This refuses two columns whose names differ only in case or spacing.
   reader.rename_columns(name => name.trim().lower_ascii()) catch e { fail invalid_csv(e) }

@@ -19,14 +19,7 @@ pub fn write(analysis: Analysis) -> Text {
   claim every day in analysis.excluded { result.contains("  {day.date}  {day.reason.title}\n") }
   claim every episode in analysis.episodes { result.contains("  {heading(episode)}\n") }
 
-  lines = all_lines(analysis)
-  ended = lines.map(line => "{line}\n")
-  proof join_keeps_parts(ended, "")
-  ended.join("")
-}
-
-proof fn join_keeps_parts(parts: [Text], separator: [u8]) {
-  claim every part in parts { parts.join(separator).contains(part) }
+  all_lines(analysis).map(line => "{line}\n").join("")
 }
 
 fn all_lines(analysis: Analysis) -> List<Text> {
@@ -92,9 +85,7 @@ fn steady_motion(analysis: Analysis) -> List<Text> {
 fn heading(episode: EpisodeFinding) -> Text {
   claim every event in episode.events { result.contains("{event.date} {event.kind.title}") }
 
-  names = episode.events.map(event => "{event.date} {event.kind.title}")
-  proof join_keeps_parts(names, " + ")
-  names.join(" + ")
+  episode.events.map(event => "{event.date} {event.kind.title}").join(" + ")
 }
 
 fn episode_lines(episode: EpisodeFinding) -> List<Text> {

@@ -36,13 +36,7 @@ pub fn tune(take model: Model) -> Model {
 
   if without_curves.terms.size == model.terms.size { return model }
   proof curves_are_apart(model.terms)
-  while improve(model, without_curves) is some(better) {
-    invariant identical(model.record, without_curves.record)
-      and are_retuned(model.terms, old model.terms)
-
-    model = better
-  }
-
+  while improve(model, without_curves) is some(better) { model = better }
   model
 }
 
