@@ -56,7 +56,7 @@ pub fn fit(usable: [Observation], events: [Event]) -> Fit {
   loop {
     fitted = fit_in_rounds(usable, events, trusted)
     cleared = fitted.outliers.intersection(isolated)
-      .filter(date => { can_be_explained(date, fitted, usable, events) })
+      .filter(date => can_be_explained(date, fitted, usable, events))
 
     if cleared.is_empty() { return fitted }
     trusted.add_all(cleared)

@@ -5,6 +5,7 @@ import ./axes { Axis, Vector }
 import ./findings { EpisodeFinding, Finding }
 import ./model { Estimate }
 import ./residuals { Stretch }
+import ./screening { Exclusion }
 import ./terms { days_per_year }
 
 // On a shorter record, seasonal motion biases the speed (Blewitt and Lavallée, 2002).
@@ -26,25 +27,38 @@ fn all_lines(analysis: Analysis) -> List<Text> {
   claim every day in analysis.excluded { result.has("  {day.date}  {day.reason.title}") }
   claim every episode in analysis.episodes { result.has("  {heading(episode)}") }
 
+  overview(analysis)
+    + events_section(analysis.episodes)
+    + unexplained_section(analysis)
+    + excluded_section(analysis.excluded)
+}
+
+fn overview(analysis: Analysis) -> List<Text> {
   (used, excluded) = (analysis.used.size, analysis.excluded.size)
-  var lines: List<Text> = [
+  lines: List<Text> = [
     "Station {analysis.station}, {analysis.first_day} to {analysis.last_day}",
     "Days: {used} used, {excluded} excluded, {analysis.missing_days()} missing",
     "",
   ]
 
-  lines.append(steady_motion(analysis))
-  lines.append(section("Events", analysis.episodes.flat_map(episode => episode_lines(episode))))
-  if analysis.speed is not none {
-    lines.append(
-      section("Unexplained motion", analysis.unexplained.flat_map(each => stretch_lines(each)))
-    )
-  }
+  lines + steady_motion(analysis)
+}
 
-  lines.append(
-    section("Excluded days", analysis.excluded.map(day => "{day.date}  {day.reason.title}"))
-  )
-  lines
+fn events_section(episodes: [EpisodeFinding]) -> List<Text> {
+  claim every episode in episodes { result.has("  {heading(episode)}") }
+
+  section("Events", episodes.flat_map(episode => episode_lines(episode)))
+}
+
+fn unexplained_section(analysis: Analysis) -> List<Text> {
+  if analysis.speed is none { return [] }
+  section("Unexplained motion", analysis.unexplained.flat_map(each => stretch_lines(each)))
+}
+
+fn excluded_section(excluded: [Exclusion]) -> List<Text> {
+  claim every day in excluded { result.has("  {day.date}  {day.reason.title}") }
+
+  section("Excluded days", excluded.map(day => "{day.date}  {day.reason.title}"))
 }
 
 fn section(title: Str, lines: [Text]) -> List<Text> {
