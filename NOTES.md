@@ -8,6 +8,8 @@
   than about once in a thousand times. The drift always stays, since a speed has to be reported.
 - **What is a "stretch of unexplained motion"?** We take it to be a run of days that stay well off
   the fitted model, as opposed to a stray day, which is excluded as an outlier.
+- **Should `--format daily` list the events too?** It's one row for each supplied day, for plotting,
+  so it doesn't. We take "the report" in rule 2 to be the text and JSON formats.
 
 ## Rules that must always hold
 1. An antenna change never gets a settling curve.
@@ -17,7 +19,7 @@
 4. Every day that I supplied is either used in the fit or listed as excluded, with the reason.
 5. A term is reported only if my record supports it, and one that it clearly supports isn't dropped.
 6. The speeds and jumps are the station's real ones, within about the uncertainty that's printed.
-   (README.md names the exception: settling that's too slow and small to tell from drift.)
+   (README.md names the exceptions, under "Where the errors are too small".)
 
 ## Other rules
 - A date with a blank, unreadable or absurd (over 1e11 mm) coordinate is excluded, and so is one whose
