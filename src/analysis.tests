@@ -47,6 +47,19 @@ test "two events in one gap are one jump, whose size is their sum" {
   expect found.used.size == 950 and found.excluded.is_empty()
 }
 
+test "two great earthquakes with one day between them both keep their jumps" {
+  observations = record(1000, [
+    :jump(400, mm(-1500, 0, 0)),
+    :settling(400, 120, mm(-70, 0, 0)),
+    :jump(402, mm(-1000, 0, 0)),
+    :settling(402, 40, mm(55, 0, 0)),
+  ])
+
+  found = analyze(station(observations), [earthquake_on(400), earthquake_on(402)])
+  expect found.episodes[0].jump is :kept(jump) and jump.agrees(mm(-1500, 0, 0), 20)
+  expect found.episodes[1].jump is :kept(jump) and jump.agrees(mm(-1000, 0, 0), 20)
+}
+
 test "a station that was set up after an earthquake settles, but has no jump" {
   observations = record(1500, [:speed(mm(30, 0, 0)), :settling(-20, 40, mm(-60, 0, 0))])
   found = analyze(station(observations), [earthquake_on(-20)])
