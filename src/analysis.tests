@@ -3,7 +3,7 @@ import ./daily_report
 import ./positions { Reading }
 import ./terms { day_number }
 import ./text_report
-import ./synthetic { antenna_on, day, earthquake_on, is_within, mm, record, station }
+import ./synthetic { Motion, antenna_on, day, earthquake_on, is_within, mm, record, station }
 
 // Returns true if the truth is within four standard errors, none of which is above `max_error`.
 fn Estimate.agrees(self, truth: Vector, max_error: F64) -> Bool {
@@ -58,6 +58,33 @@ test "two great earthquakes with one day between them both keep their jumps" {
   found = analyze(station(observations), [earthquake_on(400), earthquake_on(402)])
   expect found.episodes[0].jump is :kept(jump) and jump.agrees(mm(-1500, 0, 0), 20)
   expect found.episodes[1].jump is :kept(jump) and jump.agrees(mm(-1000, 0, 0), 20)
+}
+
+// An earthquake that moves a station east by `meters`, and then settles.
+data Shock {
+  meters: Int where 1 <= it <= 3,
+  settling_mm: Int where -90 <= it <= 90,
+  time_constant: Int where 2 <= it <= 200,
+}
+
+fn Shock.jump(self) -> Vector { mm(1000 * F64(@meters), 0, 0) }
+
+fn Shock.motions(self, number: Int) -> List<Motion> {
+  [:jump(number, @jump()), :settling(number, F64(@time_constant), mm(F64(@settling_mm), 0, 0))]
+}
+
+type DaysApart = Int where 2 <= it <= 5
+
+test "a great earthquake keeps its jump, however soon another follows" (
+  shocks: [Shock; 2],
+  apart: DaysApart,
+  seed: u16,
+) {
+  observations = record(360, shocks[0].motions(100) + shocks[1].motions(100 + apart), seed: seed)
+  found = analyze(station(observations), [earthquake_on(100), earthquake_on(100 + apart)])
+  for at, shock in shocks {
+    expect found.episodes[at].jump is :kept(jump) and is_within(jump.value, shock.jump(), 200)
+  }
 }
 
 test "a station that was set up after an earthquake settles, but has no jump" {
