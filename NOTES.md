@@ -35,6 +35,8 @@
   unless it's further from the record's start than the record is long.
 - A group has at most one settling curve, from whichever of its earthquakes fits best. It's kept or
   dropped apart from the jump. Its time constant is from 1 to 1,826 days, and the axes share it.
+- Two earthquakes with just one used day between them get two curves only if the shapes differ: their
+  time constants, counted from the later earthquake, have to be a factor of 2 apart.
 - A jump is the step at the event itself. Settling during a gap counts as settling.
 - Errors are widened until any fit with another time constant that's k standard errors worse, for k
   from 1 to 5, has its sizes within k errors. It matters most if settling began in a long gap.

@@ -4,7 +4,7 @@ import ./libm { Libm }
 import ./noise { Filter, Noise }
 import ./screening { Observation }
 import ./series { Series }
-import ./terms { Term, day_number }
+import ./terms { Curve, Term, day_number }
 
 // A model has to leave this many more days than it has columns, or its noise can't be measured.
 const min_spare_days = 2
@@ -56,6 +56,7 @@ pub fn Model.adding_all(self, terms: [Term]) -> Model? {
   var model = copy self
   for term in terms {
     if model.spare_days() - term.column_count() < min_spare_days { return none }
+    if term is :settling(curve) and model.has_twin_of(curve) { return none }
     for column in term.columns(@days.value) {
       for axis in Axis.all {
         if not model.series.along(axis).add(column) { return none }
@@ -66,6 +67,10 @@ pub fn Model.adding_all(self, terms: [Term]) -> Model? {
   }
 
   model
+}
+
+fn Model.has_twin_of(self, curve: Curve) -> Bool {
+  @terms.any(term => term is :settling(other) and curve.is_twin_of(other, @days.value))
 }
 
 pub fn Model.removing(self, at: Int) -> Model {

@@ -1,5 +1,4 @@
 import ./synthetic { Motion, day, earthquake_on, is_within, mm, record, white }
-import ./terms { Curve }
 
 const motions: List<Motion> = [
   :speed(mm(30, 10, -2)),
@@ -48,6 +47,20 @@ test "a real term lowers the score, and a needless one raises it" {
 test "a term that the record can't measure is refused" {
   expect Model(record(50, []), white).adding(:jump(day(each(-5, 60)))) is none
   expect Model(record(4, []), white).adding(:jump(day(2))) is none
+}
+
+test "a curve is refused if its twin is in the model" {
+  model = true_model(record(800, motions), white)
+  (start, time_constant, is_twin) = each(
+    (302, 11.1, true),
+    (302, 43.9, true),
+    (302, 10.9, false),
+    (302, 44.1, false),
+    (303, 23.0, false),
+  )
+
+  curve = Curve { earthquake: earthquake_on(start), time_constant }
+  expect (model.adding(:settling(curve)) is none) == is_twin
 }
 
 test "white noise is recognized" {

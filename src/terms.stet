@@ -11,6 +11,9 @@ pub table Season | cycles_per_year: F64 {
   semiannual     | 2
 }
 
+// Curves whose time constants differ by less than this factor have nearly the same shape.
+const min_time_constant_ratio = 2.0
+
 // The shape log(1 + days since the earthquake / time constant). Its type rules out antenna changes.
 pub data Curve { earthquake: Earthquake, time_constant: F64 }
 
@@ -68,4 +71,20 @@ pub fn Curve.shape(self, days: [F64]) -> Column {
 pub fn Curve.sensitivity(self, days: [F64]) -> Column {
   start = day_number(@earthquake.date)
   days.map(day => if day > start { (start - day) / (day - start + @time_constant) } else { 0.0 })
+}
+
+// Returns the time constant that gives this curve's shape, apart from a step, if the curve starts
+// on `date` instead.
+pub fn Curve.time_constant_from(self, date: Date) -> F64 {
+  @time_constant + day_number(date) - day_number(@earthquake.date)
+}
+
+// Twins have nearly the same shape once both have begun, and at most one day between their starts.
+// Their difference is a step, so with huge sizes that cancel they can stand in for a jump.
+pub fn Curve.is_twin_of(self, other: Curve, days: [F64]) -> Bool {
+  first = min(@earthquake.date, other.earthquake.date)
+  last = max(@earthquake.date, other.earthquake.date)
+  (mine, theirs) = (@time_constant_from(last), other.time_constant_from(last))
+  max(mine, theirs) < min_time_constant_ratio * min(mine, theirs)
+    and days.count(day => day_number(first) < day < day_number(last)) <= 1
 }
