@@ -87,6 +87,13 @@ test "a great earthquake keeps its jump, however soon another follows" (
   }
 }
 
+test "the jump is within its errors when aftershocks fall in the same outage" {
+  all = record(1000, [:jump(400, mm(-2000, 0, 0)), :settling(400, 5, mm(-60, 0, 0))])
+  shocks: List<Event> = [400, 412, 425].map(number => earthquake_on(number))
+  found = analyze(station(all[..400] + all[430..]), shocks)
+  expect found.episodes[0].jump is :kept(jump) and jump.agrees(mm(-2000, 0, 0), 150)
+}
+
 test "a station that was set up after an earthquake settles, but has no jump" {
   observations = record(1500, [:speed(mm(30, 0, 0)), :settling(-20, 40, mm(-60, 0, 0))])
   found = analyze(station(observations), [earthquake_on(-20)])
