@@ -94,6 +94,34 @@ test "the jump is within its errors when aftershocks fall in the same outage" {
   expect found.episodes[0].jump is :kept(jump) and jump.agrees(mm(-2000, 0, 0), 150)
 }
 
+// A great earthquake on day 100, two small ones around it, and the days that were lost.
+data Sequence {
+  great: Shock,
+  others: [Offset; 2],
+  lost_before: Int where 0 <= it <= 20,
+  lost_after: Int where 0 <= it <= 20,
+}
+
+type Offset = Int where -12 <= it <= 12
+
+test "each jump is within its errors, wherever the other earthquakes and the outage fall" (
+  sequence: Sequence,
+  seed: u16,
+) {
+  // Small settling may be dropped, and the errors don't cover that. See README.md.
+  great = Shock { ..sequence.great, settling_mm: max(sequence.great.settling_mm.abs(), 30) }
+  others = sequence.others[..].map(offset => 100 + offset)
+  small = others.map(number => Motion.jump(number, mm(100, 0, 0)))
+  all = record(300, great.motions(100) + small, seed: seed)
+  observations = all[..100 - sequence.lost_before] + all[101 + sequence.lost_after..]
+  events: List<Event> = (others + [100]).map(number => earthquake_on(number))
+  for episode in analyze(station(observations), events).episodes {
+    has_great = episode.events.has(earthquake_on(100))
+    truth = 100 * F64(episode.events.size) + if has_great { great.jump().east - 100 } else { 0.0 }
+    expect episode.jump is :kept(jump) and (jump.value.east - truth).abs() < 5 * jump.error.east
+  }
+}
+
 test "a station that was set up after an earthquake settles, but has no jump" {
   observations = record(1500, [:speed(mm(30, 0, 0)), :settling(-20, 40, mm(-60, 0, 0))])
   found = analyze(station(observations), [earthquake_on(-20)])
