@@ -33,13 +33,15 @@
 - Events before the first used day, or after the last, are listed as a group with no jump.
 - Settling is tried if 10 used days follow the earthquake. An earthquake before the record can settle,
   unless it's further from the record's start than the record is long.
-- A group has at most one settling curve, from whichever of its earthquakes fits best. It's kept or
-  dropped apart from the jump. Its time constant is from 1 to 1,826 days, and the axes share it.
+- A group has at most one settling curve, from whichever of its earthquakes fits best. Often several
+  fit equally well, and then the choice means nothing. The curve is kept or dropped apart from the
+  jump. Its time constant is from 1 to 1,826 days, and the axes share it.
 - Two earthquakes with just one used day between them get two curves only if the shapes differ: their
   time constants, counted from the later earthquake, have to be a factor of 2 apart.
 - A jump is the step at the event itself. Settling during a gap counts as settling.
-- Errors are widened until any fit with another time constant that's k standard errors worse, for k
-  from 1 to 5, has its sizes within k errors. It matters most if settling began in a long gap.
+- Errors are widened until any fit that's k standard errors worse, for k from 1 to 5, has its sizes
+  within k errors. That's among the fits that give one curve another time constant, or start it at
+  another earthquake. It matters most if settling began in a long gap.
 - Scatter is the usual day-to-day noise, and at least 0.5 mm. Errors assume noise of at least 0.1 mm.
 - An outlier is over 5 scatters from the median of the 11 days around it, and over 5 times those days'
   own median deviation. Days are never compared across an event. If half of the days between two

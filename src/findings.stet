@@ -90,8 +90,9 @@ pub spec fn Outcomes.kept_terms(self) -> [Term] { @kept.map(each => each.term) }
 pub fn Outcomes.of(model: Model, candidates: [Term]) -> Outcomes {
   claim identical(result.kept_terms(), model.terms)
 
+  starts = candidates.filter_map(term => term.earthquake())
   Outcomes {
-    kept: uncertainty.estimates(model),
+    kept: uncertainty.estimates(model, Set.of(starts).keys()),
     dropped: candidates.filter(term => model.adding(term) is not none),
   }
 }

@@ -114,7 +114,7 @@ fn neighbors(earthquake: Earthquake, terms: [Term]) -> List<Earthquake> {
     any term in terms { term is :settling(curve) and curve.earthquake == other }
   }
 
-  others = terms.filter_map(term => if term is :settling(curve) { curve.earthquake } else { none })
+  others = terms.filter_map(term => term.earthquake())
   var nearest = List<Earthquake>()
   if others.last_where(other => other.date < earthquake.date) is some(other) { nearest.push(other) }
   if others.first_where(other => other.date > earthquake.date) is some(other) {

@@ -34,6 +34,11 @@ pub type Column = List<F64>
 
 pub fn day_number(date: Date) -> F64 { F64(date.day_number()) }
 
+// Returns the earthquake that a settling curve starts at, or none for any other term.
+pub fn Term.earthquake(self) -> Earthquake? {
+  if self is :settling(curve) { curve.earthquake } else { none }
+}
+
 pub fn Term.column_count(self) -> Size {
   match self {
     :drift(_) | :sway(_) => 2

@@ -1,25 +1,29 @@
-// Widens a model's errors where the record leaves a time constant in doubt.
+// Widens a model's errors where the record leaves a settling curve in doubt.
 //
 // The model's own errors take each size to change in step with the time constants. That fails if
 // the first months of settling weren't observed: a far quicker curve may then fit nearly as well,
-// with a very different jump.
+// with a very different jump. And a curve from another earthquake in the same gap fits exactly as
+// well, again with a different jump.
 import ./axes { Vector, each_axis }
+import ./events { Earthquake }
 import ./model { Estimate, FittedTerm, Model }
 import ./terms { Curve }
 import ./tuning { max_time_constant, min_time_constant }
 
-// The record rules out a time constant that's more standard errors than this from the best.
+// The record rules out a curve that's more standard errors than this from the best.
 const max_distance = 5.0
 
-// The fit with one time constant changed. It has a size for each column of each term, and is worse
-// than the best fit by `distance` standard errors, which is at least 1.
+// The fit with one curve changed. It has a size for each column of each term, and is worse than
+// the best fit by `distance` standard errors, which is at least 1.
 type Rival { sizes: List<List<Vector>>, distance: F64 }
 
 // Returns the model's terms, with errors so wide that no rival is further off than its distance.
-pub fn estimates(model: Model) -> List<FittedTerm> {
+// `earthquakes` are all those that may have settled.
+pub fn estimates(model: Model, earthquakes: [Earthquake]) -> List<FittedTerm> {
   claim identical(result.map(each => each.term), model.terms)
 
-  rivals = List.filled_by(model.terms.size, at => rivals_of(model, at)).flat_map(each => each)
+  rivals =
+    List.filled_by(model.terms.size, at => rivals_of(model, at, earthquakes)).flat_map(each => each)
   fitted = model.fitted_terms()
   List.filled_by(fitted.size, at => FittedTerm {
     term: fitted[at].term,
@@ -43,23 +47,27 @@ fn widened(estimate: Estimate, rival_size: Vector, distance: F64) -> Estimate {
   Estimate { ..estimate, error }
 }
 
-// Halves the time constant of the term at `at`, and doubles it, for as long as the record allows.
-fn rivals_of(model: Model, at: Int) -> List<Rival> {
+// Starts the curve at `at` from each earthquake in turn. Then halves its time constant, and doubles
+// it, for as long as the record allows.
+fn rivals_of(model: Model, at: Int, earthquakes: [Earthquake]) -> List<Rival> {
   :settling(curve) = model.terms[at] else return []
   without = model.removing(at)
   var rivals = List<Rival>()
-  for factor in [0.5, 2.0] {
-    var time_constant = factor * curve.time_constant
-    while min_time_constant <= time_constant <= max_time_constant {
-      changed = without.adding(:settling(Curve { ..curve, time_constant })) else break
-      distance = max(changed.score() - model.score(), 1).sqrt()
-      if distance > max_distance { break }
+  for earthquake in earthquakes {
+    closest = curve.time_constant_from(earthquake.date).clamp(min_time_constant, max_time_constant)
+    for (first, factor) in [(closest, 0.5), (2 * closest, 2.0)] {
+      var time_constant = first
+      while min_time_constant <= time_constant <= max_time_constant {
+        changed = without.adding(:settling(Curve { earthquake, time_constant })) else break
+        distance = max(changed.score() - model.score(), 1).sqrt()
+        if distance > max_distance { break }
 
-      // The changed curve was added last, so its size has to go back to its place.
-      var sizes = all_sizes(changed)
-      sizes.insert(at, sizes.pop() else panic("the curve was added"))
-      rivals.push(Rival { sizes, distance })
-      time_constant *= factor
+        // The changed curve was added last, so its size has to go back to its place.
+        var sizes = all_sizes(changed)
+        sizes.insert(at, sizes.pop() else panic("the curve was added"))
+        rivals.push(Rival { sizes, distance })
+        time_constant *= factor
+      }
     }
   }
 

@@ -25,18 +25,20 @@ fn miss(fitted: [FittedTerm]) -> F64 {
 
 test "a jump whose settling began in a long outage is within its errors" {
   models = List.filled_by(40, seed => tuned(with_outage(u64(seed))))
-  expect models.all(model => miss(estimates(model)) < 3)
+  expect models.all(model => miss(estimates(model, [earthquake_on(200)])) < 3)
   expect models.any(model => miss(model.fitted_terms()) > 4)
 }
 
-test "errors stay as they are if the record fixes the time constant" {
+test "errors stay as they are if the record fixes the curve" {
   model = tuned(record(900, [:jump(200, mm(-2000, 0, 0)), :settling(200, 5, mm(-60, 0, 0))]))
-  expect estimates(model) == model.fitted_terms()
+  earthquakes = [100, 190, 200, 210, 600][..].map(number => earthquake_on(number))
+  expect estimates(model, earthquakes) == model.fitted_terms()
 }
 
 test "a term has the same errors wherever it comes in the model" {
   model = tuned(with_outage(31))
   jump_last = model.removing(1).adding(Term.jump(day(200))) else panic("it was there before")
-  (first, last) = (estimates(model)[1].sizes[0], estimates(jump_last)[2].sizes[0])
+  first = estimates(model, [earthquake_on(200)])[1].sizes[0]
+  last = estimates(jump_last, [earthquake_on(200)])[2].sizes[0]
   expect is_within(first.error, last.error, 1e-6)
 }
