@@ -122,6 +122,13 @@ test "each jump is within its errors, wherever the other earthquakes and the out
   }
 }
 
+test "a jump from last week doesn't include the week's settling" {
+  observations = record(708, [:jump(700, mm(-2000, 0, 0)), :settling(700, 10, mm(-60, 0, 0))])
+  found = analyze(station(observations), [earthquake_on(700)])
+  expect found.episodes[0].jump is :kept(jump) and jump.agrees(mm(-2000, 0, 0), 10)
+  expect found.episodes[0].settling is some(:kept(_))
+}
+
 test "a station that was set up after an earthquake settles, but has no jump" {
   observations = record(1500, [:speed(mm(30, 0, 0)), :settling(-20, 40, mm(-60, 0, 0))])
   found = analyze(station(observations), [earthquake_on(-20)])
