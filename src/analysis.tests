@@ -129,6 +129,25 @@ test "a jump from last week doesn't include the week's settling" {
   expect found.episodes[0].settling is some(:kept(_))
 }
 
+// The days that were observed after an earthquake.
+data Visits { count: Int where 3 <= it <= 14, days_apart: Int where 1 <= it <= 60 }
+
+test "plain settling is kept out of the jump, however few days show it" (
+  visits: Visits,
+  shock: Shock,
+  seed: u16,
+) {
+  // It's quick and large, so that even three days in a row show it.
+  plain = Shock { ..shock, settling_mm: 90, time_constant: min(shock.time_constant, 10) }
+  all = record(201 + visits.count * visits.days_apart, plain.motions(200), seed: seed)
+  later = List.filled_by(visits.count, visit => all[201 + visit * visits.days_apart])
+  [found] = analyze(station(all[..200] + later), [earthquake_on(200)]).episodes
+    else panic("there's one episode")
+  expect found.settling is some(:kept(_))
+  expect found.jump is :kept(jump)
+    and (jump.value.east - plain.jump().east).abs() < 5 * jump.error.east
+}
+
 test "a station that was set up after an earthquake settles, but has no jump" {
   observations = record(1500, [:speed(mm(30, 0, 0)), :settling(-20, 40, mm(-60, 0, 0))])
   found = analyze(station(observations), [earthquake_on(-20)])
