@@ -31,7 +31,7 @@
   are shown as one group that can't be measured.
 - Sways are tried only if the used days span 365 days. Under 2.5 years, the speed gets a caution.
 - Events before the first used day, or after the last, are listed as a group with no jump.
-- Settling is tried if 10 used days follow the earthquake. An earthquake before the record can settle,
+- Settling is tried if 3 used days follow the earthquake. An earthquake before the record can settle,
   unless it's further from the record's start than the record is long.
 - A group has at most one settling curve, from whichever of its earthquakes fits best. Often several
   fit equally well, and then the choice means nothing. The curve is kept or dropped apart from the

@@ -7,8 +7,8 @@ import ./terms { Curve, Season, Term, jump_dates, settling_starts, starts_with_d
 // With less than a full cycle, a sway can't be told from the drift.
 const min_days_for_sway = 365
 
-// With fewer, a settling curve would only trace the noise.
-const min_observations_of_settling = 10
+// With fewer, settling can't be told from a bad day, which it takes three to outvote.
+const min_observations_of_settling = 3
 
 // Settling is first tried with each of these time constants, in days.
 const first_time_constants: [F64; 3] = [3, 30, 300]

@@ -15,9 +15,9 @@ expect tried([], 366) == [:sway(:annual), :sway(:semiannual)]
 expect tried([antenna_on(50)], 100) == [:jump(day(50))]
 expect tried([antenna_on(-1), earthquake_on(100)], 100).is_empty()
 
-test "settling needs ten days of its own, and may have begun before the record" {
-  expect has_settling(tried([earthquake_on(90)], 100))
-  expect not has_settling(tried([earthquake_on(91)], 100))
+test "settling needs three days of its own, and may have begun before the record" {
+  expect has_settling(tried([earthquake_on(97)], 100))
+  expect not has_settling(tried([earthquake_on(98)], 100))
   expect has_settling(tried([earthquake_on(-99)], 100))
   expect not has_settling(tried([earthquake_on(-100)], 100))
 }
