@@ -78,6 +78,14 @@ def with_wild(days, count, **details):
     return Station(days, wild=rng.sample(list(days), count), **details)
 
 
+def with_swapped_antenna():
+    """A station that settles, whose antenna is changed and then put back three days later."""
+    station = Station(range(2000), great=800, settles=lambda days: logarithm(days, 3))
+    station.events += [(1400, "antenna"), (1403, "antenna")]
+    station.jumps.update({1400: [10, 0, 0], 1403: [-10, 0, 0]})
+    return station
+
+
 # The errors have to be honest on these. Huge errors would be honest too, so each kind has a limit
 # for that of its east speed, in mm/year.
 HONEST = [
@@ -106,6 +114,7 @@ HONEST = [
     ("a sway that changes from year to year, and so counts as noise", 1.2,
      lambda: Station(range(2000), antenna=800,
                      other=lambda day: math.sin(day / 300) * math.sin(math.tau * day / 365.25))),
+    ("an antenna that's swapped and soon put back", 1.2, with_swapped_antenna),
 ]
 
 speeds, jumps = [], []
