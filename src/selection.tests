@@ -125,3 +125,30 @@ test "no model with one jump or sway more or less is better" (sizes: [i8; 5], se
     expect not rival.is_better_than(model)
   }
 }
+
+type Offset = Int where -12 <= it <= 12
+type Wait = Int where 1 <= it <= 8
+
+// The search is local, so it may lose a close call, but not by as much as a jump's price.
+test "the jumps that were made are no better than those chosen, at a station that settles" (
+  changes: [(Wait, Offset); 3],
+  seed: u16,
+) {
+  var motions: List<Motion> = [:settling(100, 3, mm(-80, 0, 0))]
+  var events: List<Event> = [earthquake_on(100)]
+  var made: List<Term> = [:settling(Curve { earthquake: earthquake_on(100), time_constant: 3 })]
+
+  // Each antenna has its own offset, and the last one has the first one's again.
+  var number = 250
+  for (wait, offset) in changes {
+    motions.push(:shift(number, number + wait - 1, mm(F64(offset), 0, 0)))
+    events.push(antenna_on(number))
+    number += wait
+  }
+
+  events.push(antenna_on(number))
+  made.extend(events[1..].map(event => Term.jump(event.date)))
+  observations = record(360, motions, seed: seed)
+  truth = Model(observations, white).adding_all(made) else panic("the terms are independent")
+  expect chosen(observations, events).score() < truth.score() + 16
+}
