@@ -20,15 +20,7 @@ pub fn choose(drift_only: Model, episodes: [Episode], observed: [Date]) -> Model
 
   all = candidates.list(episodes, observed)
 
-  // Every jump and sway is there at first, so that none is missed for want of another.
-  var model = copy drift_only
-  for term in all {
-    proof adding_is_allowed(model.terms, term, episodes)
-    if term is not :settling(_) and model.adding(term) is some(larger) { model = larger }
-  }
-
-  // Most of them usually go, which makes each later trial much cheaper.
-  model = pruned(model)
+  var model = with_jumps_and_sways(drift_only, all, episodes)
   loop {
     invariant follows(model, drift_only, episodes)
 
@@ -43,6 +35,23 @@ pub fn choose(drift_only: Model, episodes: [Episode], observed: [Date]) -> Model
       reconsidered(model, all, episodes) else return model
     }
   }
+}
+
+// Adds every jump and sway at once, so that none is missed for want of another. Most of them
+// usually go again, which makes each later trial much cheaper.
+fn with_jumps_and_sways(model: Model, all: [Term], episodes: [Episode]) -> Model {
+  proved require every term in all { belongs(term, episodes) }
+  claim follows(result, model, episodes)
+
+  var full = copy model
+  for term in all {
+    invariant follows(full, model, episodes)
+
+    proof adding_is_allowed(full.terms, term, episodes)
+    if term is not :settling(_) and full.adding(term) is some(larger) { full = larger }
+  }
+
+  pruned(full)
 }
 
 fn best_addition(model: Model, all: [Term], episodes: [Episode]) -> Model? {
@@ -76,8 +85,9 @@ fn pruned(take model: Model) -> Model {
   tune(model)
 }
 
-// Looks for a term that's needless once the time constants adapt to its loss, or for a settling
-// curve that belongs to a neighboring earthquake. Returns none if there's neither.
+// Looks for a term that's needless once the time constants adapt to its loss, for a settling curve
+// that belongs to a neighboring earthquake, or for jumps that only help together. Returns none if
+// there's none of those.
 fn reconsidered(model: Model, all: [Term], episodes: [Episode]) -> Model? {
   proved require every term in all { belongs(term, episodes) }
   claim if result is some(better) { follows(better, model, episodes) }
@@ -105,7 +115,10 @@ fn reconsidered(model: Model, all: [Term], episodes: [Episode]) -> Model? {
     }
   }
 
-  none
+  // Such jumps were all tried at first, but settling that wasn't yet fitted may have drowned them.
+  if not model.terms.any(term => term is :settling(_)) { return none }
+  retried = with_jumps_and_sways(model, all, episodes)
+  if retried.is_better_than(model) { retried } else { none }
 }
 
 // Returns the nearest earlier and later earthquakes that have a curve among `terms`.
