@@ -271,6 +271,12 @@ test "a jump that the events file lacks is where a stretch peaks" {
   expect found.seasons.all(each => each.sway is :dropped)
 }
 
+test "two days between events that are far apart are reported as unexplained" {
+  observations = record(1000, [:shift(501, 501, mm(500, 0, 0))])
+  found = analyze(station(observations), [antenna_on(500), antenna_on(503)])
+  expect found.unexplained.map(each => (each.first_day, each.last_day)) == [(day(501), day(502))]
+}
+
 // A day of an awkward record: how long after the last it comes, and what happens on it.
 table Gap | days: Int {
   next    | 1
