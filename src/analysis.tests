@@ -277,6 +277,28 @@ test "two days between events that are far apart are reported as unexplained" {
   expect found.unexplained.map(each => (each.first_day, each.last_day)) == [(day(501), day(502))]
 }
 
+// One of a run of days, which may be wild, and may have an antenna change.
+data Troubled { error_mm: i16, is_wild: Bool, has_event: Bool }
+
+test "no day that's far from the model goes unmentioned" (run: [Troubled; 9], seed: u16) {
+  var motions = List<Motion>(), events = List<Event>()
+  for at, each in run {
+    number = 100 + at
+    if each.is_wild {
+      motions.push(:shift(number, number, mm(F64(each.error_mm), 0, 0)))
+    }
+
+    if each.has_event { events.push(antenna_on(number)) }
+  }
+
+  found = analyze(station(record(200, motions, seed: seed)), events)
+  for used in found.used {
+    date = used.observation.date
+    expect is_within(used.residual(), mm(0, 0, 0), 20)
+      or found.unexplained.any(each => each.first_day <= date <= each.last_day)
+  }
+}
+
 // A day of an awkward record: how long after the last it comes, and what happens on it.
 table Gap | days: Int {
   next    | 1
