@@ -52,3 +52,4 @@
 - A stretch is where the residuals' 11-day median is over 2 times their usual size, and somewhere over
   3 times. The usual size is their standard deviation, taken from the median, and held between 1 and 2
   scatters. A stretch ends at a gap of over 30 days, and its days stay in the fit.
+- Any other used days that are over 5 times the usual size from the model are a stretch too.

@@ -292,9 +292,12 @@ test "no day that's far from the model goes unmentioned" (run: [Troubled; 9], se
   }
 
   found = analyze(station(record(200, motions, seed: seed)), events)
+
+  // Far is at most 10 scatters. Wild days can tilt the drift, which adds to the daily scatter.
+  daily_tilt = (found.speed?.value.east else panic("it's fitted")).abs() / 365.25
   for used in found.used {
     date = used.observation.date
-    expect is_within(used.residual(), mm(0, 0, 0), 20)
+    expect is_within(used.residual(), mm(0, 0, 0), 20 + 7 * daily_tilt)
       or found.unexplained.any(each => each.first_day <= date <= each.last_day)
   }
 }

@@ -30,10 +30,14 @@ const outlier_scatters = 5.0
 const stretch_peak = 3.0
 const stretch_edge = 2.0
 
+// Smoothing would hide a few days that are far out, so any day beyond this is a stretch as well.
+const far_day = 5.0
+
 // Ordinary noise takes a station up to about this many times its scatter from the model.
 const max_wander_scatters = 2.0
 
-// Days on which the station was away from the model. `peak` is the farthest that it went, smoothed.
+// Days on which the station was away from the model. `peak` is the farthest that it went. That's
+// smoothed, unless smoothing would hide the stretch.
 pub data Stretch { first_day: Date, last_day: Date, days_observed: Size, peak: Residual }
 
 // Returns the usual change from one day to the next, as the standard deviation of white noise that
@@ -103,26 +107,45 @@ fn spread(days: [Residual], axis: Axis, center: F64) -> F64 {
 // Returns the stretches of unexplained motion, in order.
 pub fn stretches(residuals: [Residual]) -> List<Stretch> {
   usual = usual_distance(residuals)
-  var found = List<Stretch>()
-  for run in runs(residuals) {
-    smoothed = List.filled_by(run.size, at => Residual {
-      date: run[at].date,
-      offset: median(window_at(run, at)),
-    })
+  runs(residuals).flat_map(run => stretches_in(run, usual))
+}
 
-    for days in smoothed.chunks_by(day => relative_size(day.offset, usual) > stretch_edge) {
-      peak = days.max_by(day => relative_size(day.offset, usual)) else panic("no chunk is empty")
-      if relative_size(peak.offset, usual) <= stretch_peak { continue }
-      found.push(Stretch {
-        first_day: days[0].date,
-        last_day: days[days.size - 1].date,
-        days_observed: days.size,
-        peak,
-      })
+fn stretches_in(run: [Residual], usual: Vector) -> List<Stretch> {
+  smoothed = List.filled_by(run.size, at => Residual {
+    date: run[at].date,
+    offset: median(window_at(run, at)),
+  })
+
+  var found = List<Stretch>(), start = 0
+  for days in smoothed.chunks_by(day => relative_size(day.offset, usual) > stretch_edge) {
+    if days.any(day => relative_size(day.offset, usual) > stretch_peak) {
+      found.push(stretch_of(days, usual))
+    } else {
+      found.append(far_stretches(run[start..start + days.size], usual))
     }
+
+    start += days.size
   }
 
   found
+}
+
+fn far_stretches(days: [Residual], usual: Vector) -> List<Stretch> {
+  days
+    .chunks_by(day => is_far(day, usual))
+    .filter(chunk => is_far(chunk[0], usual))
+    .map(chunk => stretch_of(chunk, usual))
+}
+
+fn is_far(day: Residual, usual: Vector) -> Bool { relative_size(day.offset, usual) > far_day }
+
+fn stretch_of(days: [Residual], usual: Vector) -> Stretch {
+  Stretch {
+    first_day: days[0].date,
+    last_day: days[days.size - 1].date,
+    days_observed: days.size,
+    peak: days.max_by(day => relative_size(day.offset, usual)) else panic("no chunk is empty"),
+  }
 }
 
 // Returns the residuals' standard deviation, so that flicker noise isn't reported as motion. It's

@@ -91,3 +91,10 @@ test "a stretch has to pass 3 times the usual distance, and lasts while it's ove
   lengths = stretches(leftover(600, motions, noise: 0)).map(each => each.days_observed)
   expect lengths.sum() == if peak < 1.5 { 0 } else if shoulders < 1 { 20 } else { 60 }
 }
+
+test "a day or two are a stretch if they're over 5 times the usual distance" {
+  (last, size) = (each(100, 101), each(2.4, -2.4, 2.6, -2.6))
+  found = stretches(leftover(600, [:shift(100, last, mm(0, size, 0))], noise: 0))
+  expect found.map(each => (each.first_day, each.last_day, each.peak.offset.north))
+    == if size.abs() > 2.5 { [(day(100), day(last), size)][..] } else { [] }
+}
