@@ -111,6 +111,8 @@ test "a speed gets a caution if its days span under 2.5 years" with scenarios {
     span = each(913, 914)
     write_file("p.csv", header + rows(record(span + 1, [], noise: 0)))
     expect run_command("p.csv e.csv").stdout.contains("Caution: under 2.5 years") == (span == 913)
+    expect run_command("p.csv e.csv --format json").stdout.contains(`"cautions":["short_record"]`)
+      == (span == 913)
   })
 }
 
