@@ -174,6 +174,7 @@ data JsonEpisode { events: List<JsonEvent> }
 data JsonStation {
   station: Text,
   days_used: Int,
+  cautions: List<Text> = [],
   episodes: List<JsonEpisode>,
   excluded: List<JsonDay>,
 }
@@ -231,6 +232,8 @@ test "every format has each day and event of untidy files, as a plain model does
     write_file("e.csv", network.events_file())
     runs = ["text", "json", "daily"].map(format => run_command("p.csv e.csv --format {format}"))
     expect runs.all(each => each.exit_code == 0 and each.stderr == "")
+    stations = runs[1].stdout.lines().map(line => json.decode<JsonStation>(line))
+    expect stations.sum(each => each.cautions.size) == runs[0].stdout.count("Caution:")
     for name in Name.all {
       expected = network.expected(name, runs[2].stdout)
       check_text(runs[0].stdout, name, expected)
