@@ -10,7 +10,13 @@ import ./periods { are_enough }
 import ./positions { Day, Station }
 import ./residuals { Stretch, stretches }
 import ./screening { Exclusion, Observation, accounts_for, are_fair, is_true_of, usable_dates }
-import ./terms { Season }
+import ./terms { Season, days_per_year }
+
+// On a shorter record, seasonal motion biases the speed (Blewitt and Lavallée, 2002).
+pub const reliable_years = 2.5
+
+// A reason to trust the sizes less than their errors suggest.
+pub type Caution = short_record | unexplained_motion
 
 pub data Analysis {
   station: Text,
@@ -126,4 +132,15 @@ fn judge(days: [Day], events: [Event]) -> Judgment {
 // Counts the days between the first and the last that weren't supplied at all.
 pub fn Analysis.missing_days(self) -> Int {
   days_between(@first_day, @last_day) + 1 - @used.size - @excluded.size
+}
+
+pub fn Analysis.cautions(self) -> List<Caution> {
+  var cautions = List<Caution>()
+  if @used.first() is some(first) and @used.last() is some(last) {
+    span = days_between(first.observation.date, last.observation.date)
+    if F64(span) < reliable_years * days_per_year { cautions.push(:short_record) }
+  }
+
+  if not @unexplained.is_empty() { cautions.push(:unexplained_motion) }
+  cautions
 }

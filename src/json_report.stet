@@ -1,7 +1,7 @@
 // The text report's findings for other programs, as one line of JSON for each station.
 import json { Json }
 import time { Date }
-import ./analysis { Analysis }
+import ./analysis { Analysis, Caution }
 import ./findings { EpisodeFinding, SeasonFinding }
 import ./model { Estimate }
 import ./residuals { Stretch }
@@ -14,6 +14,7 @@ data Summary {
   days_used: Int,
   days_missing: Int,
   speed: Estimate?,
+  cautions: List<Caution>,
   seasons: List<SeasonFinding>,
   episodes: List<EpisodeFinding>,
   unexplained: List<Stretch>,
@@ -29,6 +30,7 @@ spec fn Summary.is_of(self, analysis: Analysis) -> Bool {
     and @days_used + @excluded.size + @days_missing
       == @last_day.day_number() - @first_day.day_number() + 1
     and identical(@speed, analysis.speed)
+    and @cautions == analysis.cautions()
     and identical(@seasons, analysis.seasons)
     and identical(@episodes, analysis.episodes)
     and identical(@unexplained, analysis.unexplained)
@@ -45,6 +47,7 @@ pub fn write(analysis: Analysis) -> Text {
     days_used: analysis.used.size,
     days_missing: analysis.missing_days(),
     speed: analysis.speed,
+    cautions: analysis.cautions(),
     seasons: analysis.seasons,
     episodes: analysis.episodes,
     unexplained: analysis.unexplained,

@@ -174,7 +174,7 @@ data JsonEpisode { events: List<JsonEvent> }
 data JsonStation {
   station: Text,
   days_used: Int,
-  cautions: List<Text> = [],
+  cautions: List<Text>,
   episodes: List<JsonEpisode>,
   excluded: List<JsonDay>,
 }

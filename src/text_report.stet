@@ -1,15 +1,10 @@
 // The report that a person reads.
-import time { days_between }
-import ./analysis { Analysis }
+import ./analysis { Analysis, Caution, reliable_years }
 import ./axes { Axis, Vector }
 import ./findings { EpisodeFinding, Finding }
 import ./model { Estimate }
 import ./residuals { Stretch }
 import ./screening { Exclusion }
-import ./terms { days_per_year }
-
-// On a shorter record, seasonal motion biases the speed (Blewitt and Lavallée, 2002).
-const reliable_years = 2.5
 
 const label_width = 30
 const value_width = 10
@@ -81,19 +76,14 @@ fn steady_motion(analysis: Analysis) -> List<Text> {
     lines.push(row("  {each.season.name} sway (mm)", sway))
   }
 
-  (first, last) = (analysis.used[0], analysis.used[analysis.used.size - 1])
-  span = days_between(first.observation.date, last.observation.date)
-  if F64(span) < reliable_years * days_per_year {
-    lines.push(
-      "  Caution: under {reliable_years} years is too short for a reliable long-term speed."
-    )
-  }
+  lines + analysis.cautions().map(caution => "  Caution: {explain(caution)}")
+}
 
-  if not analysis.unexplained.is_empty() {
-    lines.push("  Caution: the unexplained motion below may bias the speed and the other terms.")
+fn explain(caution: Caution) -> Text {
+  match caution {
+    :short_record => "under {reliable_years} years is too short for a reliable long-term speed."
+    :unexplained_motion => "the unexplained motion below may bias the speed and the other terms."
   }
-
-  lines
 }
 
 fn heading(episode: EpisodeFinding) -> Text {
