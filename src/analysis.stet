@@ -56,6 +56,9 @@ spec fn uses_enough(days: [Day], events: [Event], used: [Observation]) -> Bool {
 
 pub fn analyze(station: Station, events: [Event]) -> Analysis {
   spec observations = result.used.map(day => day.observation)
+  claim result.station == station.name
+  claim result.first_day == station.days[0].date
+    and result.last_day == station.days[station.days.size - 1].date
   claim accounts_for(station.days, observations, result.excluded)
   claim gives_true_reasons(station.days, events, result.excluded)
   claim uses_enough(station.days, events, observations)
