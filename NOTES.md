@@ -10,6 +10,16 @@
   the fitted model, as opposed to a stray day, which is excluded as an outlier.
 - **Should `--format daily` list the events too?** It's one row for each supplied day, for plotting,
   so it doesn't. We take "the report" in rule 2 to be the text and JSON formats.
+- **Should a group get a second settling curve?** It has one, so two-part settling, or two great
+  earthquakes in one outage, put the speed or the jump far out. A second would change the report's shape.
+- **May one or two days between events be excluded, if they look bad?** They stay, by rule 2, and a bad
+  one makes false jumps. Excluding them would join the two events, and give their sum correctly.
+- **Should a long run of bad days be excluded?** Six days in a row count as motion, however far out, so
+  a week of 9999 spoils the fit, with a caution. A limit on believable motion would exclude them.
+- **Should a speed get a caution if an earthquake is too old for its settling to be tried?** It gets
+  none, though it includes that settling. Listing the 1960 earthquake would then caution most stations.
+- **Should it take more to make a stretch in a monthly record?** One noisy day does it, at about half of
+  such stations. A higher limit would also hide small real motion.
 
 ## Rules that must always hold
 1. An antenna change never gets a settling curve.
