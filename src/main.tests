@@ -1,9 +1,10 @@
 // These tests run the real main on a simulated machine.
 import json
 import server/scenarios { CommandResult, run_command, write_file }
+import ./helpers { date }
 import ./plain_network { Expected, Name, Network }
 import ./screening { Observation, Reason }
-import ./synthetic { day, mm, record }
+import ./synthetic { Motion, day, mm, record }
 
 const header = "station,date,east_mm,north_mm,up_mm\n"
 
@@ -116,6 +117,131 @@ test "a speed gets a caution if its days span under 2.5 years" with scenarios {
   })
 }
 
+// Returns the rows of a station that moves east by 0.08 mm a day, and is `further` east as well.
+// Its days are counted from 2005-01-01.
+fn steady_rows(name: Str, numbers: [Int], further: fn(Int) -> F64) -> Text {
+  numbers
+    .map(number => {
+      on = date("2005-01-01").plus_days(number) else panic("a test's day is in range")
+      "{name},{on},{(0.08 * F64(number) + further(number)).to_fixed(2)},5.00,-2.00\n"
+    })
+    .join("")
+}
+
+fn first_days(count: Size, apart: Int = 1) -> List<Int> { List.filled_by(count, at => at * apart) }
+
+fn write_files(position_rows: Str, event_rows: [Str]) {
+  write_file("p.csv", header + position_rows)
+  write_file("e.csv", "station,date,kind\n" + event_rows.join("\n"))
+}
+
+fn expect_report(stdout: Str) {
+  expect run_command("p.csv e.csv") == CommandResult { stdout }
+}
+
+const old_earthquake_line =
+  "  Caution: settling from an earthquake long before the record may be part of the speed.\n"
+
+test "a speed that old settling has spoiled gets a caution that says so" with scenarios {
+  with_tool(() => {
+    motions: List<Motion> = [:speed(mm(30, 0, 0)), :settling(-1500, 100, mm(-130, 0, 0))]
+    write_files(rows(record(1200, motions, noise: 0)), ["CONZ,{day(-1500)},earthquake"])
+    expect run_command("p.csv e.csv").stdout.contains(old_earthquake_line)
+    expect run_command("p.csv e.csv --format json").stdout.contains(`"cautions":["old_earthquake"`)
+  })
+}
+
+test "an earthquake is old once its settling isn't tried, and an antenna change never is"
+    with scenarios {
+  with_tool(() => {
+    write_files(["A", "B", "C"].map(name => steady_rows(name, first_days(20), _ => 0)).join(""), [
+      "A,2004-12-12,earthquake", "B,2004-12-13,earthquake", "C,2004-12-12,antenna",
+    ])
+    expect_report("""
+      Station A, 2005-01-01 to 2005-01-20
+      Days: 20 used, 0 excluded, 0 missing
+
+      Motion                              east               north                  up
+        speed (mm/year)                  29.22 +- 1.42        0.00 +- 1.42        0.00 +- 1.42
+        annual sway (mm)            not measurable from this record
+        semiannual sway (mm)        not measurable from this record
+        Caution: under 2.5 years is too short for a reliable long-term speed.
+        Caution: settling from an earthquake long before the record may be part of the speed.
+
+      Events
+        2004-12-12 earthquake
+          jump (mm)                 not measurable: before the record
+          settling (mm)             not measurable from this record
+
+      Unexplained motion: none
+
+      Excluded days: none
+
+      Station B, 2005-01-01 to 2005-01-20
+      Days: 20 used, 0 excluded, 0 missing
+
+      Motion                              east               north                  up
+        speed (mm/year)                  29.22 +- 1.42        0.00 +- 1.42        0.00 +- 1.42
+        annual sway (mm)            not measurable from this record
+        semiannual sway (mm)        not measurable from this record
+        Caution: under 2.5 years is too short for a reliable long-term speed.
+
+      Events
+        2004-12-13 earthquake
+          jump (mm)                 not measurable: before the record
+          settling (mm)             dropped: it adds too little
+
+      Unexplained motion: none
+
+      Excluded days: none
+
+      Station C, 2005-01-01 to 2005-01-20
+      Days: 20 used, 0 excluded, 0 missing
+
+      Motion                              east               north                  up
+        speed (mm/year)                  29.22 +- 1.42        0.00 +- 1.42        0.00 +- 1.42
+        annual sway (mm)            not measurable from this record
+        semiannual sway (mm)        not measurable from this record
+        Caution: under 2.5 years is too short for a reliable long-term speed.
+
+      Events
+        2004-12-12 antenna change
+          jump (mm)                 not measurable: before the record
+
+      Unexplained motion: none
+
+      Excluded days: none
+
+      """)
+  })
+}
+
+test "the 1960 earthquake cautions a long record" with scenarios {
+  with_tool(() => {
+    write_files(steady_rows("A", first_days(50, apart: 20), _ => 0), ["*,1960-05-22,earthquake"])
+    expect_report("""
+      Station A, 2005-01-01 to 2007-09-08
+      Days: 50 used, 0 excluded, 931 missing
+
+      Motion                              east               north                  up
+        speed (mm/year)                  29.22 +- 0.02        0.00 +- 0.02        0.00 +- 0.02
+        annual sway (mm)            dropped: it adds too little
+        semiannual sway (mm)        dropped: it adds too little
+        Caution: settling from an earthquake long before the record may be part of the speed.
+
+      Events
+        1960-05-22 earthquake
+          jump (mm)                 not measurable: before the record
+          settling (mm)             not measurable from this record
+
+      Unexplained motion: none
+
+      Excluded days: none
+
+      """)
+  })
+}
+
 test "the daily format has a row for each day that was supplied, and no others" with scenarios {
   with_tool(() => {
     write_sample()
@@ -206,9 +332,7 @@ fn check_text(output: Str, name: Name, expected: Expected) {
   expect dated_lines(report, "Excluded days") == listed
 
   headings = expected.groups.map(group => {
-    "  " + group
-      .map(((date, kind)) => "{date} {kind.replace("antenna", "antenna change")}")
-      .join(" + ")
+    "  " + group.map(((on, kind)) => "{on} {kind.replace("antenna", "antenna change")}").join(" + ")
   })
 
   expect dated_lines(report, "Events") == headings
