@@ -16,8 +16,6 @@
   one makes false jumps. Excluding them would join the two events, and give their sum correctly.
 - **Should a long run of bad days be excluded?** Six days in a row count as motion, however far out, so
   a week of 9999 spoils the fit, with a caution. A limit on believable motion would exclude them.
-- **Should a speed get a caution if an earthquake is too old for its settling to be tried?** It gets
-  none, though it includes that settling. Listing the 1960 earthquake would then caution most stations.
 - **Should it take more to make a stretch in a monthly record?** One noisy day does it, at about half of
   such stations. A higher limit would also hide small real motion.
 
@@ -42,7 +40,8 @@
 - Sways are tried only if the used days span 365 days. Under 2.5 years, the speed gets a caution.
 - Events before the first used day, or after the last, are listed as a group with no jump.
 - Settling is tried if 3 used days follow the earthquake. An earthquake before the record can settle,
-  unless it's further from the record's start than the record is long.
+  unless it's further from the record's start than the record is long. Then the speed gets a caution,
+  even if a later earthquake in the same group has a curve.
 - A group has at most one settling curve, from whichever of its earthquakes fits best. Often several
   fit equally well, and then the choice means nothing. The curve is kept or dropped apart from the
   jump. Its time constant is from 1 to 1,826 days, and the axes share it.

@@ -1,8 +1,8 @@
 // Analyzes one station, from its days and events to all that's reported about it.
 import time { Date, days_between }
-import ./candidates
+import ./candidates { is_too_old }
 import ./episodes { gather }
-import ./events { Event }
+import ./events { Earthquake, Event }
 import ./findings { EpisodeFinding, FittedDay, Outcomes, SeasonFinding, separate }
 import ./fitting { Fit, is_model_of }
 import ./model { Estimate, Model }
@@ -16,7 +16,7 @@ import ./terms { Season, days_per_year }
 pub const reliable_years = 2.5
 
 // A reason to trust the sizes less than their errors suggest.
-pub type Caution = short_record | unexplained_motion
+pub type Caution = short_record | old_earthquake | unexplained_motion
 
 pub data Analysis {
   station: Text,
@@ -142,6 +142,10 @@ pub fn Analysis.cautions(self) -> List<Caution> {
   if @used.first() is some(first) and @used.last() is some(last) {
     span = days_between(first.observation.date, last.observation.date)
     if F64(span) < reliable_years * days_per_year { cautions.push(:short_record) }
+
+    observed = @used.map(day => day.observation.date)
+    earthquakes = @episodes.flat_map(each => each.events.filter_map(event => Earthquake.of(event)))
+    if earthquakes.any(each => is_too_old(each, observed)) { cautions.push(:old_earthquake) }
   }
 
   if not @unexplained.is_empty() { cautions.push(:unexplained_motion) }

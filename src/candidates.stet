@@ -94,7 +94,7 @@ pub fn list(episodes: [Episode], observed: [Date]) -> List<Term> {
 }
 
 // Settling that began long before the record is almost straight, and would take the drift's place.
-fn is_too_old(earthquake: Earthquake, observed: [Date]) -> Bool {
+pub fn is_too_old(earthquake: Earthquake, observed: [Date]) -> Bool {
   days_between(earthquake.date, observed[0]) > span(observed)
 }
 

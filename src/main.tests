@@ -147,7 +147,8 @@ test "a speed that old settling has spoiled gets a caution that says so" with sc
     motions: List<Motion> = [:speed(mm(30, 0, 0)), :settling(-1500, 100, mm(-130, 0, 0))]
     write_files(rows(record(1200, motions, noise: 0)), ["CONZ,{day(-1500)},earthquake"])
     expect run_command("p.csv e.csv").stdout.contains(old_earthquake_line)
-    expect run_command("p.csv e.csv --format json").stdout.contains(`"cautions":["old_earthquake"`)
+    expect run_command("p.csv e.csv --format json").stdout
+      .contains(`"cautions":["old_earthquake","unexplained_motion"]`)
   })
 }
 

@@ -82,6 +82,8 @@ fn steady_motion(analysis: Analysis) -> List<Text> {
 fn explain(caution: Caution) -> Text {
   match caution {
     :short_record => "under {reliable_years} years is too short for a reliable long-term speed."
+    :old_earthquake =>
+      "settling from an earthquake long before the record may be part of the speed."
     :unexplained_motion => "the unexplained motion below may bias the speed and the other terms."
   }
 }

@@ -5,6 +5,7 @@ Motion                              east               north                  up
   speed (mm/year)                  33.00 +- 0.02       19.00 +- 0.02       -2.00 +- 0.02
   annual sway (mm)                  1.00                2.00                6.00
   semiannual sway (mm)        dropped: it adds too little
+  Caution: settling from an earthquake long before the record may be part of the speed.
 
 Events
   1960-05-22 earthquake
