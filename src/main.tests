@@ -243,6 +243,143 @@ test "the 1960 earthquake cautions a long record" with scenarios {
   })
 }
 
+// The rows of January 2005, apart from the 15th and the 17th.
+fn january(further: fn(Int) -> F64) -> Text {
+  steady_rows("A", first_days(31).filter(number => number != 14 and number != 16), further)
+}
+
+test "a bad day between two events is kept, and both of its jumps get a caution" with scenarios {
+  with_tool(() => {
+    write_files(january(number => if number == 15 { 500 } else { 0 }), [
+      "A,2005-01-15,earthquake", "A,2005-01-17,antenna",
+    ])
+    expect_report("""
+      Station A, 2005-01-01 to 2005-01-31
+      Days: 29 used, 0 excluded, 2 missing
+
+      Motion                              east               north                  up
+        speed (mm/year)                  29.22 +- 1.71        0.00 +- 1.71        0.00 +- 1.71
+        annual sway (mm)            not measurable from this record
+        semiannual sway (mm)        not measurable from this record
+        Caution: under 2.5 years is too short for a reliable long-term speed.
+
+      Events
+        2005-01-15 earthquake
+          jump (mm)                     500.00 +- 0.11        0.00 +- 0.11        0.00 +- 0.11
+          Caution: one or two days decide this jump, so check them.
+          settling (mm)             dropped: it adds too little
+        2005-01-17 antenna change
+          jump (mm)                    -500.00 +- 0.11        0.00 +- 0.11        0.00 +- 0.11
+          Caution: one or two days decide this jump, so check them.
+
+      Unexplained motion: none
+
+      Excluded days: none
+
+      """)
+    expect run_command("p.csv e.csv --format json").stdout.count(`"cautions":["few_days"]`) == 2
+  })
+}
+
+test "a jump beside a dropped one gets no caution" with scenarios {
+  with_tool(() => {
+    write_files(january(number => if number >= 15 { 500 } else { 0 }), [
+      "A,2005-01-15,antenna", "A,2005-01-17,antenna",
+    ])
+    expect_report("""
+      Station A, 2005-01-01 to 2005-01-31
+      Days: 29 used, 0 excluded, 2 missing
+
+      Motion                              east               north                  up
+        speed (mm/year)                  29.22 +- 1.60        0.00 +- 1.60        0.00 +- 1.60
+        annual sway (mm)            not measurable from this record
+        semiannual sway (mm)        not measurable from this record
+        Caution: under 2.5 years is too short for a reliable long-term speed.
+
+      Events
+        2005-01-15 antenna change
+          jump (mm)                     500.00 +- 0.08        0.00 +- 0.08        0.00 +- 0.08
+        2005-01-17 antenna change
+          jump (mm)                 dropped: it adds too little
+
+      Unexplained motion: none
+
+      Excluded days: none
+
+      """)
+    expect run_command("p.csv e.csv --format json").stdout.count(`"cautions":[]`) == 2
+  })
+}
+
+// The station moves east by 40 mm on day `moved`, which is missing.
+fn moved_rows(name: Str, day_count: Size, moved: Int) -> Text {
+  numbers = first_days(day_count).filter(number => number != moved)
+  steady_rows(name, numbers, number => if number > moved { 40 } else { 0 })
+}
+
+test "a jump gets a caution two days from an end of the record, and not three" with scenarios {
+  with_tool(() => {
+    write_files(moved_rows("A", 23, 20) + moved_rows("B", 24, 20) + moved_rows("C", 23, 2), [
+      "A,2005-01-21,antenna", "B,2005-01-21,antenna", "C,2005-01-03,antenna",
+    ])
+    expect_report("""
+      Station A, 2005-01-01 to 2005-01-23
+      Days: 22 used, 0 excluded, 1 missing
+
+      Motion                              east               north                  up
+        speed (mm/year)                  29.22 +- 1.42        0.00 +- 1.42        0.00 +- 1.42
+        annual sway (mm)            not measurable from this record
+        semiannual sway (mm)        not measurable from this record
+        Caution: under 2.5 years is too short for a reliable long-term speed.
+
+      Events
+        2005-01-21 antenna change
+          jump (mm)                      40.00 +- 0.09        0.00 +- 0.09        0.00 +- 0.09
+          Caution: one or two days decide this jump, so check them.
+
+      Unexplained motion: none
+
+      Excluded days: none
+
+      Station B, 2005-01-01 to 2005-01-24
+      Days: 23 used, 0 excluded, 1 missing
+
+      Motion                              east               north                  up
+        speed (mm/year)                  29.22 +- 1.41        0.00 +- 1.41        0.00 +- 1.41
+        annual sway (mm)            not measurable from this record
+        semiannual sway (mm)        not measurable from this record
+        Caution: under 2.5 years is too short for a reliable long-term speed.
+
+      Events
+        2005-01-21 antenna change
+          jump (mm)                      40.00 +- 0.08        0.00 +- 0.08        0.00 +- 0.08
+
+      Unexplained motion: none
+
+      Excluded days: none
+
+      Station C, 2005-01-01 to 2005-01-23
+      Days: 22 used, 0 excluded, 1 missing
+
+      Motion                              east               north                  up
+        speed (mm/year)                  29.22 +- 1.42        0.00 +- 1.42        0.00 +- 1.42
+        annual sway (mm)            not measurable from this record
+        semiannual sway (mm)        not measurable from this record
+        Caution: under 2.5 years is too short for a reliable long-term speed.
+
+      Events
+        2005-01-03 antenna change
+          jump (mm)                      40.00 +- 0.09        0.00 +- 0.09        0.00 +- 0.09
+          Caution: one or two days decide this jump, so check them.
+
+      Unexplained motion: none
+
+      Excluded days: none
+
+      """)
+  })
+}
+
 test "the daily format has a row for each day that was supplied, and no others" with scenarios {
   with_tool(() => {
     write_sample()
