@@ -12,8 +12,6 @@
   so it doesn't. We take "the report" in rule 2 to be the text and JSON formats.
 - **Should a group get a second settling curve?** It has one, so two-part settling, or two great
   earthquakes in one outage, put the speed or the jump far out. A second would change the report's shape.
-- **May one or two days between events be excluded, if they look bad?** They stay, by rule 2, and a bad
-  one makes false jumps. Excluding them would join the two events, and give their sum correctly.
 - **Should a long run of bad days be excluded?** Six days in a row count as motion, however far out, so
   a week of 9999 spoils the fit, with a caution. A limit on believable motion would exclude them.
 - **Should it take more to make a stretch in a monthly record?** One noisy day does it, at about half of
@@ -28,6 +26,7 @@
 5. A term is reported only if my record supports it, and one that it clearly supports isn't dropped.
 6. The speeds and jumps are the station's real ones, within about the uncertainty that's printed.
    (README.md names the exceptions, under "Where the errors are too small".)
+7. A caution changes no number, and excludes no day.
 
 ## Other rules
 - A date with a blank, unreadable or absurd (over 1e11 mm) coordinate is excluded, and so is one whose
@@ -47,6 +46,8 @@
   jump. Its time constant is from 1 to 1,826 days, and the axes share it.
 - Two earthquakes with just one used day between them get two curves only if the shapes differ: their
   time constants, counted from the later earthquake, have to be a factor of 2 apart.
+- A kept jump gets a caution if only one or two used days lie between it and the nearest other kept
+  jump, or an end of the record, on either side. Those days stay in the fit.
 - A jump is the step at the event itself. Settling during a gap counts as settling.
 - Errors are widened until any fit that's k standard errors worse, for k from 1 to 5, has its sizes
   within k errors. That's among the fits that give one curve another time constant, or start it at

@@ -9,6 +9,9 @@ import ./screening { Observation }
 import ./terms { Season, Term, day_number }
 import ./uncertainty
 
+// It takes this many days to outvote a bad one.
+const min_days_beside_jump = 3
+
 pub type Finding<T> =
   | kept(T)
   | dropped       // It was fitted, and added too little.
@@ -22,12 +25,16 @@ pub data SeasonFinding { season: Season, sway: Finding<Sway> }
 // The station moves by amplitude * log(1 + days since the earthquake / time constant).
 pub data Settling { earthquake: Earthquake, time_constant_days: F64, amplitude: Estimate }
 
+// A reason to check a jump before trusting it.
+pub type JumpCaution = few_days
+
 pub data EpisodeFinding {
   events: List<Event>,
   last_day_before: Date?,
   first_day_after: Date?,
   jump: Finding<Estimate>,
   settling: Finding<Settling>?,  // It's none if the episode has no earthquake.
+  cautions: List<JumpCaution>,
 }
 
 pub spec fn EpisodeFinding.settles_only_after_earthquake(self) -> Bool {
@@ -134,13 +141,26 @@ pub fn Outcomes.episode(self, episode: Episode, observed: [Date]) -> EpisodeFind
     },
   )
 
+  jump = @find(term => term == episode.jump(), fitted => fitted.sizes[0])
+  is_doubtful = jump is :kept(_) and @has_few_days_beside(episode, observed)
   EpisodeFinding {
     events: episode.events,
     last_day_before: observed.get(episode.observed_before - 1),
     first_day_after: observed.get(episode.observed_before),
-    jump: @find(term => term == episode.jump(), fitted => fitted.sizes[0]),
+    jump,
     settling: if episode.earthquakes().is_empty() { none } else { settling },
+    cautions: if is_doubtful { [:few_days] } else { [] },
   }
+}
+
+// Returns true if too few days lie between the episode and another's jump, or an end of the record.
+fn Outcomes.has_few_days_beside(self, episode: Episode, observed: [Date]) -> Bool {
+  var edges: List<Int> = [0, observed.size]
+  for each in @kept {
+    if each.term is :jump(start) { edges.push(observed.partition_point(date => date < start)) }
+  }
+
+  edges.any(edge => 0 < (edge - episode.observed_before).abs() < min_days_beside_jump)
 }
 
 fn Outcomes.find<T: Owned>(

@@ -433,7 +433,7 @@ fn check_daily(output: Str, name: Name, expected: Expected) {
 
 data JsonDay { date: Text, reason: Text }
 data JsonEvent { date: Text, kind: Text }
-data JsonEpisode { events: List<JsonEvent> }
+data JsonEpisode { events: List<JsonEvent>, cautions: List<Text> }
 
 data JsonStation {
   station: Text,
@@ -495,7 +495,9 @@ test "every format has each day and event of untidy files, as a plain model does
     runs = ["text", "json", "daily"].map(format => run_command("p.csv e.csv --format {format}"))
     expect runs.all(each => each.exit_code == 0 and each.stderr == "")
     stations = runs[1].stdout.lines().map(line => json.decode<JsonStation>(line))
-    expect stations.sum(each => each.cautions.size) == runs[0].stdout.count("Caution:")
+    cautions =
+      stations.flat_map(each => each.cautions + each.episodes.flat_map(group => group.cautions))
+    expect cautions.size == runs[0].stdout.count("Caution:")
     for name in Name.all {
       expected = network.expected(name, runs[2].stdout)
       check_text(runs[0].stdout, name, expected)

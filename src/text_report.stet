@@ -105,6 +105,10 @@ fn episode_lines(episode: EpisodeFinding) -> List<Text> {
     else => describe(episode.jump, size => estimate_columns(size))
   }))
 
+  if episode.cautions.has(:few_days) {
+    lines.push("  Caution: one or two days decide this jump, so check them.")
+  }
+
   settling = episode.settling else return lines
   lines.push(
     detail_row("settling (mm)", describe(settling, kept => estimate_columns(kept.amplitude)))
