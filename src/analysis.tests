@@ -279,6 +279,15 @@ test "a slow slip that no event explains is reported as a stretch" {
   expect found.excluded.is_empty()
 }
 
+test "quiet stations that are visited every 35 days have no unexplained motion" {
+  flagged = List.filled_by(60, seed => {
+    all = record(3650, [:speed(mm(30, 0, 0))], seed: u64(seed))
+    analyze(station(List.filled_by(105, visit => all[35 * visit])), []).unexplained.size
+  })
+
+  expect flagged.count(stretch_count => stretch_count > 0) == 0
+}
+
 test "settling after an antenna change is left unexplained" {
   found = analyze(station(record(1500, [:settling(500, 10, mm(-30, 0, 0))])), [antenna_on(500)])
   expect found.episodes[0].settling is none and found.excluded.size == 1

@@ -380,6 +380,29 @@ test "a jump gets a caution two days from an end of the record, and not three" w
   })
 }
 
+test "a monthly visit that's 2 mm out isn't unexplained motion" with scenarios {
+  with_tool(() => {
+    visits = first_days(31, apart: 35)
+    write_files(steady_rows("A", visits, number => if number == 525 { 2 } else { 0 }), [])
+    expect_report("""
+      Station A, 2005-01-01 to 2007-11-17
+      Days: 31 used, 0 excluded, 1020 missing
+
+      Motion                              east               north                  up
+        speed (mm/year)                  29.22 +- 0.11        0.00 +- 0.02        0.00 +- 0.02
+        annual sway (mm)            dropped: it adds too little
+        semiannual sway (mm)        dropped: it adds too little
+
+      Events: none
+
+      Unexplained motion: none
+
+      Excluded days: none
+
+      """)
+  })
+}
+
 test "the daily format has a row for each day that was supplied, and no others" with scenarios {
   with_tool(() => {
     write_sample()
