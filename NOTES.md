@@ -14,8 +14,6 @@
   earthquakes in one outage, put the speed or the jump far out. A second would change the report's shape.
 - **Should a long run of bad days be excluded?** Six days in a row count as motion, however far out, so
   a week of 9999 spoils the fit, with a caution. A limit on believable motion would exclude them.
-- **Should it take more to make a stretch in a monthly record?** One noisy day does it, at about half of
-  such stations. A higher limit would also hide small real motion.
 
 ## Rules that must always hold
 1. An antenna change never gets a settling curve.
@@ -62,4 +60,5 @@
 - A stretch is where the residuals' 11-day median is over 2 times their usual size, and somewhere over
   3 times. The usual size is their standard deviation, taken from the median, and held between 1 and 2
   scatters. A stretch ends at a gap of over 30 days, and its days stay in the fit.
-- Any other used days that are over 5 times the usual size from the model are a stretch too.
+- Any other used days that are over 5 times the usual size from the model are a stretch too. A day with a
+  gap of over 30 days, or the record's end, on both sides is a stretch only if it's that far out.

@@ -111,6 +111,9 @@ pub fn stretches(residuals: [Residual]) -> List<Stretch> {
 }
 
 fn stretches_in(run: [Residual], usual: Vector) -> List<Stretch> {
+  // A day that stands alone can't be smoothed, and its noise often passes the limits below.
+  if run.size == 1 { return far_stretches(run, usual) }
+
   smoothed = List.filled_by(run.size, at => Residual {
     date: run[at].date,
     offset: median(window_at(run, at)),
