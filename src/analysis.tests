@@ -31,7 +31,7 @@ test "a great earthquake is separated into its parts" {
   expect distant.jump is :dropped and distant.settling is some(:dropped)
   expect great.last_day_before == day(699) and great.first_day_after == day(701)
   expect great.jump is :kept(jump) and jump.agrees(mm(-2900, -680, -40), 1)
-  expect great.settling is some(:kept(settling))
+  expect great.curves() is [settling]
     and settling.amplitude.agrees(mm(-80, -9, 12), 0.5)
     and (settling.time_constant_days - 17).abs() < 0.5
   expect repair.jump is :kept(jump) and jump.agrees(mm(0, 0, 15), 0.5)

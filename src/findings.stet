@@ -23,7 +23,10 @@ pub data Sway { amplitude: Vector }
 pub data SeasonFinding { season: Season, sway: Finding<Sway> }
 
 // The station moves by amplitude * log(1 + days since the earthquake / time constant).
-pub data Settling { earthquake: Earthquake, time_constant_days: F64, amplitude: Estimate }
+pub data FittedCurve { earthquake: Earthquake, time_constant_days: F64, amplitude: Estimate }
+
+// The curves are in order of earthquake, and then of time constant.
+pub data Settling { curves: List<FittedCurve> }
 
 // A reason to check a jump before trusting it.
 pub type JumpCaution = few_days
@@ -37,11 +40,13 @@ pub data EpisodeFinding {
   cautions: List<JumpCaution>,
 }
 
+pub fn EpisodeFinding.curves(self) -> [FittedCurve] {
+  if @settling is some(:kept(settling)) { settling.curves } else { [] }
+}
+
 pub spec fn EpisodeFinding.settles_only_after_earthquake(self) -> Bool {
-  if @settling is some(:kept(curve)) {
+  every curve in @curves() {
     curve.earthquake.kind is :earthquake and @events.has(curve.earthquake)
-  } else {
-    true
   }
 }
 
@@ -50,6 +55,8 @@ pub spec fn EpisodeFinding.agrees_with(self, terms: [Term]) -> Bool {
   (@jump is :kept(_)) == terms.any(term => term is :jump(date) and @events.first()?.date == date)
     and (@settling is some(:kept(_)))
       == terms.any(term => term is :settling(curve) and @events.has(curve.earthquake))
+    and @curves().size
+      == terms.count(term => term is :settling(curve) and @events.has(curve.earthquake))
 }
 
 // An observation, and the model's parts on its day.
@@ -129,18 +136,7 @@ pub fn Outcomes.episode(self, episode: Episode, observed: [Date]) -> EpisodeFind
   claim result.events == episode.events and result.settles_only_after_earthquake()
   claim result.agrees_with(@kept_terms())
 
-  settling = @find(
-    term => episode.is_settling(term),
-    fitted => {
-      :settling(curve) = fitted.term else panic("only a settling term is an episode's settling")
-      Settling {
-        earthquake: curve.earthquake,
-        time_constant_days: curve.time_constant,
-        amplitude: fitted.sizes[0],
-      }
-    },
-  )
-
+  settling = @find(term => episode.is_settling(term), _ => Settling { curves: @curves(episode) })
   jump = @find(term => term == episode.jump(), fitted => fitted.sizes[0])
   is_doubtful = jump is :kept(_) and @has_few_days_beside(episode, observed)
   EpisodeFinding {
@@ -161,6 +157,20 @@ fn Outcomes.has_few_days_beside(self, episode: Episode, observed: [Date]) -> Boo
   }
 
   edges.any(edge => 0 < (edge - episode.observed_before).abs() < min_days_beside_jump)
+}
+
+fn Outcomes.curves(self, episode: Episode) -> List<FittedCurve> {
+  @kept
+    .filter(fitted => episode.is_settling(fitted.term))
+    .map(fitted => {
+      :settling(curve) = fitted.term else panic("only a settling term is an episode's settling")
+      FittedCurve {
+        earthquake: curve.earthquake,
+        time_constant_days: curve.time_constant,
+        amplitude: fitted.sizes[0],
+      }
+    })
+    .sorted_by(curve => (curve.earthquake.date, curve.time_constant_days))
 }
 
 fn Outcomes.find<T: Owned>(

@@ -436,7 +436,11 @@ test "the JSON format has a line for each station" with scenarios {
     expect combined.at("events").item(1).at("kind").text() == "antenna"
     expect combined.at("jump").at("status").text() == "kept"
     expect (combined.at("jump").at("value").at("up").float() + 30).abs() < 0.01
-    expect (combined.at("settling").at("time_constant_days").float() - 17).abs() < 0.01
+    expect combined.at("settling").at("status").text() == "kept"
+    curve = combined.at("settling").at("curves").item(0)
+    expect curve.at("earthquake").at("date").text() == "2011-02-15"
+    expect (curve.at("time_constant_days").float() - 17).abs() < 0.01
+    expect (curve.at("amplitude").at("value").at("east").float() + 80).abs() < 0.01
     expect conz.at("episodes").item(3).at("jump").at("status").text() == "dropped"
     expect unfitted.contains(`"excluded":[{"date":"2013-01-01","reason":"too_few_days"}]`)
     expect not unfitted.contains("speed")

@@ -1,7 +1,7 @@
 // The report that a person reads.
 import ./analysis { Analysis, Caution, reliable_years }
 import ./axes { Axis, Vector }
-import ./findings { EpisodeFinding, Finding }
+import ./findings { EpisodeFinding, Finding, FittedCurve }
 import ./model { Estimate }
 import ./residuals { Stretch }
 import ./screening { Exclusion }
@@ -9,6 +9,9 @@ import ./screening { Exclusion }
 const label_width = 30
 const value_width = 10
 const error_width = 9
+
+const dropped_note = "dropped: it adds too little"
+const unmeasurable_note = "not measurable from this record"
 
 pub fn write(analysis: Analysis) -> Text {
   // Each excluded day has a line with its reason, and each episode has one that names its events.
@@ -110,16 +113,18 @@ fn episode_lines(episode: EpisodeFinding) -> List<Text> {
   }
 
   settling = episode.settling else return lines
-  lines.push(
-    detail_row("settling (mm)", describe(settling, kept => estimate_columns(kept.amplitude)))
-  )
-  if settling is :kept(kept) {
-    lines.push(
-      "    times log(1 + days since {kept.earthquake.date} / {kept.time_constant_days.to_fixed(1)})"
-    )
+  lines + match settling {
+    :kept(kept) => kept.curves.flat_map(curve => curve_lines(curve))
+    :dropped => [detail_row("settling (mm)", dropped_note)]
+    :unmeasurable => [detail_row("settling (mm)", unmeasurable_note)]
   }
+}
 
-  lines
+fn curve_lines(curve: FittedCurve) -> List<Text> {
+  [
+    detail_row("settling (mm)", estimate_columns(curve.amplitude)),
+    "    times log(1 + days since {curve.earthquake.date} / {curve.time_constant_days.to_fixed(1)})",
+  ]
 }
 
 fn stretch_lines(stretch: Stretch) -> List<Text> {
@@ -133,8 +138,8 @@ fn stretch_lines(stretch: Stretch) -> List<Text> {
 fn describe<T: Owned>(finding: Finding<T>, describe_kept: fn(T) -> Text) -> Text {
   match finding {
     :kept(value) => describe_kept(value)
-    :dropped => "dropped: it adds too little"
-    :unmeasurable => "not measurable from this record"
+    :dropped => dropped_note
+    :unmeasurable => unmeasurable_note
   }
 }
 

@@ -58,7 +58,8 @@ for station, report in zip(stations, reports):
     for day, size in station.jumps.items():
         assert episodes[date(day)]["jump"]["status"] == "kept", (report["station"], date(day))
         jumps += misses(episodes[date(day)]["jump"], size)
-    settlings += misses(episodes[date(station.great)]["settling"]["amplitude"], station.settling)
+    [curve] = episodes[date(station.great)]["settling"]["curves"]
+    settlings += misses(curve["amplitude"], station.settling)
 
     absent = [episodes[date(day)][term] for day in station.quiet for term in ["jump", "settling"]]
     false_terms += sum(each["status"] == "kept" for each in absent + [report["seasons"][1]["sway"]])
