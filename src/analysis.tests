@@ -60,6 +60,53 @@ test "two great earthquakes with one day between them both keep their jumps" {
   expect found.episodes[1].jump is :kept(jump) and jump.agrees(mm(-1000, 0, 0), 20)
 }
 
+// These are the ticket's two records. Its 2009-02-09 is their day 1,500.
+test "a great earthquake that settles in two parts gets both, and the true speed and jump" {
+  (noise, seed) = each((0.0, 1), (1.0, 1), (2.0, 2))
+  motions: List<Motion> = [
+    :speed(mm(30, 0, 0)),
+    :jump(1500, mm(-3000, 0, 0)),
+    :settling(1500, 3, mm(-25, 0, 0)),
+    :settling(1500, 250, mm(-130, 0, 0)),
+  ]
+
+  found = analyze(station(record(3650, motions, noise, u64(seed))), [earthquake_on(1500)])
+  expect found.speed is some(speed) and speed.agrees(mm(30, 0, 0), 0.01 + 0.1 * noise)
+  expect found.episodes[0].jump is :kept(jump) and jump.agrees(mm(-3000, 0, 0), 0.2 + 1.5 * noise)
+  [quick, slow] = found.episodes[0].curves() else panic("there are two curves")
+  expect quick.amplitude.agrees(mm(-25, 0, 0), 0.1 + noise)
+    and (quick.time_constant_days - 3).abs() < 0.01 + 0.5 * noise
+  expect slow.amplitude.agrees(mm(-130, 0, 0), 0.1 + noise)
+    and (slow.time_constant_days - 250).abs() < 0.1 + 5 * noise
+  expect found.cautions().is_empty()
+}
+
+test "two great earthquakes in one outage get a curve each, and the true speed and jump" {
+  (noise, seed) = each((0.0, 1), (1.0, 1), (2.0, 2))
+  motions: List<Motion> = [
+    :speed(mm(30, 0, 0)),
+    :jump(1500, mm(-2000, 0, 0)),
+    :settling(1500, 30, mm(-80, 0, 0)),
+    :jump(1580, mm(0, -1000, 0)),
+    :settling(1580, 10, mm(0, -60, 0)),
+  ]
+
+  all = record(3650, motions, noise, u64(seed))
+  found = analyze(station(all[..1500] + all[1591..]), [earthquake_on(1500), earthquake_on(1580)])
+  expect found.speed is some(speed) and speed.agrees(mm(30, 0, 0), 0.01 + 0.1 * noise)
+
+  // The eastward curve would fit as well from the later earthquake, with 104 mm more of a jump.
+  expect found.episodes[0].jump is :kept(jump)
+    and jump.agrees(mm(-2000, -1000, 0), 105 + 30 * noise)
+    and is_within(jump.value, mm(-2000, -1000, 0), 0.1 + 20 * noise)
+  [first, second] = found.episodes[0].curves() else panic("there are two curves")
+  expect first.earthquake == earthquake_on(1500)
+    and first.amplitude.agrees(mm(-80, 0, 0), 1 + 7 * noise)
+  expect second.earthquake == earthquake_on(1580)
+    and second.amplitude.agrees(mm(0, -60, 0), 1 + 7 * noise)
+  expect found.cautions().is_empty()
+}
+
 // An earthquake that moves a station east by `meters`, and then settles.
 data Shock {
   meters: Int where 1 <= it <= 3,
