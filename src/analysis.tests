@@ -1,4 +1,4 @@
-import ./axes { Axis, Vector }
+import ./axes { Axis, Vector, each_axis }
 import ./daily_report
 import ./positions { Reading }
 import ./terms { day_number }
@@ -105,6 +105,81 @@ test "two great earthquakes in one outage get a curve each, and the true speed a
   expect second.earthquake == earthquake_on(1580)
     and second.amplitude.agrees(mm(0, -60, 0), 1 + 7 * noise)
   expect found.cautions().is_empty()
+}
+
+// Returns true if the truth is within five standard errors, whatever their size.
+fn Estimate.covers(self, truth: Vector) -> Bool {
+  Axis.all.all(axis => (@value.along(axis) - truth.along(axis)).abs() < 5 * @error.along(axis))
+}
+
+// A part of the settling that's large enough to be plain.
+data Part { size_mm: Int where 50 <= it <= 130, is_negative: Bool, axis: Axis }
+
+fn Part.motion(self, number: Int, time_constant: Int) -> Motion {
+  size = F64(if @is_negative { -@size_mm } else { @size_mm })
+  :settling(number, F64(time_constant), each_axis(axis => if axis == @axis { size } else { 0.0 }))
+}
+
+type QuickDays = Int where 1 <= it <= 6
+type SlowDays = Int where 40 <= it <= 120
+
+test "the speed and the jump are within their errors, whatever two parts the settling has" (
+  parts: [Part; 2],
+  quick: QuickDays,
+  slow: SlowDays,
+  seed: u16,
+) {
+  motions: List<Motion> = [
+    :speed(mm(30, 0, 0)),
+    :jump(100, mm(-3000, 0, 0)),
+    parts[0].motion(100, quick),
+    parts[1].motion(100, slow),
+  ]
+
+  found = analyze(station(record(360, motions, seed: seed)), [antenna_on(100), earthquake_on(100)])
+  expect found.speed is some(speed) and speed.covers(mm(30, 0, 0))
+  expect found.episodes[0].jump is :kept(jump) and jump.covers(mm(-3000, 0, 0))
+  expect found.episodes[0].curves() is [first, second]
+    and second.time_constant_days >= 2 * first.time_constant_days
+}
+
+type DaysBetween = Int where 1 <= it <= 40
+
+test "the speed and the jump are within their errors, if two earthquakes in an outage settle" (
+  parts: [Part; 2],
+  quick: QuickDays,
+  slow: SlowDays,
+  apart: DaysBetween,
+  seed: u16,
+) {
+  motions: List<Motion> = [
+    :speed(mm(30, 0, 0)),
+    :jump(100, mm(-2000, 0, 0)),
+    parts[0].motion(100, slow),
+    :jump(100 + apart, mm(0, -1000, 0)),
+    parts[1].motion(100 + apart, quick),
+  ]
+
+  all = record(360, motions, seed: seed)
+  events: List<Event> = [earthquake_on(100), earthquake_on(100 + apart)]
+  found = analyze(station(all[..100] + all[101 + apart..]), events)
+  expect found.speed is some(speed) and speed.covers(mm(30, 0, 0))
+  expect found.episodes[0].jump is :kept(jump) and jump.covers(mm(-2000, -1000, 0))
+  expect found.episodes[0].curves() is [first, second]
+    and (first.earthquake.date, first.time_constant_days)
+      < (second.earthquake.date, second.time_constant_days)
+}
+
+type TimeConstant = Int where 1 <= it <= 400
+
+test "settling that one curve fits gets only one" (
+  part: Part,
+  time_constant: TimeConstant,
+  apart: DaysBetween,
+) {
+  all = record(360, [:jump(100, mm(-2000, 0, 0)), part.motion(100, time_constant)], noise: 0)
+  events: List<Event> = [earthquake_on(100), earthquake_on(99 + apart)]
+  expect analyze(station(all[..100] + all[100 + apart..]), events).episodes[0].curves().size == 1
 }
 
 // An earthquake that moves a station east by `meters`, and then settles.
