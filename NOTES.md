@@ -1,32 +1,26 @@
 # Notes
 
 ## Open questions about the spec
-- **Is a position dated on the day of an event from before it or after it?** Events have no time of
-  day, and a daily position averages both sides. That day is excluded and listed, so it doesn't
-  count as an observation between two events.
-- **How little is "too little"?** A term stays if noise alone would improve the fit that much less
-  than about once in a thousand times. The drift always stays, since a speed has to be reported.
-- **What is a "stretch of unexplained motion"?** We take it to be a run of days that stay well off
-  the fitted model, as opposed to a stray day, which is excluded as an outlier.
-- **Should `--format daily` list the events too?** It's one row for each supplied day, for plotting,
-  so it doesn't. We take "the report" in rule 2 to be the text and JSON formats.
-- **Should a group get a second settling curve?** It has one, so two-part settling, or two great
-  earthquakes in one outage, put the speed or the jump far out. A second would change the report's shape.
-- **Should a long run of bad days be excluded?** Six days in a row count as motion, however far out, so
-  a week of 9999 spoils the fit, with a caution. A limit on believable motion would exclude them.
+None.
 
 ## Rules that must always hold
-1. An antenna change never gets a settling curve.
+1. An antenna change never gets a settling curve, first or second.
 2. Events with no observation between them are reported as one jump, and events with an observation
    between them never are. No event goes missing from the report.
 3. A day that I didn't supply is never filled in, and a position that I did supply is never altered.
 4. Every day that I supplied is either used in the fit or listed as excluded, with the reason.
 5. A term is reported only if my record supports it, and one that it clearly supports isn't dropped.
+   That goes for a second curve too.
 6. The speeds and jumps are the station's real ones, within about the uncertainty that's printed.
    (README.md names the exceptions, under "Where the errors are too small".)
 7. A caution changes no number, and excludes no day.
 
 ## Other rules
+- A position that's dated on the day of an event is excluded and listed, so it doesn't count as an
+  observation between two events.
+- A term stays if noise alone would improve the fit that much less than about once in a thousand times.
+  The drift always stays, since a speed has to be reported.
+- "The report" in rule 2 is the text and JSON formats. `--format daily` doesn't list events.
 - A date with a blank, unreadable or absurd (over 1e11 mm) coordinate is excluded, and so is one whose
   rows differ. Identical rows count once. A row with no valid date or station stops the run.
 - All days weigh the same. Columns of formal errors are ignored.
@@ -39,9 +33,11 @@
 - Settling is tried if 3 used days follow the earthquake. An earthquake before the record can settle,
   unless it's further from the record's start than the record is long. Then the speed gets a caution,
   even if a later earthquake in the same group has a curve.
-- A group has at most one settling curve, from whichever of its earthquakes fits best. Often several
-  fit equally well, and then the choice means nothing. The curve is kept or dropped apart from the
-  jump. Its time constant is from 1 to 1,826 days, and the axes share it.
+- A group has at most two settling curves, each from whichever of its earthquakes fits best. Often
+  several fit equally well, and then the choice means nothing. Each curve is kept or dropped apart from
+  the jump. Its time constant is from 1 to 1,826 days, and the axes share it.
+- Two curves from one earthquake have time constants at least a factor of 2 apart. A group's curves are
+  listed by earthquake, and then by time constant.
 - Two earthquakes with just one used day between them get two curves only if the shapes differ: their
   time constants, counted from the later earthquake, have to be a factor of 2 apart.
 - A kept jump gets a caution if only one or two used days lie between it and the nearest other kept
@@ -57,6 +53,7 @@
 - Events and gaps of over 30 days split a record into runs. A day in a run of under 5 is isolated, and
   only such a day is compared across a gap. It's an outlier only if, as well, the best model that
   includes it is as much worse as a miss of 5 standard errors would make it.
+- Six bad days in a row count as motion, however far out, and aren't excluded.
 - A stretch is where the residuals' 11-day median is over 2 times their usual size, and somewhere over
   3 times. The usual size is their standard deviation, taken from the median, and held between 1 and 2
   scatters. A stretch ends at a gap of over 30 days, and its days stay in the fit.

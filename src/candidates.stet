@@ -10,10 +10,14 @@ const min_days_for_sway = 365
 // With fewer, settling can't be told from a bad day, which it takes three to outvote.
 const min_observations_of_settling = 3
 
+// Great earthquakes settle in a quick part and a slow part, and two may share an outage.
+const max_curves_per_episode = 2
+
 // Settling is first tried with each of these time constants, in days.
 const first_time_constants: [F64; 3] = [3, 30, 300]
 
-// The drift comes first. Each jump and curve is an episode's, and no episode has two of either.
+// The drift comes first. Each jump and curve is an episode's, and no episode has more than one jump
+// or two curves.
 pub spec fn are_allowed(terms: [Term], episodes: [Episode]) -> Bool {
   starts_with_drift(terms)
     and (every date in jump_dates(terms) {
@@ -23,7 +27,7 @@ pub spec fn are_allowed(terms: [Term], episodes: [Episode]) -> Bool {
       episodes.any(episode => episode.events.has(start))
     })
     and (every episode in episodes {
-      settling_starts(terms).count(start => episode.events.has(start)) <= 1
+      settling_starts(terms).count(start => episode.events.has(start)) <= 2
     })
 }
 
@@ -35,12 +39,12 @@ pub spec fn belongs(term: Term, episodes: [Episode]) -> Bool {
   }
 }
 
-// If `term` is a curve, its episode has none among `kept`.
+// If `term` is a curve, its episode has at most one among `kept`.
 pub spec fn has_room(term: Term, kept: [Term], episodes: [Episode]) -> Bool {
   :settling(curve) = term else return true
   every episode in episodes {
     not episode.events.has(curve.earthquake)
-      or every start in settling_starts(kept) { not episode.events.has(start) }
+      or settling_starts(kept).count(start => episode.events.has(start)) <= 1
   }
 }
 
@@ -100,12 +104,14 @@ pub fn is_too_old(earthquake: Earthquake, observed: [Date]) -> Bool {
 
 fn span(observed: [Date]) -> Int { days_between(observed[0], observed[observed.size - 1]) }
 
-// Returns the candidates that could join `kept`. An episode has at most one settling curve.
+// Returns the candidates that could join `kept`.
 pub fn remaining(candidates: [Term], kept: [Term], episodes: [Episode]) -> List<Term> {
   claim every term in result {
     has_room(term, kept, episodes) and any each in candidates { identical(each, term) }
   }
 
-  settled = episodes.filter(episode => kept.any(term => episode.is_settling(term)))
-  candidates.filter(term => not kept.has(term) and not settled.any(each => each.is_settling(term)))
+  full = episodes.filter(
+    episode => kept.count(term => episode.is_settling(term)) >= max_curves_per_episode
+  )
+  candidates.filter(term => not kept.has(term) and not full.any(each => each.is_settling(term)))
 }

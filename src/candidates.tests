@@ -22,9 +22,12 @@ test "settling needs three days of its own, and may have begun before the record
   expect not has_settling(tried([earthquake_on(-100)], 100))
 }
 
-test "an episode that has a settling curve isn't offered another" {
+test "an episode is offered a second settling curve, but not a third" {
   episodes = gather([earthquake_on(-9), earthquake_on(-5), earthquake_on(50)], days(100))
-  kept = Term.settling(Curve { earthquake: earthquake_on(-9), time_constant: 17 })
-  expect remaining(list(episodes, days(100)), [kept, :jump(day(50))], episodes)
+  all = list(episodes, days(100))
+  first = Term.settling(Curve { earthquake: earthquake_on(-9), time_constant: 17 })
+  second = Term.settling(Curve { earthquake: earthquake_on(each(-9, -5)), time_constant: 170 })
+  expect remaining(all, [first, :jump(day(50))], episodes) == all[1..]
+  expect remaining(all, [first, second, :jump(day(50))], episodes)
     == tried([earthquake_on(50)], 100)[1..]
 }

@@ -403,6 +403,40 @@ test "a monthly visit that's 2 mm out isn't unexplained motion" with scenarios {
   })
 }
 
+test "two curves are printed in order, and the daily format has their sum" with scenarios {
+  with_tool(() => {
+    // Whichever part is larger is found first.
+    (quick, slow) = each((-25.0, -130.0), (-130.0, -25.0))
+    motions: List<Motion> = [
+      :jump(100, mm(-3000, 0, 0)),
+      :settling(100, 3, mm(quick, 0, 0)),
+      :settling(100, 90, mm(slow, 0, 0)),
+    ]
+
+    write_files(rows(record(700, motions, noise: 0)), ["CONZ,2010-04-11,earthquake"])
+    report = run_command("p.csv e.csv").stdout
+    lines = report.split_text("2010-04-11 earthquake\n").list()[1].lines()
+    expect lines[..5].map(line => line.words().list().first_items(3).join(" ")) == [
+      "jump (mm) -3000.00",
+      "settling (mm) {quick}.00",
+      "times log(1 +",
+      "settling (mm) {slow}.00",
+      "times log(1 +",
+    ]
+    expect lines[2] == "      times log(1 + days since 2010-04-11 / 3.0)"
+    expect lines[4] == "      times log(1 + days since 2010-04-11 / 90.0)"
+
+    summary = json.parse(run_command("p.csv e.csv --format json").stdout)
+    curves = summary.at("episodes").item(0).at("settling").at("curves")
+    expect [0, 1][..].map(at => curves.item(at).at("time_constant_days").float().round()) == [3, 90]
+
+    // This is 90 days after the earthquake.
+    daily = run_command("p.csv e.csv --format daily").stdout
+    east = daily.lines()[191].split(',').list()[7].to_float() else panic("a number")
+    expect (east - quick * 31.0.ln() - slow * 2.0.ln()).abs() < 0.05
+  })
+}
+
 test "the daily format has a row for each day that was supplied, and no others" with scenarios {
   with_tool(() => {
     write_sample()

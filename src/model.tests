@@ -57,6 +57,10 @@ test "a curve is refused if its twin is in the model" {
     (302, 10.9, false),
     (302, 44.1, false),
     (303, 23.0, false),
+    (300, 10.1, true),
+    (300, 39.9, true),
+    (300, 10.0, false),
+    (300, 40.0, false),
   )
 
   curve = Curve { earthquake: earthquake_on(start), time_constant }

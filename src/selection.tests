@@ -77,6 +77,14 @@ test "settling after an antenna change gets no curve, however well one would fit
   expect not chosen(observations, [antenna_on(400)]).terms.any(term => term is :settling(_))
 }
 
+test "an antenna change doesn't get the second curve either" {
+  motions: List<Motion> = [:settling(400, 30, mm(-40, 0, 0)), :settling(420, 2, mm(0, 40, 0))]
+  all = record(1000, motions)
+  model = chosen(all[..400] + all[421..], [earthquake_on(400), antenna_on(420)])
+  expect names(model).filter(name => name.starts_with("settling"))
+    == ["settling 400", "settling 400"]
+}
+
 test "a record with an event on every day still leaves days to spare" {
   model = chosen(record(20, []), List.filled_by(20, number => earthquake_on(number)))
   expect names(model).is_empty()

@@ -81,7 +81,7 @@ pub fn Curve.sensitivity(self, days: [F64]) -> Column {
 // Returns the time constant that gives this curve's shape, apart from a step, if the curve starts
 // on `date` instead.
 pub fn Curve.time_constant_from(self, date: Date) -> F64 {
-  @time_constant + day_number(date) - day_number(@earthquake.date)
+  @time_constant + (day_number(date) - day_number(@earthquake.date))
 }
 
 // Twins have nearly the same shape once both have begun, and at most one day between their starts.

@@ -86,6 +86,24 @@ def with_swapped_antenna():
     return station
 
 
+def quick_and_slow():
+    quick, slow = rng.uniform(1, 8), rng.uniform(100, 500)
+    return lambda days: logarithm(days, quick) + logarithm(days, slow)
+
+
+def exponential():
+    time_constant = rng.uniform(20, 300)
+    return lambda days: 2 * (1 - math.exp(-days / time_constant))
+
+
+def with_second_earthquake():
+    """Two great earthquakes, 50 days apart in one outage. `jumps` has the sum of theirs."""
+    station = Station([*range(800), *range(855, 2000)], great=800,
+                      other=lambda day: 40 * logarithm(max(day - 850, 0), 5))
+    station.events.append((850, "earthquake"))
+    return station
+
+
 # The errors have to be honest on these. Huge errors would be honest too, so each kind has a limit
 # for that of its east speed, in mm/year.
 HONEST = [
@@ -115,6 +133,11 @@ HONEST = [
      lambda: Station(range(2000), antenna=800,
                      other=lambda day: math.sin(day / 300) * math.sin(math.tau * day / 365.25))),
     ("an antenna that's swapped and soon put back", 1.2, with_swapped_antenna),
+    ("settling with a quick part and a slow part", 0.8,
+     lambda: Station(range(3650), great=1200, settles=quick_and_slow())),
+    ("two great earthquakes in one outage", 1.2, with_second_earthquake),
+    ("exponential settling, which two curves can follow", 2,
+     lambda: Station(range(2000), great=800, settles=exponential())),
 ]
 
 speeds, jumps = [], []
@@ -148,22 +171,9 @@ assert absent_terms.count("kept") <= 0.02 * len(absent_terms)
 assert false_outliers <= 0.001 * all_days
 
 
-def quick_and_slow():
-    quick, slow = rng.uniform(1, 8), rng.uniform(100, 500)
-    return lambda days: logarithm(days, quick) + logarithm(days, slow)
-
-
-def exponential():
-    time_constant = rng.uniform(20, 300)
-    return lambda days: 2 * (1 - math.exp(-days / time_constant))
-
-
 # The model can't fit these, and README.md says that their errors may be too small. The report has
 # to show unexplained motion, which is what brings its caution.
 MISSHAPEN = [
-    ("settling with a quick part and a slow part",
-     lambda: Station(range(3650), great=1200, settles=quick_and_slow())),
-    ("exponential settling", lambda: Station(range(2000), great=800, settles=exponential())),
     ("an unlisted jump in an outage",
      lambda: Station([*range(850), *range(950, 2000)], other=lambda day: 100 * (day > 900))),
     ("slow slip",
