@@ -170,6 +170,43 @@ test "the speed and the jump are within their errors, if two earthquakes in an o
       < (second.earthquake.date, second.time_constant_days)
 }
 
+// An earthquake on day 200 that settles in two parts, and isn't observed again until `resumed`.
+fn after_outage(parts: [Motion], resumed: Int, seed: u64) -> EpisodeFinding {
+  all = record(900, [Motion.jump(200, mm(-2000, 0, 0))][..] + parts, seed: seed)
+  analyze(station(all[..200] + all[resumed..]), [earthquake_on(200)]).episodes[0]
+}
+
+test "two curves that cancel don't take the place of a jump in an outage" {
+  parts: List<Motion> = [:settling(200, 4, mm(-80, 0, 0)), :settling(200, 100, mm(60, 0, 0))]
+  expect after_outage(parts, 300, seed: 1).jump is :kept(jump) and jump.covers(mm(-2000, 0, 0))
+}
+
+type Resumed = Int where 205 <= it <= 400
+
+test "a great earthquake keeps its jump, however much of its settling an outage hides" (
+  parts: [Part; 2],
+  quick: QuickDays,
+  slow: SlowDays,
+  resumed: Resumed,
+  seed: u16,
+) {
+  // Curves can only mimic the jump if they're along it.
+  [first, second] = parts[..].map(part => Part { ..part, axis: :east }) else panic("there are two")
+  found = after_outage([first.motion(200, quick), second.motion(200, slow)], resumed, seed)
+  expect found.jump is :kept(_)
+}
+
+test "two curves with no jump get none" {
+  motions: List<Motion> = [
+    :settling(200, 3, mm(60, 0, 0)),
+    :settling(200, 100, mm(each(-90.0, 90.0), 0, 0)),
+  ]
+
+  [found] = analyze(station(record(900, motions)), [earthquake_on(200)]).episodes
+    else panic("there's one episode")
+  expect found.jump is :dropped and found.curves().size == 2
+}
+
 type TimeConstant = Int where 1 <= it <= 400
 
 test "settling that one curve fits gets only one" (

@@ -1,4 +1,5 @@
 // A set of terms that's fitted to a record, and a score that says whether they earn their place.
+import time { Date }
 import ./axes { Axes, Axis, Vector, each_axis }
 import ./libm { Libm }
 import ./noise { Filter, Noise }
@@ -141,9 +142,49 @@ pub fn Model.motion(self, days: [F64], is_wanted: fn(Term) -> Bool) -> List<Vect
   List.filled_by(days.size, day => each_axis(axis => total.along(axis)[day]))
 }
 
-// Lower is better. It's -2 times the log-likelihood, plus the price of each term.
+// Lower is better. It's -2 times the log-likelihood, plus the price of each term. It's infinite if
+// curves have taken a jump's place, so that no search goes there.
 pub fn Model.score(self) -> F64 {
+  if @pairs().any(((a, b)) => @stand_in_for_jump(a, b)) { return F64.infinity() }
   @series.sum(each => each.deviance(each.solution.misfit())) + @total_price(@terms)
+}
+
+// Returns the places among the terms of each two curves that share an episode.
+pub fn Model.pairs(self) -> List<(Int, Int)> {
+  var pairs = List<(Int, Int)>(), seen = Map<Int, Int>()
+  for at, term in @terms {
+    gap = @days_before(term.earthquake()?.date else continue)
+    if seen.get(gap) is some(earlier) { pairs.push((earlier, at)) }
+    seen[gap] = at
+  }
+
+  pairs
+}
+
+// Two events share an episode if this is the same for both.
+pub fn Model.days_before(self, date: Date) -> Int {
+  @days.value.partition_point(day => day < day_number(date))
+}
+
+pub fn Model.curve(self, at: Int) -> Curve {
+  :settling(curve) = @terms[at] else panic("the term is a curve")
+  curve
+}
+
+// Once the quick part of a curve has passed unseen, it differs from another by little but a step.
+// So with huge sizes that pull opposite ways, two curves can mimic a jump of meters.
+fn Model.stand_in_for_jump(self, a: Int, b: Int) -> Bool {
+  gap = @days_before(@curve(a).earthquake.date)
+  if gap == 0 or @terms.any(term => term is :jump(date) and @days_before(date) == gap) {
+    return false
+  }
+
+  first_seen = @days.value[gap]
+  (size_a, size_b) = (@size(a), @size(b))
+  Axis.all.sum(axis => size_a.along(axis) * size_b.along(axis)) < 0
+    and [@curve(a), @curve(b)].any(curve => {
+      day_number(curve.earthquake.date) + curve.time_constant < first_seen
+    })
 }
 
 // Returns how much one more ordinary day would add to the score.
