@@ -196,6 +196,20 @@ test "a great earthquake keeps its jump, however much of its settling an outage 
   expect found.jump is :kept(_)
 }
 
+test "a second curve that's close to the first is found, whatever else is listed" {
+  motions: List<Motion> = [
+    :jump(200, mm(-2000, 0, 0)),
+    :settling(200, 10, mm(-40, 0, 0)),
+    :settling(200, 40, mm(-40, 0, 0)),
+  ]
+
+  all = record(900, motions, noise: 0)
+  events: List<Event> = [earthquake_on(200), antenna_on(500), earthquake_on(600), antenna_on(700)]
+  found = analyze(station(all[..200] + all[230..]), events[..each(1, 4)]).episodes[0]
+  expect found.curves().size == 2
+  expect found.jump is :kept(jump) and jump.covers(mm(-2000, 0, 0))
+}
+
 test "two curves with no jump get none" {
   motions: List<Motion> = [
     :settling(200, 3, mm(60, 0, 0)),

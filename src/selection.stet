@@ -86,8 +86,8 @@ fn pruned(take model: Model) -> Model {
 }
 
 // Looks for a term that's needless once the time constants adapt to its loss, for a settling curve
-// that belongs to a neighboring earthquake, or for jumps that only help together. Returns none if
-// there's none of those.
+// that belongs to a neighboring earthquake or should be two, or for jumps that only help together.
+// Returns none if there's none of those.
 fn reconsidered(model: Model, all: [Term], episodes: [Episode]) -> Model? {
   proved require every term in all { belongs(term, episodes) }
   claim if result is some(better) { follows(better, model, episodes) }
@@ -113,6 +113,14 @@ fn reconsidered(model: Model, all: [Term], episodes: [Episode]) -> Model? {
       finished = pruned(tune(moved.adding(jump) else moved))
       if finished.is_better_than(model) { return finished }
     }
+  }
+
+  // A second curve may show little gain until the first has made way for it.
+  for episode in episodes {
+    if not model.terms.any(term => episode.is_settling(term)) { continue }
+    larger =
+      best_addition(model, all.filter(term => episode.is_settling(term)), episodes) else continue
+    if larger.is_better_than(model) { return larger }
   }
 
   // Such jumps were all tried at first, but settling that wasn't yet fitted may have drowned them.
