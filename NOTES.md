@@ -41,7 +41,8 @@ None.
 - A group keeps its jump if its two curves pull opposite ways, and the next used day comes later than
   one of their time constants. Such curves could mimic any jump.
 - Two earthquakes with just one used day between them get two curves only if the shapes differ: their
-  time constants, counted from the later earthquake, have to be a factor of 2 apart.
+  time constants, counted from the later earthquake, have to be a factor of 2 apart. For two
+  earthquakes in one group, the factor is 1.2.
 - A kept jump gets a caution if only one or two used days lie between it and the nearest other kept
   jump, or an end of the record, on either side. Those days stay in the fit.
 - A jump is the step at the event itself. Settling during a gap counts as settling.

@@ -210,6 +210,21 @@ test "a second curve that's close to the first is found, whatever else is listed
   expect found.jump is :kept(jump) and jump.covers(mm(-2000, 0, 0))
 }
 
+test "two earthquakes in one outage that settle alike each get their own sizes" {
+  motions: List<Motion> = [
+    :jump(200, mm(-2000, -1000, 0)),
+    :settling(200, 30, mm(-80, 0, 0)),
+    :settling(210, 30, mm(0, -60, 0)),
+  ]
+
+  all = record(900, motions, noise: 0)
+  found = analyze(station(all[..200] + all[215..]), [earthquake_on(200), earthquake_on(210)])
+  curves = found.episodes[0].curves()
+  for size in [mm(-80, 0, 0), mm(0, -60, 0)] {
+    expect curves.any(curve => is_within(curve.amplitude.value, size, 1))
+  }
+}
+
 test "two curves with no jump get none" {
   motions: List<Motion> = [
     :settling(200, 3, mm(60, 0, 0)),

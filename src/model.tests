@@ -61,6 +61,10 @@ test "a curve is refused if its twin is in the model" {
     (300, 39.9, true),
     (300, 10.0, false),
     (300, 40.0, false),
+    (301, 17.6, true),
+    (301, 25.1, true),
+    (301, 17.4, false),
+    (301, 25.3, false),
   )
 
   curve = Curve { earthquake: earthquake_on(start), time_constant }

@@ -14,6 +14,10 @@ pub table Season | cycles_per_year: F64 {
 // Curves whose time constants differ by less than this factor have nearly the same shape.
 const min_time_constant_ratio = 2.0
 
+// Two earthquakes in one gap may well settle alike, so their curves only have to differ by this
+// factor. Any closer, their sizes could grow without limit as they cancel, and so could the jump.
+const min_ratio_in_one_gap = 1.2
+
 // The shape log(1 + days since the earthquake / time constant). Its type rules out antenna changes.
 pub data Curve { earthquake: Earthquake, time_constant: F64 }
 
@@ -90,6 +94,12 @@ pub fn Curve.is_twin_of(self, other: Curve, days: [F64]) -> Bool {
   first = min(@earthquake.date, other.earthquake.date)
   last = max(@earthquake.date, other.earthquake.date)
   (mine, theirs) = (@time_constant_from(last), other.time_constant_from(last))
-  max(mine, theirs) < min_time_constant_ratio * min(mine, theirs)
-    and days.count(day => day_number(first) < day < day_number(last)) <= 1
+  (quicker, slower) = (min(mine, theirs), max(mine, theirs))
+  if slower >= min_time_constant_ratio * quicker { return false }
+
+  match days.count(day => day_number(first) < day < day_number(last)) {
+    0 => first == last or slower < min_ratio_in_one_gap * quicker
+    1 => true
+    else => false
+  }
 }
