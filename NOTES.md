@@ -48,7 +48,8 @@ None.
 - A jump is the step at the event itself. Settling during a gap counts as settling.
 - Errors are widened until any fit that's k standard errors worse, for k from 1 to 5, has its sizes
   within k errors. That's among the fits that give one curve another time constant, or start it at
-  another earthquake. It matters most if settling began in a long gap.
+  another earthquake. For a group's two curves, both may start elsewhere, and the second is fitted
+  again as the first changes. It matters most if settling began in a long gap.
 - Scatter is the usual day-to-day noise, and at least 0.5 mm. Errors assume noise of at least 0.1 mm.
 - An outlier is over 5 scatters from the median of the 11 days around it, and over 5 times those days'
   own median deviation. Days are never compared across an event. If half of the days between two

@@ -193,7 +193,10 @@ test "a great earthquake keeps its jump, however much of its settling an outage 
   // Curves can only mimic the jump if they're along it.
   [first, second] = parts[..].map(part => Part { ..part, axis: :east }) else panic("there are two")
   found = after_outage([first.motion(200, quick), second.motion(200, slow)], resumed, seed)
-  expect found.jump is :kept(_)
+  :kept(jump) = found.jump else panic("the jump is kept")
+
+  // The errors don't cover a second curve that's dropped. See README.md.
+  expect found.curves().size < 2 or jump.covers(mm(-2000, 0, 0))
 }
 
 test "a second curve that's close to the first is found, whatever else is listed" {
@@ -223,6 +226,12 @@ test "two earthquakes in one outage that settle alike each get their own sizes" 
   for size in [mm(-80, 0, 0), mm(0, -60, 0)] {
     expect curves.any(curve => is_within(curve.amplitude.value, size, 1))
   }
+}
+
+test "errors stay useful if the record hardly fixes either time constant" {
+  parts: List<Motion> = [:settling(200, 4, mm(80, 0, 0)), :settling(200, 100, mm(-60, 0, 0))]
+  found = after_outage(parts, 300, seed: u64(each(0..4)))
+  expect found.jump is :kept(jump) and jump.agrees(mm(-2000, 0, 0), 2000)
 }
 
 test "two curves with no jump get none" {

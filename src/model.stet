@@ -49,7 +49,7 @@ pub fn Model.adding(self, term: Term) -> Model? {
   if @terms.has(term) { none } else { @adding_all([term]) }
 }
 
-pub fn Model.adding_all(self, terms: [Term]) -> Model? {
+pub fn Model.adding_all(self, terms: [Term], allows_twins: Bool = false) -> Model? {
   claim if result is some(larger) {
     identical(larger.record, @record) and identical(larger.terms, @terms + terms)
   }
@@ -57,7 +57,7 @@ pub fn Model.adding_all(self, terms: [Term]) -> Model? {
   var model = copy self
   for term in terms {
     if model.spare_days() - term.column_count() < min_spare_days { return none }
-    if term is :settling(curve) and model.has_twin_of(curve) { return none }
+    if not allows_twins and term is :settling(curve) and model.has_twin_of(curve) { return none }
     for column in term.columns(@days.value) {
       for axis in Axis.all {
         if not model.series.along(axis).add(column) { return none }
@@ -102,14 +102,16 @@ pub data Estimate { value: Vector, error: Vector }
 // A term, with an estimate for each of its columns.
 pub data FittedTerm { term: Term, sizes: List<Estimate> }
 
-pub fn Model.fitted_terms(self) -> List<FittedTerm> {
+// The errors leave out the doubt in the time constants of the curves at `held`.
+pub fn Model.fitted_terms(self, held: [Int] = []) -> List<FittedTerm> {
   claim identical(result.map(each => each.term), @terms)
 
   // The time constants were fitted too. A column for each brings their doubt into the errors,
   // unless the other columns already cover it.
   var widened = copy @series
-  for term in @terms {
+  for at, term in @terms {
     :settling(curve) = term else continue
+    if held.has(at) { continue }
     sensitivity = curve.sensitivity(@days.value)
     for axis in Axis.all { _ = widened.along(axis).add(sensitivity) }
   }

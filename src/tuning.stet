@@ -19,8 +19,9 @@ spec fn are_retuned(new: [Term], original: [Term]) -> Bool {
     and (starts_with_drift(new) or not starts_with_drift(original))
 }
 
-// Returns a model with the same terms apart from their time constants, and no worse a score.
-pub fn tune(take model: Model) -> Model {
+// Returns a model with the same terms apart from their time constants, and no worse a score. A
+// curve that's `held` keeps its time constant.
+pub fn tune(take model: Model, held: Curve? = none) -> Model {
   claim identical(result.record, old model.record) and are_retuned(result.terms, old model.terms)
 
   var without_curves = copy model
@@ -36,11 +37,11 @@ pub fn tune(take model: Model) -> Model {
 
   if without_curves.terms.size == model.terms.size { return model }
   proof curves_are_apart(model.terms)
-  while improve(model, without_curves) is some(better) { model = better }
+  while improve(model, without_curves, held) is some(better) { model = better }
   model
 }
 
-fn improve(model: Model, without_curves: Model) -> Model? {
+fn improve(model: Model, without_curves: Model, held: Curve?) -> Model? {
   claim if result is some(next) {
     identical(next.record, without_curves.record)
       and jump_dates(next.terms) == jump_dates(without_curves.terms)
@@ -56,7 +57,13 @@ fn improve(model: Model, without_curves: Model) -> Model? {
 
     :settling(curve) = term else continue
     curves.push(curve)
-    slopes.push(slope(model, curve, model.size(at), residual))
+    slopes.push(
+      if curve == held {
+        List.filled(residual.size, 0.0)
+      } else {
+        slope(model, curve, model.size(at), residual)
+      }
+    )
   }
 
   for damping in dampings {

@@ -25,6 +25,19 @@ test "two overlapping curves both get their true time constants" {
   expect (found[0] / first - 1).abs() < 0.01 and (found[1] / second - 1).abs() < 0.01
 }
 
+test "a curve that's held keeps its time constant, while the other is tuned" {
+  observations = record(900, [:settling(200, 5, mm(-90, 0, 0)), :settling(200, 200, mm(0, 60, 0))])
+  [held, free] = [4.0, 30.0][..].map(time_constant => Curve {
+    earthquake: earthquake_on(200),
+    time_constant,
+  }) else panic("there are two")
+
+  model = Model(observations, white).adding_all([:settling(held), :settling(free)])
+    else panic("they're independent")
+  found = tune(model, held)
+  expect found.curve(1) == held and found.curve(2).time_constant > 100
+}
+
 test "a time constant stops at its limit" {
   expect tuned(0.01, 100)[0] == 1
   expect tuned(20, 9000)[1] == 1826

@@ -3,17 +3,17 @@
 // The model's own errors take each size to change in step with the time constants. That fails if
 // the first months of settling weren't observed: a far quicker curve may then fit nearly as well,
 // with a very different jump. And a curve from another earthquake in the same gap fits exactly as
-// well, again with a different jump.
+// well, again with a different jump. Two curves in one episode can also make up for each other.
 import ./axes { Vector, each_axis }
 import ./events { Earthquake }
 import ./model { Estimate, FittedTerm, Model }
 import ./terms { Curve }
-import ./tuning { max_time_constant, min_time_constant }
+import ./tuning { max_time_constant, min_time_constant, tune }
 
 // The record rules out a curve that's more standard errors than this from the best.
 const max_distance = 5.0
 
-// The fit with one curve changed. It has a size for each column of each term, and is worse than
+// The fit with its curves changed. It has a size for each column of each term, and is worse than
 // the best fit by `distance` standard errors, which is at least 1.
 type Rival { sizes: List<List<Vector>>, distance: F64 }
 
@@ -22,9 +22,16 @@ type Rival { sizes: List<List<Vector>>, distance: F64 }
 pub fn estimates(model: Model, earthquakes: [Earthquake]) -> List<FittedTerm> {
   claim identical(result.map(each => each.term), model.terms)
 
-  rivals =
-    List.filled_by(model.terms.size, at => rivals_of(model, at, earthquakes)).flat_map(each => each)
-  fitted = model.fitted_terms()
+  paired = model.pairs().flat_map(((a, b)) => [(a, b), (b, a)][..])
+  rivals = List
+      .filled_by(model.terms.size, at => rivals_of(model, at, earthquakes))
+      .flat_map(each => each)
+    + paired.flat_map(((at, partner)) => rivals_of_pair(model, at, partner, earthquakes))
+
+  // The model's own errors know of no limit to a time constant, and can run to kilometers if one of
+  // a pair is loose. The rivals show that doubt instead.
+  loose = paired.filter(((at, partner)) => is_loose(model, at, partner)).map(((at, _)) => at)
+  fitted = model.fitted_terms(held: loose)
   List.filled_by(fitted.size, at => FittedTerm {
     term: fitted[at].term,
     sizes: List.filled_by(fitted[at].sizes.size, column => {
@@ -47,35 +54,82 @@ fn widened(estimate: Estimate, rival_size: Vector, distance: F64) -> Estimate {
   Estimate { ..estimate, error }
 }
 
-// Starts the curve at `at` from each earthquake in turn. Then halves its time constant, and doubles
-// it, for as long as the record allows.
+// Starts the curve at `at` from each earthquake in turn, and leaves the other curves as they are.
 fn rivals_of(model: Model, at: Int, earthquakes: [Earthquake]) -> List<Rival> {
   :settling(curve) = model.terms[at] else return []
   without = model.removing(at)
-  var rivals = List<Rival>()
-  for earthquake in earthquakes {
-    closest = curve.time_constant_from(earthquake.date).clamp(min_time_constant, max_time_constant)
-    for (first, factor) in [(closest, 0.5), (2 * closest, 2.0)] {
-      var time_constant = first
-      while min_time_constant <= time_constant <= max_time_constant {
-        changed = without.adding(:settling(Curve { earthquake, time_constant })) else break
-        distance = max(changed.score() - model.score(), 1).sqrt()
-        if distance > max_distance { break }
+  earthquakes.flat_map(earthquake => {
+    scan(model, restarted(curve, earthquake), [at], changed => without.adding(:settling(changed)))
+  })
+}
 
-        // The changed curve was added last, so its size has to go back to its place.
-        var sizes = all_sizes(changed)
-        sizes.insert(at, sizes.pop() else panic("the curve was added"))
-        rivals.push(Rival { sizes, distance })
-        time_constant *= factor
-      }
+// Starts each curve of a pair from either one's earthquake, and from the episode's first and last.
+// Those give the extremes, and a long outage has too many to try every two.
+fn rivals_of_pair(model: Model, at: Int, partner: Int, earthquakes: [Earthquake]) -> List<Rival> {
+  (curve, other) = (model.curve(at), model.curve(partner))
+  gap = model.days_before(curve.earthquake.date)
+  all = earthquakes.filter(each => model.days_before(each.date) == gap).sorted_by(each => each.date)
+  starts =
+    Set.of(all.first_items(1) + all.last_items(1) + [curve.earthquake, other.earthquake]).keys()
+  starts.flat_map(start => starts.flat_map(other_start => {
+    scan_pair(model, at, restarted(curve, start), partner, restarted(other, other_start))
+  }))
+}
+
+// Returns true if the record allows the curve at `at` to be at least twice as quick or as slow.
+fn is_loose(model: Model, at: Int, partner: Int) -> Bool {
+  scan_pair(model, at, model.curve(at), partner, model.curve(partner)).size > 1
+}
+
+// Scans `curve` in the place `at`, while `other`, in its partner's, is tuned to make up for it.
+fn scan_pair(model: Model, at: Int, curve: Curve, partner: Int, other: Curve) -> List<Rival> {
+  without = model.removing(max(at, partner)).removing(min(at, partner))
+  scan(model, curve, [partner, at], changed => {
+    // With the model's own shapes, the sizes can't grow, even if the new starts make them twins.
+    both =
+      without.adding_all([:settling(other), :settling(changed)], allows_twins: changed == curve)
+    tune(try both, held: changed)
+  })
+}
+
+// Returns the curve from `earthquake` that's most like `curve`.
+fn restarted(curve: Curve, earthquake: Earthquake) -> Curve {
+  time_constant = curve.time_constant_from(earthquake.date)
+  Curve { earthquake, time_constant: time_constant.clamp(min_time_constant, max_time_constant) }
+}
+
+// Halves the curve's time constant, and doubles it, for as long as the record allows. `refit`
+// returns the model with new curves for those at `moved`, which come after its other curves.
+fn scan(model: Model, curve: Curve, moved: [Int], refit: fn(Curve) -> Model?) -> List<Rival> {
+  var rivals = List<Rival>()
+  for (first, factor) in [(curve.time_constant, 0.5), (2 * curve.time_constant, 2.0)] {
+    var time_constant = first
+    while min_time_constant <= time_constant <= max_time_constant {
+      refitted = refit(Curve { ..curve, time_constant })
+      time_constant *= factor
+      changed = refitted else continue
+      distance = max(changed.score() - model.score(), 1).sqrt()
+      if distance > max_distance { break }
+      rivals.push(Rival { sizes: sizes_in_place(changed, model, moved), distance })
     }
   }
 
   rivals
 }
 
-fn all_sizes(model: Model) -> List<List<Vector>> {
-  List.filled_by(model.terms.size, at => {
-    List.filled_by(model.terms[at].column_count(), column => model.size(at, column))
-  })
+// Returns the sizes of `changed`, in the order of the model's terms.
+fn sizes_in_place(changed: Model, model: Model, moved: [Int]) -> List<List<Vector>> {
+  places = curves_last(model).filter(at => not moved.has(at)) + moved
+  var sizes = List.filled(places.size, List<Vector>())
+  for rank, at in curves_last(changed) {
+    sizes[places[rank]] =
+      List.filled_by(changed.terms[at].column_count(), column => changed.size(at, column))
+  }
+
+  sizes
+}
+
+// Returns the places of the terms, in an order that tuning doesn't change.
+fn curves_last(model: Model) -> List<Int> {
+  List.filled_by(model.terms.size, at => at).sorted_by(at => model.terms[at] is :settling(_))
 }

@@ -1,5 +1,5 @@
 import ./screening { Observation }
-import ./synthetic { day, earthquake_on, is_within, mm, record, white }
+import ./synthetic { Motion, day, earthquake_on, is_within, mm, record, white }
 import ./terms { Term }
 import ./tuning { tune }
 
@@ -41,4 +41,49 @@ test "a term has the same errors wherever it comes in the model" {
   first = estimates(model, [earthquake_on(200)])[1].sizes[0]
   last = estimates(jump_last, [earthquake_on(200)])[2].sizes[0]
   expect is_within(first.error, last.error, 1e-6)
+}
+
+// Once both earthquakes are past, a curve has the same shape from either, apart from a step.
+test "the jump is within one error, whichever earthquakes a pair of curves is given to" {
+  motions: List<Motion> = [
+    :jump(200, mm(-2000, 0, 0)),
+    :settling(200, 160, mm(-80, 20, 0)),
+    :settling(240, 60, mm(60, 30, 0)),
+  ]
+
+  all = record(1500, motions, noise: 0)
+  (slow_start, quick_start) = (each(200, 240), each(200, 240))
+  model = Model(all[..200] + all[245..], white).adding_all([
+    :jump(day(200)),
+    :settling(Curve { earthquake: earthquake_on(slow_start), time_constant: F64(slow_start - 40) }),
+    :settling(Curve {
+      earthquake: earthquake_on(quick_start),
+      time_constant: F64(quick_start - 180),
+    }),
+  ]) else panic("the terms are independent")
+
+  expect miss(estimates(model, [earthquake_on(200), earthquake_on(240)])) < 1.01
+}
+
+test "a jump whose two curves began in a long outage is within its errors" {
+  motions: List<Motion> = [
+    :jump(200, mm(-2000, 0, 0)),
+    :settling(200, 4, mm(-130, 0, 0)),
+    :settling(200, 250, mm(-130, 0, 0)),
+  ]
+
+  curves = [4.0, 250.0][..].map(time_constant => {
+    Term.settling(Curve { earthquake: earthquake_on(200), time_constant })
+  })
+
+  models = List.filled_by(20, seed => {
+    all = record(900, motions, seed: u64(seed))
+    tune(
+      Model(all[..200] + all[280..], white).adding_all([Term.jump(day(200))][..] + curves)
+        else panic("the terms are independent")
+    )
+  })
+
+  expect models.all(model => miss(estimates(model, [earthquake_on(200)])) < 3)
+  expect models.any(model => miss(model.fitted_terms()) > 3)
 }
