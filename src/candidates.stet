@@ -73,6 +73,11 @@ pub proof fn removing_is_allowed(terms: [Term], at: Int, episodes: [Episode]) {
   prove settling_starts(before + after) == settling_starts(before) + settling_starts(after)
 }
 
+proof fn starts_count_curves(terms: [Term], episode: Episode) {
+  claim settling_starts(terms).count(start => episode.events.has(start))
+    == terms.count(term => episode.is_settling(term))
+}
+
 // Returns the terms, with each earthquake's settling at several time constants.
 pub fn list(episodes: [Episode], observed: [Date]) -> List<Term> {
   require observed.size > 0
@@ -108,6 +113,13 @@ fn span(observed: [Date]) -> Int { days_between(observed[0], observed[observed.s
 pub fn remaining(candidates: [Term], kept: [Term], episodes: [Episode]) -> List<Term> {
   claim every term in result {
     has_room(term, kept, episodes) and any each in candidates { identical(each, term) }
+  }
+
+  prove every episode in episodes {
+    settling_starts(kept).count(start => episode.events.has(start))
+      == kept.count(term => episode.is_settling(term))
+  } by {
+    starts_count_curves(kept, episode)
   }
 
   full = episodes.filter(

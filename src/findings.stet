@@ -57,6 +57,14 @@ pub spec fn EpisodeFinding.agrees_with(self, terms: [Term]) -> Bool {
       == terms.any(term => term is :settling(curve) and @events.has(curve.earthquake))
     and @curves().size
       == terms.count(term => term is :settling(curve) and @events.has(curve.earthquake))
+    and every term in terms {
+      if term is :settling(curve) and @events.has(curve.earthquake) {
+        @curves().any(each => {
+          each.earthquake == curve.earthquake
+            and identical(each.time_constant_days, curve.time_constant)
+        })
+      }
+    }
 }
 
 // An observation, and the model's parts on its day.
