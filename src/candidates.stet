@@ -56,7 +56,6 @@ pub proof fn adding_is_allowed(terms: [Term], term: Term, episodes: [Episode]) {
     are_allowed(terms + [term], episodes)
   }
 
-  prove settling_starts(terms + [term]) == settling_starts(terms) + settling_starts([term])
   prove if term is :jump(date) and not terms.has(term) { jump_dates(terms).count_of(date) == 0 }
 }
 
