@@ -1,11 +1,15 @@
 // Searches for the model with the best score, by adding, dropping and moving one term at a time.
 import time { Date }
-import ./candidates { adding_is_allowed, are_allowed, belongs, removing_is_allowed }
+import ./candidates { adding_is_allowed, are_allowed, belongs, has_room, removing_is_allowed }
 import ./episodes { Episode }
 import ./events { Earthquake }
 import ./model { Model }
 import ./terms { Curve, Term }
-import ./tuning { tune }
+import ./tuning { tune, tune_last }
+
+// A curve that moves may make a jump and another curve needless, which would win back about this
+// much.
+const max_loss_in_move = 35.0
 
 // Every step of the search keeps the record, and leaves the terms as the episodes allow.
 spec fn follows(next: Model, model: Model, episodes: [Episode]) -> Bool {
@@ -58,10 +62,28 @@ fn best_addition(model: Model, all: [Term], episodes: [Episode]) -> Model? {
   proved require every term in all { belongs(term, episodes) }
   claim if result is some(larger) { follows(larger, model, episodes) }
 
-  terms = candidates.remaining(all, model.terms, episodes)
-  best = try terms.min_by(term => model.adding(term)?.score() else F64.infinity())
+  best = try best_untuned(model, all, episodes)
   proof adding_is_allowed(model.terms, best, episodes)
   tune(try model.adding(best))
+}
+
+fn best_untuned(model: Model, all: [Term], episodes: [Episode]) -> Term? {
+  claim if result is some(term) {
+    has_room(term, model.terms, episodes) and any each in all { identical(each, term) }
+  }
+
+  terms = candidates.remaining(all, model.terms, episodes)
+  try terms.min_by(term => model.adding(term)?.score() else F64.infinity())
+}
+
+// Returns true if `curve` would be its episode's second, and tuning those two can't bring the score
+// under `limit`. That's much quicker to learn than what tuning every curve would do.
+fn is_hopeless_second(model: Model, curve: Term, episodes: [Episode], limit: F64) -> Bool {
+  episode = episodes.first_where(each => each.is_settling(curve))
+    else panic("every candidate comes from an episode")
+  at = model.terms.find_where(term => episode.is_settling(term)) else return false
+  both = model.removing(at).adding_all([model.terms[at], curve]) else return true
+  tune_last(both, 2).score() >= limit
 }
 
 // Drops the weakest term until all earn their place. The drift, which comes first, always stays.
@@ -102,6 +124,7 @@ fn reconsidered(model: Model, all: [Term], episodes: [Episode]) -> Model? {
     remaining = candidates.remaining(all, without.terms, episodes)
     for earthquake in neighbors(curve.earthquake, remaining) {
       rival = Term.settling(Curve { ..curve, earthquake })
+      if is_hopeless_second(without, rival, episodes, model.score() + max_loss_in_move) { continue }
       moved = without.adding(rival) else continue
       proof adding_is_allowed(without.terms, rival, episodes)
       prove follows(moved, model, episodes)
@@ -118,8 +141,10 @@ fn reconsidered(model: Model, all: [Term], episodes: [Episode]) -> Model? {
   // A second curve may show little gain until the first has made way for it.
   for episode in episodes {
     if not model.terms.any(term => episode.is_settling(term)) { continue }
-    larger =
-      best_addition(model, all.filter(term => episode.is_settling(term)), episodes) else continue
+    curves = all.filter(term => episode.is_settling(term))
+    best = best_untuned(model, curves, episodes) else continue
+    if is_hopeless_second(model, best, episodes, model.score()) { continue }
+    larger = best_addition(model, curves, episodes) else continue
     if larger.is_better_than(model) { return larger }
   }
 

@@ -19,9 +19,8 @@ spec fn are_retuned(new: [Term], original: [Term]) -> Bool {
     and (starts_with_drift(new) or not starts_with_drift(original))
 }
 
-// Returns a model with the same terms apart from their time constants, and no worse a score. A
-// curve that's `held` keeps its time constant.
-pub fn tune(take model: Model, held: Curve? = none) -> Model {
+// Returns a model with the same terms apart from their time constants, and no worse a score.
+pub fn tune(take model: Model) -> Model {
   claim identical(result.record, old model.record) and are_retuned(result.terms, old model.terms)
 
   var without_curves = copy model
@@ -37,33 +36,37 @@ pub fn tune(take model: Model, held: Curve? = none) -> Model {
 
   if without_curves.terms.size == model.terms.size { return model }
   proof curves_are_apart(model.terms)
-  while improve(model, without_curves, held) is some(better) { model = better }
+  while improve(model, without_curves, 0) is some(better) { model = better }
   model
 }
 
-fn improve(model: Model, without_curves: Model, held: Curve?) -> Model? {
+// Tunes only the last `count` terms, which are curves. That's far quicker if there are many others.
+pub fn tune_last(take model: Model, count: Int) -> Model {
+  first = model.terms.size - count
+  var others = copy model
+  for at in reverse first..model.terms.size { others = others.removing(at) }
+  while improve(model, others, first) is some(better) { model = better }
+  model
+}
+
+// Moves the curves among the terms from `first` on. `without_curves` is the model without those.
+fn improve(model: Model, without_curves: Model, first: Int) -> Model? {
   claim if result is some(next) {
     identical(next.record, without_curves.record)
       and jump_dates(next.terms) == jump_dates(without_curves.terms)
       and settling_starts(next.terms)
-        == settling_starts(without_curves.terms) + settling_starts(model.terms)
+        == settling_starts(without_curves.terms) + settling_starts(model.terms[first..])
       and (starts_with_drift(next.terms) or not starts_with_drift(without_curves.terms))
   }
 
   residual = stacked(model, axis => copy model.series.along(axis).solution.residual)
   var curves = List<Curve>(), slopes = List<Column>()
-  for at, term in model.terms {
-    invariant curves.map(each => each.earthquake) == settling_starts(model.terms[..at])
+  for at, term in model.terms[first..] {
+    invariant curves.map(each => each.earthquake) == settling_starts(model.terms[first..][..at])
 
     :settling(curve) = term else continue
     curves.push(curve)
-    slopes.push(
-      if curve == held {
-        List.filled(residual.size, 0.0)
-      } else {
-        slope(model, curve, model.size(at), residual)
-      }
-    )
+    slopes.push(slope(model, curve, model.size(first + at), residual))
   }
 
   for damping in dampings {

@@ -25,7 +25,7 @@ test "two overlapping curves both get their true time constants" {
   expect (found[0] / first - 1).abs() < 0.01 and (found[1] / second - 1).abs() < 0.01
 }
 
-test "a curve that's held keeps its time constant, while the other is tuned" {
+test "the last curve can be tuned, while the other keeps its time constant" {
   observations = record(900, [:settling(200, 5, mm(-90, 0, 0)), :settling(200, 200, mm(0, 60, 0))])
   [held, free] = [4.0, 30.0][..].map(time_constant => Curve {
     earthquake: earthquake_on(200),
@@ -34,7 +34,7 @@ test "a curve that's held keeps its time constant, while the other is tuned" {
 
   model = Model(observations, white).adding_all([:settling(held), :settling(free)])
     else panic("they're independent")
-  found = tune(model, held)
+  found = tune_last(model, 1)
   expect found.curve(1) == held and found.curve(2).time_constant > 100
 }
 

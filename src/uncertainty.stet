@@ -8,7 +8,7 @@ import ./axes { Vector, each_axis }
 import ./events { Earthquake }
 import ./model { Estimate, FittedTerm, Model }
 import ./terms { Curve }
-import ./tuning { max_time_constant, min_time_constant, tune }
+import ./tuning { max_time_constant, min_time_constant, tune_last }
 
 // The record rules out a curve that's more standard errors than this from the best.
 const max_distance = 5.0
@@ -84,11 +84,11 @@ fn is_loose(model: Model, at: Int, partner: Int) -> Bool {
 // Scans `curve` in the place `at`, while `other`, in its partner's, is tuned to make up for it.
 fn scan_pair(model: Model, at: Int, curve: Curve, partner: Int, other: Curve) -> List<Rival> {
   without = model.removing(max(at, partner)).removing(min(at, partner))
-  scan(model, curve, [partner, at], changed => {
+  scan(model, curve, [at, partner], changed => {
     // With the model's own shapes, the sizes can't grow, even if the new starts make them twins.
     both =
-      without.adding_all([:settling(other), :settling(changed)], allows_twins: changed == curve)
-    tune(try both, held: changed)
+      without.adding_all([:settling(changed), :settling(other)], allows_twins: changed == curve)
+    tune_last(try both, 1)
   })
 }
 
@@ -99,7 +99,7 @@ fn restarted(curve: Curve, earthquake: Earthquake) -> Curve {
 }
 
 // Halves the curve's time constant, and doubles it, for as long as the record allows. `refit`
-// returns the model with new curves for those at `moved`, which come after its other curves.
+// returns the model with new curves for those at `moved`, which come last.
 fn scan(model: Model, curve: Curve, moved: [Int], refit: fn(Curve) -> Model?) -> List<Rival> {
   var rivals = List<Rival>()
   for (first, factor) in [(curve.time_constant, 0.5), (2 * curve.time_constant, 2.0)] {
@@ -110,26 +110,20 @@ fn scan(model: Model, curve: Curve, moved: [Int], refit: fn(Curve) -> Model?) ->
       changed = refitted else continue
       distance = max(changed.score() - model.score(), 1).sqrt()
       if distance > max_distance { break }
-      rivals.push(Rival { sizes: sizes_in_place(changed, model, moved), distance })
+      rivals.push(Rival { sizes: sizes_in_place(changed, moved), distance })
     }
   }
 
   rivals
 }
 
-// Returns the sizes of `changed`, in the order of the model's terms.
-fn sizes_in_place(changed: Model, model: Model, moved: [Int]) -> List<List<Vector>> {
-  places = curves_last(model).filter(at => not moved.has(at)) + moved
+// Returns the sizes of `changed`, with those of its last terms put back at `moved`.
+fn sizes_in_place(changed: Model, moved: [Int]) -> List<List<Vector>> {
+  places = List.filled_by(changed.terms.size, at => at).filter(at => not moved.has(at)) + moved
   var sizes = List.filled(places.size, List<Vector>())
-  for rank, at in curves_last(changed) {
-    sizes[places[rank]] =
-      List.filled_by(changed.terms[at].column_count(), column => changed.size(at, column))
+  for at, term in changed.terms {
+    sizes[places[at]] = List.filled_by(term.column_count(), column => changed.size(at, column))
   }
 
   sizes
-}
-
-// Returns the places of the terms, in an order that tuning doesn't change.
-fn curves_last(model: Model) -> List<Int> {
-  List.filled_by(model.terms.size, at => at).sorted_by(at => model.terms[at] is :settling(_))
 }
