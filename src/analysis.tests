@@ -469,6 +469,31 @@ test "the quick first days of settling aren't outliers" {
     == [Exclusion { date: day(500), reason: :event_day }]
 }
 
+test "a bad first day after an earthquake is excluded, and isn't traced by a second curve" {
+  (time_constant, error) = each((20.0, -40.0), (22.0, -20.0), (9.0, -10.0), (5.0, 10.0))
+  observations = record(600, [
+    :jump(200, mm(-2000, 0, 0)),
+    :settling(200, time_constant, mm(-60, 10, 0)),
+    :shift(201, 201, mm(error, 0, 0)),
+  ])
+
+  found = analyze(station(observations), [earthquake_on(200)])
+  expect found.excluded.filter(each => each.reason is :outlier).map(each => each.date) == [day(201)]
+  expect found.episodes[0].curves().size == 1
+  expect found.episodes[0].jump is :kept(jump) and jump.agrees(mm(-2000, 0, 0), 3)
+}
+
+test "a good first day after an earthquake is used, when it settles in two parts" {
+  observations = record(600, [
+    :jump(200, mm(-2000, 0, 0)),
+    :settling(200, each(1.0, 3.0), mm(each(-15.0, -60.0, 200.0), 0, 0)),
+    :settling(200, 100, mm(-100, 0, 0)),
+  ])
+
+  found = analyze(station(observations), [earthquake_on(200)])
+  expect found.excluded.size == 1 and found.episodes[0].curves().size == 2
+}
+
 test "a slow slip that no event explains is reported as a stretch" {
   observations = record(2000, [:speed(mm(30, 0, 0)), :shift(900, 959, mm(-15, 0, 0))])
   found = analyze(station(observations), [])

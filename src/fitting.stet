@@ -13,6 +13,7 @@ import ./screening { Observation }
 import ./selection { choose }
 import ./series { Series }
 import ./terms { Column, day_number }
+import ./tuning { tune_last }
 
 // With fewer usable days, a station's noise can't be measured, and it isn't fitted.
 pub const min_days = 10
@@ -83,7 +84,7 @@ fn fit_in_rounds(usable: [Observation], events: [Event], trusted: Set<Date>) -> 
     model = best_model(used, noise, events)
 
     // Every day is judged again, so one that only looked stray, as in quick settling, comes back.
-    next_strays = outliers(residuals_of(model, usable), events, trusted)
+    next_strays = outliers(fair_residuals(model, used, usable, noise), events, trusted)
     next_noise = each_axis(axis => {
       likelier_noise(noise.along(axis), model, used.map(each => each.position.along(axis)))
     })
@@ -95,6 +96,42 @@ fn fit_in_rounds(usable: [Observation], events: [Event], trusted: Set<Date>) -> 
     strays = next_strays
     noise = next_noise
     round += 1
+  }
+}
+
+// A second curve can bend to a bad day that's the first after its earthquake, and so hide it. If
+// the other days need only one curve, that day is measured from their model.
+fn fair_residuals(
+  model: Model,
+  used: [Observation],
+  usable: [Observation],
+  noise: Axes<Noise>,
+) -> List<Residual> {
+  claim result.map(day => day.date) == usable.map(each => each.date)
+
+  var residuals = residuals_of(model, usable)
+  for (a, b) in model.pairs() {
+    first = used[model.days_before(model.curve(a).earthquake.date)]
+    others = Model(used.filter(each => each.date != first.date), noise)
+    simpler = with_one_curve(others, model, a, b) else continue
+    at = usable.partition_point(each => each.date < first.date)
+    residuals[at].offset = residuals_of(simpler, [first])[0].offset
+  }
+
+  residuals
+}
+
+// Gives `drift_only` the model's terms, with one curve for the pair at `a` and `b`. Returns none if
+// its record supports both.
+fn with_one_curve(drift_only: Model, model: Model, a: Int, b: Int) -> Model? {
+  pair = [model.terms[a], model.terms[b]]
+  rest = try drift_only.adding_all(model.terms[1..].filter(term => not pair.has(term)))
+  single =
+    try pair.filter_map(term => tune_last(try rest.adding(term), 1)).min_by(each => each.score())
+  if rest.adding_all(pair) is some(both) and tune_last(both, 2).is_better_than(single) {
+    none
+  } else {
+    single
   }
 }
 
