@@ -54,8 +54,8 @@ None.
 - An outlier is over 5 scatters from the median of the 11 days around it, and over 5 times those days'
   own median deviation. Days are never compared across an event. If half of the days between two
   events would go, they all stay, so it takes 3 days there to find an outlier.
-- If a group's second curve is needed only for the first used day after it, that day is judged as an
-  outlier by the model with one curve.
+- If a group's second curve is needed only for one of the first three used days after it, outliers are
+  judged by the other days' model, with one curve.
 - Events and gaps of over 30 days split a record into runs. A day in a run of under 5 is isolated, and
   only such a day is compared across a gap. It's an outlier only if, as well, the best model that
   includes it is as much worse as a miss of 5 standard errors would make it.

@@ -483,6 +483,23 @@ test "a bad first day after an earthquake is excluded, and isn't traced by a sec
   expect found.episodes[0].jump is :kept(jump) and jump.agrees(mm(-2000, 0, 0), 3)
 }
 
+// The raw positions don't show which day is wild, since noise makes the first look stray too.
+test "a wild day among three that settle quickly is excluded, and gets no second curve" {
+  motions: List<Motion> = [
+    :jump(200, mm(-2000, 0, 0)),
+    :settling(200, 3.4, mm(60, 15, -17)),
+    :jump(204, mm(-15, 5, -15)),
+    :shift(202, 202, mm(0, 2.5, 0)),
+    :shift(203, 203, mm(0, 0, 500)),
+  ]
+
+  (noisy, exact) = (record(2000, motions), record(204, motions, noise: 0))
+  observations = noisy[..201] + exact[201..] + noisy[204..]
+  found = analyze(station(observations), [earthquake_on(200), antenna_on(204)])
+  expect found.excluded.filter(each => each.reason is :outlier).map(each => each.date) == [day(203)]
+  expect found.episodes[0].curves().size == 1
+}
+
 test "a good first day after an earthquake is used, when it settles in two parts" {
   observations = record(600, [
     :jump(200, mm(-2000, 0, 0)),

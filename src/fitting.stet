@@ -35,6 +35,9 @@ const max_rounds = 6
 // day would. That's the cost of a day that's 5 standard errors from its prediction.
 const max_surprise = 25.0
 
+// Only this many days after an earthquake can bend a curve their way. Later ones are outvoted.
+const bendable_days = 3
+
 // The model is fitted to all the usable days apart from `outliers`.
 pub data Fit { model: Model, noise: Axes<Noise>, outliers: Set<Date> }
 
@@ -84,7 +87,7 @@ fn fit_in_rounds(usable: [Observation], events: [Event], trusted: Set<Date>) -> 
     model = best_model(used, noise, events)
 
     // Every day is judged again, so one that only looked stray, as in quick settling, comes back.
-    next_strays = outliers(fair_residuals(model, used, usable, noise), events, trusted)
+    next_strays = outliers(residuals_of(unbent(model, used, noise), usable), events, trusted)
     next_noise = each_axis(axis => {
       likelier_noise(noise.along(axis), model, used.map(each => each.position.along(axis)))
     })
@@ -99,26 +102,22 @@ fn fit_in_rounds(usable: [Observation], events: [Event], trusted: Set<Date>) -> 
   }
 }
 
-// A second curve can bend to a bad day that's the first after its earthquake, and so hide it. If
-// the other days need only one curve, that day is measured from their model.
-fn fair_residuals(
-  model: Model,
-  used: [Observation],
-  usable: [Observation],
-  noise: Axes<Noise>,
-) -> List<Residual> {
-  claim result.map(day => day.date) == usable.map(each => each.date)
-
-  var residuals = residuals_of(model, usable)
+// Returns the model that outliers are judged by. A second curve can bend to a bad day soon after
+// its earthquake, and so hide it. If the other days need only one curve, their model is the judge.
+fn unbent(model: Model, used: [Observation], noise: Axes<Noise>) -> Model {
   for (a, b) in model.pairs() {
-    first = used[model.days_before(model.curve(a).earthquake.date)]
-    others = Model(used.filter(each => each.date != first.date), noise)
-    simpler = with_one_curve(others, model, a, b) else continue
-    at = usable.partition_point(each => each.date < first.date)
-    residuals[at].offset = residuals_of(simpler, [first])[0].offset
+    suspects = used[model.days_before(model.curve(a).earthquake.date)..].first_items(bendable_days)
+    fits = suspects.filter_map(suspect => {
+      others = used.filter(each => each.date != suspect.date)
+      with_one_curve(Model(others, noise), model, a, b).map(simpler => (simpler, copy others))
+    })
+
+    if fits.min_by(((simpler, _)) => simpler.score()) is some((simpler, others)) {
+      return unbent(simpler, others, noise)
+    }
   }
 
-  residuals
+  model
 }
 
 // Gives `drift_only` the model's terms, with one curve for the pair at `a` and `b`. Returns none if
