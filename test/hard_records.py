@@ -191,3 +191,21 @@ for name, make in MISSHAPEN:
     print(f"{name}: of {STATIONS} stations, {cautioned} have a caution, and {speeds_out} speeds "
           f"and {jumps_out} jumps are over 4 errors out")
     assert cautioned == STATIONS
+
+
+def hidden_quick_part():
+    return Station([*range(800), *range(800 + rng.randrange(10, 200), 2000)], great=800,
+                   settles=quick_and_slow())
+
+
+# An outage may hide so much of the quick part that the record supports only one curve. README.md
+# says that the jump may then be far out. Where it supports two, the errors have to be honest.
+results = run(hidden_quick_part)
+assert all(episode(report, 800)["jump"]["status"] == "kept" for _, report in results)
+for count in [1, 2]:
+    worst = [max(map(abs, misses(report["speed"], station.speed) + jump_misses(station, report)))
+             for station, report in results
+             if len(episode(report, 800)["settling"].get("curves", [])) == count]
+    print(f"a quick part in an outage: of {len(worst)} stations with {count} of the 2 curves, "
+          f"{sum(miss > 4 for miss in worst)} have a speed or a jump over 4 errors out")
+    assert count == 1 or (worst and max(worst) < 4.5)
