@@ -1,7 +1,11 @@
 # Notes
 
 ## Open questions about the spec
-None.
+- **Should a jump get a caution, or wider errors, if an outage could hide a second curve?** It gets
+  neither. Where the record supports only one curve, the jump can be tens of errors out (README.md has
+  counts). Such a record looks just like one with a single curve, so every such jump would change.
+- **May two earthquakes in one group have curves of the same shape?** The ticket sets no limit. We keep
+  them a factor of 1.2 apart, since closer ones cancel and spoil the jump, against rules 5 and 6.
 
 ## Rules that must always hold
 1. An antenna change never gets a settling curve, first or second.
@@ -48,8 +52,8 @@ None.
 - A jump is the step at the event itself. Settling during a gap counts as settling.
 - Errors are widened until any fit that's k standard errors worse, for k from 1 to 5, has its sizes
   within k errors. That's among the fits that give one curve another time constant, or start it at
-  another earthquake. For a group's two curves, both may start elsewhere, and the second is fitted
-  again as the first changes. It matters most if settling began in a long gap.
+  another earthquake. For a group's two curves, both may start elsewhere, and each is fitted
+  again as the other changes. It matters most if settling began in a long gap.
 - Scatter is the usual day-to-day noise, and at least 0.5 mm. Errors assume noise of at least 0.1 mm.
 - An outlier is over 5 scatters from the median of the 11 days around it, and over 5 times those days'
   own median deviation. Days are never compared across an event. If half of the days between two
