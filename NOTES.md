@@ -42,8 +42,8 @@
   the jump. Its time constant is from 1 to 1,826 days, and the axes share it.
 - Two curves from one earthquake have time constants at least a factor of 2 apart. A group's curves are
   listed by earthquake, and then by time constant.
-- A group keeps its jump if its two curves pull opposite ways, and the next used day comes later than
-  one of their time constants. Such curves could mimic any jump.
+- A group keeps its jump if its two curves pull opposite ways, and it takes longer than one of their
+  time constants, and over 3 days, for 3 used days to follow. Such curves could mimic any jump.
 - Two earthquakes with just one used day between them get two curves only if the shapes differ: their
   time constants, counted from the later earthquake, have to be a factor of 2 apart. For two
   earthquakes in one group, the factor is 1.2.

@@ -181,6 +181,18 @@ test "two curves that cancel don't take the place of a jump in an outage" {
   expect after_outage(parts, 300, seed: 1).jump is :kept(jump) and jump.covers(mm(-2000, 0, 0))
 }
 
+test "two curves that cancel don't take the place of a jump that one day saw before an outage" {
+  motions: List<Motion> = [
+    :jump(88, mm(100, 0, 0)),
+    :jump(100, mm(1100, 0, 0)),
+    :settling(100, 7, mm(30, 0, 0)),
+  ]
+
+  all = record(300, motions, seed: 0)
+  found = analyze(station(all[..90] + all[101..]), [earthquake_on(88), earthquake_on(100)])
+  expect found.episodes[0].jump is :kept(jump) and jump.covers(mm(100, 0, 0))
+}
+
 type Resumed = Int where 205 <= it <= 400
 
 test "a great earthquake keeps its jump, however much of its settling an outage hides" (

@@ -10,6 +10,9 @@ import ./terms { Curve, Term, day_number }
 // A model has to leave this many more days than it has columns, or its noise can't be measured.
 const min_spare_days = 2
 
+// Fewer days can't tell the start of a curve from a step.
+const days_to_see_curve = 3
+
 // The axes have the same terms, but each has its own sizes and its own noise.
 pub type Model {
   pub readonly days: Frozen<List<F64>>,
@@ -181,11 +184,11 @@ fn Model.stand_in_for_jump(self, a: Int, b: Int) -> Bool {
     return false
   }
 
-  first_seen = @days.value[gap]
+  seen_by = @days.value.get(gap + days_to_see_curve - 1) else F64.infinity()
   (size_a, size_b) = (@size(a), @size(b))
   Axis.all.sum(axis => size_a.along(axis) * size_b.along(axis)) < 0
     and [@curve(a), @curve(b)].any(curve => {
-      day_number(curve.earthquake.date) + curve.time_constant < first_seen
+      day_number(curve.earthquake.date) + max(curve.time_constant, F64(days_to_see_curve)) < seen_by
     })
 }
 
