@@ -193,6 +193,12 @@ test "two curves that cancel don't take the place of a jump that one day saw bef
   expect found.episodes[0].jump is :kept(jump) and jump.covers(mm(100, 0, 0))
 }
 
+// This noise makes the quick part's time constant come out just under 2 days.
+test "the jump's errors allow for the quickest curve that's tried" {
+  parts: List<Motion> = [:settling(200, 1, mm(-60, 0, 0)), :settling(200, 67, mm(-50, 0, 0))]
+  expect after_outage(parts, 205, seed: 16).jump is :kept(jump) and jump.agrees(mm(-2000, 0, 0), 20)
+}
+
 type Resumed = Int where 205 <= it <= 400
 
 test "a great earthquake keeps its jump, however much of its settling an outage hides" (

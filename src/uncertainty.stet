@@ -59,7 +59,9 @@ fn rivals_of(model: Model, at: Int, earthquakes: [Earthquake]) -> List<Rival> {
   :settling(curve) = model.terms[at] else return []
   without = model.removing(at)
   earthquakes.flat_map(earthquake => {
-    scan(model, restarted(curve, earthquake), [at], changed => without.adding(:settling(changed)))
+    scan(model, ladders(restarted(curve, earthquake)), [at], time_constant => {
+      without.adding(:settling(Curve { earthquake, time_constant }))
+    })
   })
 }
 
@@ -72,22 +74,34 @@ fn rivals_of_pair(model: Model, at: Int, partner: Int, earthquakes: [Earthquake]
   starts =
     Set.of(all.first_items(1) + all.last_items(1) + [curve.earthquake, other.earthquake]).keys()
   starts.flat_map(start => starts.flat_map(other_start => {
-    scan_pair(model, at, restarted(curve, start), partner, restarted(other, other_start))
+    moved = restarted(curve, start)
+    scan_pair(model, at, moved, partner, restarted(other, other_start), full_ladders(moved))
   }))
 }
 
 // Returns true if the record allows the curve at `at` to be at least twice as quick or as slow.
 fn is_loose(model: Model, at: Int, partner: Int) -> Bool {
-  scan_pair(model, at, model.curve(at), partner, model.curve(partner)).size > 1
+  curve = model.curve(at)
+  scan_pair(model, at, curve, partner, model.curve(partner), ladders(curve)).size > 1
 }
 
 // Scans `curve` in the place `at`, while `other`, in its partner's, is tuned to make up for it.
-fn scan_pair(model: Model, at: Int, curve: Curve, partner: Int, other: Curve) -> List<Rival> {
+fn scan_pair(
+  model: Model,
+  at: Int,
+  curve: Curve,
+  partner: Int,
+  other: Curve,
+  steps: [List<F64>],
+) -> List<Rival> {
   without = model.removing(max(at, partner)).removing(min(at, partner))
-  scan(model, curve, [at, partner], changed => {
+  scan(model, steps, [at, partner], time_constant => {
     // With the model's own shapes, the sizes can't grow, even if the new starts make them twins.
-    both =
-      without.adding_all([:settling(changed), :settling(other)], allows_twins: changed == curve)
+    both = without.adding_all(
+      [:settling(Curve { ..curve, time_constant }), :settling(other)],
+      allows_twins: time_constant == curve.time_constant,
+    )
+
     tune_last(try both, 1)
   })
 }
@@ -98,16 +112,32 @@ fn restarted(curve: Curve, earthquake: Earthquake) -> Curve {
   Curve { earthquake, time_constant: time_constant.clamp(min_time_constant, max_time_constant) }
 }
 
-// Halves the curve's time constant, and doubles it, for as long as the record allows. `refit`
-// returns the model with new curves for those at `moved`, which come last.
-fn scan(model: Model, curve: Curve, moved: [Int], refit: fn(Curve) -> Model?) -> List<Rival> {
-  var rivals = List<Rival>()
-  for (first, factor) in [(curve.time_constant, 0.5), (2 * curve.time_constant, 2.0)] {
-    var time_constant = first
+// Returns the curve's time constant and its halves, and then its doubles, within the limits.
+fn ladders(curve: Curve) -> List<List<F64>> {
+  [(curve.time_constant, 0.5), (2 * curve.time_constant, 2.0)][..].map(((first, factor)) => {
+    var steps = List<F64>(), time_constant = first
     while min_time_constant <= time_constant <= max_time_constant {
-      refitted = refit(Curve { ..curve, time_constant })
+      steps.push(time_constant)
       time_constant *= factor
-      changed = refitted else continue
+    }
+
+    steps
+  })
+}
+
+// Returns the same, each ending at its limit. A pair may have no other errors to cover the rest.
+fn full_ladders(curve: Curve) -> List<List<F64>> {
+  [halves, doubles] = ladders(curve) else panic("there are two")
+  [halves + [min_time_constant], doubles + [max_time_constant]]
+}
+
+// Follows each ladder of time constants for as long as the record allows. `refit` returns the model
+// with new curves for those at `moved`, which come last.
+fn scan(model: Model, steps: [List<F64>], moved: [Int], refit: fn(F64) -> Model?) -> List<Rival> {
+  var rivals = List<Rival>()
+  for ladder in steps {
+    for time_constant in ladder {
+      changed = refit(time_constant) else continue
       distance = max(changed.score() - model.score(), 1).sqrt()
       if distance > max_distance { break }
       rivals.push(Rival { sizes: sizes_in_place(changed, moved), distance })
