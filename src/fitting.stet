@@ -124,7 +124,10 @@ fn unbent(model: Model, used: [Observation], noise: Axes<Noise>) -> Model {
 // its record supports both.
 fn with_one_curve(drift_only: Model, model: Model, a: Int, b: Int) -> Model? {
   pair = [model.terms[a], model.terms[b]]
-  rest = try drift_only.adding_all(model.terms[1..].filter(term => not pair.has(term)))
+  kept = try drift_only.adding_all(model.terms[1..].filter(term => not pair.has(term)))
+
+  // With a day left out, the pair might be taken for a jump, unless it has one.
+  rest = kept.adding(:jump(model.curve(a).earthquake.date)) else kept
   single =
     try pair.filter_map(term => tune_last(try rest.adding(term), 1)).min_by(each => each.score())
   if rest.adding_all(pair) is some(both) and tune_last(both, 2).is_better_than(single) {
