@@ -337,6 +337,23 @@ test "each jump is within its errors, wherever the other earthquakes and the out
   }
 }
 
+test "foreshocks with a day after each keep their jumps, and don't take the settling" {
+  motions: List<Motion> = [
+    :jump(95, mm(100, 0, 0)),
+    :jump(97, mm(100, 0, 0)),
+    :jump(100, mm(1000, 0, 0)),
+    :settling(100, 2, mm(64, 0, 0)),
+  ]
+
+  all = record(300, motions, seed: 0)
+  shocks: List<Event> = [95, 97, 100].map(number => earthquake_on(number))
+  found = analyze(station(all[..99] + all[103..]), shocks)
+  expect found.episodes.map(each => each.curves().size) == [0, 0, 1]
+  for at, size in [100.0, 100.0, 1000.0] {
+    expect found.episodes[at].jump is :kept(jump) and jump.agrees(mm(size, 0, 0), 20)
+  }
+}
+
 test "a jump from last week doesn't include the week's settling" {
   observations = record(708, [:jump(700, mm(-2000, 0, 0)), :settling(700, 10, mm(-60, 0, 0))])
   found = analyze(station(observations), [earthquake_on(700)])

@@ -28,10 +28,7 @@ pub fn choose(drift_only: Model, episodes: [Episode], observed: [Date]) -> Model
   loop {
     invariant follows(model, drift_only, episodes)
 
-    while best_addition(model, all, episodes) is some(larger) and larger.is_better_than(model) {
-      model = larger
-    }
-
+    model = grown(model, all, episodes)
     smaller = pruned(model)
     model = if smaller.is_better_than(model) {
       smaller
@@ -56,6 +53,20 @@ fn with_jumps_and_sways(model: Model, all: [Term], episodes: [Episode]) -> Model
   }
 
   pruned(full)
+}
+
+// Adds the best term for as long as that helps.
+fn grown(take model: Model, all: [Term], episodes: [Episode]) -> Model {
+  proved require every term in all { belongs(term, episodes) }
+  claim follows(result, old model, episodes)
+
+  while best_addition(model, all, episodes) is some(larger) and larger.is_better_than(model) {
+    invariant follows(model, old model, episodes)
+
+    model = larger
+  }
+
+  model
 }
 
 fn best_addition(model: Model, all: [Term], episodes: [Episode]) -> Model? {
@@ -108,8 +119,8 @@ fn pruned(take model: Model) -> Model {
 }
 
 // Looks for a term that's needless once the time constants adapt to its loss, for a settling curve
-// that belongs to a neighboring earthquake or should be two, or for jumps that only help together.
-// Returns none if there's none of those.
+// that belongs to a neighboring earthquake or should be two, or for jumps that only help together
+// or that curves have replaced. Returns none if there's none of those.
 fn reconsidered(model: Model, all: [Term], episodes: [Episode]) -> Model? {
   proved require every term in all { belongs(term, episodes) }
   claim if result is some(better) { follows(better, model, episodes) }
@@ -151,7 +162,38 @@ fn reconsidered(model: Model, all: [Term], episodes: [Episode]) -> Model? {
   // Such jumps were all tried at first, but settling that wasn't yet fitted may have drowned them.
   if not model.terms.any(term => term is :settling(_)) { return none }
   retried = with_jumps_and_sways(model, all, episodes)
-  if retried.is_better_than(model) { retried } else { none }
+  if retried.is_better_than(model) { return retried }
+
+  rebuilt = try with_jumps_before_curves(model, all, episodes)
+  if rebuilt.is_better_than(model) { rebuilt } else { none }
+}
+
+// Among close earthquakes, curves can stand in for each other and for the jumps that they lack.
+// This chooses the curves afresh, with those jumps in place. Returns none if no curve lacks its
+// jump.
+fn with_jumps_before_curves(model: Model, all: [Term], episodes: [Episode]) -> Model? {
+  proved require every term in all { belongs(term, episodes) }
+  claim if result is some(rebuilt) { follows(rebuilt, model, episodes) }
+
+  var fresh = copy model
+  for episode in episodes {
+    invariant follows(fresh, model, episodes)
+
+    if not model.terms.any(term => episode.is_settling(term)) { continue }
+    jump = episode.jump()
+    proof adding_is_allowed(fresh.terms, jump, episodes)
+    if fresh.adding(jump) is some(larger) { fresh = larger }
+  }
+
+  if fresh.terms.size == model.terms.size { return none }
+  while fresh.terms.find_where(term => term is :settling(_)) is some(at) and at > 0 {
+    invariant follows(fresh, model, episodes)
+
+    proof removing_is_allowed(fresh.terms, at, episodes)
+    fresh = fresh.removing(at)
+  }
+
+  pruned(grown(fresh, all, episodes))
 }
 
 // Returns the nearest earlier and later earthquakes that have a curve among `terms`.
