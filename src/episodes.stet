@@ -43,7 +43,7 @@ pub fn gather(events: [Event], observed: [Date]) -> List<Episode> {
       is_observed_between(observed, a, b) == (count_before(observed, a) < count_before(observed, b))
     }
   } by {
-    counts_differ(observed, a, b)
+    counts_differ(observed, a, b)  // This shows it for any two events.
   }
 
   episodes

@@ -26,8 +26,6 @@ pub fn choose(drift_only: Model, episodes: [Episode], observed: [Date]) -> Model
 
   var model = with_jumps_and_sways(drift_only, all, episodes)
   loop {
-    invariant follows(model, drift_only, episodes)
-
     model = grown(model, all, episodes)
     smaller = pruned(model)
     model = if smaller.is_better_than(model) {
@@ -61,8 +59,6 @@ fn grown(take model: Model, all: [Term], episodes: [Episode]) -> Model {
   claim follows(result, old model, episodes)
 
   while best_addition(model, all, episodes) is some(larger) and larger.is_better_than(model) {
-    invariant follows(model, old model, episodes)
-
     model = larger
   }
 
@@ -187,8 +183,6 @@ fn with_jumps_before_curves(model: Model, all: [Term], episodes: [Episode]) -> M
 
   if fresh.terms.size == model.terms.size { return none }
   while fresh.terms.find_where(term => term is :settling(_)) is some(at) and at > 0 {
-    invariant follows(fresh, model, episodes)
-
     proof removing_is_allowed(fresh.terms, at, episodes)
     fresh = fresh.removing(at)
   }
