@@ -1,11 +1,7 @@
 # Notes
 
 ## Open questions about the spec
-- **Should a jump get a caution, or wider errors, if an outage could hide a second curve?** It gets
-  neither. Where the record supports only one curve, the jump can be tens of errors out (README.md has
-  counts). Such a record looks just like one with a single curve, so every such jump would change.
-- **May two earthquakes in one group have curves of the same shape?** The ticket sets no limit. We keep
-  them a factor of 1.2 apart, since closer ones cancel and spoil the jump, against rules 5 and 6.
+None.
 
 ## Rules that must always hold
 1. An antenna change never gets a settling curve, first or second.
@@ -18,6 +14,11 @@
 6. The speeds and jumps are the station's real ones, within about the uncertainty that's printed.
    (README.md names the exceptions, under "Where the errors are too small".)
 7. A caution changes no number, and excludes no day.
+8. A found jump is a real step between two days that I supplied, with no listed event between them. It
+   never settles.
+9. Where `--find-jumps` finds nothing, every number and every excluded day is just as without it.
+10. Where jumps are found, they, the speed and the listed jumps are right within about their printed
+    errors.
 
 ## Other rules
 - A position that's dated on the day of an event is excluded and listed, so it doesn't count as an
@@ -49,6 +50,8 @@
   earthquakes in one group, the factor is 1.2.
 - A kept jump gets a caution if only one or two used days lie between it and the nearest other kept
   jump, or an end of the record, on either side. Those days stay in the fit.
+- A kept jump also gets a caution, after that one, if its next used day is over 7 days after the
+  earthquake of one of its group's curves. Its error stays as it is.
 - A jump is the step at the event itself. Settling during a gap counts as settling.
 - Errors are widened until any fit that's k standard errors worse, for k from 1 to 5, has its sizes
   within k errors. That's among the fits that give one curve another time constant, or start it at
@@ -69,3 +72,16 @@
   scatters. A stretch ends at a gap of over 30 days, and its days stay in the fit.
 - Any other used days that are over 5 times the usual size from the model are a stretch too. A day with a
   gap of over 30 days, or the record's end, on both sides is a stretch only if it's that far out.
+
+## Other rules, with `--find-jumps`
+- A found jump is a sudden step between two neighboring used days, with or without a gap between them.
+  It joins no group, and listed events keep their dates.
+- At least six used days lie between it and any listed event, any other found jump, and each end of the
+  record. A step that's closer is treated as it is without the option.
+- In a daily record, a step of 10 scatters on any axis is found, between the right days. Noise alone,
+  white or flicker, gives one at under 1 station in 100.
+- Motion that's spread over a month or more of observed days isn't a jump, or a staircase of jumps.
+- A found jump is fitted as an antenna change's would be, and the whole report comes from that fit. Days
+  aren't compared across it to find outliers.
+- It gets a caution if a listed event, whose group's jump was dropped, is at most 30 days from either of
+  its dates. That names the nearest such event, or on a tie the one that's printed first.
