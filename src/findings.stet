@@ -1,6 +1,6 @@
 // What a fitted model says about a station, in the researcher's terms. Lengths are in millimeters.
 import json { Json }
-import time { Date }
+import time { Date, days_between }
 import ./axes { Vector, each_axis }
 import ./episodes { Episode }
 import ./events { Earthquake, Event }
@@ -11,6 +11,9 @@ import ./uncertainty
 
 // It takes this many days to outvote a bad one.
 const min_days_beside_jump = 3
+
+// A longer wait after an earthquake can hide a quick curve, whose motion then goes into the jump.
+const max_unseen_days = 7
 
 pub type Finding<T> =
   | kept(T)
@@ -29,7 +32,7 @@ pub data FittedCurve { earthquake: Earthquake, time_constant_days: F64, amplitud
 pub data Settling { curves: List<FittedCurve> }
 
 // A reason to check a jump before trusting it.
-pub type JumpCaution = few_days
+pub type JumpCaution = few_days | unseen_settling
 
 pub data EpisodeFinding {
   events: List<Event>,
@@ -146,15 +149,23 @@ pub fn Outcomes.episode(self, episode: Episode, observed: [Date]) -> EpisodeFind
 
   settling = @find(term => episode.is_settling(term), _ => Settling { curves: @curves(episode) })
   jump = @find(term => term == episode.jump(), fitted => fitted.sizes[0])
-  is_doubtful = jump is :kept(_) and @has_few_days_beside(episode, observed)
   EpisodeFinding {
     events: episode.events,
     last_day_before: observed.get(episode.observed_before - 1),
     first_day_after: observed.get(episode.observed_before),
     jump,
     settling: if episode.earthquakes().is_empty() { none } else { settling },
-    cautions: if is_doubtful { [:few_days] } else { [] },
+    cautions: if jump is :kept(_) { @jump_cautions(episode, observed) } else { [] },
   }
+}
+
+fn Outcomes.jump_cautions(self, episode: Episode, observed: [Date]) -> List<JumpCaution> {
+  JumpCaution.all.filter(caution => match caution {
+    :few_days => @has_few_days_beside(episode, observed)
+    :unseen_settling => @curves(episode).any(curve => {
+      days_between(curve.earthquake.date, observed[episode.observed_before]) > max_unseen_days
+    })
+  })
 }
 
 // Returns true if too few days lie between the episode and another's jump, or an end of the record.

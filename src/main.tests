@@ -380,6 +380,39 @@ test "a jump gets a caution two days from an end of the record, and not three" w
   })
 }
 
+const unseen_settling_line =
+  "    Caution: settling began in a gap, so this jump may be further out than its error."
+
+test "a kept jump gets a caution if its settling isn't seen for over 7 days" with scenarios {
+  with_tool(() => {
+    (wait, jump, settling) = (each(7, 8), each(0.0, -2000.0), each(0.0, -60.0))
+    motions: List<Motion> = [:jump(100, mm(jump, 0, 0)), :settling(100, 20, mm(settling, 0, 0))]
+    all = record(300, motions, noise: 0)
+
+    // The wait is counted from the curve's earthquake, and not from the gap or the first event.
+    write_files(rows(all[..80] + all[100 + wait..]), [
+      "CONZ,{day(85)},antenna",
+      "CONZ,{day(100)},earthquake",
+    ])
+    is_due = wait == 8 and jump != 0 and settling != 0
+    under_jump = run_command("p.csv e.csv").stdout.split_text("jump (mm)").list()[1].lines()[1]
+    expect (under_jump == unseen_settling_line) == is_due
+    expect run_command("p.csv e.csv --format json").stdout.contains(`["unseen_settling"]`) == is_due
+  })
+}
+
+test "the caution for unseen settling follows the one for few days" with scenarios {
+  with_tool(() => {
+    motions: List<Motion> = [:jump(100, mm(-2000, 0, 0)), :settling(100, 20, mm(-60, 0, 0))]
+    all = record(300, motions, noise: 0)
+    write_files(rows(all[98..100] + all[110..]), ["CONZ,{day(100)},earthquake"])
+    expect run_command("p.csv e.csv").stdout
+      .contains("so check them.\n{unseen_settling_line}\n    settling (mm)")
+    expect run_command("p.csv e.csv --format json").stdout
+      .contains(`"cautions":["few_days","unseen_settling"]`)
+  })
+}
+
 test "a monthly visit that's 2 mm out isn't unexplained motion" with scenarios {
   with_tool(() => {
     visits = first_days(31, apart: 35)

@@ -1,7 +1,7 @@
 // The report that a person reads.
 import ./analysis { Analysis, Caution, reliable_years }
 import ./axes { Axis, Vector }
-import ./findings { EpisodeFinding, Finding, FittedCurve }
+import ./findings { EpisodeFinding, Finding, FittedCurve, JumpCaution }
 import ./model { Estimate }
 import ./residuals { Stretch }
 import ./screening { Exclusion }
@@ -108,16 +108,18 @@ fn episode_lines(episode: EpisodeFinding) -> List<Text> {
     else => describe(episode.jump, size => estimate_columns(size))
   }))
 
-  if episode.cautions.has(:few_days) {
-    lines.push("  Caution: one or two days decide this jump, so check them.")
-  }
-
+  lines.append(episode.cautions.map(caution => "  Caution: {explain_jump(caution)}"))
   settling = episode.settling else return lines
   lines + match settling {
     :kept(kept) => kept.curves.flat_map(curve => curve_lines(curve))
     :dropped => [detail_row("settling (mm)", dropped_note)]
     :unmeasurable => [detail_row("settling (mm)", unmeasurable_note)]
   }
+}
+
+table explain_jump(caution: JumpCaution) -> Str {
+  :few_days        => "one or two days decide this jump, so check them."
+  :unseen_settling => "settling began in a gap, so this jump may be further out than its error."
 }
 
 fn curve_lines(curve: FittedCurve) -> List<Text> {

@@ -202,6 +202,7 @@ def hidden_quick_part():
 # says that the jump may then be far out. Where it supports two, the errors have to be honest.
 results = run(hidden_quick_part)
 assert all(episode(report, 800)["jump"]["status"] == "kept" for _, report in results)
+assert all("unseen_settling" in episode(report, 800)["cautions"] for _, report in results)
 for count in [1, 2]:
     worst = [max(map(abs, misses(report["speed"], station.speed) + jump_misses(station, report)))
              for station, report in results
