@@ -162,7 +162,7 @@ fn usual_distance(residuals: [Residual]) -> Vector {
   })
 }
 
-fn split_at_events(residuals: [Residual], events: [Event]) -> List<[Residual]> {
+pub fn split_at_events(residuals: [Residual], events: [Event]) -> List<[Residual]> {
   residuals.chunks_by(day => period_of(day.date, events))
 }
 
@@ -195,6 +195,6 @@ fn relative_size(offset: Vector, usual: Vector) -> F64 {
   max(sizes.east, max(sizes.north, sizes.up))
 }
 
-fn quantile(values: [F64], fraction: F64) -> F64 {
+pub fn quantile(values: [F64], fraction: F64) -> F64 {
   (sorted.quantiles(values, [fraction]) else panic("there are values, and all are numbers"))[0]
 }

@@ -1,0 +1,37 @@
+import ./axes { each_axis }
+import ./synthetic { Motion, antenna_on, day, mm, record }
+
+fn leftover(day_count: Size, motions: [Motion], noise: F64 = 1, seed: u64 = 1) -> List<Residual> {
+  record(day_count, motions, noise, seed)
+    .map(each => Residual { date: each.date, offset: each.position })
+}
+
+test "a step of 10 times the noise is found on any axis, either way" {
+  (axis, size) = (each(Axis.all), each(-10.0, 10.0))
+  step = Motion.jump(40, each_axis(along => if along == axis { size } else { 0.0 }))
+  expect find(leftover(100, [step]), []) == [day(40)]
+}
+
+test "a step needs six days between it and an end of the record" {
+  (number, is_found) = each((5, false), (6, true), (94, true), (95, false))
+  found = find(leftover(100, [:jump(number, mm(25, 0, 0))], noise: 0), [])
+  expect found == if is_found { [day(number)][..] } else { [] }
+}
+
+test "a step needs six days between it and an event, whose own jump isn't one" {
+  (number, is_found) = each((44, true), (45, false), (56, false), (57, true))
+  all = leftover(100, [:jump(50, mm(0, 500, 0)), :jump(number, mm(25, 0, 0))], noise: 0)
+  found = find(all[..50] + all[51..], [antenna_on(50)])
+  expect found == if is_found { [day(number)][..] } else { [] }
+}
+
+test "six days away are two steps, and five are outliers" {
+  expect find(leftover(100, [:shift(40, 45, mm(0, 0, 50))], noise: 0), []) == [day(40), day(46)]
+  expect find(leftover(100, [:shift(40, 44, mm(0, 0, 50))], noise: 0), []).is_empty()
+}
+
+test "a step in a gap is known by the day that ends the gap" {
+  all = leftover(300, [:jump(100, mm(0, 10, 0))], noise: 0)
+  resumed = each(101, 110, 200)
+  expect find(all[..99] + all[resumed..], []) == [day(resumed)]
+}
