@@ -12,7 +12,7 @@ import ./residuals { Residual, isolated_days, outliers }
 import ./screening { Observation }
 import ./selection { choose }
 import ./series { Series }
-import ./terms { Column, day_number }
+import ./terms { Column, Term, day_number }
 import ./tuning { tune_last }
 
 // With fewer usable days, a station's noise can't be measured, and it isn't fitted.
@@ -150,10 +150,12 @@ fn raw_positions(observations: [Observation]) -> List<Residual> {
   observations.map(each => Residual { date: each.date, offset: each.position })
 }
 
-pub fn residuals_of(model: Model, observations: [Observation]) -> List<Residual> {
+// The motion of the terms in `without` is left in the residuals.
+pub fn residuals_of(model: Model, observations: [Observation], without: [Term] = []) -> List<Residual> {
   claim result.map(day => day.date) == observations.map(each => each.date)
 
-  modeled = model.motion(observations.map(each => day_number(each.date)), _ => true)
+  days = observations.map(each => day_number(each.date))
+  modeled = model.motion(days, term => not without.has(term))
   List.filled_by(observations.size, at => Residual {
     date: observations[at].date,
     offset: each_axis(axis => observations[at].position.along(axis) - modeled[at].along(axis)),

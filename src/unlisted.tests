@@ -1,0 +1,29 @@
+import ./synthetic { Motion, day, earthquake_on, mm, record }
+
+test "steps are found beside a great earthquake" {
+  soon = 215
+  motions: List<Motion> = [
+    :speed(mm(30, 0, 0)),
+    :jump(60, mm(0, 400, 0)),
+    :jump(200, mm(-3000, 0, 0)),
+    :settling(200, 3, mm(-130, 0, 0)),
+    :jump(soon, mm(each(-10.0, 10.0), 0, 0)),
+  ]
+
+  usable = record(500, motions).filter(each => each.date != day(200))
+  Search { fit, found } = search(usable, [earthquake_on(200)])
+  expect found == [day(60), day(soon)] and fit.outliers.is_empty()
+  expect fit.model.terms.count(term => term is :settling(_)) == 1
+}
+
+test "a step that the fit doesn't need is left out, and the others stay" {
+  usable = record(300, [:jump(200, mm(20, 0, 0))])
+  expect confirmed([day(100), day(200)], usable, [])?.found == [day(200)]
+  expect confirmed([day(100)], record(300, []), []) is none
+}
+
+test "an outlier doesn't count among the six days beside a step" {
+  (wild, is_found) = each((93, true), (97, false))
+  usable = record(100, [:jump(94, mm(25, 0, 0)), :shift(wild, wild, mm(0, 500, 0))], noise: 0)
+  expect (confirmed([day(94)], usable, []) is not none) == is_found
+}
