@@ -3,14 +3,16 @@ import time { Date, days_between }
 import ./candidates { is_too_old }
 import ./episodes { gather }
 import ./events { Earthquake, Event }
-import ./findings { EpisodeFinding, FittedDay, Outcomes, SeasonFinding, separate }
+import ./findings { EpisodeFinding, FittedDay, FoundJump, Outcomes, SeasonFinding, separate }
 import ./fitting { Fit, is_model_of }
 import ./model { Estimate, Model }
 import ./periods { are_enough }
 import ./positions { Day, Station }
 import ./residuals { Stretch, stretches }
 import ./screening { Exclusion, Observation, accounts_for, are_fair, is_true_of, usable_dates }
+import ./steps { with_steps }
 import ./terms { Season, days_per_year }
+import ./unlisted
 
 // On a shorter record, seasonal motion biases the speed (Blewitt and Lavallée, 2002).
 pub const reliable_years = 2.5
@@ -27,8 +29,10 @@ pub data Analysis {
   speed: Estimate?,  // It's none if the station has too few days to fit.
   seasons: List<SeasonFinding>,
   episodes: List<EpisodeFinding>,
+  found_jumps: List<FoundJump>?,  // It's none if they weren't looked for.
   unexplained: List<Stretch>,
-  model: ProofOnly<Model?>,  // All of the sizes come from this.
+  model: ProofOnly<Model?>,      // All of the sizes come from this.
+  steps: ProofOnly<List<Date>>,  // These are the dates of its found jumps.
 }
 
 // A station is fitted if it has 10 usable days. This doesn't share `fitting.min_days`, on purpose.
@@ -54,7 +58,7 @@ spec fn uses_enough(days: [Day], events: [Event], used: [Observation]) -> Bool {
     }
 }
 
-pub fn analyze(station: Station, events: [Event]) -> Analysis {
+pub fn analyze(station: Station, events: [Event], finds_jumps: Bool = false) -> Analysis {
   spec observations = result.used.map(day => day.observation)
   claim result.station == station.name
   claim result.first_day == station.days[0].date
@@ -65,7 +69,7 @@ pub fn analyze(station: Station, events: [Event]) -> Analysis {
 
   // The model was fitted to exactly the days that are reported as used.
   claim if result.model is some(model) {
-    is_model_of(model, observations, events)
+    is_model_of(model, observations, with_steps(events, result.steps))
   } else {
     observations.is_empty()
   }
@@ -82,7 +86,7 @@ pub fn analyze(station: Station, events: [Event]) -> Analysis {
 
   claim every episode in result.episodes { episode.settles_only_after_earthquake() }
 
-  Judgment { fit, used, excluded } = judge(station.days, events)
+  Judgment { fit, found, used, excluded } = judge(station.days, events, finds_jumps)
   days = fit.map(fitted => separate(fitted.model, used)) else []
   prove identical(days.map(day => day.observation), used)
 
@@ -90,6 +94,7 @@ pub fn analyze(station: Station, events: [Event]) -> Analysis {
   episodes = gather(events, observed)
   outcomes = fit.map(fitted => Outcomes.of(fitted.model, candidates.list(episodes, observed)))
     else Outcomes.without_a_model()
+  found_jumps = found.map(step => outcomes.found_jump(step, observed))
   Analysis {
     station: station.name,
     first_day: station.days[0].date,
@@ -99,24 +104,37 @@ pub fn analyze(station: Station, events: [Event]) -> Analysis {
     speed: outcomes.speed(),
     seasons: Season.all.map(season => outcomes.season(season)),
     episodes: episodes.map(episode => outcomes.episode(episode, observed)),
+    found_jumps: if finds_jumps { found_jumps } else { none },
     unexplained: fit.map(fitted => stretches(fitting.residuals_of(fitted.model, used))) else [],
     model: proof_only(if fit is some(fitted) { some(fitted.model) } else { none }),
+    steps: proof_only(found),
   }
 }
 
-// The fit, if there are enough days for one, and the last word on each day.
-data Judgment { fit: Fit?, used: List<Observation>, excluded: List<Exclusion> }
+// The fit, if there are enough days for one, the jumps that it found, and the last word on each
+// day.
+data Judgment { fit: Fit?, found: List<Date>, used: List<Observation>, excluded: List<Exclusion> }
 
-fn judge(days: [Day], events: [Event]) -> Judgment {
+fn judge(days: [Day], events: [Event], finds_jumps: Bool) -> Judgment {
   claim (result.fit is not none) == can_be_fitted(days, events)
   claim accounts_for(days, result.used, result.excluded)
   claim gives_true_reasons(days, events, result.excluded)
   claim uses_enough(days, events, result.used)
-  claim if result.fit is some(fit) { is_model_of(fit.model, result.used, events) }
+  claim if result.fit is some(fit) {
+    is_model_of(fit.model, result.used, with_steps(events, result.found))
+  }
 
   screened = screening.screen_all(days, events)
   usable = screening.split(screened).0
-  fit = if usable.size < fitting.min_days { none } else { some(fitting.fit(usable, events)) }
+  (fit, found): (Fit?, List<Date>) = if usable.size < fitting.min_days {
+    (none, [])
+  } else if finds_jumps {
+    search = unlisted.search(usable, events)
+    (search.fit, search.found)
+  } else {
+    (fitting.fit(usable, events), [])
+  }
+
   verdicts = match fit {
     some(fitted) => screening.exclude(screened, :outlier, fitted.outliers)
     none => screening.exclude(screened, :too_few_days, Set.of(usable.map(day => day.date)))
@@ -129,7 +147,7 @@ fn judge(days: [Day], events: [Event]) -> Judgment {
       == usable.map(day => day.date).filter(date => not fitted.outliers.has(date))
   }
 
-  Judgment { fit, used, excluded }
+  Judgment { fit, found, used, excluded }
 }
 
 // Counts the days between the first and the last that weren't supplied at all.

@@ -717,7 +717,7 @@ test "any record is analyzed, and every number that's reported is finite" (
   expect not report.contains("NaN") and not report.contains("Infinity")
 
   // The days that the model was fitted to are exactly those that are reported as used.
-  fitted_days = judge(days, events).fit.map(fit => copy fit.model.days.value) else []
+  fitted_days = judge(days, events, false).fit.map(fit => copy fit.model.days.value) else []
   expect fitted_days == found.used.map(each => day_number(each.observation.date))
 
   // Excluding outliers never combines two events.

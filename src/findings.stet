@@ -70,6 +70,9 @@ pub spec fn EpisodeFinding.agrees_with(self, terms: [Term]) -> Bool {
     }
 }
 
+// A jump that no listed event explains, between two neighboring used days.
+pub data FoundJump { last_day_before: Date, first_day_after: Date, jump: Finding<Estimate> }
+
 // An observation, and the model's parts on its day.
 pub data FittedDay {
   observation: Observation,
@@ -176,6 +179,15 @@ fn Outcomes.has_few_days_beside(self, episode: Episode, observed: [Date]) -> Boo
   }
 
   edges.any(edge => 0 < (edge - episode.observed_before).abs() < min_days_beside_jump)
+}
+
+pub fn Outcomes.found_jump(self, step: Date, observed: [Date]) -> FoundJump {
+  after = observed.count(date => date < step)
+  FoundJump {
+    last_day_before: observed[after - 1],
+    first_day_after: observed[after],
+    jump: @find(term => term == :jump(step), fitted => fitted.sizes[0]),
+  }
 }
 
 fn Outcomes.curves(self, episode: Episode) -> List<FittedCurve> {

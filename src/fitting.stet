@@ -151,7 +151,11 @@ fn raw_positions(observations: [Observation]) -> List<Residual> {
 }
 
 // The motion of the terms in `without` is left in the residuals.
-pub fn residuals_of(model: Model, observations: [Observation], without: [Term] = []) -> List<Residual> {
+pub fn residuals_of(
+  model: Model,
+  observations: [Observation],
+  without: [Term] = [],
+) -> List<Residual> {
   claim result.map(day => day.date) == observations.map(each => each.date)
 
   days = observations.map(each => day_number(each.date))

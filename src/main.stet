@@ -15,12 +15,13 @@ data Options {
   positions: cli.File,     // CSV with the columns station, date, east_mm, north_mm and up_mm
   events: cli.File,        // CSV with the columns station, date and kind (earthquake or antenna)
   format: Format = :text,  // daily is CSV with the parts of each day's position
+  find_jumps: Bool,        // also look for jumps that no listed event explains
 }
 
 type Format = text | json | daily
 
 Options is cli.Cli {
-  positions as "POSITIONS", events as "EVENTS", format as "--format"
+  positions as "POSITIONS", events as "EVENTS", format as "--format", find_jumps as "--find-jumps"
 }
 
 // The ways that a run can fail. Each one holds the message for the user.
@@ -40,11 +41,11 @@ fn print(text: Str) {
 }
 
 fn run(options: Options) {
-  claim before print_reports(stations, _, _) {
+  claim before print_reports(stations, _, _, _) {
     last positions.parse returned parsed and identical(parsed, stations)
   }
 
-  claim before print_reports(_, listings, _) {
+  claim before print_reports(_, listings, _, _) {
     last events.parse returned parsed and parsed == listings
   }
 
@@ -60,16 +61,17 @@ fn run(options: Options) {
     io.print_error("groundmotion: warning: {name} has events but no positions")
   }
 
-  print_reports(stations, listings, options.format)
+  print_reports(stations, listings, options.format, options.find_jumps)
 }
 
-fn print_reports(stations: [Station], listings: [Listing], format: Format) {
+fn print_reports(stations: [Station], listings: [Listing], format: Format, finds_jumps: Bool) {
   // Each station is analyzed with its own events, and its whole report is printed, once and in
   // order.
-  claim before analyze(station, its_events) {
+  claim before analyze(station, its_events, is_searched) {
     print.calls.size < stations.size
       and identical(station, stations[print.calls.size])
       and its_events == events.at_station(listings, station.name)
+      and is_searched == finds_jumps
   }
 
   claim before print(text) {
@@ -81,7 +83,7 @@ fn print_reports(stations: [Station], listings: [Listing], format: Format) {
   claim if succeeds { print.calls.size == stations.size }
 
   for at, station in stations {
-    analysis = analyze(station, events.at_station(listings, station.name))
+    analysis = analyze(station, events.at_station(listings, station.name), finds_jumps)
     print(preamble(format, at == 0) + report(analysis, format))
   }
 }

@@ -514,6 +514,158 @@ test "the JSON format has a line for each station" with scenarios {
   })
 }
 
+// Returns the rows of a station that moves east by 0.08 mm a day from 2005-01-01, and has these
+// motions too.
+fn moving_rows(name: Str, numbers: [Int], motions: [Motion]) -> Text {
+  moved = record(1 + numbers[numbers.size - 1], motions, noise: 0)
+  numbers
+    .map(number => {
+      on = date("2005-01-01").plus_days(number) else panic("a test's day is in range")
+      at = moved[number].position
+      "{name},{on},{(0.08 * F64(number) + at.east).to_fixed(2)},{at.north},{at.up}\n"
+    })
+    .join("")
+}
+
+fn expect_found(stdout: Str) {
+  expect run_command("p.csv e.csv --find-jumps") == CommandResult { stdout }
+}
+
+test "a jump that the events file lacks is found, and the speed is right" with scenarios {
+  with_tool(() => {
+    write_files(moving_rows("A", first_days(60), [:jump(30, mm(-400, -60, 5))]), [])
+    expect_found("""
+      Station A, 2005-01-01 to 2005-03-01
+      Days: 60 used, 0 excluded, 0 missing
+
+      Motion                              east               north                  up
+        speed (mm/year)                  29.22 +- 0.54        0.00 +- 0.54        0.00 +- 0.54
+        annual sway (mm)            not measurable from this record
+        semiannual sway (mm)        not measurable from this record
+        Caution: under 2.5 years is too short for a reliable long-term speed.
+
+      Events: none
+
+      Found jumps
+        between 2005-01-30 and 2005-01-31
+          jump (mm)                    -400.00 +- 0.05      -60.00 +- 0.05        5.00 +- 0.05
+
+      Unexplained motion: none
+
+      Excluded days: none
+
+      """)
+  })
+}
+
+test "jumps are found beside a wild day and an earthquake, and in a gap" with scenarios {
+  with_tool(() => {
+    motions: List<Motion> = [
+      :shift(16, 16, mm(500, 0, 0)),
+      :jump(20, mm(0, 0, 18)),
+      :jump(45, mm(-1500, -200, -40)),
+      :jump(95, mm(9, -7, 0)),
+    ]
+
+    numbers = first_days(120).filter(number => not (80 <= number < 95))
+    write_files(moving_rows("A", numbers, motions), ["A,2005-02-15,earthquake"])
+    expect_found("""
+      Station A, 2005-01-01 to 2005-04-30
+      Days: 103 used, 2 excluded, 15 missing
+
+      Motion                              east               north                  up
+        speed (mm/year)                  29.22 +- 0.45        0.00 +- 0.45        0.00 +- 0.45
+        annual sway (mm)            not measurable from this record
+        semiannual sway (mm)        not measurable from this record
+        Caution: under 2.5 years is too short for a reliable long-term speed.
+
+      Events
+        2005-02-15 earthquake
+          jump (mm)                   -1500.00 +- 0.05     -200.00 +- 0.05      -40.00 +- 0.05
+          settling (mm)             dropped: it adds too little
+
+      Found jumps
+        between 2005-01-20 and 2005-01-21
+          jump (mm)                       0.00 +- 0.04        0.00 +- 0.04       18.00 +- 0.04
+        between 2005-03-21 and 2005-04-06
+          jump (mm)                       9.00 +- 0.06       -7.00 +- 0.06        0.00 +- 0.06
+
+      Unexplained motion: none
+
+      Excluded days
+        2005-01-17  it is an outlier, far from the days around it
+        2005-02-15  an event falls on this day
+
+      """)
+  })
+}
+
+test "a step is found six days from the end, and five days are outliers" with scenarios {
+  with_tool(() => {
+    five = moving_rows("FIVE", first_days(60), [:jump(55, mm(25, -10, 5))])
+    write_files(five + moving_rows("SIX", first_days(60), [:jump(54, mm(25, -10, 5))]), [])
+    expect_found("""
+      Station FIVE, 2005-01-01 to 2005-03-01
+      Days: 55 used, 5 excluded, 0 missing
+
+      Motion                              east               north                  up
+        speed (mm/year)                  29.22 +- 0.31        0.00 +- 0.31        0.00 +- 0.31
+        annual sway (mm)            not measurable from this record
+        semiannual sway (mm)        not measurable from this record
+        Caution: under 2.5 years is too short for a reliable long-term speed.
+
+      Events: none
+
+      Found jumps: none
+
+      Unexplained motion: none
+
+      Excluded days
+        2005-02-25  it is an outlier, far from the days around it
+        2005-02-26  it is an outlier, far from the days around it
+        2005-02-27  it is an outlier, far from the days around it
+        2005-02-28  it is an outlier, far from the days around it
+        2005-03-01  it is an outlier, far from the days around it
+
+      Station SIX, 2005-01-01 to 2005-03-01
+      Days: 60 used, 0 excluded, 0 missing
+
+      Motion                              east               north                  up
+        speed (mm/year)                  29.22 +- 0.32        0.00 +- 0.32        0.00 +- 0.32
+        annual sway (mm)            not measurable from this record
+        semiannual sway (mm)        not measurable from this record
+        Caution: under 2.5 years is too short for a reliable long-term speed.
+
+      Events: none
+
+      Found jumps
+        between 2005-02-23 and 2005-02-24
+          jump (mm)                      25.00 +- 0.05      -10.00 +- 0.05        5.00 +- 0.05
+
+      Unexplained motion: none
+
+      Excluded days: none
+
+      """)
+  })
+}
+
+test "the daily format has found jumps in its jumps columns" with scenarios {
+  with_tool(() => {
+    write_files(moving_rows("A", first_days(16), [:jump(8, mm(25, -10, 5))]), [])
+    lines = run_command("p.csv e.csv --find-jumps --format daily").stdout
+      .lines()[1..]
+      .map(line => copy line)
+    expect lines == first_days(16).map(number => {
+      (drift, moved) = (0.08 * F64(number), if number < 8 { mm(0, 0, 0) } else { mm(25, -10, 5) })
+      amounts = [drift + moved.east, drift, 0, moved.east, 0, 0][..]
+        + [moved.north, 0, 0, moved.north, 0, 0]
+        + [moved.up, 0, 0, moved.up, 0, 0]
+      "A,2005-01-{(number + 1).zero_pad(2)},used," + amounts.map(each => each.to_fixed(3)).join(",")
+    })
+  })
+}
+
 fn check_daily(output: Str, name: Name, expected: Expected) {
   found = output.lines().filter(line => line.starts_with("{name.name},"))
   expect found.size == expected.days.size

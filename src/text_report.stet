@@ -1,7 +1,7 @@
 // The report that a person reads.
 import ./analysis { Analysis, Caution, reliable_years }
 import ./axes { Axis, Vector }
-import ./findings { EpisodeFinding, Finding, FittedCurve, JumpCaution }
+import ./findings { EpisodeFinding, Finding, FittedCurve, FoundJump, JumpCaution }
 import ./model { Estimate }
 import ./residuals { Stretch }
 import ./screening { Exclusion }
@@ -27,6 +27,7 @@ fn all_lines(analysis: Analysis) -> List<Text> {
 
   overview(analysis)
     + events_section(analysis.episodes)
+    + found_section(analysis)
     + unexplained_section(analysis)
     + excluded_section(analysis.excluded)
 }
@@ -46,6 +47,12 @@ fn events_section(episodes: [EpisodeFinding]) -> List<Text> {
   claim every episode in episodes { result.has("  {heading(episode)}") }
 
   section("Events", episodes.flat_map(episode => episode_lines(episode)))
+}
+
+fn found_section(analysis: Analysis) -> List<Text> {
+  if analysis.speed is none { return [] }
+  found = analysis.found_jumps else return []
+  section("Found jumps", found.flat_map(each => found_lines(each)))
 }
 
 fn unexplained_section(analysis: Analysis) -> List<Text> {
@@ -126,6 +133,13 @@ fn curve_lines(curve: FittedCurve) -> List<Text> {
   [
     detail_row("settling (mm)", estimate_columns(curve.amplitude)),
     "    times log(1 + days since {curve.earthquake.date} / {curve.time_constant_days.to_fixed(1)})",
+  ]
+}
+
+fn found_lines(found: FoundJump) -> List<Text> {
+  [
+    "between {found.last_day_before} and {found.first_day_after}",
+    detail_row("jump (mm)", describe(found.jump, size => estimate_columns(size))),
   ]
 }
 
