@@ -94,7 +94,8 @@ pub fn analyze(station: Station, events: [Event], finds_jumps: Bool = false) -> 
   episodes = gather(events, observed)
   outcomes = fit.map(fitted => Outcomes.of(fitted.model, candidates.list(episodes, observed)))
     else Outcomes.without_a_model()
-  found_jumps = found.map(step => outcomes.found_jump(step, observed))
+  listed = episodes.map(episode => outcomes.episode(episode, observed))
+  found_jumps = found.map(step => outcomes.found_jump(step, observed, listed))
   Analysis {
     station: station.name,
     first_day: station.days[0].date,
@@ -103,7 +104,7 @@ pub fn analyze(station: Station, events: [Event], finds_jumps: Bool = false) -> 
     excluded,
     speed: outcomes.speed(),
     seasons: Season.all.map(season => outcomes.season(season)),
-    episodes: episodes.map(episode => outcomes.episode(episode, observed)),
+    episodes: listed,
     found_jumps: if finds_jumps { found_jumps } else { none },
     unexplained: fit.map(fitted => stretches(fitting.residuals_of(fitted.model, used))) else [],
     model: proof_only(if fit is some(fitted) { some(fitted.model) } else { none }),

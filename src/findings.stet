@@ -15,6 +15,9 @@ const min_days_beside_jump = 3
 // A longer wait after an earthquake can hide a quick curve, whose motion then goes into the jump.
 const max_unseen_days = 7
 
+// An event that's further than this from a found jump isn't taken for its cause.
+const max_misdated_days = 30
+
 pub type Finding<T> =
   | kept(T)
   | dropped       // It was fitted, and added too little.
@@ -71,7 +74,12 @@ pub spec fn EpisodeFinding.agrees_with(self, terms: [Term]) -> Bool {
 }
 
 // A jump that no listed event explains, between two neighboring used days.
-pub data FoundJump { last_day_before: Date, first_day_after: Date, jump: Finding<Estimate> }
+pub data FoundJump {
+  last_day_before: Date,
+  first_day_after: Date,
+  jump: Finding<Estimate>,
+  misdated: Event?,  // This listed event may be the cause, under a wrong date.
+}
 
 // An observation, and the model's parts on its day.
 pub data FittedDay {
@@ -181,13 +189,33 @@ fn Outcomes.has_few_days_beside(self, episode: Episode, observed: [Date]) -> Boo
   edges.any(edge => 0 < (edge - episode.observed_before).abs() < min_days_beside_jump)
 }
 
-pub fn Outcomes.found_jump(self, step: Date, observed: [Date]) -> FoundJump {
+pub fn Outcomes.found_jump(
+  self,
+  step: Date,
+  observed: [Date],
+  episodes: [EpisodeFinding],
+) -> FoundJump {
   after = observed.count(date => date < step)
+  (last_day_before, first_day_after) = (observed[after - 1], observed[after])
   FoundJump {
-    last_day_before: observed[after - 1],
-    first_day_after: observed[after],
+    last_day_before,
+    first_day_after,
     jump: @find(term => term == :jump(step), fitted => fitted.sizes[0]),
+    misdated: misdated(last_day_before, first_day_after, episodes),
   }
+}
+
+// Returns the nearest event that's close to either date and got no jump, or the first of equals.
+fn misdated(before: Date, after: Date, episodes: [EpisodeFinding]) -> Event? {
+  episodes
+    .filter(episode => episode.jump is :dropped)
+    .flat_map(episode => episode.events)
+    .filter(event => days_outside(event.date, before, after) <= max_misdated_days)
+    .min_by(event => days_outside(event.date, before, after))
+}
+
+fn days_outside(date: Date, first: Date, last: Date) -> Int {
+  max(days_between(date, first), days_between(last, date))
 }
 
 fn Outcomes.curves(self, episode: Episode) -> List<FittedCurve> {

@@ -2,7 +2,7 @@
 import json { Json }
 import time { Date }
 import ./analysis { Analysis, Caution }
-import ./findings { EpisodeFinding, SeasonFinding }
+import ./findings { EpisodeFinding, FoundJump, SeasonFinding }
 import ./model { Estimate }
 import ./residuals { Stretch }
 import ./screening { Exclusion }
@@ -17,6 +17,7 @@ data Summary {
   cautions: List<Caution>,
   seasons: List<SeasonFinding>,
   episodes: List<EpisodeFinding>,
+  found_jumps: List<FoundJump>?,
   unexplained: List<Stretch>,
   excluded: List<Exclusion>,
 }
@@ -33,6 +34,7 @@ spec fn Summary.is_of(self, analysis: Analysis) -> Bool {
     and @cautions == analysis.cautions()
     and identical(@seasons, analysis.seasons)
     and identical(@episodes, analysis.episodes)
+    and identical(@found_jumps, analysis.found_jumps)
     and identical(@unexplained, analysis.unexplained)
 }
 
@@ -50,6 +52,7 @@ pub fn write(analysis: Analysis) -> Text {
     cautions: analysis.cautions(),
     seasons: analysis.seasons,
     episodes: analysis.episodes,
+    found_jumps: analysis.found_jumps,
     unexplained: analysis.unexplained,
     excluded: analysis.excluded,
   }

@@ -666,6 +666,178 @@ test "the daily format has found jumps in its jumps columns" with scenarios {
   })
 }
 
+test "an antenna change that's listed ten days late may be misdated" with scenarios {
+  with_tool(() => {
+    write_files(moving_rows("A", first_days(60), [:jump(30, mm(25, -10, 5))]), [
+      "A,2005-02-10,antenna",
+    ])
+    expect_found("""
+      Station A, 2005-01-01 to 2005-03-01
+      Days: 59 used, 1 excluded, 0 missing
+
+      Motion                              east               north                  up
+        speed (mm/year)                  29.22 +- 0.55        0.00 +- 0.55        0.00 +- 0.55
+        annual sway (mm)            not measurable from this record
+        semiannual sway (mm)        not measurable from this record
+        Caution: under 2.5 years is too short for a reliable long-term speed.
+
+      Events
+        2005-02-10 antenna change
+          jump (mm)                 dropped: it adds too little
+
+      Found jumps
+        between 2005-01-30 and 2005-01-31
+          jump (mm)                      25.00 +- 0.05      -10.00 +- 0.05        5.00 +- 0.05
+          Caution: the antenna change of 2005-02-10 may be misdated.
+
+      Unexplained motion: none
+
+      Excluded days
+        2005-02-10  an event falls on this day
+
+      """)
+  })
+}
+
+test "a misdated event is at most 30 days away, and a tie goes to the first" with scenarios {
+  with_tool(() => {
+    stations = ["AT30", "AT31", "TIE"].map(name => moving_rows(name, first_days(90), [
+      :jump(40, mm(25, -10, 5)),
+    ]))
+    write_files(stations.join(""), [
+      "AT30,2005-03-12,earthquake", "AT31,2005-03-13,earthquake",
+      "TIE,2005-01-28,earthquake", "TIE,2005-02-22,antenna",
+    ])
+    expect_found("""
+      Station AT30, 2005-01-01 to 2005-03-31
+      Days: 89 used, 1 excluded, 0 missing
+
+      Motion                              east               north                  up
+        speed (mm/year)                  29.22 +- 0.29        0.00 +- 0.29        0.00 +- 0.29
+        annual sway (mm)            not measurable from this record
+        semiannual sway (mm)        not measurable from this record
+        Caution: under 2.5 years is too short for a reliable long-term speed.
+
+      Events
+        2005-03-12 earthquake
+          jump (mm)                 dropped: it adds too little
+          settling (mm)             dropped: it adds too little
+
+      Found jumps
+        between 2005-02-09 and 2005-02-10
+          jump (mm)                      25.00 +- 0.04      -10.00 +- 0.04        5.00 +- 0.04
+          Caution: the earthquake of 2005-03-12 may be misdated.
+
+      Unexplained motion: none
+
+      Excluded days
+        2005-03-12  an event falls on this day
+
+      Station AT31, 2005-01-01 to 2005-03-31
+      Days: 89 used, 1 excluded, 0 missing
+
+      Motion                              east               north                  up
+        speed (mm/year)                  29.22 +- 0.29        0.00 +- 0.29        0.00 +- 0.29
+        annual sway (mm)            not measurable from this record
+        semiannual sway (mm)        not measurable from this record
+        Caution: under 2.5 years is too short for a reliable long-term speed.
+
+      Events
+        2005-03-13 earthquake
+          jump (mm)                 dropped: it adds too little
+          settling (mm)             dropped: it adds too little
+
+      Found jumps
+        between 2005-02-09 and 2005-02-10
+          jump (mm)                      25.00 +- 0.04      -10.00 +- 0.04        5.00 +- 0.04
+
+      Unexplained motion: none
+
+      Excluded days
+        2005-03-13  an event falls on this day
+
+      Station TIE, 2005-01-01 to 2005-03-31
+      Days: 88 used, 2 excluded, 0 missing
+
+      Motion                              east               north                  up
+        speed (mm/year)                  29.22 +- 0.29        0.00 +- 0.29        0.00 +- 0.29
+        annual sway (mm)            not measurable from this record
+        semiannual sway (mm)        not measurable from this record
+        Caution: under 2.5 years is too short for a reliable long-term speed.
+
+      Events
+        2005-01-28 earthquake
+          jump (mm)                 dropped: it adds too little
+          settling (mm)             dropped: it adds too little
+        2005-02-22 antenna change
+          jump (mm)                 dropped: it adds too little
+
+      Found jumps
+        between 2005-02-09 and 2005-02-10
+          jump (mm)                      25.00 +- 0.04      -10.00 +- 0.04        5.00 +- 0.04
+          Caution: the earthquake of 2005-01-28 may be misdated.
+
+      Unexplained motion: none
+
+      Excluded days
+        2005-01-28  an event falls on this day
+        2005-02-22  an event falls on this day
+
+      """)
+  })
+}
+
+test "the nearest event whose jump was dropped may be misdated, counting from either date"
+    with scenarios {
+  with_tool(() => {
+    motions: List<Motion> = [:jump(50, mm(25, 0, 0)), :jump(87, mm(0, 0, 30))]
+    numbers = first_days(150).filter(number => not (40 <= number < 80 or 100 <= number <= 102))
+
+    // These are 23 days before the gap, and 7, 20 and 22 after it. The second has a jump.
+    write_files(moving_rows("A", numbers, motions), [
+      "A,2005-01-17,earthquake", "A,2005-03-29,antenna", "A,2005-04-13,earthquake",
+      "A,2005-04-11,antenna",
+    ])
+    expect run_command("p.csv e.csv --find-jumps").stdout
+      .contains("\n    Caution: the antenna change of 2005-04-11 may be misdated.\n")
+  })
+}
+
+test "JSON has found jumps after the episodes, and a misdated event only with its caution"
+    with scenarios {
+  with_tool(() => {
+    motions: List<Motion> = [:jump(30, mm(25, -10, 5)), :jump(100, mm(0, 0, 20))]
+    write_files(moving_rows("A", first_days(120), motions), ["A,2005-02-10,antenna"])
+    output = run_command("p.csv e.csv --format json --find-jumps").stdout
+    expect output.contains(
+      `}],"found_jumps":[{"last_day_before":"2005-01-30","first_day_after":"2005-01-31",`
+        + `"jump":{"status":"kept","value":{"east":`
+    )
+    expect output.contains(
+      `}},"misdated":{"date":"2005-02-10","kind":"antenna"}},{"last_day_before"`
+    )
+    expect output.contains(`}}}],"unexplained":[]`) and output.count("misdated") == 1
+
+    summary = json.parse(output)
+    second = summary.at("found_jumps").item(1).at("jump")
+    expect (second.at("value").at("up").float() - 20).abs() < 0.01
+    expect not run_command("p.csv e.csv --format json").stdout.contains("found_jumps")
+  })
+}
+
+test "in JSON, a station that isn't fitted has an empty list of found jumps" with scenarios {
+  with_tool(() => {
+    write_files(moving_rows("S", first_days(3), []), [])
+    stdout = `{"station":"S","first_day":"2005-01-01","last_day":"2005-01-03","days_used":0,`
+      + `"days_missing":0,"cautions":[],"seasons":[{"season":"annual","sway":{"status":`
+      + `"unmeasurable"}},{"season":"semiannual","sway":{"status":"unmeasurable"}}],"episodes":[],`
+      + `"found_jumps":[],"unexplained":[],"excluded":[{"date":"2005-01-01","reason":"too_few_days"},`
+      + `{"date":"2005-01-02","reason":"too_few_days"},{"date":"2005-01-03","reason":"too_few_days"}]}`
+      + "\n"
+    expect run_command("p.csv e.csv --find-jumps --format json") == CommandResult { stdout }
+  })
+}
+
 fn check_daily(output: Str, name: Name, expected: Expected) {
   found = output.lines().filter(line => line.starts_with("{name.name},"))
   expect found.size == expected.days.size

@@ -137,10 +137,13 @@ fn curve_lines(curve: FittedCurve) -> List<Text> {
 }
 
 fn found_lines(found: FoundJump) -> List<Text> {
-  [
+  lines: List<Text> = [
     "between {found.last_day_before} and {found.first_day_after}",
     detail_row("jump (mm)", describe(found.jump, size => estimate_columns(size))),
   ]
+
+  event = found.misdated else return lines
+  lines + ["  Caution: the {event.kind.title} of {event.date} may be misdated."]
 }
 
 fn stretch_lines(stretch: Stretch) -> List<Text> {
