@@ -838,6 +838,49 @@ test "in JSON, a station that isn't fitted has an empty list of found jumps" wit
   })
 }
 
+test "slow slip isn't a jump, and a station that isn't fitted has no such section" with scenarios {
+  with_tool(() => {
+    slip = moving_rows("SLIP", first_days(150), [:slip(50, 50, mm(20, 0, 0))])
+    write_files(moving_rows("FEW", first_days(3), []) + slip, [])
+    expect_found("""
+      Station FEW, 2005-01-01 to 2005-01-03
+      Days: 0 used, 3 excluded, 0 missing
+
+      Not fitted: there are too few usable days.
+
+      Events: none
+
+      Excluded days
+        2005-01-01  the station has too few days to fit
+        2005-01-02  the station has too few days to fit
+        2005-01-03  the station has too few days to fit
+
+      Station SLIP, 2005-01-01 to 2005-05-30
+      Days: 150 used, 0 excluded, 0 missing
+
+      Motion                              east               north                  up
+        speed (mm/year)                  78.38 +- 8.23        0.00 +- 0.07        0.00 +- 0.07
+        annual sway (mm)            not measurable from this record
+        semiannual sway (mm)        not measurable from this record
+        Caution: under 2.5 years is too short for a reliable long-term speed.
+        Caution: the unexplained motion below may bias the speed and the other terms.
+
+      Events: none
+
+      Found jumps: none
+
+      Unexplained motion
+        2005-01-17 to 2005-03-09, 52 days observed
+          peak on 2005-02-17 (mm)        -6.17                0.00                0.00
+        2005-03-25 to 2005-05-14, 51 days observed
+          peak on 2005-04-09 (mm)         6.04                0.00                0.00
+
+      Excluded days: none
+
+      """)
+  })
+}
+
 fn check_daily(output: Str, name: Name, expected: Expected) {
   found = output.lines().filter(line => line.starts_with("{name.name},"))
   expect found.size == expected.days.size

@@ -16,6 +16,7 @@ pub type Motion =
   | jump(Int, Vector)           // on a day
   | settling(Int, F64, Vector)  // from a day, with a time constant
   | shift(Int, Int, Vector)     // from a first day to a last one
+  | slip(Int, Int, Vector)      // from a day, evenly over a number of days
 
 pub fn mm(east: F64, north: F64, up: F64) -> Vector { Vector { east, north, up } }
 
@@ -36,6 +37,7 @@ fn displacement(motion: Motion, number: Int, axis: Axis) -> F64 {
     :jump(start, size) => (size, if number >= start { 1.0 } else { 0.0 })
     :settling(start, days, size) => (size, (1 + F64(max(number - start, 0)) / days).ln())
     :shift(first, last, size) => (size, if first <= number <= last { 1.0 } else { 0.0 })
+    :slip(start, days, size) => (size, (F64(number - start) / F64(days)).clamp(0, 1))
   }
 
   size.along(axis) * shape
