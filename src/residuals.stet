@@ -76,7 +76,8 @@ pub fn isolated_days(residuals: [Residual], events: [Event]) -> Set<Date> {
 
 fn is_isolated(run: [Residual]) -> Bool { run.size < min_run_days }
 
-fn strays_in(period: [Residual], usual: Vector) -> List<Date> {
+// `usual` is the scatter of the whole record.
+pub fn strays_in(period: [Residual], usual: Vector) -> List<Date> {
   var strays = List<Date>(), start = 0
   for run in runs(period) {
     for at, day in run {

@@ -2,7 +2,7 @@
 import time { Date }
 import ./axes { Axis, Vector }
 import ./events { Event }
-import ./residuals { Residual, outliers, quantile, scatter, split_at_events }
+import ./residuals { Residual, outliers, quantile, scatter, split_at_events, strays_in }
 import ./suddenness { is_sudden }
 
 // A step needs this many days on each side, since fewer can't be told from outliers.
@@ -11,21 +11,20 @@ pub const min_days_beside = 6
 // A step is looked for where one day's change is this many scatters from the changes around it.
 const min_change = 4.0
 
-// It's then judged by up to this many days on each side.
+// It's then judged by up to this many days on each side, so that a month's slip can't both start
+// and stop among them.
 const side_days = 15
+
+// A place that may have a step, and the scatters by which its change stands out.
+pub data Suspect { date: Date, size: F64 }
 
 // Returns the steps, in order. None lies across an event.
 pub fn find(days: [Residual], events: [Event]) -> List<Date> {
-  usual = scatter(days)
-  var steps = periods(days, events).flat_map(period => sharp_changes(period, usual))
-
-  // A false step cuts short the days that its neighbors are judged by, so they're judged again.
-  loop {
-    sides = periods(days, with_steps(events, steps))
-    standing = steps.filter(step => stands(step, sides, usual))
-    if standing.size == steps.size { return steps }
-    steps = standing
-  }
+  (all, usual) = (suspects(days, events), scatter(days))
+  split_at_events(days, events).flat_map(period => {
+    inside = all.filter(each => period[0].date < each.date <= period[period.size - 1].date)
+    steps_in(period, inside, usual)
+  })
 }
 
 // A step acts as an antenna change would: it parts the days, may get a jump and never settles.
@@ -33,32 +32,24 @@ pub fn with_steps(events: [Event], steps: [Date]) -> List<Event> {
   events + steps.map(date => Event { date, kind: :antenna })
 }
 
-// `step` lies between two of the periods.
-fn stands(step: Date, periods: [List<Residual>], usual: Vector) -> Bool {
-  next = periods.partition_point(period => period[0].date < step)
-  (before, after) = (periods[next - 1].last_items(side_days), periods[next].first_items(side_days))
-  min(before.size, after.size) >= min_days_beside
-    and Axis.all.any(axis => is_sudden(before, after, axis, usual.along(axis)))
-}
+// Returns the days whose change is large, and is the largest for as far as a step has to be alone.
+pub fn suspects(days: [Residual], events: [Event]) -> List<Suspect> {
+  (strays, usual) = (outliers(days, events), scatter(days))
+  var found = List<Suspect>()
+  for period in split_at_events(days.filter(day => not strays.has(day.date)), events) {
+    changes = List.filled_by(period.size - 1, at => Suspect {
+      date: period[at + 1].date,
+      size: change(period, at + 1, usual),
+    })
 
-// Splits the days at each event, and leaves out the outliers.
-fn periods(days: [Residual], events: [Event]) -> List<List<Residual>> {
-  strays = outliers(days, events)
-  split_at_events(days, events).map(period => period.filter(day => not strays.has(day.date)))
-}
-
-// Returns the days whose change is large, and is the largest for as far as a step needs to be
-// alone.
-fn sharp_changes(period: [Residual], usual: Vector) -> List<Date> {
-  sizes = List.filled_by(period.size, at => if at == 0 { 0.0 } else { change(period, at, usual) })
-  var dates = List<Date>()
-  for at in min_days_beside..=period.size - min_days_beside {
-    first = at - min_days_beside + 1
-    largest = sizes[first..at + min_days_beside].find_max_by(size => size)
-    if sizes[at] >= min_change and largest == at - first { dates.push(period[at].date) }
+    for at, each in changes {
+      if each.size < min_change { continue }
+      near = changes[max(at - min_days_beside + 1, 0)..min(at + min_days_beside, changes.size)]
+      if near.max_by(other => other.size)?.date == each.date { found.push(each) }
+    }
   }
 
-  dates
+  found
 }
 
 // Returns how many scatters the change up to the day at `at` is from those around it.
@@ -74,4 +65,45 @@ fn change(period: [Residual], at: Int, usual: Vector) -> F64 {
 
 fn rise(days: [Residual], at: Int, axis: Axis) -> F64 {
   days[at].offset.along(axis) - days[at - 1].offset.along(axis)
+}
+
+// Each suspect is judged by the days up to its neighbors. A false one cuts those short, so the
+// smallest go first, and the rest are judged again.
+fn steps_in(period: [Residual], inside: [Suspect], usual: Vector) -> List<Date> {
+  var steps = inside.map(each => each.date)
+  loop {
+    count = steps.size
+    for suspect in inside.sorted_by(each => each.size) {
+      at = steps.find(suspect.date) else continue
+      start = steps.get(at - 1).map(date => count_before(period, date)) else 0
+      end = steps.get(at + 1).map(date => count_before(period, date)) else period.size
+      middle = count_before(period, suspect.date)
+      if not is_step(period[start..middle], period[middle..end], usual) { _ = steps.remove(at) }
+    }
+
+    if steps.size == count { return steps }
+  }
+}
+
+fn count_before(days: [Residual], date: Date) -> Int {
+  days.partition_point(day => day.date < date)
+}
+
+// Days aren't compared across the step, so one that's caught halfway is an outlier, and is left
+// out.
+fn is_step(earlier: [Residual], later: [Residual], usual: Vector) -> Bool {
+  before = without_strays(earlier.last_items(side_days), usual)
+  after = without_strays(later.first_items(side_days), usual)
+  if min(before.size, after.size) < min_days_beside { return false }
+
+  // Six days in a row count as motion, so they can't all be left out.
+  skipped = earlier.count(day => day.date > before[before.size - 1].date)
+    + count_before(later, after[0].date)
+  skipped < min_days_beside
+    and Axis.all.any(axis => is_sudden(before, after, axis, usual.along(axis)))
+}
+
+fn without_strays(days: [Residual], usual: Vector) -> List<Residual> {
+  strays = strays_in(days, usual)
+  days.filter(day => not strays.has(day.date))
 }

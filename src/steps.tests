@@ -35,3 +35,25 @@ test "a step in a gap is known by the day that ends the gap" {
   resumed = each(101, 110, 200)
   expect find(all[..99] + all[resumed..], []) == [day(resumed)]
 }
+
+test "a wild day beside a step doesn't hide it" {
+  (wild, size) = (each(37..43), each(-500.0, 30.0, 500.0))
+  found = find(leftover(100, [:jump(40, mm(400, 0, 0)), :shift(wild, wild, mm(0, size, 0))]), [])
+
+  // If the wild day is next to the step, it may be put on either side.
+  expect found is [step]
+    and (step == day(40) or step == day(wild) or step == day(wild + 1))
+    and day(39) <= step <= day(41)
+}
+
+test "a slip is a step if it takes at most five days" {
+  days = each(2..14)
+  found = find(leftover(100, [:slip(40, days, mm(400, 0, 0))], noise: 0), [])
+  expect found.size == if days <= 5 { 1 } else { 0 }
+}
+
+test "noise that looks like a step doesn't hide a real one six days away" {
+  motions: List<Motion> = [:shift(34, 34, mm(2.4, 0, 0)), :jump(40, mm(0, 5, 0))]
+  residuals = leftover(100, motions, noise: 0)
+  expect suspects(residuals, []).size == 2 and find(residuals, []) == [day(40)]
+}
