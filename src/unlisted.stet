@@ -7,9 +7,13 @@ import ./model { Model }
 import ./screening { Observation }
 import ./steps { min_days_beside, with_steps }
 import ./terms { Term }
+import ./tuning { tune }
 
 // If the steps are still changing after this many rounds, the last fit stands.
 const max_rounds = 6
+
+// The other terms can take up much of a step in a gap that's longer than this.
+const long_gap_days = 7
 
 // The fit has a jump on each of the dates in `found`, which are in order.
 pub data Search { fit: Fit, found: List<Date> }
@@ -20,15 +24,45 @@ pub fn search(usable: [Observation], events: [Event]) -> Search {
   plain = Search { fit: fitting.fit(usable, events), found: [] }
   var latest = copy plain, tried = List<Date>()
   for _ in 0..max_rounds {
-    // The jumps that were found are looked for again, now that the rest is better known.
-    jumps = latest.found.map(date => Term.jump(date))
-    seen = steps.find(residuals_of(latest.fit.model, usable, without: jumps), events)
+    seen = look(latest, usable, events)
     if seen == tried or seen == latest.found { break }
     latest = confirmed(seen, usable, events) else plain
     tried = seen
   }
 
   latest
+}
+
+// Returns the steps in the record. Those that were found are judged again, now that the rest is
+// better known.
+fn look(latest: Search, usable: [Observation], events: [Event]) -> List<Date> {
+  var model = copy latest.fit.model, jumps = latest.found.map(date => Term.jump(date))
+
+  // A curve can bend to a step that's soon after its earthquake, and the drift can tilt to one in a
+  // gap. So wherever a jump would help, the other terms are first fitted with it.
+  suspects = steps.suspects(residuals_of(model, usable, without: jumps), events)
+  for date in suspects.map(each => each.date) + gap_ends(usable, events) {
+    if model.adding(:jump(date)) is some(larger) and larger.is_better_than(model) {
+      model = larger
+      jumps.push(:jump(date))
+    }
+  }
+
+  steps.find(residuals_of(tune(model), usable, without: jumps), events)
+}
+
+// Returns the day that ends each long gap in which no event is listed.
+fn gap_ends(usable: [Observation], events: [Event]) -> List<Date> {
+  var ends = List<Date>()
+  for at in 1..usable.size {
+    (before, after) = (usable[at - 1].date, usable[at].date)
+    if days_between(before, after) > long_gap_days
+        and not events.any(event => before < event.date < after) {
+      ends.push(after)
+    }
+  }
+
+  ends
 }
 
 // Fits the steps, leaving out any that the fit doesn't bear out. Returns none if that's all of

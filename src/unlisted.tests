@@ -1,7 +1,7 @@
 import ./synthetic { Motion, day, earthquake_on, mm, record }
 
-test "steps are found beside a great earthquake" {
-  soon = 215
+test "steps are found beside a great earthquake, however soon after its sixth day" {
+  soon = each(207, 215)
   motions: List<Motion> = [
     :speed(mm(30, 0, 0)),
     :jump(60, mm(0, 400, 0)),
@@ -14,6 +14,11 @@ test "steps are found beside a great earthquake" {
   Search { fit, found } = search(usable, [earthquake_on(200)])
   expect found == [day(60), day(soon)] and fit.outliers.is_empty()
   expect fit.model.terms.count(term => term is :settling(_)) == 1
+}
+
+test "a step in a long gap is found, though the drift alone could take up most of it" {
+  all = record(220, [:speed(mm(30, 0, 0)), :jump(100, mm(10, 0, 0))])
+  expect search(all[..60] + all[160..], []).found == [day(160)]
 }
 
 test "a step that the fit doesn't need is left out, and the others stay" {
