@@ -144,7 +144,7 @@ fn best_model(used: [Observation], noise: Axes<Noise>, events: [Event]) -> Model
   choose(Model(used, noise), gather(events, observed), observed)
 }
 
-fn raw_positions(observations: [Observation]) -> List<Residual> {
+pub fn raw_positions(observations: [Observation]) -> List<Residual> {
   claim result.map(day => day.date) == observations.map(each => each.date)
 
   observations.map(each => Residual { date: each.date, offset: each.position })

@@ -19,8 +19,8 @@ const side_days = 15
 pub data Suspect { date: Date, size: F64 }
 
 // Returns the steps, in order. None lies across an event.
-pub fn find(days: [Residual], events: [Event]) -> List<Date> {
-  (all, usual) = (suspects(days, events), scatter(days))
+pub fn find(days: [Residual], events: [Event], min_size: F64 = min_change) -> List<Date> {
+  (all, usual) = (suspects(days, events).filter(each => each.size >= min_size), scatter(days))
   split_at_events(days, events).flat_map(period => {
     inside = all.filter(each => period[0].date < each.date <= period[period.size - 1].date)
     steps_in(period, inside, usual)

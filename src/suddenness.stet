@@ -10,9 +10,12 @@ import ./terms { Column, day_number }
 // Noise could put a smaller step between the wrong days.
 const min_size = 5.0
 
-// Smooth motion can hide in a gap, so there it has to fit better than a step does. The margin is
-// this times the logarithm of the days across.
-const gap_margin = 4.0
+// Noise wanders across a gap, so the size rises by this times the logarithm of the days across.
+const wander = 0.5
+
+// Smooth motion has more to adjust than a step between still days, so it has to fit better by this
+// much. The margin grows with a gap, where such motion could always hide.
+const margin = 3.5
 
 // Amid smooth motion, a step has to lower the misfit by this much, and be this many times as fast.
 const min_gain = 12.0
@@ -42,8 +45,9 @@ pub fn is_sudden(before: [Residual], after: [Residual], axis: Axis, scatter: F64
   variance = max(misfit(stepped) / F64(stepped.spare_days()), 1)
   large = min_size * variance.sqrt()
   (change, across) = ((values[at] - values[at - 1]).abs(), days[at] - days[at - 1])
-  if min(last_size(still), change) >= large
-      and misfit(still) - misfit(smooth) <= gap_margin * across.ln() * variance {
+  if change >= large
+      and last_size(still) >= large + wander * across.ln()
+      and misfit(still) - misfit(smooth) <= margin * (1 + across.ln()) * variance {
     return true
   }
 

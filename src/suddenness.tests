@@ -6,9 +6,10 @@ fn is_step(motions: [Motion], noise: F64, resumed: Int = 30, at: Int = 30) -> Bo
   is_sudden(all[at - 15..at], all[resumed..resumed + 15], :east, 1)
 }
 
-test "a step has to be 5 scatters, with or without a gap" {
-  (size, resumed) = (each(4.9, 5.1, -5.1), each(30, 35, 130))
-  expect is_step([:jump(30, mm(size, 0, 0))], noise: 0, resumed: resumed) == (size.abs() > 5)
+test "a step has to be 5 scatters, and more across a gap" {
+  ((resumed, limit), extra) = (each((30, 5.0), (35, 5.9), (130, 7.3)), each(-0.1, 0.1))
+  size = each(-1.0, 1.0) * (limit + extra)
+  expect is_step([:jump(30, mm(size, 0, 0))], noise: 0, resumed: resumed) == (extra > 0)
 }
 
 test "no day of a month's slip is a step, whatever its size, even with days missing" {

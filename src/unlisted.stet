@@ -2,7 +2,7 @@
 // are looked for in, so looking and fitting take turns.
 import time { Date, days_between }
 import ./events { Event }
-import ./fitting { Fit, is_model_of, min_days, residuals_of }
+import ./fitting { Fit, is_model_of, min_days, raw_positions, residuals_of }
 import ./model { Model }
 import ./screening { Observation }
 import ./steps { min_days_beside, with_steps }
@@ -15,22 +15,39 @@ const max_rounds = 6
 // The other terms can take up much of a step in a gap that's longer than this.
 const long_gap_days = 7
 
+// The first look takes only changes of this many scatters, since a false step would waste a fit.
+const min_first_size = 6.5
+
+// If its steps are in gaps that take up more of the record than this, it keeps only one.
+const max_first_share = 0.25
+
 // The fit has a jump on each of the dates in `found`, which are in order.
 pub data Search { fit: Fit, found: List<Date> }
 
 pub fn search(usable: [Observation], events: [Event]) -> Search {
   require usable.size >= min_days
 
-  plain = Search { fit: fitting.fit(usable, events), found: [] }
-  var latest = copy plain, tried = List<Date>()
-  for _ in 0..max_rounds {
+  var tried = first_look(usable, events)
+  var latest = confirmed(tried, usable, events)
+  for _ in 1..max_rounds {
     seen = look(latest, usable, events)
     if seen == tried or seen == latest.found { break }
-    latest = confirmed(seen, usable, events) else plain
+    latest = confirmed(seen, usable, events)
     tried = seen
   }
 
   latest
+}
+
+// Returns the plain steps in the raw positions. A fit that lacks a large jump is slow, since it
+// tries to make up for it with curves.
+fn first_look(usable: [Observation], events: [Event]) -> List<Date> {
+  dates = usable.map(each => each.date)
+  found = steps.find(raw_positions(usable), events, min_size: min_first_size)
+
+  // Drift makes a step of every long gap, and several of those could take its place.
+  if found.sum(step => share_of_time(step, dates)) <= max_first_share { return found }
+  found.sorted_by(step => share_of_time(step, dates)).last_items(1)
 }
 
 // Returns the steps in the record. Those that were found are judged again, now that the rest is
@@ -41,14 +58,20 @@ fn look(latest: Search, usable: [Observation], events: [Event]) -> List<Date> {
   // A curve can bend to a step that's soon after its earthquake, and the drift can tilt to one in a
   // gap. So wherever a jump would help, the other terms are first fitted with it.
   suspects = steps.suspects(residuals_of(model, usable, without: jumps), events)
-  for date in suspects.map(each => each.date) + gap_ends(usable, events) {
+  gaps = gap_ends(usable, events)
+  for date in suspects.map(each => each.date) + gaps {
     if model.adding(:jump(date)) is some(larger) and larger.is_better_than(model) {
       model = larger
       jumps.push(:jump(date))
     }
   }
 
-  steps.find(residuals_of(tune(model), usable, without: jumps), events)
+  // A whole fit is slow, so a step that this model has no use for doesn't get one. One in a long
+  // gap does, since it may have passed for wandering noise.
+  tuned = tune(model)
+  dates = usable.map(each => each.date)
+  steps.find(residuals_of(tuned, usable, without: jumps), events)
+    .filter(date => gaps.has(date) or is_needed(date, dates, tuned.adding(:jump(date)) else tuned))
 }
 
 // Returns the day that ends each long gap in which no event is listed.
@@ -65,19 +88,16 @@ fn gap_ends(usable: [Observation], events: [Event]) -> List<Date> {
   ends
 }
 
-// Fits the steps, leaving out any that the fit doesn't bear out. Returns none if that's all of
-// them.
-fn confirmed(take found: List<Date>, usable: [Observation], events: [Event]) -> Search? {
-  while not found.is_empty() {
+// Fits the steps, leaving out any that the fit doesn't bear out.
+fn confirmed(take found: List<Date>, usable: [Observation], events: [Event]) -> Search {
+  loop {
     fit = fitting.fit(usable, with_steps(events, found))
-    used = usable.filter(each => not fit.outliers.has(each.date)).map(each => each.date)
+    used = usable.map(each => each.date).filter(date => not fit.outliers.has(date))
     sound =
       found.filter(date => is_clear(date, used, events, found) and is_needed(date, used, fit.model))
     if sound.size == found.size { return Search { fit, found } }
     found = sound
   }
-
-  none
 }
 
 // Returns true if enough used days part the step from each event, each other step and both ends.
@@ -91,11 +111,17 @@ fn is_clear(step: Date, used: [Date], events: [Event], found: [Date]) -> Bool {
 // jump. So this has to earn more than its price, and the more so the less of the time it could
 // hide.
 fn is_needed(step: Date, used: [Date], model: Model) -> Bool {
-  at = model.terms.find(:jump(step)) else return false
-  after = count_before(used, step)
-  chances = F64(days_between(used[0], used[used.size - 1]))
-    / F64(days_between(used[after - 1], used[after]))
-  model.score_without(at) - model.score() >= 2 * chances.ln()
+  gap = model.days_before(step)
+  at = model.terms.find_where(term => term is :jump(date) and model.days_before(date) == gap)
+    else return false
+  model.score_without(at) - model.score() >= -2 * share_of_time(step, used).ln()
+}
+
+// Returns the share of the record's time that lies between the days on either side of the step.
+fn share_of_time(step: Date, dates: [Date]) -> F64 {
+  after = count_before(dates, step)
+  F64(days_between(dates[after - 1], dates[after]))
+    / F64(days_between(dates[0], dates[dates.size - 1]))
 }
 
 fn count_before(used: [Date], date: Date) -> Size { used.count(each => each < date) }

@@ -21,14 +21,33 @@ test "a step in a long gap is found, though the drift alone could take up most o
   expect search(all[..60] + all[160..], []).found == [day(160)]
 }
 
+test "the drift between yearly campaigns isn't a staircase of jumps" {
+  all = record(3650, [:speed(mm(30, 15, 0))], seed: u64(each(0..5)))
+  campaigns = List.filled_by(70, at => all[365 * (at / 7) + at % 7])
+  expect first_look(campaigns, []).size <= 1 and search(campaigns, []).found.is_empty()
+}
+
+test "the first look finds large steps beside quick settling, and in an outage" {
+  motions: List<Motion> = [
+    :jump(100, mm(-3000, 0, 0)),
+    :settling(100, 3, mm(-130, 0, 0)),
+    :jump(130, mm(400, 0, 0)),
+    :jump(350, mm(0, 400, 0)),
+  ]
+
+  all = record(600, motions)
+  usable = all[..100] + all[101..300] + all[400..]
+  expect first_look(usable, [earthquake_on(100)]) == [day(130), day(400)]
+}
+
 test "a step that the fit doesn't need is left out, and the others stay" {
   usable = record(300, [:jump(200, mm(20, 0, 0))])
-  expect confirmed([day(100), day(200)], usable, [])?.found == [day(200)]
-  expect confirmed([day(100)], record(300, []), []) is none
+  expect confirmed([day(100), day(200)], usable, []).found == [day(200)]
+  expect confirmed([day(100)], record(300, []), []).found.is_empty()
 }
 
 test "an outlier doesn't count among the six days beside a step" {
   (wild, is_found) = each((93, true), (97, false))
   usable = record(100, [:jump(94, mm(25, 0, 0)), :shift(wild, wild, mm(0, 500, 0))], noise: 0)
-  expect (confirmed([day(94)], usable, []) is not none) == is_found
+  expect confirmed([day(94)], usable, []).found.has(day(94)) == is_found
 }
