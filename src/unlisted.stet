@@ -18,7 +18,9 @@ const long_gap_days = 7
 // The first look takes only changes of this many scatters, since a false step would waste a fit.
 const min_first_size = 6.5
 
-// If its steps are in gaps that take up more of the record than this, it keeps only one.
+// If its steps in gaps of over this many days take up more of the record than this share, it keeps
+// only one of them.
+const outage_days = 30
 const max_first_share = 0.25
 
 // The fit has a jump on each of the dates in `found`, which are in order.
@@ -45,9 +47,11 @@ fn first_look(usable: [Observation], events: [Event]) -> List<Date> {
   dates = usable.map(each => each.date)
   found = steps.find(raw_positions(usable), events, min_size: min_first_size)
 
-  // Drift makes a step of every long gap, and several of those could take its place.
-  if found.sum(step => share_of_time(step, dates)) <= max_first_share { return found }
-  found.sorted_by(step => share_of_time(step, dates)).last_items(1)
+  // Drift makes a step of every outage, and several of those could take its place.
+  in_outages = found.filter(step => days_across(step, dates) > outage_days)
+  if in_outages.sum(step => share_of_time(step, dates)) <= max_first_share { return found }
+  longest = in_outages.max_by(step => days_across(step, dates))
+  found.filter(step => step == longest or not in_outages.has(step))
 }
 
 // Returns the steps in the record. Those that were found are judged again, now that the rest is
@@ -117,11 +121,13 @@ fn is_needed(step: Date, used: [Date], model: Model) -> Bool {
   model.score_without(at) - model.score() >= -2 * share_of_time(step, used).ln()
 }
 
-// Returns the share of the record's time that lies between the days on either side of the step.
 fn share_of_time(step: Date, dates: [Date]) -> F64 {
+  F64(days_across(step, dates)) / F64(days_between(dates[0], dates[dates.size - 1]))
+}
+
+fn days_across(step: Date, dates: [Date]) -> Int {
   after = count_before(dates, step)
-  F64(days_between(dates[after - 1], dates[after]))
-    / F64(days_between(dates[0], dates[dates.size - 1]))
+  days_between(dates[after - 1], dates[after])
 }
 
 fn count_before(used: [Date], date: Date) -> Size { used.count(each => each < date) }

@@ -27,6 +27,12 @@ test "the drift between yearly campaigns isn't a staircase of jumps" {
   expect first_look(campaigns, []).size <= 1 and search(campaigns, []).found.is_empty()
 }
 
+test "small steps that all go one way aren't taken for drift, if some are in short gaps" {
+  motions = [7, 14, 22, 35][..].map(number => Motion.jump(number, mm(5, 0, 0)))
+  all = record(42, motions, noise: 0)
+  expect search(all[..21] + all[22..29] + all[35..], []).found.size == 4
+}
+
 test "the first look finds large steps beside quick settling, and in an outage" {
   motions: List<Motion> = [
     :jump(100, mm(-3000, 0, 0)),
