@@ -1,6 +1,7 @@
 // Fits a record with the jumps that its events lack. A large one spoils the model that the others
 // are looked for in, so looking and fitting take turns.
 import time { Date, days_between }
+import ./candidates
 import ./events { Event }
 import ./fitting { Fit, is_model_of, min_days, raw_positions, residuals_of }
 import ./model { Model }
@@ -22,6 +23,10 @@ const min_first_size = 6.5
 // only one of them.
 const outage_days = 30
 const max_first_share = 0.25
+
+// Short campaigns say little about the noise between them. So a step's price rises by this for each
+// time that its gap is as long as all of the used days.
+const price_of_unseen = 2.0
 
 // The fit has a jump on each of the dates in `found`, which are in order.
 pub data Search { fit: Fit, found: List<Date> }
@@ -62,7 +67,8 @@ fn look(latest: Search, usable: [Observation], events: [Event]) -> List<Date> {
   // A curve can bend to a step that's soon after its earthquake, and the drift can tilt to one in a
   // gap. So wherever a jump would help, the other terms are first fitted with it.
   suspects = steps.suspects(residuals_of(model, usable, without: jumps), events)
-  gaps = gap_ends(usable, events)
+  dates = usable.map(each => each.date)
+  gaps = gap_ends(dates)
   for date in suspects.map(each => each.date) + gaps {
     if model.adding(:jump(date)) is some(larger) and larger.is_better_than(model) {
       model = larger
@@ -73,23 +79,16 @@ fn look(latest: Search, usable: [Observation], events: [Event]) -> List<Date> {
   // A whole fit is slow, so a step that this model has no use for doesn't get one. One in a long
   // gap does, since it may have passed for wandering noise.
   tuned = tune(model)
-  dates = usable.map(each => each.date)
   steps.find(residuals_of(tuned, usable, without: jumps), events)
     .filter(date => gaps.has(date) or is_needed(date, dates, tuned.adding(:jump(date)) else tuned))
 }
 
-// Returns the day that ends each long gap in which no event is listed.
-fn gap_ends(usable: [Observation], events: [Event]) -> List<Date> {
-  var ends = List<Date>()
-  for at in 1..usable.size {
-    (before, after) = (usable[at - 1].date, usable[at].date)
-    if days_between(before, after) > long_gap_days
-        and not events.any(event => before < event.date < after) {
-      ends.push(after)
-    }
-  }
-
-  ends
+// Returns the day that ends each long gap.
+fn gap_ends(dates: [Date]) -> List<Date> {
+  List
+    .filled_by(dates.size - 1, at => (dates[at], dates[at + 1]))
+    .filter(((before, after)) => days_between(before, after) > long_gap_days)
+    .map(((_, after)) => after)
 }
 
 // Fits the steps, leaving out any that the fit doesn't bear out.
@@ -111,14 +110,29 @@ fn is_clear(step: Date, used: [Date], events: [Event], found: [Date]) -> Bool {
   edges.all(edge => (edge - count_before(used, step)).abs() >= min_days_beside)
 }
 
-// Noise has every day of the record in which to mimic an unlisted jump, and only one for a listed
-// jump. So this has to earn more than its price, and the more so the less of the time it could
-// hide.
+// Returns true if the model has the step's jump, and would be clearly worse without it.
 fn is_needed(step: Date, used: [Date], model: Model) -> Bool {
   gap = model.days_before(step)
   at = model.terms.find_where(term => term is :jump(date) and model.days_before(date) == gap)
     else return false
-  model.score_without(at) - model.score() >= -2 * share_of_time(step, used).ln()
+
+  // Between a few campaigns, a jump could stand in for a dropped sway, or for one in another gap.
+  has_year = candidates.list([], used).has(:sway(:annual))
+  swaying = (if has_year { model.adding(:sway(:annual)) } else { none }) else model
+  without = swaying.removing(at)
+  moved = gap_ends(used)
+    .filter(date => model.days_before(date) != gap)
+    .filter_map(date => without.adding(:jump(date))?.score())
+  limit = swaying.score() + surcharge(step, used)
+  without.score() >= limit and moved.all(score => score >= limit)
+}
+
+// Noise has every day of the record in which to mimic an unlisted jump, and only one for a listed
+// jump. So it has to earn more than its price, and the more so the less of the time it could hide
+// in.
+fn surcharge(step: Date, used: [Date]) -> F64 {
+  unseen = F64(days_across(step, used)) / F64(used.size)
+  price_of_unseen * unseen - 2 * share_of_time(step, used).ln()
 }
 
 fn share_of_time(step: Date, dates: [Date]) -> F64 {

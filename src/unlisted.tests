@@ -27,6 +27,16 @@ test "the drift between yearly campaigns isn't a staircase of jumps" {
   expect first_look(campaigns, []).size <= 1 and search(campaigns, []).found.is_empty()
 }
 
+test "the sway between three campaigns isn't a jump" {
+  found = List.filled_by(60, seed => {
+    all = record(1100, [:speed(mm(30, 15, 0)), :annual(mm(2, 2, 6))], seed: u64(seed))
+    starts = [5 * seed, 365 + 37 * seed % 300, 730 + 101 * seed % 300]
+    search(starts[..].flat_map(start => all[start..start + 30]), []).found.size
+  })
+
+  expect found.sum() == 0
+}
+
 test "small steps that all go one way aren't taken for drift, if some are in short gaps" {
   motions = [7, 14, 22, 35][..].map(number => Motion.jump(number, mm(5, 0, 0)))
   all = record(42, motions, noise: 0)

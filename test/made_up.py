@@ -28,36 +28,41 @@ def fourier(values):
     return [a + b for a, b in zip(even, odd)] + [a - b for a, b in zip(even, odd)]
 
 
-def noise(white, day_count):
-    """White noise, and flicker noise of about 1.5 times its size."""
+def flicker(day_count):
+    """Its day-to-day changes are those of white noise of size 1.284."""
     size = 1 << day_count.bit_length()
     spectrum = [complex(rng.gauss(0, 1), rng.gauss(0, 1)) / math.sqrt(k) if 0 < k < size / 2 else 0
                 for k in range(size)]
-    return [white * (rng.gauss(0, 1) + 0.5 * value.real) for value in fourier(spectrum)[:day_count]]
+    return [value.real for value in fourier(spectrum)[:day_count]]
+
+
+def noise(white, day_count):
+    """White noise, and flicker noise of about 1.5 times its size."""
+    return [white * (rng.gauss(0, 1) + 0.5 * value) for value in flicker(day_count)]
 
 
 def vector(*sizes):
     return [rng.choice([-1, 1]) * rng.uniform(0.5, 1.5) * size for size in sizes]
 
 
-def rows(name, station, day_count):
-    errors = [noise(white, day_count) for white in WHITE_NOISE]
+def rows(name, station, day_count, make_noise):
+    errors = [make_noise(white, day_count) for white in WHITE_NOISE]
     for day in station.days:
         cells = [f"{station.position(day, axis) + errors[axis][day]:.2f}" for axis in range(3)]
         yield ",".join([name, date(day)] + cells) + "\n"
 
 
-def analyze(stations, day_count):
+def analyze(stations, day_count, options=(), make_noise=noise):
     """Returns the JSON report of each station, which has days, events and position(day, axis)."""
     names = [f"S{number:03}" for number in range(len(stations))]
     with open("positions.csv", "w") as positions, open("events.csv", "w") as events:
         positions.write("station,date,east_mm,north_mm,up_mm\n")
         events.write("station,date,kind\n")
         for name, station in zip(names, stations):
-            positions.writelines(rows(name, station, day_count))
+            positions.writelines(rows(name, station, day_count, make_noise))
             events.writelines(f"{name},{date(day)},{kind}\n" for day, kind in station.events)
 
-    command = [os.environ["PROGRAM"], "positions.csv", "events.csv", "--format", "json"]
+    command = [os.environ["PROGRAM"], "positions.csv", "events.csv", "--format", "json", *options]
     reports = [json.loads(line) for line in subprocess.check_output(command).splitlines()]
     assert [report["station"] for report in reports] == names
     return reports
