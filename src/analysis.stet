@@ -11,8 +11,8 @@ import ./positions { Day, Station }
 import ./residuals { Stretch, stretches }
 import ./screening { Exclusion, Observation, accounts_for, are_fair, is_true_of, usable_dates }
 import ./steps { with_steps }
-import ./terms { Season, days_per_year }
-import ./unlisted
+import ./terms { Season, days_per_year, settling_starts }
+import ./unlisted { are_clear }
 
 // On a shorter record, seasonal motion biases the speed (Blewitt and Lavallée, 2002).
 pub const reliable_years = 2.5
@@ -86,11 +86,32 @@ pub fn analyze(station: Station, events: [Event], finds_jumps: Bool = false) -> 
 
   claim every episode in result.episodes { episode.settles_only_after_earthquake() }
 
+  // Jumps are found only on request. Each is the model's, and is reported with the used days around
+  // it.
+  claim (result.found_jumps is not none) == finds_jumps and (finds_jumps or result.steps.is_empty())
+  claim are_clear(result.steps, result.used.map(day => day.observation.date), events)
+  claim if result.found_jumps is some(jumps) {
+    jumps.size == result.steps.size and every at, jump in jumps {
+      jump.is_at(result.steps[at], result.used.map(day => day.observation.date))
+        and jump.jump is :kept(_)
+    }
+  }
+
+  // A found jump never settles, since every curve starts at a listed earthquake.
+  claim if result.model is some(model) {
+    every start in settling_starts(model.terms) { start.kind is :earthquake and events.has(start) }
+  }
+
   Judgment { fit, found, used, excluded } = judge(station.days, events, finds_jumps)
   days = fit.map(fitted => separate(fitted.model, used)) else []
   prove identical(days.map(day => day.observation), used)
 
+  if fit is some(fitted) {
+    proof fitting.curves_start_at_events(fitted.model, used, with_steps(events, found))
+  }
+
   observed = used.map(each => each.date)
+  prove days.map(day => day.observation.date) == observed
   episodes = gather(events, observed)
   outcomes = fit.map(fitted => Outcomes.of(fitted.model, candidates.list(episodes, observed)))
     else Outcomes.without_a_model()
@@ -123,6 +144,12 @@ fn judge(days: [Day], events: [Event], finds_jumps: Bool) -> Judgment {
   claim uses_enough(days, events, result.used)
   claim if result.fit is some(fit) {
     is_model_of(fit.model, result.used, with_steps(events, result.found))
+  }
+
+  claim result.found.is_empty() or (finds_jumps and result.fit is not none)
+  claim are_clear(result.found, result.used.map(each => each.date), events)
+  claim if result.fit is some(fit) {
+    every step in result.found { fit.model.terms.has(:jump(step)) }
   }
 
   screened = screening.screen_all(days, events)

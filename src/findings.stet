@@ -81,6 +81,14 @@ pub data FoundJump {
   misdated: Event?,  // This listed event may be the cause, under a wrong date.
 }
 
+// Its dates are neighbors among the used days, with those before `step` on one side.
+pub spec fn FoundJump.is_at(self, step: Date, used: [Date]) -> Bool {
+  before = used.count(date => date < step)
+  0 < before < used.size
+    and @last_day_before == used[before - 1]
+    and @first_day_after == used[before]
+}
+
 // An observation, and the model's parts on its day.
 pub data FittedDay {
   observation: Observation,
@@ -195,6 +203,9 @@ pub fn Outcomes.found_jump(
   observed: [Date],
   episodes: [EpisodeFinding],
 ) -> FoundJump {
+  claim result.is_at(step, observed)
+  claim (result.jump is :kept(_)) == @kept_terms().has(:jump(step))
+
   after = observed.count(date => date < step)
   (last_day_before, first_day_after) = (observed[after - 1], observed[after])
   FoundJump {

@@ -12,7 +12,7 @@ import ./residuals { Residual, isolated_days, outliers }
 import ./screening { Observation }
 import ./selection { choose }
 import ./series { Series }
-import ./terms { Column, Term, day_number }
+import ./terms { Column, Term, day_number, settling_starts }
 import ./tuning { tune_last }
 
 // With fewer usable days, a station's noise can't be measured, and it isn't fitted.
@@ -45,6 +45,18 @@ pub data Fit { model: Model, noise: Axes<Noise>, outliers: Set<Date> }
 pub spec fn is_model_of(model: Model, used: [Observation], events: [Event]) -> Bool {
   identical(model.record, used)
     and are_allowed(model.terms, gather(events, used.map(each => each.date)))
+}
+
+pub proof fn curves_start_at_events(model: Model, used: [Observation], events: [Event]) {
+  require is_model_of(model, used, events)
+  claim every start in settling_starts(model.terms) {
+    start.kind is :earthquake and events.has(start)
+  }
+
+  spec episodes = gather(events, used.map(each => each.date))
+  prove every episode in episodes {
+    every event in episode.events { episodes.flat_map(each => each.events).has(event) }
+  }
 }
 
 pub fn fit(usable: [Observation], events: [Event]) -> Fit {

@@ -49,6 +49,7 @@ fn run(options: Options) {
     last events.parse returned parsed and parsed == listings
   }
 
+  claim before print_reports(_, _, _, finds_jumps) { finds_jumps == options.find_jumps }
   claim if succeeds { print_reports returned _ }
 
   stations = load(options.positions, text => positions.parse(text))

@@ -28,6 +28,16 @@ pub spec fn spares_enough(lost: Set<Date>, dates: [Date], events: [Event]) -> Bo
   are_enough(dates.filter(date => not lost.has(date)), dates, events)
 }
 
+pub proof fn fewer_events_need_no_more(
+  lost: Set<Date>,
+  dates: [Date],
+  events: [Event],
+  all: [Event],
+) {
+  require spares_enough(lost, dates, all), every event in events { all.has(event) }
+  claim spares_enough(lost, dates, events)
+}
+
 // Returns the suspects, apart from those that make up half of their period or more. There's no
 // telling which of those days are right.
 pub fn outvoted(suspects: Set<Date>, dates: [Date], events: [Event]) -> Set<Date> {

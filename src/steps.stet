@@ -29,6 +29,9 @@ pub fn find(days: [Residual], events: [Event], min_size: F64 = min_change) -> Li
 
 // A step acts as an antenna change would: it parts the days, may get a jump and never settles.
 pub fn with_steps(events: [Event], steps: [Date]) -> List<Event> {
+  claim every event in events { result.has(event) }
+  claim every event in result { event.kind is :antenna or events.has(event) }
+
   events + steps.map(date => Event { date, kind: :antenna })
 }
 

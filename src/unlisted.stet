@@ -5,6 +5,7 @@ import ./candidates
 import ./events { Event }
 import ./fitting { Fit, is_model_of, min_days, raw_positions, residuals_of }
 import ./model { Model }
+import ./periods { fewer_events_need_no_more, spares_enough }
 import ./screening { Observation }
 import ./steps { min_days_beside, with_steps }
 import ./terms { Term }
@@ -31,8 +32,33 @@ const price_of_unseen = 2.0
 // The fit has a jump on each of the dates in `found`, which are in order.
 pub data Search { fit: Fit, found: List<Date> }
 
+// The fit is what it would be if the found jumps were listed, and each of them stands clear.
+pub spec fn Search.is_of(self, usable: [Observation], events: [Event]) -> Bool {
+  used = usable.filter(each => not @fit.outliers.has(each.date))
+  spares_enough(@fit.outliers, usable.map(each => each.date), events)
+    and is_model_of(@fit.model, used, with_steps(events, @found))
+    and are_clear(@found, used.map(each => each.date), events)
+    and every step in @found { @fit.model.terms.has(:jump(step)) }
+}
+
+pub spec fn are_clear(found: [Date], used: [Date], events: [Event]) -> Bool {
+  every step in found { has_six_days_clear(step, used, events, found) }
+}
+
+// Six used days lie between the step and each end, each event and each other step. This doesn't
+// share `min_days_beside`, on purpose.
+spec fn has_six_days_clear(step: Date, used: [Date], events: [Event], found: [Date]) -> Bool {
+  before = used.count(date => date < step)
+  6 <= before <= used.size - 6
+    and (every event in events { (used.count(date => date < event.date) - before).abs() >= 6 })
+    and (every other in found {
+      other == step or (used.count(date => date < other) - before).abs() >= 6
+    })
+}
+
 pub fn search(usable: [Observation], events: [Event]) -> Search {
   require usable.size >= min_days
+  claim result.is_of(usable, events)
 
   var tried = first_look(usable, events)
   var latest = confirmed(tried, usable, events)
@@ -93,21 +119,39 @@ fn gap_ends(dates: [Date]) -> List<Date> {
 
 // Fits the steps, leaving out any that the fit doesn't bear out.
 fn confirmed(take found: List<Date>, usable: [Observation], events: [Event]) -> Search {
+  claim result.is_of(usable, events)
+
   loop {
-    fit = fitting.fit(usable, with_steps(events, found))
-    used = usable.map(each => each.date).filter(date => not fit.outliers.has(date))
-    sound =
-      found.filter(date => is_clear(date, used, events, found) and is_needed(date, used, fit.model))
-    if sound.size == found.size { return Search { fit, found } }
+    all = with_steps(events, found)
+    fit = fitting.fit(usable, all)
+    proof fewer_events_need_no_more(fit.outliers, usable.map(each => each.date), events, all)
+    used = usable.filter(each => not fit.outliers.has(each.date)).map(each => each.date)
+    sound = sound_steps(found, used, events, fit.model)
+    if sound == found { return Search { fit, found } }
     found = sound
   }
 }
 
-// Returns true if enough used days part the step from each event, each other step and both ends.
+fn sound_steps(found: [Date], used: [Date], events: [Event], model: Model) -> List<Date> {
+  claim every step in result {
+    has_six_days_clear(step, used, events, found) and model.terms.has(:jump(step))
+  }
+
+  found
+    .filter(step => model.terms.has(:jump(step)) and is_clear(step, used, events, found))
+    .filter(step => is_needed(step, used, model))
+}
+
+// Returns true if enough used days part the step from both ends, each event and each other step.
 fn is_clear(step: Date, used: [Date], events: [Event], found: [Date]) -> Bool {
-  others = events.map(event => event.date) + found.filter(date => date != step)
-  edges = others.map(date => count_before(used, date)) + [0, used.size]
-  edges.all(edge => (edge - count_before(used, step)).abs() >= min_days_beside)
+  claim result == has_six_days_clear(step, used, events, found)
+
+  before = count_before(used, step)
+  min_days_beside <= before <= used.size - min_days_beside
+    and events.all(event => (count_before(used, event.date) - before).abs() >= min_days_beside)
+    and found.all(
+      other => other == step or (count_before(used, other) - before).abs() >= min_days_beside
+    )
 }
 
 // Returns true if the model has the step's jump, and would be clearly worse without it.
