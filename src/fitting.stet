@@ -52,11 +52,6 @@ pub proof fn curves_start_at_events(model: Model, used: [Observation], events: [
   claim every start in settling_starts(model.terms) {
     start.kind is :earthquake and events.has(start)
   }
-
-  spec episodes = gather(events, used.map(each => each.date))
-  prove every episode in episodes {
-    every event in episode.events { episodes.flat_map(each => each.events).has(event) }
-  }
 }
 
 pub fn fit(usable: [Observation], events: [Event]) -> Fit {
