@@ -8,14 +8,14 @@ import ./suddenness { is_sudden }
 // A step needs this many days on each side, since fewer can't be told from outliers.
 pub const min_days_beside = 6
 
-// A step is looked for where one day's change is this many scatters from the changes around it.
+// A step is looked for where the days change by this many scatters.
 const min_change = 4.0
 
 // It's then judged by up to this many days on each side, so that a month's slip can't both start
 // and stop among them.
 const side_days = 15
 
-// A place that may have a step, and the scatters by which its change stands out.
+// A place that may have a step, and its size in scatters.
 pub data Suspect { date: Date, size: F64 }
 
 // Returns the steps, in order. None lies across an event.
@@ -55,15 +55,26 @@ pub fn suspects(days: [Residual], events: [Event]) -> List<Suspect> {
   found
 }
 
-// Returns how many scatters the change up to the day at `at` is from those around it.
+// Returns the size, in scatters, of a step up to the day at `at`. That day's change, apart from the
+// changes around it, says where a step is. The levels on either side are a steadier measure of it.
 fn change(period: [Residual], at: Int, usual: Vector) -> F64 {
-  around = period[max(at - min_days_beside, 0)..min(at + min_days_beside, period.size)]
+  (before, after) =
+    (period[..at].last_items(min_days_beside), period[at..].first_items(min_days_beside))
+  around = period[at - before.size..at + after.size]
   sizes = Axis.all.map(axis => {
     changes = List.filled_by(around.size - 1, day => rise(around, day + 1, axis))
-    (rise(period, at, axis) - quantile(changes, 0.5)).abs() / usual.along(axis)
+    jolt = (rise(period, at, axis) - quantile(changes, 0.5)).abs()
+    shift = (level(after, axis) - level(before, axis)).abs()
+
+    // A slip shifts the level too, but with no jolt.
+    (jolt + min(shift, 2 * jolt)) / 2 / usual.along(axis)
   })
 
   sizes.max_by(size => size) else panic("there are three axes")
+}
+
+fn level(days: [Residual], axis: Axis) -> F64 {
+  days.sum(day => day.offset.along(axis)) / F64(days.size)
 }
 
 fn rise(days: [Residual], at: Int, axis: Axis) -> F64 {

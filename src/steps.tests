@@ -52,8 +52,18 @@ test "a slip is a step if it takes at most five days" {
   expect found.size == if days <= 5 { 1 } else { 0 }
 }
 
-test "noise that looks like a step doesn't hide a real one six days away" {
-  motions: List<Motion> = [:shift(34, 34, mm(2.4, 0, 0)), :jump(40, mm(0, 5, 0))]
+test "a step that's too small doesn't hide a real one six days away" {
+  motions: List<Motion> = [:jump(34, mm(2.2, 0, 0)), :jump(40, mm(0, 5, 0))]
   residuals = leftover(100, motions, noise: 0)
   expect suspects(residuals, []).size == 2 and find(residuals, []) == [day(40)]
+}
+
+// Finding only the second would tilt the drift.
+test "both ends of a small excursion are found, though noise blunts the first" {
+  motions: List<Motion> = [
+    :shift(40, 69, mm(-3.2, 0, 0)),
+    :shift(39, 39, mm(-0.6, 0, 0)),
+    :shift(40, 40, mm(0.6, 0, 0)),
+  ]
+  expect find(leftover(120, motions, noise: 0), []) == [day(40), day(70)]
 }

@@ -10,6 +10,9 @@ import ./terms { Column, day_number }
 // Noise could put a smaller step between the wrong days.
 const min_size = 5.0
 
+// Between still days, the change from one day to the next has to be this share of the step.
+const min_share = 0.55
+
 // Noise wanders across a gap, so the size rises by this times the logarithm of the days across.
 const wander = 0.5
 
@@ -45,7 +48,7 @@ pub fn is_sudden(before: [Residual], after: [Residual], axis: Axis, scatter: F64
   variance = max(misfit(stepped) / F64(stepped.spare_days()), 1)
   large = min_size * variance.sqrt()
   (change, across) = ((values[at] - values[at - 1]).abs(), days[at] - days[at - 1])
-  if change >= large
+  if change >= min_share * last_size(still)
       and last_size(still) >= large + wander * across.ln()
       and misfit(still) - misfit(smooth) <= margin * (1 + across.ln()) * variance {
     return true

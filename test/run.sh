@@ -32,6 +32,10 @@ expect_text out '2010-02-27 earthquake + 2010-03-04 antenna change'
 expect_text out '2009-03-20 to 2009-04-18, 30 days observed'
 expect_text out '2008-11-17  it is an outlier'
 
+expect_exit 0 "$PROGRAM" "$example/positions.csv" "$example/events.csv" --find-jumps
+expect_text out 'between 2009-03-19 and 2009-03-20'
+expect_text out 'between 2009-04-18 and 2009-04-19'
+
 expect_exit 1 "$PROGRAM" events.csv positions.csv
 expect_text err "there's no column named east_mm"
 
