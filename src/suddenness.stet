@@ -55,9 +55,10 @@ pub fn is_sudden(before: [Residual], after: [Residual], axis: Axis, scatter: F64
   }
 
   // No shape follows a great slip exactly, and a step would help with what's left. But it wouldn't
-  // be much faster than the days beside it.
+  // be much more than the speed beside it would carry the station.
   beside = max(speed(days, values, at - 3, at - 1), speed(days, values, at, at + 2))
-  min(last_size(stepped), change) >= max(large, min_speed_ratio * beside * across)
+  carried = beside * across
+  min(last_size(stepped), change) >= max(large + carried, min_speed_ratio * carried)
     and misfit(smooth) - misfit(stepped) >= min_gain * variance
 }
 

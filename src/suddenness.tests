@@ -28,6 +28,11 @@ test "a step is seen amid a slip, and at the start of settling" {
   expect is_step([:jump(30, mm(500, 0, 0)), :settling(30, each(1.0, 20.0), mm(90, 0, 0))], noise: 1)
 }
 
+test "amid a slip, a step has to be larger by a day of that slip" {
+  (size, is_found) = each((6.5, false), (7.5, true))
+  expect is_step([:slip(0, 60, mm(120, 0, 0)), :jump(30, mm(size, 0, 0))], noise: 0) == is_found
+}
+
 test "days that are far noisier than usual need a larger step" {
   expect not is_step([:jump(30, mm(10, 0, 0))], noise: 5)
   expect is_step([:jump(30, mm(50, 0, 0))], noise: 5)
