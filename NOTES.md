@@ -1,7 +1,11 @@
 # Notes
 
 ## Open questions about the spec
-None.
+- **Should an unlisted earthquake that settles get wider errors?** Its jump is found and, as the ticket
+  says, is fitted as an antenna change's, with no curve. The speed and that jump are then often several
+  errors out, against rule 10. The report shows the settling as unexplained motion, with that caution.
+- **What should two steps under six days apart give?** We report their sum as one found jump, and exclude
+  the days between as outliers, as happens to a step that's that close to a listed event.
 
 ## Rules that must always hold
 1. An antenna change never gets a settling curve, first or second.
@@ -18,7 +22,7 @@ None.
    never settles.
 9. Where `--find-jumps` finds nothing, every number and every excluded day is just as without it.
 10. Where jumps are found, they, the speed and the listed jumps are right within about their printed
-    errors.
+    errors. (The exceptions are rule 6's.)
 
 ## Other rules
 - A position that's dated on the day of an event is excluded and listed, so it doesn't count as an
@@ -80,6 +84,12 @@ None.
   record. A step that's closer is treated as it is without the option.
 - In a daily record, a step of 10 scatters on any axis is found, between the right days. Noise alone,
   white or flicker, gives one at under 1 station in 100.
+- A step has to be at least 5 scatters on one axis, and more across a gap (7.3 for 100 days), amid other
+  motion, or among days that are noisier than the rest. It has to fit up to 15 days on each side about as
+  well as any slip or settling curve could, or else add clearly to the best of those.
+- It has to improve the fit more than a listed jump does, since noise has the whole record in which to
+  mimic one. It isn't reported if an annual sway, or a jump in a gap of over 7 days elsewhere, would do
+  nearly as well.
 - Motion that's spread over a month or more of observed days isn't a jump, or a staircase of jumps.
 - A found jump is fitted as an antenna change's would be, and the whole report comes from that fit. Days
   aren't compared across it to find outliers.
