@@ -1,11 +1,9 @@
 # Notes
 
 ## Open questions about the spec
-- **Should an unlisted earthquake that settles get wider errors?** Its jump is found and, as the ticket
-  says, is fitted as an antenna change's, with no curve. The speed and that jump are then often several
-  errors out, against rule 10. The report shows the settling as unexplained motion, with that caution.
-- **What should two steps under six days apart give?** We report their sum as one found jump, and exclude
-  the days between as outliers, as happens to a step that's that close to a listed event.
+- **How should the table show events that share one jump?** The ticket gives each event a row, and rule 2
+  gives them one jump. Each row has the whole jump, so any of their dates finds it, and a note that names
+  the others. A map that ignores `notes` takes it for one event's, and a sum of the rows counts it twice.
 
 ## Rules that must always hold
 1. An antenna change never gets a settling curve, first or second.
@@ -23,13 +21,17 @@
 9. Where `--find-jumps` finds nothing, every number and every excluded day is just as without it.
 10. Where jumps are found, they, the speed and the listed jumps are right within about their printed
     errors. (The exceptions are rule 6's.)
+11. Every number in the table of jumps is one that the text report gives for that station, with the same
+    options.
+12. No event of a station that has positions is missing from the table of jumps.
 
 ## Other rules
 - A position that's dated on the day of an event is excluded and listed, so it doesn't count as an
   observation between two events.
 - A term stays if noise alone would improve the fit that much less than about once in a thousand times.
   The drift always stays, since a speed has to be reported.
-- "The report" in rule 2 is the text and JSON formats. `--format daily` doesn't list events.
+- Rule 2 is about the text, JSON and jumps formats, since `--format daily` doesn't list events. Rule 4 is
+  about the text, JSON and daily formats, since `--format jumps` doesn't list days.
 - A date with a blank, unreadable or absurd (over 1e11 mm) coordinate is excluded, and so is one whose
   rows differ. Identical rows count once. A row with no valid date or station stops the run.
 - All days weigh the same. Columns of formal errors are ignored.
@@ -93,5 +95,16 @@
 - Motion that's spread over a month or more of observed days isn't a jump, or a staircase of jumps.
 - A found jump is fitted as an antenna change's would be, and the whole report comes from that fit. Days
   aren't compared across it to find outliers.
-- It gets a caution if a listed event, whose group's jump was dropped, is at most 30 days from either of
-  its dates. That names the nearest such event, or on a tie the one that's printed first.
+- An unlisted earthquake that settles gets no wider errors. The caution for unexplained motion is its
+  warning.
+- Two steps under six days apart are reported as their sum, and the days between are outliers.
+- A found jump gets a caution if a listed event, whose group's jump was dropped, is at most 30 days from
+  either of its dates. That names the nearest such event, or on a tie the one that's printed first.
+
+## Other rules, with `--format jumps`
+- Each event has a row, in the text report's order, with its group's status and jump. An event that's
+  listed twice has two rows, each combined with the other. A station's found jumps follow its events.
+- A kept jump's notes are its own cautions, and then `unexplained_motion` if the station has that caution.
+  The station's other cautions are about its speed, and are left out.
+- If a group's jump was kept or dropped, each of its rows ends with a note that names the group's other
+  events. If it can't be measured, there's no jump to share, and no note.
