@@ -6,6 +6,7 @@ import ./analysis { Analysis, analyze }
 import ./daily_report
 import ./events { Listing }
 import ./json_report
+import ./jumps_report
 import ./positions { Station }
 import ./tables { InvalidInput }
 import ./text_report
@@ -14,11 +15,11 @@ import ./text_report
 data Options {
   positions: cli.File,     // CSV with the columns station, date, east_mm, north_mm and up_mm
   events: cli.File,        // CSV with the columns station, date and kind (earthquake or antenna)
-  format: Format = :text,  // daily is CSV with the parts of each day's position
+  format: Format = :text,  // daily is CSV with each day's parts, and jumps with each event's jump
   find_jumps: Bool,        // also look for jumps that no listed event explains
 }
 
-type Format = text | json | daily
+type Format = text | json | daily | jumps
 
 Options is cli.Cli {
   positions as "POSITIONS", events as "EVENTS", format as "--format", find_jumps as "--find-jumps"
@@ -93,6 +94,7 @@ fn preamble(format: Format, is_first: Bool) -> Text {
   match format {
     :text if not is_first => "\n"
     :daily if is_first => daily_report.header()
+    :jumps if is_first => jumps_report.header
     else => ""
   }
 }
@@ -102,6 +104,7 @@ fn report(analysis: Analysis, format: Format) -> Text {
     :text => text_report.write(analysis)
     :json => json_report.write(analysis)
     :daily => daily_report.write(analysis)
+    :jumps => jumps_report.write(analysis)
   }
 }
 

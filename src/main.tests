@@ -410,6 +410,7 @@ test "the caution for unseen settling follows the one for few days" with scenari
       .contains("so check them.\n{unseen_settling_line}\n    settling (mm)")
     expect run_command("p.csv e.csv --format json").stdout
       .contains(`"cautions":["few_days","unseen_settling"]`)
+    expect run_command("p.csv e.csv --format jumps").stdout.ends_with(",few_days;unseen_settling\n")
   })
 }
 
@@ -878,6 +879,85 @@ test "slow slip isn't a jump, and a station that isn't fitted has no such sectio
       Excluded days: none
 
       """)
+  })
+}
+
+const table_header =
+  "station,date,kind,status,east_mm,north_mm,up_mm,east_error_mm,north_error_mm,up_error_mm,notes\n"
+
+fn expect_table(table_rows: [Str], options: Str = "") {
+  stdout = table_header + table_rows.map(row => "{row}\n").join("")
+  expect run_command("p.csv e.csv --format jumps {options}") == CommandResult { stdout }
+}
+
+test "the table has one header, and each station's jump or what became of it" with scenarios {
+  with_tool(() => {
+    jump: List<Motion> = [:jump(20, mm(-250, -40, 12))]
+    stations = moving_rows("A", first_days(41), jump)
+      + moving_rows("B", first_days(41), [])
+      + moving_rows("C", first_days(45)[25..], jump)
+    write_files(stations, ["*,2005-01-21,earthquake"])
+    expect_table([
+      "A,2005-01-21,earthquake,kept,-250.00,-40.00,12.00,0.07,0.07,0.07,",
+      "B,2005-01-21,earthquake,dropped,,,,,,,",
+      "C,2005-01-21,earthquake,unmeasurable,,,,,,,",
+    ])
+  })
+}
+
+test "the table has a station's events in order of date" with scenarios {
+  with_tool(() => {
+    motions: List<Motion> = [:jump(14, mm(0, -3, 18)), :jump(45, mm(-80, 25, -6))]
+    write_files(moving_rows("A", first_days(52), motions), [
+      "A,2005-02-15,earthquake", "A,2005-04-01,antenna", "A,2005-01-15,antenna",
+      "*,2005-01-31,earthquake",
+    ])
+    expect_table([
+      "A,2005-01-15,antenna,kept,0.00,-3.00,18.00,0.06,0.06,0.06,",
+      "A,2005-01-31,earthquake,dropped,,,,,,,",
+      "A,2005-02-15,earthquake,kept,-80.00,25.00,-6.00,0.06,0.06,0.06,",
+      "A,2005-04-01,antenna,unmeasurable,,,,,,,",
+    ])
+  })
+}
+
+test "a table with no rows has its header, unless a file is refused" with scenarios {
+  with_tool(() => {
+    write_files(moving_rows("A", first_days(15), []), ["Z,2005-01-06,antenna"])
+    expect run_command("p.csv e.csv --format jumps") == CommandResult {
+      stdout: table_header,
+      stderr: "groundmotion: warning: Z has events but no positions\n",
+    }
+
+    write_file("e.csv", "station,date,kind\nA,2005-01-06,flood\n")
+    expect run_command("p.csv e.csv --format jumps")
+      == refusal(1, "e.csv: line 2: the kind must be earthquake or antenna")
+  })
+}
+
+test "the table quotes a name, and has the events of a station that isn't fitted" with scenarios {
+  with_tool(() => {
+    jump: List<Motion> = [:jump(28, mm(4, 0, 30))]
+    stations = moving_rows(`"Talca, roof"`, first_days(31), jump)
+      + moving_rows("Z", first_days(32)[25..], jump)
+    write_files(stations, ["*,2005-01-29,antenna"])
+    expect_table([
+      `"Talca, roof",2005-01-29,antenna,kept,4.00,0.00,30.00,0.08,0.08,0.08,few_days`,
+      "Z,2005-01-29,antenna,unmeasurable,,,,,,,",
+    ])
+  })
+}
+
+test "only a kept jump notes unexplained motion, after its own cautions" with scenarios {
+  with_tool(() => {
+    motions: List<Motion> = [:shift(40, 51, mm(0, 0, 8)), :jump(197, mm(-60, 20, 0))]
+    write_files(moving_rows("A", first_days(200), motions), [
+      "A,2005-04-11,antenna", "A,2005-07-17,antenna",
+    ])
+    expect_table([
+      "A,2005-04-11,antenna,dropped,,,,,,,",
+      "A,2005-07-17,antenna,kept,-60.00,20.00,0.00,0.07,0.07,1.11,few_days;unexplained_motion",
+    ])
   })
 }
 

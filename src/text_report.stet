@@ -186,4 +186,4 @@ fn estimate_columns(estimate: Estimate) -> Text {
 }
 
 // Rounding first keeps a tiny negative number from printing as -0.00.
-fn number(millimeters: F64) -> Text { millimeters.round_to(2).to_fixed(2) }
+pub fn number(millimeters: F64) -> Text { millimeters.round_to(2).to_fixed(2) }

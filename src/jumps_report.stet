@@ -1,0 +1,53 @@
+// A CSV row for each event, with the station's jump, for mapping the whole network.
+import csv
+import time { Date }
+import ./analysis { Analysis }
+import ./axes { Axis }
+import ./findings { EpisodeFinding, Finding }
+import ./model { Estimate }
+import ./text_report { number }
+
+pub const header = "station,date,kind,status,east_mm,north_mm,up_mm,"
+  + "east_error_mm,north_error_mm,up_error_mm,notes\n"
+
+pub fn write(analysis: Analysis) -> Text {
+  var text = ""
+  for row in rows(analysis) { csv.add_exact_row(edit text, row, ',', line_ending: :lf) }
+  text
+}
+
+fn rows(analysis: Analysis) -> List<List<Text>> {
+  // The station's other cautions are about its speed.
+  station_notes: List<Text> =
+    analysis.cautions().filter(each => each is :unexplained_motion).map(each => each.name)
+  analysis.episodes.flat_map(episode => episode_rows(analysis.station, episode, station_notes))
+}
+
+fn episode_rows(station: Str, episode: EpisodeFinding, station_notes: [Text]) -> List<List<Text>> {
+  var notes: List<Text> = episode.cautions.map(caution => caution.name)
+  if episode.jump is :kept(_) { notes.extend(station_notes) }
+  episode.events.map(event => jump_row(station, event.date, event.kind.name, episode.jump, notes))
+}
+
+fn jump_row(
+  station: Str,
+  date: Date,
+  kind: Str,
+  jump: Finding<Estimate>,
+  notes: [Text],
+) -> List<Text> {
+  start: List<Text> = [station, "{date}", kind, status(jump)]
+  start + numbers(jump) + [notes.join(";")]
+}
+
+table status(jump: Finding<Estimate>) -> Str {
+  :kept(_)      => "kept"
+  :dropped      => "dropped"
+  :unmeasurable => "unmeasurable"
+}
+
+fn numbers(jump: Finding<Estimate>) -> List<Text> {
+  :kept(size) = jump else return List.filled(6, "")
+  Axis.all.map(axis => number(size.value.along(axis)))
+    + Axis.all.map(axis => number(size.error.along(axis)))
+}
