@@ -24,9 +24,20 @@ fn rows(analysis: Analysis) -> List<List<Text>> {
 }
 
 fn episode_rows(station: Str, episode: EpisodeFinding, station_notes: [Text]) -> List<List<Text>> {
-  var notes: List<Text> = episode.cautions.map(caution => caution.name)
-  if episode.jump is :kept(_) { notes.extend(station_notes) }
-  episode.events.map(event => jump_row(station, event.date, event.kind.name, episode.jump, notes))
+  List.filled_by(episode.events.size, at => {
+    var notes: List<Text> = episode.cautions.map(caution => caution.name)
+    if episode.jump is :kept(_) { notes.extend(station_notes) }
+    notes.append(sharing_notes(episode, at))
+    event = episode.events[at]
+    jump_row(station, event.date, event.kind.name, episode.jump, notes)
+  })
+}
+
+// Each of an episode's rows has its whole jump, which mustn't be taken for that one event's.
+fn sharing_notes(episode: EpisodeFinding, at: Size) -> List<Text> {
+  if episode.events.size == 1 or episode.jump is :unmeasurable { return [] }
+  others = episode.events[..at] + episode.events[at + 1..]
+  ["combined with " + others.map(event => "{event.date} {event.kind.name}").join(" + ")]
 }
 
 fn jump_row(

@@ -961,6 +961,42 @@ test "only a kept jump notes unexplained motion, after its own cautions" with sc
   })
 }
 
+test "events that share a jump each get all of it, and a note that names the others"
+    with scenarios {
+  with_tool(() => {
+    numbers = first_days(41).filter(number => not (18 <= number <= 22))
+    stations = moving_rows("A", numbers, [:jump(20, mm(-250, -40, 12))])
+      + moving_rows("B", numbers, [])
+      + moving_rows("C", first_days(45)[25..], [])
+    write_files(stations, [
+      "*,2005-01-22,antenna", "*,2005-01-21,earthquake", "A,2005-01-19,earthquake",
+    ])
+    jump = "kept,-250.00,-40.00,12.00,0.08,0.08,0.08"
+    expect_table([
+      "A,2005-01-19,earthquake,{jump},combined with 2005-01-21 earthquake + 2005-01-22 antenna",
+      "A,2005-01-21,earthquake,{jump},combined with 2005-01-19 earthquake + 2005-01-22 antenna",
+      "A,2005-01-22,antenna,{jump},combined with 2005-01-19 earthquake + 2005-01-21 earthquake",
+      "B,2005-01-21,earthquake,dropped,,,,,,,combined with 2005-01-22 antenna",
+      "B,2005-01-22,antenna,dropped,,,,,,,combined with 2005-01-21 earthquake",
+      "C,2005-01-21,earthquake,unmeasurable,,,,,,,",
+      "C,2005-01-22,antenna,unmeasurable,,,,,,,",
+    ])
+  })
+}
+
+test "an event that's listed twice has two rows, which say so after their cautions" with scenarios {
+  with_tool(() => {
+    motions: List<Motion> = [:shift(40, 51, mm(0, 0, 8)), :jump(197, mm(-60, 20, 0))]
+    write_files(moving_rows("A", first_days(200), motions), [
+      "A,2005-07-17,antenna", "*,2005-07-17,antenna",
+    ])
+    [_, first, second] =
+      run_command("p.csv e.csv --format jumps").stdout.lines() else panic("there are two rows")
+    expect first == second and first.starts_with("A,2005-07-17,antenna,kept,-60.00,20.00,0.00,")
+    expect first.ends_with(",few_days;unexplained_motion;combined with 2005-07-17 antenna")
+  })
+}
+
 fn check_daily(output: Str, name: Name, expected: Expected) {
   found = output.lines().filter(line => line.starts_with("{name.name},"))
   expect found.size == expected.days.size

@@ -36,6 +36,10 @@ expect_exit 0 "$PROGRAM" "$example/positions.csv" "$example/events.csv" --find-j
 expect_text out 'between 2009-03-19 and 2009-03-20'
 expect_text out 'between 2009-04-18 and 2009-04-19'
 
+expect_exit 0 "$PROGRAM" "$example/positions.csv" "$example/events.csv" --format jumps
+expect_text out 'DEMO,2010-02-27,earthquake,kept,-2899.72,-680.16,-41.12,1.93,0.64,2.36,'
+expect_text out ',unseen_settling;unexplained_motion;combined with 2010-03-04 antenna'
+
 expect_exit 1 "$PROGRAM" events.csv positions.csv
 expect_text err "there's no column named east_mm"
 
