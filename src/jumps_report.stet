@@ -1,9 +1,9 @@
-// A CSV row for each event, with the station's jump, for mapping the whole network.
+// A CSV row for each event and each found jump, for mapping how far the stations jumped.
 import csv
 import time { Date }
 import ./analysis { Analysis }
 import ./axes { Axis }
-import ./findings { EpisodeFinding, Finding }
+import ./findings { EpisodeFinding, Finding, FoundJump }
 import ./model { Estimate }
 import ./text_report { number }
 
@@ -20,7 +20,9 @@ fn rows(analysis: Analysis) -> List<List<Text>> {
   // The station's other cautions are about its speed.
   station_notes: List<Text> =
     analysis.cautions().filter(each => each is :unexplained_motion).map(each => each.name)
-  analysis.episodes.flat_map(episode => episode_rows(analysis.station, episode, station_notes))
+  listed = analysis.episodes.flat_map(each => episode_rows(analysis.station, each, station_notes))
+  found = analysis.found_jumps else return listed
+  listed + found.map(each => found_row(analysis.station, each, station_notes))
 }
 
 fn episode_rows(station: Str, episode: EpisodeFinding, station_notes: [Text]) -> List<List<Text>> {
@@ -38,6 +40,11 @@ fn sharing_notes(episode: EpisodeFinding, at: Size) -> List<Text> {
   if episode.events.size == 1 or episode.jump is :unmeasurable { return [] }
   others = episode.events[..at] + episode.events[at + 1..]
   ["combined with " + others.map(event => "{event.date} {event.kind.name}").join(" + ")]
+}
+
+fn found_row(station: Str, found: FoundJump, station_notes: [Text]) -> List<Text> {
+  cautions: List<Text> = if found.misdated is none { [] } else { ["misdated"] }
+  jump_row(station, found.first_day_after, "found", found.jump, cautions + station_notes)
 }
 
 fn jump_row(

@@ -997,6 +997,35 @@ test "an event that's listed twice has two rows, which say so after their cautio
   })
 }
 
+test "found jumps follow a station's events, each dated by the first used day after it"
+    with scenarios {
+  with_tool(() => {
+    motions: List<Motion> = [:jump(30, mm(25, -10, 5)), :jump(86, mm(-12, 0, 40))]
+    numbers = first_days(110).filter(number => not (85 <= number < 88))
+    write_files(moving_rows("A", numbers, motions), ["A,2005-02-10,antenna"])
+    expect_table(
+      [
+        "A,2005-02-10,antenna,dropped,,,,,,,",
+        "A,2005-01-31,found,kept,25.00,-10.00,5.00,0.04,0.04,0.04,misdated",
+        "A,2005-03-30,found,kept,-12.00,0.00,40.00,0.04,0.04,0.04,",
+      ],
+      "--find-jumps",
+    )
+    expect not run_command("p.csv e.csv --format jumps").stdout.contains("found")
+  })
+}
+
+test "a found jump notes unexplained motion, after its own caution" with scenarios {
+  with_tool(() => {
+    motions: List<Motion> = [:jump(30, mm(0, 0, 40)), :slip(100, 50, mm(20, 0, 0))]
+    write_files(moving_rows("A", first_days(200), motions), ["A,2005-01-11,antenna"])
+    [_, _, found] = run_command("p.csv e.csv --format jumps --find-jumps").stdout.lines()
+      else panic("there are two rows")
+    expect found.starts_with("A,2005-01-31,found,kept,")
+    expect found.ends_with(",misdated;unexplained_motion")
+  })
+}
+
 fn check_daily(output: Str, name: Name, expected: Expected) {
   found = output.lines().filter(line => line.starts_with("{name.name},"))
   expect found.size == expected.days.size
