@@ -1086,6 +1086,25 @@ fn check_text(output: Str, name: Name, expected: Expected) {
     == expected.groups.count(group => group.any(((_, kind)) => kind == "earthquake"))
 }
 
+fn check_jumps(output: Str, name: Name, expected: Expected) {
+  found = output.lines().filter(line => line.starts_with("{name.name},"))
+  used = expected.days.filter(each => each.status == "used").map(each => "{day(each.number)}")
+  var at = 0
+  for group in expected.groups {
+    is_inside = used.any(on => on < group[0].0) and used.any(on => on > group[0].0)
+    jump = found[at].split(',').list()[3..10]
+    for (on, kind) in group {
+      cells = found[at].split(',').list()
+      expect cells.size == 11 and cells[1] == on and cells[2] == kind and cells[3..10] == jump
+      expect (cells[3] == "unmeasurable") == not is_inside
+      expect cells[10].contains("combined with") == (is_inside and group.size > 1)
+      at += 1
+    }
+  }
+
+  expect at == found.size
+}
+
 // Returns the lines of one section that begin with a date.
 fn dated_lines(report: Str, title: Str) -> List<Text> {
   section = report.split_text("\n\n").first_where(each => each.starts_with(title))
@@ -1098,7 +1117,8 @@ test "every format has each day and event of untidy files, as a plain model does
   with_tool(() => {
     write_file("p.csv", network.positions_file())
     write_file("e.csv", network.events_file())
-    runs = ["text", "json", "daily"].map(format => run_command("p.csv e.csv --format {format}"))
+    runs =
+      ["text", "json", "daily", "jumps"].map(format => run_command("p.csv e.csv --format {format}"))
     expect runs.all(each => each.exit_code == 0 and each.stderr == "")
     stations = runs[1].stdout.lines().map(line => json.decode<JsonStation>(line))
     cautions =
@@ -1109,6 +1129,7 @@ test "every format has each day and event of untidy files, as a plain model does
       check_text(runs[0].stdout, name, expected)
       check_json(runs[1].stdout, name, expected)
       check_daily(runs[2].stdout, name, expected)
+      check_jumps(runs[3].stdout, name, expected)
     }
   })
 }

@@ -52,8 +52,8 @@ def rows(name, station, day_count, make_noise):
         yield ",".join([name, date(day)] + cells) + "\n"
 
 
-def analyze(stations, day_count, options=(), make_noise=noise):
-    """Returns the JSON report of each station, which has days, events and position(day, axis)."""
+def write_files(stations, day_count, make_noise=noise):
+    """Returns the name that it gave each station, which has days, events and position(day, axis)."""
     names = [f"S{number:03}" for number in range(len(stations))]
     with open("positions.csv", "w") as positions, open("events.csv", "w") as events:
         positions.write("station,date,east_mm,north_mm,up_mm\n")
@@ -61,9 +61,18 @@ def analyze(stations, day_count, options=(), make_noise=noise):
         for name, station in zip(names, stations):
             positions.writelines(rows(name, station, day_count, make_noise))
             events.writelines(f"{name},{date(day)},{kind}\n" for day, kind in station.events)
+    return names
 
-    command = [os.environ["PROGRAM"], "positions.csv", "events.csv", "--format", "json", *options]
-    reports = [json.loads(line) for line in subprocess.check_output(command).splitlines()]
+
+def run(*options):
+    command = [os.environ["PROGRAM"], "positions.csv", "events.csv", *options]
+    return subprocess.check_output(command, text=True)
+
+
+def analyze(stations, day_count, options=(), make_noise=noise):
+    """Returns the JSON report of each station."""
+    names = write_files(stations, day_count, make_noise)
+    reports = [json.loads(line) for line in run("--format", "json", *options).splitlines()]
     assert [report["station"] for report in reports] == names
     return reports
 
