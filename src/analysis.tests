@@ -871,3 +871,49 @@ test "an event that's listed late loses its jump to the found one" {
     and found.jump is :kept(jump)
     and jump.agrees(mm(0, 0, 30), 0.5)
 }
+
+// Returns `size` days from each of the starts.
+fn visited(all: [Observation], starts: [Int], size: Size) -> List<Observation> {
+  starts.flat_map(start => all[start..start + size])
+}
+
+// Expects a speed of 30 mm/year east, no sway, and just these jumps to the east.
+fn expect_drift_and_jumps(found: Analysis, jumps: [F64]) {
+  expect found.speed is some(speed) and speed.covers(mm(30, 0, 0))
+  expect found.seasons.all(each => each.sway is not :kept(_))
+  expect found.episodes.size == jumps.size
+  for at, size in jumps {
+    if size == 0 {
+      expect found.episodes[at].jump is :dropped
+    } else {
+      expect found.episodes[at].jump is :kept(jump) and jump.covers(mm(size, 0, 0))
+    }
+  }
+}
+
+test "an earthquake between two visits keeps its jump, and there's no sway" {
+  motions: List<Motion> = [:speed(mm(30, 0, 0)), :jump(900, mm(-3000, 0, 0))]
+  all = record(1856, motions, each(0.0, 1.0), u64(each(1..=20)))
+  found = analyze(station(visited(all, [0, 1826], 30)), [earthquake_on(900)])
+  expect_drift_and_jumps(found, [-3000])
+}
+
+test "with three visits, an antenna change doesn't take an earthquake's jump" {
+  motions: List<Motion> = [:speed(mm(30, 0, 0)), :jump(1500, mm(-3000, 0, 0))]
+  all = record(2221, motions, each(0.0, 1.0), u64(each(1..=20)))
+  events: List<Event> = [antenna_on(500), earthquake_on(1500)]
+  expect_drift_and_jumps(analyze(station(visited(all, [0, 1096, 2191], 30)), events), [0, -3000])
+}
+
+test "with five visits, two antenna changes don't take a small earthquake's jump" {
+  motions: List<Motion> = [
+    :speed(mm(30, 0, 0)),
+    :jump(1500, mm(-3000, 0, 0)),
+    :jump(2000, mm(-100, 0, 0)),
+  ]
+
+  all = record(2605, motions, seed: u64(each(1..=20)))
+  events: List<Event> = [antenna_on(200), antenna_on(700), earthquake_on(1500), earthquake_on(2000)]
+  found = analyze(station(visited(all, [0, 400, 1130, 1800, 2600], 5)), events)
+  expect_drift_and_jumps(found, [0, 0, -3000, -100])
+}
