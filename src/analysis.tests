@@ -917,3 +917,41 @@ test "with five visits, two antenna changes don't take a small earthquake's jump
   found = analyze(station(visited(all, [0, 400, 1130, 1800, 2600], 5)), events)
   expect_drift_and_jumps(found, [0, 0, -3000, -100])
 }
+
+// A later visit, and what happened since the last. A jump is so large that 20 days show it.
+data Revisit {
+  years: Int where 1 <= it <= 4,
+  days_late: Int where -150 <= it <= 150,
+  is_same_season: Bool,
+  between: Between,
+  jump_mm: Int where 500 <= it <= 3000,
+  is_negative: Bool,
+}
+
+type Between = no_event | quiet_antenna | quiet_earthquake | antenna | earthquake
+type Revisits = List<Revisit> where 1 <= it.size <= 5
+type VisitDays = Int where 20 <= it <= 45
+
+test "a plain jump is never traded for a speed, a sway or another jump, however few the visits" (
+  revisits: Revisits,
+  size: VisitDays,
+) {
+  var motions: List<Motion> = [:speed(mm(30, 0, 0))], starts: List<Int> = [0]
+  var events = List<Event>(), jumps = List<F64>(), start = 0
+  for visit in revisits {
+    number = start + 100
+    start += 1461 * visit.years / 4 + if visit.is_same_season { 0 } else { visit.days_late }
+    starts.push(start)
+    if visit.between is :no_event { continue }
+
+    is_earthquake = visit.between is :earthquake | :quiet_earthquake
+    events.push(if is_earthquake { earthquake_on(number) } else { antenna_on(number) })
+    signed = F64(if visit.is_negative { -visit.jump_mm } else { visit.jump_mm })
+    jump = if visit.between is :antenna | :earthquake { signed } else { 0.0 }
+    jumps.push(jump)
+    motions.push(:jump(number, mm(jump, 0, 0)))
+  }
+
+  observations = visited(record(start + size, motions, noise: 0), starts, size)
+  expect_drift_and_jumps(analyze(station(observations), events), jumps)
+}
