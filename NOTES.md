@@ -1,9 +1,7 @@
 # Notes
 
 ## Open questions about the spec
-- **How should the table show events that share one jump?** The ticket gives each event a row, and rule 2
-  gives them one jump. Each row has the whole jump, so any of their dates finds it, and a note that names
-  the others. A map that ignores `notes` takes it for one event's, and a sum of the rows counts it twice.
+None.
 
 ## Rules that must always hold
 1. An antenna change never gets a settling curve, first or second.
@@ -24,6 +22,7 @@
 11. Every number in the table of jumps is one that the text report gives for that station, with the same
     options.
 12. No event of a station that has positions is missing from the table of jumps.
+13. A jump that my record clearly shows is never traded for a false speed, sway or other jump.
 
 ## Other rules
 - A position that's dated on the day of an event is excluded and listed, so it doesn't count as an
@@ -40,6 +39,11 @@
 - A station with under 10 usable days isn't fitted. All its days are listed as excluded, so its events
   are shown as one group that can't be measured.
 - Sways are tried only if the used days span 365 days. Under 2.5 years, the speed gets a caution.
+- An event cuts the record if it lies between two used days with over 30 days between them. The visits are
+  short if there's a cut, and no piece has two used days that are 365 or more days apart.
+- With short visits, a sway is dropped if a jump at one cut would make it needless. It's also dropped if,
+  with a jump at every cut, the visits show a speed that's over 50 mm/year and 3 errors from the one that
+  the sway allows, and fitting the sway as well doesn't close half of that distance.
 - Events before the first used day, or after the last, are listed as a group with no jump.
 - Settling is tried if 3 used days follow the earthquake. An earthquake before the record can settle,
   unless it's further from the record's start than the record is long. Then the speed gets a caution,

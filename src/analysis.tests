@@ -955,3 +955,24 @@ test "a plain jump is never traded for a speed, a sway or another jump, however 
   observations = visited(record(start + size, motions, noise: 0), starts, size)
   expect_drift_and_jumps(analyze(station(observations), events), jumps)
 }
+
+// One sway would cost less than the two jumps.
+test "two equal jumps between evenly spaced visits aren't traded for a sway" {
+  jump = mm(each(-300.0, -3000.0), 0, 0)
+  all = record(2221, [:speed(mm(30, 0, 0)), :jump(500, jump), :jump(1500, jump)], noise: 0)
+  events: List<Event> = [earthquake_on(500), earthquake_on(1500)]
+  found = analyze(station(visited(all, [0, 1096, 2191], 30)), events)
+  expect_drift_and_jumps(found, [jump.east, jump.east])
+}
+
+test "a real sway isn't traded for jumps between short visits" {
+  (size, sway) = (each(5, 30), mm(each(6.0, 30.0), 0, 0))
+  starts: List<Int> = [0, 300, 800, 1250, 1500, 2040, 2400, 2700]
+  all = record(2730, [:speed(mm(30, 0, 0)), :annual(sway), :jump(900, mm(-3000, 0, 0))])
+  events: List<Event> = starts[..7].map(start => earthquake_on(start + 100))
+  found = analyze(station(visited(all, starts, size)), events)
+  expect found.seasons[0].sway is :kept(kept) and is_within(kept.amplitude, sway, 2)
+  expect found.episodes.count(each => each.jump is :kept(_)) == 1
+  expect found.episodes[2].jump is :kept(jump) and jump.covers(mm(-3000, 0, 0))
+  expect found.speed is some(speed) and speed.covers(mm(30, 0, 0))
+}

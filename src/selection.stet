@@ -4,8 +4,10 @@ import ./candidates { adding_is_allowed, are_allowed, belongs, has_room, removin
 import ./episodes { Episode }
 import ./events { Earthquake }
 import ./model { Model }
+import ./stand_ins { is_false_sway }
 import ./terms { Curve, Term }
 import ./tuning { tune, tune_last }
+import ./visits
 
 // A curve that moves may make a jump and another curve needless, which would win back about this
 // much.
@@ -17,40 +19,72 @@ spec fn follows(next: Model, model: Model, episodes: [Episode]) -> Bool {
     and (are_allowed(next.terms, episodes) or not are_allowed(model.terms, episodes))
 }
 
-// Returns a model that no step of the search can improve. Every step that's taken lowers the score,
-// so the search ends.
+// Returns the best model that's found, among those whose sways don't stand in for jumps.
 pub fn choose(drift_only: Model, episodes: [Episode], observed: [Date]) -> Model {
   claim follows(result, drift_only, episodes)
 
-  all = candidates.list(episodes, observed)
+  has_short_visits = visits.are_short(observed, episodes.flat_map(episode => episode.events))
+  var all = candidates.list(episodes, observed)
+  loop {
+    cuts = all.filter(term => term is :jump(date) and visits.is_cut(date, observed))
+    model = searched(drift_only, all, cuts, episodes)
+    if not has_short_visits { return model }
+    sway = model.terms.first_where(term => is_false_sway(term, model, cuts)) else return model
+    all = all.filter(term => term != sway)
+  }
+}
 
-  var model = with_jumps_and_sways(drift_only, all, episodes)
+// Returns a model that no step of the search can improve. Every step that's taken lowers the score,
+// so the search ends. `cuts` are the jumps in long gaps.
+fn searched(drift_only: Model, all: [Term], cuts: [Term], episodes: [Episode]) -> Model {
+  proved require every term in all { belongs(term, episodes) }
+  proved require every term in cuts { belongs(term, episodes) }
+  claim follows(result, drift_only, episodes)
+
+  // Every jump and sway is added at once, so that none is missed for want of another. Most of them
+  // usually go again, which makes each later trial much cheaper.
+  var model = pruned(with_jumps_and_sways(drift_only, all, episodes))
   loop {
     model = grown(model, all, episodes)
     smaller = pruned(model)
     model = if smaller.is_better_than(model) {
       smaller
     } else {
-      reconsidered(model, all, episodes) else return model
+      exchanged(model, all, cuts, episodes)
+        else reconsidered(model, all, episodes)
+        else return model
     }
   }
 }
 
-// Adds every jump and sway at once, so that none is missed for want of another. Most of them
-// usually go again, which makes each later trial much cheaper.
-fn with_jumps_and_sways(model: Model, all: [Term], episodes: [Episode]) -> Model {
-  proved require every term in all { belongs(term, episodes) }
+// Adds each of `terms` that isn't a curve, if the record can measure it.
+fn with_jumps_and_sways(model: Model, terms: [Term], episodes: [Episode]) -> Model {
+  proved require every term in terms { belongs(term, episodes) }
   claim follows(result, model, episodes)
 
   var full = copy model
-  for term in all {
+  for term in terms {
     invariant follows(full, model, episodes)
 
     proof adding_is_allowed(full.terms, term, episodes)
     if term is not :settling(_) and full.adding(term) is some(larger) { full = larger }
   }
 
-  pruned(full)
+  full
+}
+
+// Drops every term that's unwanted, apart from the drift.
+fn without_any(take model: Model, is_unwanted: fn(Term) -> Bool, episodes: [Episode]) -> Model {
+  claim follows(result, old model, episodes)
+
+  while model.terms.find_where(is_unwanted) is some(at) and at > 0 {
+    invariant follows(model, old model, episodes)
+
+    proof removing_is_allowed(model.terms, at, episodes)
+    model = model.removing(at)
+  }
+
+  model
 }
 
 // Adds the best term for as long as that helps.
@@ -114,6 +148,34 @@ fn pruned(take model: Model) -> Model {
   tune(model)
 }
 
+// With a jump in every gap, the speed is so loose that any one of them can go, and the speed and
+// all the others then bend to its loss. So this puts them back, with no sway at first, and tries
+// the loss of each that was kept. Returns none if that finds nothing better.
+fn exchanged(model: Model, all: [Term], cuts: [Term], episodes: [Episode]) -> Model? {
+  proved require every term in all { belongs(term, episodes) }
+  proved require every term in cuts { belongs(term, episodes) }
+  claim if result is some(better) { follows(better, model, episodes) }
+
+  if cuts.is_empty() { return none }
+  steady = without_any(model, term => term is :sway(_), episodes)
+  sways = all.filter(term => term is :sway(_))
+  for count in 0..=sways.size {
+    full = with_jumps_and_sways(steady, cuts + sways[..count], episodes)
+    afresh = pruned(full)
+    if afresh.is_better_than(model) { return afresh }
+
+    for at in 1..full.terms.size {
+      was_kept = cuts.has(full.terms[at]) and model.terms.has(full.terms[at])
+      if not was_kept or full.score_without(at) >= full.score() { continue }
+      proof removing_is_allowed(full.terms, at, episodes)
+      rival = pruned(full.removing(at))
+      if rival.is_better_than(model) { return rival }
+    }
+  }
+
+  none
+}
+
 // Looks for a term that's needless once the time constants adapt to its loss, for a settling curve
 // that belongs to a neighboring earthquake or should be two, or for jumps that only help together
 // or that curves have replaced. Returns none if there's none of those.
@@ -157,7 +219,7 @@ fn reconsidered(model: Model, all: [Term], episodes: [Episode]) -> Model? {
 
   // Such jumps were all tried at first, but settling that wasn't yet fitted may have drowned them.
   if not model.terms.any(term => term is :settling(_)) { return none }
-  retried = with_jumps_and_sways(model, all, episodes)
+  retried = pruned(with_jumps_and_sways(model, all, episodes))
   if retried.is_better_than(model) { return retried }
 
   rebuilt = try with_jumps_before_curves(model, all, episodes)
@@ -182,12 +244,7 @@ fn with_jumps_before_curves(model: Model, all: [Term], episodes: [Episode]) -> M
   }
 
   if fresh.terms.size == model.terms.size { return none }
-  while fresh.terms.find_where(term => term is :settling(_)) is some(at) and at > 0 {
-    proof removing_is_allowed(fresh.terms, at, episodes)
-    fresh = fresh.removing(at)
-  }
-
-  pruned(grown(fresh, all, episodes))
+  pruned(grown(without_any(fresh, term => term is :settling(_), episodes), all, episodes))
 }
 
 // Returns the nearest earlier and later earthquakes that have a curve among `terms`.
