@@ -1026,6 +1026,71 @@ test "a found jump notes unexplained motion, after its own caution" with scenari
   })
 }
 
+// Returns the days from the first of each pair to the last.
+fn days_in(spans: [(Int, Int)]) -> List<Int> {
+  spans.flat_map(((first, last)) => List.filled_by(last - first + 1, at => first + at))
+}
+
+test "visits are short if a gap of over 30 days has an event, and no piece spans 365"
+    with scenarios {
+  with_tool(() => {
+    stations = moving_rows("GAP30", days_in([(0, 19), (50, 69)]), [])
+      + moving_rows("GAP31", days_in([(0, 19), (51, 70)]), [])
+      + moving_rows("SPAN364", days_in([(0, 9), (355, 364), (500, 509)]), [])
+      + moving_rows("SPAN365", days_in([(0, 9), (356, 365), (500, 509)]), [])
+    write_files(stations, [
+      "GAP30,2005-02-05,antenna", "GAP31,2005-02-05,antenna",
+      "SPAN364,2006-02-05,antenna", "SPAN365,2006-02-05,antenna",
+    ])
+    expect_table([
+      "GAP30,2005-02-05,antenna,dropped,,,,,,,",
+      "GAP31,2005-02-05,antenna,dropped,,,,,,,short_visits",
+      "SPAN364,2006-02-05,antenna,dropped,,,,,,,short_visits",
+      "SPAN365,2006-02-05,antenna,dropped,,,,,,,",
+    ])
+  })
+}
+
+test "short visits are the speed's last caution, and a row's last note but for its sharing"
+    with scenarios {
+  with_tool(() => {
+    motions: List<Motion> = [
+      :shift(40, 51, mm(0, 0, 8)),
+      :jump(220, mm(-250, 0, 0)),
+      :jump(280, mm(0, 40, 0)),
+    ]
+
+    write_files(moving_rows("A", days_in([(0, 199), (250, 309)]), motions), [
+      "A,2005-08-09,antenna", "A,2005-08-10,antenna", "A,2006-01-01,antenna",
+    ])
+    expect run_command("p.csv e.csv").stdout.contains(
+      "the speed and the other terms.\n"
+        + "  Caution: events cut the record into short visits, so the speed and jumps may be far out.\n\n"
+    )
+    expect run_command("p.csv e.csv --format json").stdout
+      .contains(`"cautions":["short_record","unexplained_motion","short_visits"]`)
+
+    // The last event is after the record.
+    table = run_command("p.csv e.csv --format jumps").stdout
+    expect table.lines()[1..].map(line => line.split(',').list()[10]) == [
+      "unexplained_motion;short_visits;combined with 2005-08-10 antenna",
+      "unexplained_motion;short_visits;combined with 2005-08-09 antenna",
+      "",
+    ]
+  })
+}
+
+test "a found jump notes short visits, but doesn't cut the record" with scenarios {
+  with_tool(() => {
+    motions: List<Motion> = [:jump(80, mm(-250, 0, 0))]
+    rows_of = moving_rows("A", days_in([(0, 59), (100, 159), (200, 259)]), motions)
+    (listed, notes) = each(("A,2005-06-30,antenna", "short_visits"), ("", ""))
+    write_files(rows_of, [listed])
+    table = run_command("p.csv e.csv --format jumps --find-jumps").stdout
+    expect table.contains("A,2005-04-11,found,kept,-250.00,") and table.ends_with(",{notes}\n")
+  })
+}
+
 fn check_daily(output: Str, name: Name, expected: Expected) {
   found = output.lines().filter(line => line.starts_with("{name.name},"))
   expect found.size == expected.days.size
