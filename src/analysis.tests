@@ -976,3 +976,34 @@ test "a real sway isn't traded for jumps between short visits" {
   expect found.episodes[2].jump is :kept(jump) and jump.covers(mm(-3000, 0, 0))
   expect found.speed is some(speed) and speed.covers(mm(30, 0, 0))
 }
+
+// Some missing days, perhaps with an event on the first, and then some days that were observed.
+data Leg { lapse: Lapse, has_event: Bool, day_count: Int where 1 <= it <= 6 }
+
+// With the longest lapse between them, two legs span just under a year or just over.
+table Lapse | days: Int {
+  brief     | 1
+  month     | 30
+  longer    | 31
+  year      | 358
+}
+
+test "a speed gets a caution just if events in long gaps leave no piece that spans a year" (
+  legs: [Leg; 5],
+) {
+  var numbers = List<Int>(), events = List<Event>(), next = 0
+  var is_cut = false, piece_start = legs[0].lapse.days, longest = 0
+  for at, leg in legs {
+    if leg.has_event { events.push(antenna_on(next)) }
+    next += leg.lapse.days
+    if leg.has_event and leg.lapse.days > 30 and at > 0 { (is_cut, piece_start) = (true, next) }
+    numbers.extend(List.filled_by(leg.day_count, count => next + count))
+    next += leg.day_count
+    longest = max(longest, next - 1 - piece_start)
+  }
+
+  all = record(next, [], noise: 0)
+  found = analyze(station(numbers.map(number => all[number])), events + [antenna_on(next + 50)])
+  expect text_report.write(found).contains("Caution: events cut the record into short visits")
+    == (is_cut and longest < 365 and numbers.size >= 10)
+}
