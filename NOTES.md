@@ -1,7 +1,8 @@
 # Notes
 
 ## Open questions about the spec
-None.
+- **Does a found jump in a long gap cut the record into visits?** The ticket cuts at each event, so only
+  listed events count toward `short_visits`. A found jump's row gets the note if its station has it.
 
 ## Rules that must always hold
 1. An antenna change never gets a settling curve, first or second.
@@ -40,7 +41,8 @@ None.
   are shown as one group that can't be measured.
 - Sways are tried only if the used days span 365 days. Under 2.5 years, the speed gets a caution.
 - An event cuts the record if it lies between two used days with over 30 days between them. The visits are
-  short if there's a cut, and no piece has two used days that are 365 or more days apart.
+  short if there's a cut, and no piece has two used days that are 365 or more days apart. The speed
+  then gets a caution, after its others.
 - With short visits, a sway is dropped if a jump at one cut would make it needless. It's also dropped if,
   with a jump at every cut, the visits show a speed that's over 50 mm/year and 3 errors from the one that
   the sway allows, and fitting the sway as well doesn't close half of that distance.
@@ -108,7 +110,7 @@ None.
 ## Other rules, with `--format jumps`
 - Each event has a row, in the text report's order, with its group's status and jump. An event that's
   listed twice has two rows, each combined with the other. A station's found jumps follow its events.
-- A kept jump's notes are its own cautions, and then `unexplained_motion` if the station has that caution.
-  The station's other cautions are about its speed, and are left out.
+- A row's notes are its group's cautions, and then two of the station's: `unexplained_motion` if the jump
+  was kept, and `short_visits` if it was kept or dropped. The others are about the speed, and are left out.
 - If a group's jump was kept or dropped, each of its rows ends with a note that names the group's other
   events. If it can't be measured, there's no jump to share, and no note.

@@ -13,12 +13,13 @@ import ./screening { Exclusion, Observation, accounts_for, are_fair, is_true_of,
 import ./steps { with_steps }
 import ./terms { Season, days_per_year, settling_starts }
 import ./unlisted { are_clear }
+import ./visits
 
 // On a shorter record, seasonal motion biases the speed (Blewitt and Lavallée, 2002).
 pub const reliable_years = 2.5
 
 // A reason to trust the sizes less than their errors suggest.
-pub type Caution = short_record | old_earthquake | unexplained_motion
+pub type Caution = short_record | old_earthquake | unexplained_motion | short_visits
 
 pub data Analysis {
   station: Text,
@@ -184,16 +185,18 @@ pub fn Analysis.missing_days(self) -> Int {
 }
 
 pub fn Analysis.cautions(self) -> List<Caution> {
+  observed = @used.map(day => day.observation.date)
+  listed = @episodes.flat_map(episode => episode.events)
   var cautions = List<Caution>()
-  if @used.first() is some(first) and @used.last() is some(last) {
-    span = days_between(first.observation.date, last.observation.date)
+  if observed.first() is some(first) and observed.last() is some(last) {
+    span = days_between(first, last)
     if F64(span) < reliable_years * days_per_year { cautions.push(:short_record) }
 
-    observed = @used.map(day => day.observation.date)
-    earthquakes = @episodes.flat_map(each => each.events.filter_map(event => Earthquake.of(event)))
+    earthquakes = listed.filter_map(event => Earthquake.of(event))
     if earthquakes.any(each => is_too_old(each, observed)) { cautions.push(:old_earthquake) }
   }
 
   if not @unexplained.is_empty() { cautions.push(:unexplained_motion) }
+  if visits.are_short(observed, listed) { cautions.push(:short_visits) }
   cautions
 }

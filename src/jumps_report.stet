@@ -1,7 +1,7 @@
 // A CSV row for each event and each found jump, for mapping how far the stations jumped.
 import csv
 import time { Date }
-import ./analysis { Analysis }
+import ./analysis { Analysis, Caution }
 import ./axes { Axis, Vector }
 import ./events { Event }
 import ./findings { EpisodeFinding, Finding, FoundJump }
@@ -36,12 +36,10 @@ fn rows(analysis: Analysis) -> List<List<Text>> {
     }
   }
 
-  // The station's other cautions are about its speed.
-  station_notes: List<Text> =
-    analysis.cautions().filter(each => each is :unexplained_motion).map(each => each.name)
-  listed = listed_rows(analysis.station, analysis.episodes, station_notes)
+  cautions = analysis.cautions()
+  listed = listed_rows(analysis.station, analysis.episodes, cautions)
   found = analysis.found_jumps else return listed
-  listed + found.map(each => found_row(analysis.station, each, station_notes))
+  listed + found.map(each => found_row(analysis.station, each, cautions))
 }
 
 // A jump that several events share never passes for one event's.
@@ -74,11 +72,7 @@ spec fn shows(cells: [Text], vector: Vector) -> Bool {
     and cells[2] == number(vector.up)
 }
 
-fn listed_rows(
-  station: Str,
-  episodes: [EpisodeFinding],
-  station_notes: [Text],
-) -> List<List<Text>> {
+fn listed_rows(station: Str, episodes: [EpisodeFinding], cautions: [Caution]) -> List<List<Text>> {
   claim result.size == episodes.sum(episode => episode.events.size)
   claim every episode in episodes {
     every event in episode.events {
@@ -87,21 +81,32 @@ fn listed_rows(
   }
 
   var all = List<List<Text>>()
-  for episode in episodes { all.append(episode_rows(station, episode, station_notes)) }
+  for episode in episodes { all.append(episode_rows(station, episode, cautions)) }
   all
 }
 
-fn episode_rows(station: Str, episode: EpisodeFinding, station_notes: [Text]) -> List<List<Text>> {
+fn episode_rows(station: Str, episode: EpisodeFinding, cautions: [Caution]) -> List<List<Text>> {
   claim result.size == episode.events.size
   claim every at, event in episode.events { is_event_row(result[at], station, event, episode) }
 
   List.filled_by(episode.events.size, at => {
     var notes: List<Text> = episode.cautions.map(caution => caution.name)
-    if episode.jump is :kept(_) { notes.extend(station_notes) }
+    notes.append(station_notes(cautions, episode.jump))
     notes.append(sharing_notes(episode, at))
     event = episode.events[at]
     jump_row(station, event.date, event.kind.name, episode.jump, notes)
   })
+}
+
+// Returns the names of the station's cautions that bear on this jump.
+fn station_notes(cautions: [Caution], jump: Finding<Estimate>) -> List<Text> {
+  cautions
+    .filter(caution => match caution {
+      :short_record | :old_earthquake => false
+      :unexplained_motion => jump is :kept(_)
+      :short_visits => jump is not :unmeasurable
+    })
+    .map(caution => caution.name)
 }
 
 // Each of an episode's rows has its whole jump, which mustn't be taken for that one event's.
@@ -111,9 +116,10 @@ fn sharing_notes(episode: EpisodeFinding, at: Size) -> List<Text> {
   ["combined with " + others.map(event => "{event.date} {event.kind.name}").join(" + ")]
 }
 
-fn found_row(station: Str, found: FoundJump, station_notes: [Text]) -> List<Text> {
-  cautions: List<Text> = if found.misdated is none { [] } else { ["misdated"] }
-  jump_row(station, found.first_day_after, "found", found.jump, cautions + station_notes)
+fn found_row(station: Str, found: FoundJump, cautions: [Caution]) -> List<Text> {
+  own: List<Text> = if found.misdated is none { [] } else { ["misdated"] }
+  notes = own + station_notes(cautions, found.jump)
+  jump_row(station, found.first_day_after, "found", found.jump, notes)
 }
 
 fn jump_row(

@@ -95,6 +95,8 @@ fn explain(caution: Caution) -> Text {
     :old_earthquake =>
       "settling from an earthquake long before the record may be part of the speed."
     :unexplained_motion => "the unexplained motion below may bias the speed and the other terms."
+    :short_visits =>
+      "events cut the record into short visits, so the speed and jumps may be far out."
   }
 }
 
