@@ -86,6 +86,7 @@ pub fn analyze(station: Station, events: [Event], finds_jumps: Bool = false) -> 
     == gather(events, result.used.map(day => day.observation.date)).map(episode => episode.events)
 
   claim every episode in result.episodes { episode.settles_only_after_earthquake() }
+  claim every episode in result.episodes { episode.warns_of_unseen_settling() }
 
   // Jumps are found only on request. Each is the model's, and is reported with the used days around
   // it.

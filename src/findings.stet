@@ -73,6 +73,16 @@ pub spec fn EpisodeFinding.agrees_with(self, terms: [Term]) -> Bool {
     }
 }
 
+// A jump and its settling can pass for each other after a wait of over 7 days, so the caution is
+// there whichever of them was kept. This doesn't share `max_unseen_days`, on purpose.
+pub spec fn EpisodeFinding.warns_of_unseen_settling(self) -> Bool {
+  @cautions.has(:unseen_settling)
+    == (@jump is not :unmeasurable
+      and (@jump is :kept(_) or @settling is some(:kept(_)))
+      and @first_day_after is some(next)
+      and @events.any(event => event.kind is :earthquake and days_between(event.date, next) > 7))
+}
+
 // A jump that no listed event explains, between two neighboring used days.
 pub data FoundJump {
   last_day_before: Date,
@@ -165,6 +175,7 @@ pub fn Outcomes.season(self, season: Season) -> SeasonFinding {
 pub fn Outcomes.episode(self, episode: Episode, observed: [Date]) -> EpisodeFinding {
   claim result.events == episode.events and result.settles_only_after_earthquake()
   claim result.agrees_with(@kept_terms())
+  claim result.warns_of_unseen_settling()
 
   settling = @find(term => episode.is_settling(term), _ => Settling { curves: @curves(episode) })
   jump = @find(term => term == episode.jump(), fitted => fitted.sizes[0])
