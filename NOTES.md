@@ -62,8 +62,9 @@
   earthquakes in one group, the factor is 1.2.
 - A kept jump gets a caution if only one or two used days lie between it and the nearest other kept
   jump, or an end of the record, on either side. Those days stay in the fit.
-- A kept jump also gets a caution, after that one, if its next used day is over 7 days after the
-  earthquake of one of its group's curves. Its error stays as it is.
+- A group gets a caution, after that one, if its next used day is over 7 days after any of its
+  earthquakes, unless its jump is unmeasurable, or it keeps neither a jump nor a curve. A dropped jump
+  shows it too. The errors stay as they are.
 - A jump is the step at the event itself. Settling during a gap counts as settling.
 - Errors are widened until any fit that's k standard errors worse, for k from 1 to 5, has its sizes
   within k errors. That's among the fits that give one curve another time constant, or start it at

@@ -12,7 +12,7 @@ import ./uncertainty
 // It takes this many days to outvote a bad one.
 const min_days_beside_jump = 3
 
-// A longer wait after an earthquake can hide a quick curve, whose motion then goes into the jump.
+// A longer wait after an earthquake can hide settling, which then passes for the jump or hides it.
 const max_unseen_days = 7
 
 // An event that's further than this from a found jump isn't taken for its cause.
@@ -179,23 +179,24 @@ pub fn Outcomes.episode(self, episode: Episode, observed: [Date]) -> EpisodeFind
 
   settling = @find(term => episode.is_settling(term), _ => Settling { curves: @curves(episode) })
   jump = @find(term => term == episode.jump(), fitted => fitted.sizes[0])
+  has_moved = jump is :kept(_) or (jump is :dropped and settling is :kept(_))
   EpisodeFinding {
     events: episode.events,
     last_day_before: observed.get(episode.observed_before - 1),
     first_day_after: observed.get(episode.observed_before),
     jump,
     settling: if episode.earthquakes().is_empty() { none } else { settling },
-    cautions: if jump is :kept(_) { @jump_cautions(episode, observed) } else { [] },
+    cautions: JumpCaution.all.filter(caution => match caution {
+      :few_days => jump is :kept(_) and @has_few_days_beside(episode, observed)
+      :unseen_settling => has_moved and has_long_wait(episode, observed)
+    }),
   }
 }
 
-fn Outcomes.jump_cautions(self, episode: Episode, observed: [Date]) -> List<JumpCaution> {
-  JumpCaution.all.filter(caution => match caution {
-    :few_days => @has_few_days_beside(episode, observed)
-    :unseen_settling => @curves(episode).any(curve => {
-      days_between(curve.earthquake.date, observed[episode.observed_before]) > max_unseen_days
-    })
-  })
+// Returns true if the next used day comes long after any of the episode's earthquakes.
+fn has_long_wait(episode: Episode, observed: [Date]) -> Bool {
+  next = observed.get(episode.observed_before) else return false
+  episode.earthquakes().any(each => days_between(each.date, next) > max_unseen_days)
 }
 
 // Returns true if too few days lie between the episode and another's jump, or an end of the record.

@@ -128,7 +128,7 @@ fn episode_lines(episode: EpisodeFinding) -> List<Text> {
 
 table explain_jump(caution: JumpCaution) -> Str {
   :few_days        => "one or two days decide this jump, so check them."
-  :unseen_settling => "settling began in a gap, so this jump may be further out than its error."
+  :unseen_settling => "a gap hides any early settling, so the jump may be far out."
 }
 
 fn curve_lines(curve: FittedCurve) -> List<Text> {

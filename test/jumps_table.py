@@ -13,7 +13,7 @@ from made_up import date, rng, run, vector, write_files
 
 given = [int(argument) for argument in sys.argv[1:]]
 STATIONS, DAYS = given + [30, 500][len(given):]
-CAUTIONS = {"one or two days": "few_days", "began in a gap": "unseen_settling",
+CAUTIONS = {"one or two days": "few_days", "a gap hides": "unseen_settling",
             "may be misdated": "misdated"}
 
 
