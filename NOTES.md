@@ -65,6 +65,8 @@
 - A group gets a caution, after that one, if its next used day is over 7 days after any of its
   earthquakes, unless its jump is unmeasurable, or it keeps neither a jump nor a curve. A dropped jump
   shows it too. The errors stay as they are.
+- A group's kept jump gets a caution, after its others, if an outlier lies between the used days on either
+  side of the group. A found jump doesn't get it.
 - A jump is the step at the event itself. Settling during a gap counts as settling.
 - Errors are widened until any fit that's k standard errors worse, for k from 1 to 5, has its sizes
   within k errors. That's among the fits that give one curve another time constant, or start it at

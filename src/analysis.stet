@@ -117,7 +117,7 @@ pub fn analyze(station: Station, events: [Event], finds_jumps: Bool = false) -> 
   episodes = gather(events, observed)
   outcomes = fit.map(fitted => Outcomes.of(fitted.model, candidates.list(episodes, observed)))
     else Outcomes.without_a_model()
-  listed = episodes.map(episode => outcomes.episode(episode, observed))
+  listed = episodes.map(episode => outcomes.episode(episode, observed, excluded))
   found_jumps = found.map(step => outcomes.found_jump(step, observed, listed))
   Analysis {
     station: station.name,

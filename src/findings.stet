@@ -5,7 +5,7 @@ import ./axes { Vector, each_axis }
 import ./episodes { Episode }
 import ./events { Earthquake, Event }
 import ./model { Estimate, FittedTerm, Model }
-import ./screening { Observation }
+import ./screening { Exclusion, Observation }
 import ./terms { Season, Term, day_number }
 import ./uncertainty
 
@@ -35,7 +35,7 @@ pub data FittedCurve { earthquake: Earthquake, time_constant_days: F64, amplitud
 pub data Settling { curves: List<FittedCurve> }
 
 // A reason to check a jump before trusting it.
-pub type JumpCaution = few_days | unseen_settling
+pub type JumpCaution = few_days | unseen_settling | outliers_beside
 
 pub data EpisodeFinding {
   events: List<Event>,
@@ -172,7 +172,12 @@ pub fn Outcomes.season(self, season: Season) -> SeasonFinding {
   SeasonFinding { season, sway }
 }
 
-pub fn Outcomes.episode(self, episode: Episode, observed: [Date]) -> EpisodeFinding {
+pub fn Outcomes.episode(
+  self,
+  episode: Episode,
+  observed: [Date],
+  excluded: [Exclusion],
+) -> EpisodeFinding {
   claim result.events == episode.events and result.settles_only_after_earthquake()
   claim result.agrees_with(@kept_terms())
   claim result.warns_of_unseen_settling()
@@ -189,6 +194,7 @@ pub fn Outcomes.episode(self, episode: Episode, observed: [Date]) -> EpisodeFind
     cautions: JumpCaution.all.filter(caution => match caution {
       :few_days => jump is :kept(_) and @has_few_days_beside(episode, observed)
       :unseen_settling => has_moved and has_long_wait(episode, observed)
+      :outliers_beside => jump is :kept(_) and has_outliers_beside(episode, observed, excluded)
     }),
   }
 }
@@ -197,6 +203,13 @@ pub fn Outcomes.episode(self, episode: Episode, observed: [Date]) -> EpisodeFind
 fn has_long_wait(episode: Episode, observed: [Date]) -> Bool {
   next = observed.get(episode.observed_before) else return false
   episode.earthquakes().any(each => days_between(each.date, next) > max_unseen_days)
+}
+
+// Days that lie between the episode and a step close to it are outvoted, and the step joins its
+// jump.
+fn has_outliers_beside(episode: Episode, observed: [Date], excluded: [Exclusion]) -> Bool {
+  (before, after) = (observed[episode.observed_before - 1], observed[episode.observed_before])
+  excluded.any(day => day.reason is :outlier and before < day.date < after)
 }
 
 // Returns true if too few days lie between the episode and another's jump, or an end of the record.

@@ -129,6 +129,7 @@ fn episode_lines(episode: EpisodeFinding) -> List<Text> {
 table explain_jump(caution: JumpCaution) -> Str {
   :few_days        => "one or two days decide this jump, so check them."
   :unseen_settling => "a gap hides any early settling, so the jump may be far out."
+  :outliers_beside => "outliers lie beside this event, so check for a wrong date or a second step."
 }
 
 fn curve_lines(curve: FittedCurve) -> List<Text> {

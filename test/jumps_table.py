@@ -14,7 +14,7 @@ from made_up import date, rng, run, vector, write_files
 given = [int(argument) for argument in sys.argv[1:]]
 STATIONS, DAYS = given + [30, 500][len(given):]
 CAUTIONS = {"one or two days": "few_days", "a gap hides": "unseen_settling",
-            "may be misdated": "misdated"}
+            "outliers lie beside": "outliers_beside", "may be misdated": "misdated"}
 
 
 class Station:
@@ -23,7 +23,8 @@ class Station:
         self.jumps = {self.great: vector(900, 200, 50), unlisted: vector(30, 30, 30),
                       DAYS - 3: vector(20, 20, 40)}
         self.slipped = rng.choice([0, 25])
-        outage = range(self.great - 2, self.great + rng.choice([1, 12]))
+        self.wild = rng.choice([None, self.great - 3])
+        outage = range(self.great - 2, self.great + rng.choice([1, 12, 35]))
         self.days = [day for day in range(DAYS) if rng.random() > 0.05 and day not in outage]
 
         # These may share an outage, be misdated, have few days after them or be outside the record.
@@ -34,7 +35,8 @@ class Station:
     def position(self, day, axis):
         return (sum(size[axis] for start, size in self.jumps.items() if day >= start)
                 - 20 * math.log(1 + max(day - self.great, 0) / 20)
-                + self.slipped * min(max((day - self.slip) / 40, 0), 1))
+                + self.slipped * min(max((day - self.slip) / 40, 0), 1)
+                + 500 * (day == self.wild))
 
 
 def copied_rows(report):
@@ -48,6 +50,8 @@ def copied_rows(report):
         cautions = [name for words, name in CAUTIONS.items() if words in rest]
         if pairs and "the unexplained motion below" in report:
             cautions.append("unexplained_motion")
+        if status != "unmeasurable" and "into short visits" in report:
+            cautions.append("short_visits")
 
         is_found = heading.startswith("between")
         events = [heading[-10:] + " found"] if is_found else heading.replace(" change", "").split(" + ")
@@ -71,5 +75,5 @@ for options in [[], ["--find-jumps"]]:
 
 print(dict(seen))
 for word in ["kept", "dropped", "unmeasurable", "found", "combined", "unexplained_motion",
-             *CAUTIONS.values()]:
+             "short_visits", *CAUTIONS.values()]:
     assert seen[word], f"no row had {word}"
