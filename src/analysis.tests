@@ -1062,3 +1062,23 @@ test "a step near an event never joins its jump without a caution, and no other 
   // The event's own day isn't used, so a step on it or the next is the event's.
   expect is_warned == [false, step.days_off is not 0 | 1, false]
 }
+
+fn outlier_dates(found: Analysis) -> List<Date> {
+  found.excluded.filter(each => each.reason is :outlier).map(each => each.date)
+}
+
+test "a placeholder on every eighth or fifth day of ten years is listed, and the rest are fitted" {
+  period = each(8, 5)
+  all = record(3650, [:speed(mm(30, 0, 0)), :jump(1501, mm(-100, 0, 0))])
+  spoiled = List.filled_by(all.size, number => Observation {
+    date: day(number),
+    position: if number % period == 0 { mm(9999, 9999, 9999) } else { all[number].position },
+  })
+
+  found = analyze(station(spoiled), [earthquake_on(1501)])
+  expect outlier_dates(found)
+    == spoiled.filter(each => each.position.up == 9999).map(each => each.date)
+  expect found.speed is some(speed) and speed.agrees(mm(30, 0, 0), 0.05)
+  expect found.episodes[0].jump is :kept(jump) and jump.agrees(mm(-100, 0, 0), 0.2)
+  expect found.cautions().is_empty()
+}

@@ -1231,6 +1231,41 @@ test "the caution for outliers follows a jump's others" with scenarios {
   })
 }
 
+test "frequent placeholders are listed in a short record too" with scenarios {
+  with_tool(() => {
+    (period, first, error) = each((8, 3, "0.39"), (5, 2, "0.40"))
+    bad = first_days(80).filter(number => number % period == first)
+    dates = bad.map(number => date("2005-01-01").plus_days(number) else panic("it's in range"))
+    good = first_days(80).filter(number => not bad.has(number))
+    placeholders = dates.map(on => "A,{on},9999,9999,9999\n").join("")
+    write_files(moving_rows("A", good, [:jump(40, mm(-100, 0, 0))]) + placeholders, [
+      "*,2005-02-10,earthquake",
+    ])
+    excluded = dates.map(on => "  {on}  it is an outlier, far from the days around it\n")
+      + ["  2005-02-10  an event falls on this day\n"]
+    expect_report("""
+      Station A, 2005-01-01 to 2005-03-21
+      Days: {80 - excluded.size} used, {excluded.size} excluded, 0 missing
+
+      Motion                              east               north                  up
+        speed (mm/year)                  29.22 +- {error}        0.00 +- {error}        0.00 +- {error}
+        annual sway (mm)            not measurable from this record
+        semiannual sway (mm)        not measurable from this record
+        Caution: under 2.5 years is too short for a reliable long-term speed.
+
+      Events
+        2005-02-10 earthquake
+          jump (mm)                    -100.00 +- 0.05        0.00 +- 0.05        0.00 +- 0.05
+          settling (mm)             dropped: it adds too little
+
+      Unexplained motion: none
+
+      Excluded days
+      {excluded.sorted().join("")}
+      """)
+  })
+}
+
 fn check_daily(output: Str, name: Name, expected: Expected) {
   found = output.lines().filter(line => line.starts_with("{name.name},"))
   expect found.size == expected.days.size
