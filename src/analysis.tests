@@ -1,3 +1,4 @@
+import random
 import ./axes { Axis, Vector, each_axis }
 import ./daily_report
 import ./positions { Reading }
@@ -1081,4 +1082,44 @@ test "a placeholder on every eighth or fifth day of ten years is listed, and the
   expect found.speed is some(speed) and speed.agrees(mm(30, 0, 0), 0.05)
   expect found.episodes[0].jump is :kept(jump) and jump.agrees(mm(-100, 0, 0), 0.2)
   expect found.cautions().is_empty()
+}
+
+// One day in `period` is bad, either regularly or at random.
+data Spoiling {
+  period: Int where 5 <= it <= 12,
+  is_random: Bool,
+  error_mm: Int where 20 <= it <= 9999,
+  are_alike: Bool,
+  axis: Axis,
+}
+
+// Six in a row would count as motion, so there are at most five.
+fn Spoiling.bad_days(self, day_count: Size, seed: u16) -> List<Int> {
+  var rng = random.new(seed), bad = List<Int>()
+  for number in 0..day_count {
+    turn = if @is_random { rng.below(@period) } else { (number + Int(seed)) % @period }
+    if turn == 0 and bad.get(bad.size - 5) != number - 5 { bad.push(number) }
+  }
+
+  bad
+}
+
+test "bad days are listed and the fit is as without them, up to one day in five" (
+  spoiling: Spoiling,
+  seed: u16,
+) {
+  // The noise is so low that no good day is an outlier.
+  bad = spoiling.bad_days(300, seed).filter(number => number != 150)
+  motions: List<Motion> = [:speed(mm(30, 0, 0)), :jump(150, mm(-100, 0, 0))]
+  errors = bad.map(number => {
+    size = F64(spoiling.error_mm * if spoiling.are_alike { 1 } else { [1, -2, 3][number % 3] })
+    Motion.shift(number, number, each_axis(axis => if axis == spoiling.axis { size } else { 0.0 }))
+  })
+
+  observations = record(300, motions + errors, noise: 0.3, seed: seed)
+  found = analyze(station(observations), [earthquake_on(150)])
+  expect outlier_dates(found) == bad.map(number => day(number))
+  expect found.speed is some(speed) and speed.covers(mm(30, 0, 0))
+  expect found.episodes[0].jump is :kept(jump) and jump.covers(mm(-100, 0, 0))
+  expect found.unexplained.is_empty()
 }
