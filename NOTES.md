@@ -73,9 +73,12 @@
   another earthquake. For a group's two curves, both may start elsewhere, and each is fitted
   again as the other changes. It matters most if settling began in a long gap.
 - Scatter is the usual day-to-day noise, and at least 0.5 mm. Errors assume noise of at least 0.1 mm.
+  It's measured without the days that stand out from those around them, if they'd more than double it.
 - An outlier is over 5 scatters from the median of the 11 days around it, and over 5 times those days'
   own median deviation. Days are never compared across an event. If half of the days between two
   events would go, they all stay, so it takes 3 days there to find an outlier.
+- If that makes outliers of over 11 days, and of over one day in 20, days are compared with the 41 around
+  them instead. Six or more in a row that are far from those are still judged by the 11.
 - If a group's second curve is needed only for one of the first three used days after it, outliers are
   judged by the other days' model, with one curve.
 - Events and gaps of over 30 days split a record into runs. A day in a run of under 5 is isolated, and

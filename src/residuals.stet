@@ -13,6 +13,11 @@ pub data Residual { date: Date, offset: Vector }
 // over half of them is motion, and a shorter one is outliers.
 const window = 11
 
+// If over one day in this many is stray, chance can put a majority of bad ones in a window. Days
+// are then compared with a wider one.
+const frequent_one_in = 20
+const wide_window = 41
+
 // A longer gap ends a run of days, and so does an event.
 const max_gap_days = 30
 
@@ -22,6 +27,9 @@ const min_run_days = 5
 // No real station repeats its daily position better than this many millimeters. Without a floor,
 // rounding alone would put outliers in a very smooth record.
 const min_scatter = 0.5
+
+// Bad days have swollen the scatter if it's this many times what it is without them.
+const max_swelling = 2.0
 
 const outlier_scatters = 5.0
 
@@ -46,6 +54,21 @@ pub data Stretch { first_day: Date, last_day: Date, days_observed: Size, peak: R
 pub fn scatter(residuals: [Residual]) -> Vector {
   require residuals.size >= 2
 
+  // Each bad day spoils two changes, so one in eight is enough to set their upper quartile.
+  suspects = Set.of(strays_in(residuals, each_axis(_ => min_scatter)))
+  others = residuals.filter(day => not suspects.has(day.date))
+  overall = scatter_of_all(residuals)
+  if others.size <= residuals.size / 2 { return overall }
+  clean = scatter_of_all(others)
+  each_axis(axis => {
+    is_swollen = overall.along(axis) > max_swelling * clean.along(axis)
+    if is_swollen { clean.along(axis) } else { overall.along(axis) }
+  })
+}
+
+fn scatter_of_all(residuals: [Residual]) -> Vector {
+  require residuals.size >= 2
+
   each_axis(axis => {
     changes = List.filled_by(residuals.size - 1, at => {
       (residuals[at + 1].offset.along(axis) - residuals[at].offset.along(axis)).abs()
@@ -61,9 +84,24 @@ pub fn scatter(residuals: [Residual]) -> Vector {
 pub fn outliers(residuals: [Residual], events: [Event], trusted: Set<Date> = Set()) -> Set<Date> {
   claim spares_enough(result, residuals.map(day => day.date), events)
 
-  usual = scatter(residuals)
-  strays = Set.of(split_at_events(residuals, events).flat_map(period => strays_in(period, usual)))
+  (periods, usual) = (split_at_events(residuals, events), scatter(residuals))
+  var strays = Set.of(periods.flat_map(period => strays_in(period, usual)))
+  if strays.size > max(window, residuals.size / frequent_one_in) {
+    strays = Set.of(periods.flat_map(period => frequent_strays_in(period, usual, strays)))
+  }
+
   outvoted(strays.difference(trusted), residuals.map(day => day.date), events)
+}
+
+// The wide window would call even a long excursion stray, so those days keep their first verdict.
+fn frequent_strays_in(period: [Residual], usual: Vector, first: Set<Date>) -> List<Date> {
+  wide = Set.of(strays_in(period, usual, wide_window))
+  period
+    .map(day => day.date)
+    .chunks_by(date => wide.has(date))
+    .flat_map(dates => dates.filter(date => {
+      wide.has(date) and (dates.size <= window / 2 or first.has(date))
+    }))
 }
 
 // Returns the days that have too few close neighbors for `outliers` to be sure about them.
@@ -77,11 +115,16 @@ pub fn isolated_days(residuals: [Residual], events: [Event]) -> Set<Date> {
 fn is_isolated(run: [Residual]) -> Bool { run.size < min_run_days }
 
 // `usual` is the scatter of the whole record.
-pub fn strays_in(period: [Residual], usual: Vector) -> List<Date> {
+pub fn strays_in(period: [Residual], usual: Vector, width: Size = window) -> List<Date> {
   var strays = List<Date>(), start = 0
   for run in runs(period) {
     for at, day in run {
-      nearby = if is_isolated(run) { window_at(period, start + at) } else { window_at(run, at) }
+      nearby = if is_isolated(run) {
+        window_at(period, start + at, width)
+      } else {
+        window_at(run, at, width)
+      }
+
       if is_stray(day, nearby, usual) { strays.push(day.date) }
     }
 
@@ -117,7 +160,7 @@ fn stretches_in(run: [Residual], usual: Vector) -> List<Stretch> {
 
   smoothed = List.filled_by(run.size, at => Residual {
     date: run[at].date,
-    offset: median(window_at(run, at)),
+    offset: median(window_at(run, at, window)),
   })
 
   var found = List<Stretch>(), start = 0
@@ -181,9 +224,9 @@ fn runs(days: [Residual]) -> List<[Residual]> {
 }
 
 // Near an end of the run, the window slides inward and keeps its size.
-fn window_at(run: [Residual], at: Int) -> [Residual] {
-  start = max(min(at - window / 2, run.size - window), 0)
-  run[start..].first_items(window)
+fn window_at(run: [Residual], at: Int, width: Size) -> [Residual] {
+  start = max(min(at - width / 2, run.size - width), 0)
+  run[start..].first_items(width)
 }
 
 fn median(days: [Residual]) -> Vector {

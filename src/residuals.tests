@@ -135,3 +135,21 @@ test "two days within 30 of each other are a stretch at 3 times the usual distan
   found = stretches(residuals[..400] + [residuals[500], residuals[501 + missing]])
   expect found.map(each => each.days_observed) == if missing <= 30 { [2][..] } else { [] }
 }
+
+test "scatter is the noise, even if every third day is bad" {
+  period = each(3, 5, 8)
+  bad = List.filled_by(600 / period, at => Motion.shift(period * at, period * at, mm(9999, 0, 60)))
+  expect is_within(scatter(leftover(600, bad, noise: 2)), mm(2, 2, 2), 0.3)
+}
+
+test "a record with a much noisier half keeps that half's scatter" {
+  residuals = leftover(1000, [])[..500] + leftover(1000, [], noise: 10)[500..]
+  expect scatter(residuals).east > 5
+}
+
+test "among frequent bad days, five days away are still outliers, and six are motion" {
+  bad = List.filled_by(60, at => Motion.shift(5 * at, 5 * at, mm(0, 0, 9999)))
+  count = each(5, 6, 15)
+  found = outliers(leftover(400, bad + [:shift(340, 339 + count, mm(50, 0, 0))], noise: 0), [])
+  expect found.size == if count == 5 { 65 } else { 60 }
+}
