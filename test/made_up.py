@@ -64,15 +64,16 @@ def write_files(stations, day_count, make_noise=noise):
     return names
 
 
-def run(*options):
+def run(*options, seconds=None):
     command = [os.environ["PROGRAM"], "positions.csv", "events.csv", *options]
-    return subprocess.check_output(command, text=True)
+    return subprocess.check_output(command, text=True, timeout=seconds)
 
 
-def analyze(stations, day_count, options=(), make_noise=noise):
-    """Returns the JSON report of each station."""
+def analyze(stations, day_count, options=(), make_noise=noise, seconds=None):
+    """Returns the JSON report of each station. It fails if the run takes over `seconds`."""
     names = write_files(stations, day_count, make_noise)
-    reports = [json.loads(line) for line in run("--format", "json", *options).splitlines()]
+    output = run("--format", "json", *options, seconds=seconds)
+    reports = [json.loads(line) for line in output.splitlines()]
     assert [report["station"] for report in reports] == names
     return reports
 
