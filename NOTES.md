@@ -53,6 +53,10 @@
 - A group has at most two settling curves, each from whichever of its earthquakes fits best. Often
   several fit equally well, and then the choice means nothing. Each curve is kept or dropped apart from
   the jump. Its time constant is from 1 to 1,826 days, and the axes share it.
+- An earthquake is quiet if 10 used days lie within 30 on each side of it, and a step and a curve would add
+  too little to a cubic through them. If the first model gives quiet earthquakes 4 curves or more and still
+  leaves unexplained motion, they're tracing that motion, and every quiet earthquake's settling is dropped.
+  The first model, and any after that, stops at 15 curves while it leaves unexplained motion.
 - Two curves from one earthquake have time constants at least a factor of 2 apart. A group's curves are
   listed by earthquake, and then by time constant.
 - A group keeps its jump if its two curves pull opposite ways, and it takes longer than one of their

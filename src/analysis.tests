@@ -1123,3 +1123,15 @@ test "bad days are listed and the fit is as without them, up to one day in five"
   expect found.episodes[0].jump is :kept(jump) and jump.covers(mm(-100, 0, 0))
   expect found.unexplained.is_empty()
 }
+
+test "many slow curves are kept, even if their earthquakes look quiet" {
+  starts: List<Int> = [100, 330, 560, 790, 1020]
+  jump = mm(each(0.0, -50.0), 0, 0)
+  motions = starts.flat_map(
+    start => [Motion.jump(start, jump), Motion.settling(start, 300, mm(-40, 0, 0))][..]
+  )
+
+  found =
+    analyze(station(record(1250, motions, noise: 0)), starts.map(start => earthquake_on(start)))
+  expect found.episodes.all(each => each.curves().size == 1) and found.unexplained.is_empty()
+}

@@ -4,11 +4,12 @@ import time { Date }
 import ./axes { Axes, each_axis }
 import ./candidates { are_allowed }
 import ./episodes { gather }
-import ./events { Event }
+import ./events { Earthquake, Event }
 import ./model { Model }
 import ./noise { Filter, Noise }
 import ./periods { spares_enough }
-import ./residuals { Residual, isolated_days, outliers }
+import ./quiet { is_quiet }
+import ./residuals { Residual, isolated_days, outliers, stretches }
 import ./screening { Observation }
 import ./selection { choose }
 import ./series { Series }
@@ -31,6 +32,9 @@ const min_noise_gain = 1.0
 // If the choices are still changing after this many rounds, the last model stands.
 const max_rounds = 6
 
+// It's slow to perfect a model with this many curves.
+const many_curves = 4
+
 // An isolated day is an outlier only if it raises the best score by this much more than an ordinary
 // day would. That's the cost of a day that's 5 standard errors from its prediction.
 const max_surprise = 25.0
@@ -38,8 +42,13 @@ const max_surprise = 25.0
 // Only this many days after an earthquake can bend a curve their way. Later ones are outvoted.
 const bendable_days = 3
 
-// The model is fitted to all the usable days apart from `outliers`.
-pub data Fit { model: Model, noise: Axes<Noise>, outliers: Set<Date> }
+// The model is fitted to all the usable days apart from `outliers`, with no curve from `barred`.
+pub data Fit {
+  model: Model,
+  noise: Axes<Noise>,
+  outliers: Set<Date>,
+  barred: List<Earthquake> = [],
+}
 
 // The model is fitted to exactly these days, and has only the terms that their episodes allow.
 pub spec fn is_model_of(model: Model, used: [Observation], events: [Event]) -> Bool {
@@ -77,7 +86,7 @@ pub fn fit(usable: [Observation], events: [Event]) -> Fit {
 // Returns true if some model has room for this outlier, under the noise that the other days show.
 fn can_be_explained(outlier: Date, fit: Fit, usable: [Observation], events: [Event]) -> Bool {
   days = usable.filter(each => each.date == outlier or not fit.outliers.has(each.date))
-  rise = best_model(days, fit.noise, events).score() - fit.model.score()
+  rise = best_model(days, fit.noise, events, fit.barred).score() - fit.model.score()
   rise - fit.model.score_per_day() <= max_surprise
 }
 
@@ -88,10 +97,12 @@ fn fit_in_rounds(usable: [Observation], events: [Event], trusted: Set<Date>) -> 
 
   // The first look is at the raw positions, so that a wild one can't distort the first model.
   var strays = outliers(raw_positions(usable), events, trusted)
-  var noise = each_axis(_ => first_noise), round = 1
+  var noise = each_axis(_ => first_noise), barred = List<Earthquake>(), round = 1
   loop {
     used = usable.filter(each => not strays.has(each.date))
-    model = best_model(used, noise, events)
+    model = best_model(used, noise, events, barred, is_first: round == 1)
+    is_draft = round == 1 and is_rough(model, used)
+    if is_draft { barred = blamed_for_slip(model, used, events) }
 
     // Every day is judged again, so one that only looked stray, as in quick settling, comes back.
     next_strays = outliers(residuals_of(unbent(model, used, noise), usable), events, trusted)
@@ -99,8 +110,8 @@ fn fit_in_rounds(usable: [Observation], events: [Event], trusted: Set<Date>) -> 
       likelier_noise(noise.along(axis), model, used.map(each => each.position.along(axis)))
     })
 
-    if (next_noise == noise and next_strays == strays) or round == max_rounds {
-      return Fit { model, noise, outliers: strays }
+    if (next_noise == noise and next_strays == strays and not is_draft) or round == max_rounds {
+      return Fit { model, noise, outliers: strays, barred }
     }
 
     strays = next_strays
@@ -144,11 +155,41 @@ fn with_one_curve(drift_only: Model, model: Model, a: Int, b: Int) -> Model? {
   }
 }
 
-fn best_model(used: [Observation], noise: Axes<Noise>, events: [Event]) -> Model {
+fn best_model(
+  used: [Observation],
+  noise: Axes<Noise>,
+  events: [Event],
+  barred: [Earthquake] = [],
+  is_first: Bool = false,
+) -> Model {
   claim is_model_of(result, used, events)
 
   observed = used.map(each => each.date)
-  choose(Model(used, noise), gather(events, observed), observed)
+  episodes = gather(events, observed)
+
+  // The first model only serves to measure the noise, and none is right once slip has been traced.
+  may_be_rough = is_first or not barred.is_empty()
+  choose(
+    Model(used, noise),
+    episodes,
+    observed,
+    barred,
+    model => may_be_rough and is_rough(model, used),
+  )
+}
+
+// Returns true if the model has many curves and still leaves unexplained motion. Perfecting it can
+// take many minutes, as the curves chase that motion.
+fn is_rough(model: Model, used: [Observation]) -> Bool {
+  model.curve_count() >= many_curves and not stretches(residuals_of(model, used)).is_empty()
+}
+
+// Returns the quiet earthquakes, if a rough model gave them many curves. They would go on tracing
+// its unexplained motion under any noise, and the speed would bend to them.
+fn blamed_for_slip(rough: Model, used: [Observation], events: [Event]) -> List<Earthquake> {
+  positions = raw_positions(used)
+  quiet = events.filter_map(each => Earthquake.of(each)).filter(each => is_quiet(each, positions))
+  if rough.terms.count(term => term.starts_at_any(quiet)) >= many_curves { quiet } else { [] }
 }
 
 pub fn raw_positions(observations: [Observation]) -> List<Residual> {

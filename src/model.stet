@@ -171,6 +171,8 @@ pub fn Model.days_before(self, date: Date) -> Int {
   @days.value.partition_point(day => day < day_number(date))
 }
 
+pub fn Model.curve_count(self) -> Size { @terms.count(term => term is :settling(_)) }
+
 pub fn Model.curve(self, at: Int) -> Curve {
   :settling(curve) = @terms[at] else panic("the term is a curve")
   curve

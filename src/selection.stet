@@ -13,30 +13,46 @@ import ./visits
 // much.
 const max_loss_in_move = 35.0
 
+// A rough model stops growing at this many curves, since each takes longer to add than the last.
+const max_rough_curves = 15
+
 // Every step of the search keeps the record, and leaves the terms as the episodes allow.
 spec fn follows(next: Model, model: Model, episodes: [Episode]) -> Bool {
   identical(next.record, model.record)
     and (are_allowed(next.terms, episodes) or not are_allowed(model.terms, episodes))
 }
 
-// Returns the best model that's found, among those whose sways don't stand in for jumps.
-pub fn choose(drift_only: Model, episodes: [Episode], observed: [Date]) -> Model {
+// Returns the best model that's found, among those whose sways don't stand in for jumps. No curve
+// starts at a `barred` earthquake, and a model that `is_rough` isn't worth perfecting.
+pub fn choose(
+  drift_only: Model,
+  episodes: [Episode],
+  observed: [Date],
+  barred: [Earthquake],
+  is_rough: fn(Model) -> Bool,
+) -> Model {
   claim follows(result, drift_only, episodes)
 
   has_short_visits = visits.are_short(observed, episodes.flat_map(episode => episode.events))
-  var all = candidates.list(episodes, observed)
+  var all = candidates.list(episodes, observed).filter(term => not term.starts_at_any(barred))
   loop {
     cuts = all.filter(term => term is :jump(date) and visits.is_cut(date, observed))
-    model = searched(drift_only, all, cuts, episodes)
+    model = searched(drift_only, all, cuts, episodes, is_rough)
     if not has_short_visits { return model }
     sway = model.terms.first_where(term => is_false_sway(term, model, cuts)) else return model
     all = all.filter(term => term != sway)
   }
 }
 
-// Returns a model that no step of the search can improve. Every step that's taken lowers the score,
-// so the search ends. `cuts` are the jumps in long gaps.
-fn searched(drift_only: Model, all: [Term], cuts: [Term], episodes: [Episode]) -> Model {
+// Returns a model that no step of the search can improve, unless it's rough. Every step that's
+// taken lowers the score, so the search ends. `cuts` are the jumps in long gaps.
+fn searched(
+  drift_only: Model,
+  all: [Term],
+  cuts: [Term],
+  episodes: [Episode],
+  is_rough: fn(Model) -> Bool,
+) -> Model {
   proved require every term in all { belongs(term, episodes) }
   proved require every term in cuts { belongs(term, episodes) }
   claim follows(result, drift_only, episodes)
@@ -45,8 +61,9 @@ fn searched(drift_only: Model, all: [Term], cuts: [Term], episodes: [Episode]) -
   // usually go again, which makes each later trial much cheaper.
   var model = pruned(with_jumps_and_sways(drift_only, all, episodes))
   loop {
-    model = grown(model, all, episodes)
+    model = grown(model, all, episodes, is_rough)
     smaller = pruned(model)
+    if is_rough(smaller) { return smaller }
     model = if smaller.is_better_than(model) {
       smaller
     } else {
@@ -88,12 +105,18 @@ fn without_any(take model: Model, is_unwanted: fn(Term) -> Bool, episodes: [Epis
 }
 
 // Adds the best term for as long as that helps.
-fn grown(take model: Model, all: [Term], episodes: [Episode]) -> Model {
+fn grown(
+  take model: Model,
+  all: [Term],
+  episodes: [Episode],
+  is_rough: fn(Model) -> Bool,
+) -> Model {
   proved require every term in all { belongs(term, episodes) }
   claim follows(result, old model, episodes)
 
   while best_addition(model, all, episodes) is some(larger) and larger.is_better_than(model) {
     model = larger
+    if model.curve_count() >= max_rough_curves and is_rough(model) { break }
   }
 
   model
@@ -244,7 +267,8 @@ fn with_jumps_before_curves(model: Model, all: [Term], episodes: [Episode]) -> M
   }
 
   if fresh.terms.size == model.terms.size { return none }
-  pruned(grown(without_any(fresh, term => term is :settling(_), episodes), all, episodes))
+  uncurved = without_any(fresh, term => term is :settling(_), episodes)
+  pruned(grown(uncurved, all, episodes, _ => false))
 }
 
 // Returns the nearest earlier and later earthquakes that have a curve among `terms`.

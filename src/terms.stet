@@ -43,6 +43,10 @@ pub fn Term.earthquake(self) -> Earthquake? {
   if self is :settling(curve) { curve.earthquake } else { none }
 }
 
+pub fn Term.starts_at_any(self, earthquakes: [Earthquake]) -> Bool {
+  self is :settling(curve) and earthquakes.has(curve.earthquake)
+}
+
 pub fn Term.column_count(self) -> Size {
   match self {
     :drift(_) | :sway(_) => 2

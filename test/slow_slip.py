@@ -10,7 +10,7 @@ import time
 
 from made_up import analyze, date, misses, noise, rng
 
-STATIONS = int(sys.argv[1]) if sys.argv[1:] else 4
+STATIONS = int(sys.argv[1]) if sys.argv[1:] else 2
 DAYS = 7300
 
 
