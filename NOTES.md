@@ -24,6 +24,7 @@
     options.
 12. No event of a station that has positions is missing from the table of jumps.
 13. A jump that my record clearly shows is never traded for a false speed, sway or other jump.
+    (README.md says what short visits can't show.)
 
 ## Other rules
 - A position that's dated on the day of an event is excluded and listed, so it doesn't count as an
@@ -40,9 +41,9 @@
 - A station with under 10 usable days isn't fitted. All its days are listed as excluded, so its events
   are shown as one group that can't be measured.
 - Sways are tried only if the used days span 365 days. Under 2.5 years, the speed gets a caution.
-- An event cuts the record if it lies between two used days with over 30 days between them. The visits are
-  short if there's a cut, and no piece has two used days that are 365 or more days apart. The speed
-  then gets a caution, after its others.
+- An event cuts the record if it's in a gap of over 30 days without a used day, and not before or after the
+  record. The visits are short if there's a cut, and no piece has two used days that are 365 or more days
+  apart. The speed then gets a caution, after its others.
 - With short visits, a sway is dropped if a jump at one cut would make it needless. It's also dropped if,
   with a jump at every cut, the visits show a speed that's over 50 mm/year and 3 errors from the one that
   the sway allows, and fitting the sway as well doesn't close half of that distance.
@@ -56,7 +57,7 @@
 - An earthquake is quiet if 10 used days lie within 30 on each side of it, and a step and a curve would add
   too little to a cubic through them. If the first model gives quiet earthquakes 4 curves or more and still
   leaves unexplained motion, they're tracing that motion, and every quiet earthquake's settling is dropped.
-  The first model, and any after that, stops at 15 curves while it leaves unexplained motion.
+  Such a station gets at most 15 curves while any unexplained motion is left.
 - Two curves from one earthquake have time constants at least a factor of 2 apart. A group's curves are
   listed by earthquake, and then by time constant.
 - A group keeps its jump if its two curves pull opposite ways, and it takes longer than one of their
@@ -81,7 +82,7 @@
 - An outlier is over 5 scatters from the median of the 11 days around it, and over 5 times those days'
   own median deviation. Days are never compared across an event. If half of the days between two
   events would go, they all stay, so it takes 3 days there to find an outlier.
-- If that makes outliers of over 11 days, and of over one day in 20, days are compared with the 41 around
+- If over 11 days, and over one day in 20, are outliers by that rule, days are compared with the 41 around
   them instead. Six or more in a row that are far from those are still judged by the 11.
 - If a group's second curve is needed only for one of the first three used days after it, outliers are
   judged by the other days' model, with one curve.
