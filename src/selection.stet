@@ -81,8 +81,6 @@ fn with_jumps_and_sways(model: Model, terms: [Term], episodes: [Episode]) -> Mod
 
   var full = copy model
   for term in terms {
-    invariant follows(full, model, episodes)
-
     proof adding_is_allowed(full.terms, term, episodes)
     if term is not :settling(_) and full.adding(term) is some(larger) { full = larger }
   }
@@ -95,8 +93,6 @@ fn without_any(take model: Model, is_unwanted: fn(Term) -> Bool, episodes: [Epis
   claim follows(result, old model, episodes)
 
   while model.terms.find_where(is_unwanted) is some(at) and at > 0 {
-    invariant follows(model, old model, episodes)
-
     proof removing_is_allowed(model.terms, at, episodes)
     model = model.removing(at)
   }
