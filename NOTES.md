@@ -1,8 +1,7 @@
 # Notes
 
 ## Open questions about the spec
-- **Does a found jump in a long gap cut the record into visits?** The ticket cuts at each event, so only
-  listed events count toward `short_visits`. A found jump's row gets the note if its station has it.
+There are none.
 
 ## Rules that must always hold
 1. An antenna change never gets a settling curve, first or second.
@@ -112,6 +111,8 @@
 - Motion that's spread over a month or more of observed days isn't a jump, or a staircase of jumps.
 - A found jump is fitted as an antenna change's would be, and the whole report comes from that fit. Days
   aren't compared across it to find outliers.
+- While terms are chosen, a found jump in a long gap cuts the record as an event does. Only listed events
+  count toward the caution `short_visits`.
 - An unlisted earthquake that settles gets no wider errors. The caution for unexplained motion is its
   warning.
 - Two steps under six days apart are reported as their sum, and the days between are outliers.
