@@ -74,6 +74,10 @@ test "the whole report" with scenarios {
 test "a file that can't be used is refused" with scenarios {
   with_tool(() => {
     expect run_command("x e.csv") == refusal(2, "\"x\": no such file or folder")
+    expect run_command("p.csv x") == refusal(2, "\"x\": no such file or folder")
+    write_file("p.csv", header + "A,2005-01-01,1,2,3\nA,2005-02-30,1,2,3\n")
+    expect run_command("p.csv e.csv")
+      == refusal(1, "p.csv: line 3: expected a date such as 2010-02-27")
     write_file("p.csv", header)
     expect run_command("p.csv e.csv") == refusal(1, "p.csv: there are no positions")
     write_file("p.csv", header + "A,27/02/2010,1,2,3\n")
@@ -1084,11 +1088,18 @@ test "short visits are the speed's last caution, and a row's last note but for i
 test "a found jump notes short visits, but doesn't cut the record" with scenarios {
   with_tool(() => {
     motions: List<Motion> = [:jump(80, mm(-250, 0, 0))]
-    rows_of = moving_rows("A", days_in([(0, 59), (100, 159), (200, 259)]), motions)
-    (listed, notes) = each(("A,2005-06-30,antenna", "short_visits"), ("", ""))
-    write_files(rows_of, [listed])
-    table = run_command("p.csv e.csv --format jumps --find-jumps").stdout
-    expect table.contains("A,2005-04-11,found,kept,-250.00,") and table.ends_with(",{notes}\n")
+    numbers = days_in([(0, 59), (100, 159), (200, 259)])
+    write_files(moving_rows("LISTED", numbers, motions) + moving_rows("PLAIN", numbers, motions), [
+      "LISTED,2005-06-30,antenna",
+    ])
+    expect_table(
+      [
+        "LISTED,2005-06-30,antenna,dropped,,,,,,,short_visits",
+        "LISTED,2005-04-11,found,kept,-250.00,0.00,0.00,0.03,0.03,0.03,short_visits",
+        "PLAIN,2005-04-11,found,kept,-250.00,0.00,0.00,0.03,0.03,0.03,",
+      ],
+      "--find-jumps",
+    )
   })
 }
 
@@ -1371,5 +1382,156 @@ test "every format has each day and event of untidy files, as a plain model does
       check_daily(runs[2].stdout, name, expected)
       check_jumps(runs[3].stdout, name, expected)
     }
+  })
+}
+
+test "weekly positions give the speed and both sways" with scenarios {
+  with_tool(() => {
+    motions: List<Motion> = [
+      :speed(mm(0.78, 12, -2)),
+      :annual(mm(1.5, 2, 5)),
+      :semiannual(mm(0.8, 0, 1.2)),
+    ]
+
+    write_files(moving_rows("A", first_days(158, apart: 7), motions), [])
+    expect_report("""
+      Station A, 2005-01-01 to 2008-01-05
+      Days: 158 used, 0 excluded, 942 missing
+
+      Motion                              east               north                  up
+        speed (mm/year)                  30.00 +- 0.01       12.00 +- 0.01       -2.00 +- 0.01
+        annual sway (mm)                  1.50                2.00                5.00
+        semiannual sway (mm)              0.80                0.00                1.20
+
+      Events: none
+
+      Unexplained motion: none
+
+      Excluded days: none
+
+      """)
+  })
+}
+
+test "a great earthquake's jump and settling are printed, from under half a year" with scenarios {
+  with_tool(() => {
+    motions: List<Motion> = [
+      :speed(mm(30, 12, 0)),
+      :jump(40, mm(-2000, -500, 40)),
+      :settling(40, 12, mm(-80, -20, 10)),
+    ]
+
+    all = record(160, motions, noise: 0)
+    write_files(rows(all[..40] + all[41..]), ["CONZ,2010-02-10,earthquake"])
+    expect_report("""
+      Station CONZ, 2010-01-01 to 2010-06-09
+      Days: 159 used, 0 excluded, 1 missing
+
+      Motion                              east               north                  up
+        speed (mm/year)                  30.00 +- 0.44       12.00 +- 0.44        0.00 +- 0.44
+        annual sway (mm)            not measurable from this record
+        semiannual sway (mm)        not measurable from this record
+        Caution: under 2.5 years is too short for a reliable long-term speed.
+
+      Events
+        2010-02-10 earthquake
+          jump (mm)                   -2000.00 +- 0.08     -500.00 +- 0.08       40.00 +- 0.08
+          settling (mm)                 -80.00 +- 0.13      -20.00 +- 0.13       10.00 +- 0.13
+            times log(1 + days since 2010-02-10 / 12.0)
+
+      Unexplained motion: none
+
+      Excluded days: none
+
+      """)
+  })
+}
+
+test "two events in one gap are printed as a combined jump, and a later one has none"
+    with scenarios {
+  with_tool(() => {
+    write_files(moving_rows("A", days_in([(0, 19), (25, 44)]), [:jump(21, mm(-250, -40, 12))]), [
+      "A,2005-01-24,antenna", "*,2005-01-22,earthquake", "A,2005-03-02,antenna",
+    ])
+    expect_report("""
+      Station A, 2005-01-01 to 2005-02-14
+      Days: 40 used, 0 excluded, 5 missing
+
+      Motion                              east               north                  up
+        speed (mm/year)                  29.22 +- 1.00        0.00 +- 1.00        0.00 +- 1.00
+        annual sway (mm)            not measurable from this record
+        semiannual sway (mm)        not measurable from this record
+        Caution: under 2.5 years is too short for a reliable long-term speed.
+
+      Events
+        2005-01-22 earthquake + 2005-01-24 antenna change
+          combined jump (mm)           -250.00 +- 0.08      -40.00 +- 0.08       12.00 +- 0.08
+          settling (mm)             dropped: it adds too little
+        2005-03-02 antenna change
+          jump (mm)                 not measurable: after the record
+
+      Unexplained motion: none
+
+      Excluded days: none
+
+      """)
+  })
+}
+
+test "each excluded day is listed with its reason, in the text and the daily format"
+    with scenarios {
+  with_tool(() => {
+    good = days_in([(0, 1), (3, 3), (5, 5), (7, 7), (9, 9), (11, 13), (15, 23)])
+    sound = moving_rows("A", good, [:jump(0, mm(0, 5, -2)), :jump(14, mm(0, 0, 15))])
+    untidy = """
+      A,2005-01-01,0.00,5.00,-2.00
+      A,2005-01-03,,5.00,-2.00
+      A,2005-01-05,0.32,5.00,-2.00
+      A,2005-01-05,0.33,5.00,-2.00
+      A,2005-01-07,0.48,1e12,-2.00
+      A,2005-01-09,0.64,5.00,60.00
+      A,2005-01-15,1.12,5.00,4.00
+      """
+    write_files(sound.lines().reversed().join("\n") + "\n" + untidy, ["A,2005-01-15,antenna"])
+    expect_report("""
+      Station A, 2005-01-01 to 2005-01-24
+      Days: 18 used, 5 excluded, 1 missing
+
+      Motion                              east               north                  up
+        speed (mm/year)                  29.22 +- 2.33        0.00 +- 2.33        0.00 +- 2.33
+        annual sway (mm)            not measurable from this record
+        semiannual sway (mm)        not measurable from this record
+        Caution: under 2.5 years is too short for a reliable long-term speed.
+
+      Events
+        2005-01-15 antenna change
+          jump (mm)                       0.00 +- 0.09        0.00 +- 0.09       15.00 +- 0.09
+
+      Unexplained motion: none
+
+      Excluded days
+        2005-01-03  the position is blank or unreadable
+        2005-01-05  several rows give different positions
+        2005-01-07  the position is blank or unreadable
+        2005-01-09  it is an outlier, far from the days around it
+        2005-01-15  an event falls on this day
+
+      """)
+
+    reasons = Map.of_pairs([
+      (2, "unreadable"),
+      (4, "conflicting"),
+      (6, "unreadable"),
+      (8, "outlier"),
+      (14, "event_day"),
+    ])
+    daily = run_command("p.csv e.csv --format daily").stdout
+    expect daily.lines()[1..].map(line => copy line) == days_in([(0, 9), (11, 23)]).map(number => {
+      start = "A,2005-01-{(number + 1).zero_pad(2)},"
+      if reasons.get(number) is some(reason) { return start + reason + ",".repeat(18) }
+      (drift, jump) = (0.08 * F64(number), if number > 14 { 15.0 } else { 0.0 })
+      amounts = [drift, drift, 0, 0, 0, 0][..] + [5, 5, 0, 0, 0, 0] + [jump - 2, -2, 0, jump, 0, 0]
+      start + "used," + amounts.map(each => each.to_fixed(3)).join(",")
+    })
   })
 }
