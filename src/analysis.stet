@@ -8,7 +8,7 @@ import ./fitting { Fit, is_model_of }
 import ./model { Estimate, Model }
 import ./periods { are_enough }
 import ./positions { Day, Station }
-import ./residuals { Stretch, stretches }
+import ./residuals { Stretch, residuals_of, stretches }
 import ./screening { Exclusion, Observation, accounts_for, are_fair, is_true_of, usable_dates }
 import ./steps { with_steps }
 import ./terms { Season, days_per_year, settling_starts }
@@ -129,7 +129,7 @@ pub fn analyze(station: Station, events: [Event], finds_jumps: Bool = false) -> 
     seasons: Season.all.map(season => outcomes.season(season)),
     episodes: listed,
     found_jumps: if finds_jumps { found_jumps } else { none },
-    unexplained: fit.map(fitted => stretches(fitting.residuals_of(fitted.model, used))) else [],
+    unexplained: fit.map(fitted => stretches(residuals_of(fitted.model, used))) else [],
     model: proof_only(if fit is some(fitted) { some(fitted.model) } else { none }),
     steps: proof_only(found),
   }

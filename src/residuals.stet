@@ -4,7 +4,10 @@ import sorted
 import time { Date, days_between }
 import ./axes { Axis, Vector, each_axis }
 import ./events { Event }
+import ./model { Model }
 import ./periods { outvoted, period_of, spares_enough }
+import ./screening { Observation }
+import ./terms { Term, day_number }
 
 // How far a day's position is from the model, in millimeters.
 pub data Residual { date: Date, offset: Vector }
@@ -241,4 +244,26 @@ fn relative_size(offset: Vector, usual: Vector) -> F64 {
 
 pub fn quantile(values: [F64], fraction: F64) -> F64 {
   (sorted.quantiles(values, [fraction]) else panic("there are values, and all are numbers"))[0]
+}
+
+pub fn raw_positions(observations: [Observation]) -> List<Residual> {
+  claim result.map(day => day.date) == observations.map(each => each.date)
+
+  observations.map(each => Residual { date: each.date, offset: each.position })
+}
+
+// The motion of the terms in `without` is left in the residuals.
+pub fn residuals_of(
+  model: Model,
+  observations: [Observation],
+  without: [Term] = [],
+) -> List<Residual> {
+  claim result.map(day => day.date) == observations.map(each => each.date)
+
+  days = observations.map(each => day_number(each.date))
+  modeled = model.motion(days, term => not without.has(term))
+  List.filled_by(observations.size, at => Residual {
+    date: observations[at].date,
+    offset: each_axis(axis => observations[at].position.along(axis) - modeled[at].along(axis)),
+  })
 }

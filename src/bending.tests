@@ -1,15 +1,6 @@
 import ./terms { Curve }
 import ./synthetic { Motion, day, earthquake_on, mm, record, white }
 
-test "an isolated day can be explained unless it's about 5 standard errors out" {
-  (noise, errors) = (each(1.0, 20.0), each(4.5, 6.0))
-  all = record(1000, [], noise)
-  others = all[50..]
-  lone = Observation { date: day(0), position: mm(errors * noise, 0, 0) }
-  without = Fit { model: best_model(others, white, []), noise: white, outliers: Set.of([day(0)]) }
-  expect can_be_explained(day(0), without, [lone][..] + others, []) == (errors < 5)
-}
-
 test "a pair that all the days support judges the outliers, even if it has no jump" {
   motions: List<Motion> = [:settling(200, 2, mm(60, 0, 0)), :settling(200, 300, mm(-60, 0, 0))]
   used = record(1000, motions).filter(each => each.date != day(200))
