@@ -5,16 +5,16 @@ import ./axes { Axes, each_axis }
 import ./bending { unbent }
 import ./candidates { are_allowed }
 import ./episodes { gather }
-import ./events { Earthquake, Event }
+import ./events { Event }
 import ./isolated
 import ./model { Model }
 import ./noise { Noise }
 import ./noise_choice { likelier_noise }
 import ./periods { spares_enough }
-import ./quiet { is_quiet }
-import ./residuals { isolated_days, outliers, raw_positions, residuals_of, stretches }
+import ./residuals { isolated_days, outliers, raw_positions, residuals_of }
 import ./screening { Observation }
 import ./selection { choose }
+import ./slow_slip { Tracing }
 import ./terms { settling_starts }
 
 // With fewer usable days, a station's noise can't be measured, and it isn't fitted.
@@ -26,16 +26,8 @@ const first_noise = Noise { flicker: 0.25, walk: 0 }
 // If the choices are still changing after this many rounds, the last model stands.
 const max_rounds = 6
 
-// It's slow to perfect a model with this many curves.
-const many_curves = 4
-
-// The model is fitted to all the usable days apart from `outliers`, with no curve from `barred`.
-pub data Fit {
-  model: Model,
-  noise: Axes<Noise>,
-  outliers: Set<Date>,
-  barred: List<Earthquake> = [],
-}
+// The model is fitted to all the usable days apart from `outliers`.
+pub data Fit { model: Model, noise: Axes<Noise>, outliers: Set<Date>, tracing: Tracing }
 
 // The model is fitted to exactly these days, and has only the terms that their episodes allow.
 pub spec fn is_model_of(model: Model, used: [Observation], events: [Event]) -> Bool {
@@ -73,19 +65,17 @@ fn fit_in_rounds(usable: [Observation], events: [Event], trusted: Set<Date>) -> 
 
   // The first look is at the raw positions, so that a wild one can't distort the first model.
   var strays = outliers(raw_positions(usable), events, trusted)
-  var noise = each_axis(_ => first_noise), barred = List<Earthquake>(), round = 1
+  var noise = each_axis(_ => first_noise), tracing = Tracing.unknown, round = 1
   loop {
     used = usable.filter(each => not strays.has(each.date))
-    model = best_model(used, noise, events, barred, is_first: round == 1)
-    is_draft = round == 1 and is_rough(model, used)
-    if is_draft { barred = blamed_for_slip(model, used, events) }
+    model = best_model(used, noise, events, tracing)
+    was_cut_short = tracing.learn_from(model, used, events)
 
     // Every day is judged again, so one that only looked stray, as in quick settling, comes back.
     next_strays = outliers(residuals_of(unbent(model, used, noise), usable), events, trusted)
     next_noise = likelier_noise(noise, model, used)
-    if (next_noise == noise and next_strays == strays and not is_draft) or round == max_rounds {
-      return Fit { model, noise, outliers: strays, barred }
-    }
+    is_settled = next_noise == noise and next_strays == strays and not was_cut_short
+    if is_settled or round == max_rounds { return Fit { model, noise, outliers: strays, tracing } }
 
     strays = next_strays
     noise = next_noise
@@ -97,35 +87,9 @@ pub fn best_model(
   used: [Observation],
   noise: Axes<Noise>,
   events: [Event],
-  barred: [Earthquake] = [],
-  is_first: Bool = false,
+  tracing: Tracing,
 ) -> Model {
   claim is_model_of(result, used, events)
 
-  observed = used.map(each => each.date)
-  episodes = gather(events, observed)
-
-  // The first model only serves to measure the noise, and none is right once slip has been traced.
-  may_be_rough = is_first or not barred.is_empty()
-  choose(
-    Model(used, noise),
-    episodes,
-    observed,
-    barred,
-    model => may_be_rough and is_rough(model, used),
-  )
-}
-
-// Returns true if the model has many curves and still leaves unexplained motion. Perfecting it can
-// take many minutes, as the curves chase that motion.
-fn is_rough(model: Model, used: [Observation]) -> Bool {
-  model.curve_count() >= many_curves and not stretches(residuals_of(model, used)).is_empty()
-}
-
-// Returns the quiet earthquakes, if a rough model gave them many curves. They would go on tracing
-// its unexplained motion under any noise, and the speed would bend to them.
-fn blamed_for_slip(rough: Model, used: [Observation], events: [Event]) -> List<Earthquake> {
-  positions = raw_positions(used)
-  quiet = events.filter_map(each => Earthquake.of(each)).filter(each => is_quiet(each, positions))
-  if rough.terms.count(term => term.starts_at_any(quiet)) >= many_curves { quiet } else { [] }
+  choose(Model(used, noise), used, gather(events, used.map(each => each.date)), tracing)
 }

@@ -25,6 +25,6 @@ pub fn cleared(
 // Returns true if some model has room for this outlier, under the noise that the other days show.
 fn can_be_explained(outlier: Date, fit: Fit, usable: [Observation], events: [Event]) -> Bool {
   days = usable.filter(each => each.date == outlier or not fit.outliers.has(each.date))
-  rise = best_model(days, fit.noise, events, fit.barred).score() - fit.model.score()
+  rise = best_model(days, fit.noise, events, fit.tracing).score() - fit.model.score()
   rise - fit.model.score_per_day() <= max_surprise
 }

@@ -1,9 +1,10 @@
 // Searches for the model with the best score, by adding, dropping and moving one term at a time.
-import time { Date }
 import ./candidates { adding_is_allowed, are_allowed, belongs, has_room, removing_is_allowed }
 import ./episodes { Episode }
 import ./events { Earthquake }
 import ./model { Model }
+import ./screening { Observation }
+import ./slow_slip { Tracing }
 import ./stand_ins { is_false_sway }
 import ./terms { Curve, Term }
 import ./tuning { tune, tune_last }
@@ -13,45 +14,43 @@ import ./visits
 // much.
 const max_loss_in_move = 35.0
 
-// A rough model stops growing at this many curves, since each takes longer to add than the last.
-const max_rough_curves = 15
-
 // Every step of the search keeps the record, and leaves the terms as the episodes allow.
 spec fn follows(next: Model, model: Model, episodes: [Episode]) -> Bool {
   identical(next.record, model.record)
     and (are_allowed(next.terms, episodes) or not are_allowed(model.terms, episodes))
 }
 
-// Returns the best model that's found, among those whose sways don't stand in for jumps. No curve
-// starts at a `barred` earthquake, and a model that `is_rough` isn't worth perfecting.
+// Returns the best model that's found, among those whose sways don't stand in for jumps.
+// `drift_only` is fitted to the `used` days.
 pub fn choose(
   drift_only: Model,
+  used: [Observation],
   episodes: [Episode],
-  observed: [Date],
-  barred: [Earthquake],
-  is_rough: fn(Model) -> Bool,
+  tracing: Tracing,
 ) -> Model {
   claim follows(result, drift_only, episodes)
 
+  observed = used.map(each => each.date)
   has_short_visits = visits.are_short(observed, episodes.flat_map(episode => episode.events))
-  var all = candidates.list(episodes, observed).filter(term => not term.starts_at_any(barred))
+  var all = candidates.list(episodes, observed).filter(term => tracing.allows(term))
   loop {
     cuts = all.filter(term => term is :jump(date) and visits.is_cut(date, observed))
-    model = searched(drift_only, all, cuts, episodes, is_rough)
+    model = searched(drift_only, used, all, cuts, episodes, tracing)
     if not has_short_visits { return model }
     sway = model.terms.first_where(term => is_false_sway(term, model, cuts)) else return model
     all = all.filter(term => term != sway)
   }
 }
 
-// Returns a model that no step of the search can improve, unless it's rough. Every step that's
-// taken lowers the score, so the search ends. `cuts` are the jumps in long gaps.
+// Returns a model that no step of the search can improve, unless `tracing` ends it early. Every
+// step that's taken lowers the score, so the search ends. `cuts` are the jumps in long gaps.
 fn searched(
   drift_only: Model,
+  used: [Observation],
   all: [Term],
   cuts: [Term],
   episodes: [Episode],
-  is_rough: fn(Model) -> Bool,
+  tracing: Tracing,
 ) -> Model {
   proved require every term in all { belongs(term, episodes) }
   proved require every term in cuts { belongs(term, episodes) }
@@ -61,9 +60,13 @@ fn searched(
   // usually go again, which makes each later trial much cheaper.
   var model = pruned(with_jumps_and_sways(drift_only, all, episodes))
   loop {
-    model = grown(model, all, episodes, is_rough)
+    while with_one_more(model, all, episodes) is some(larger) {
+      model = larger
+      if tracing.ends_growth(model, used) { break }
+    }
+
     smaller = pruned(model)
-    if is_rough(smaller) { return smaller }
+    if tracing.ends_search(smaller, used) { return smaller }
     model = if smaller.is_better_than(model) {
       smaller
     } else {
@@ -101,30 +104,23 @@ fn without_any(take model: Model, is_unwanted: fn(Term) -> Bool, episodes: [Epis
 }
 
 // Adds the best term for as long as that helps.
-fn grown(
-  take model: Model,
-  all: [Term],
-  episodes: [Episode],
-  is_rough: fn(Model) -> Bool,
-) -> Model {
+fn grown(take model: Model, all: [Term], episodes: [Episode]) -> Model {
   proved require every term in all { belongs(term, episodes) }
   claim follows(result, old model, episodes)
 
-  while best_addition(model, all, episodes) is some(larger) and larger.is_better_than(model) {
-    model = larger
-    if model.curve_count() >= max_rough_curves and is_rough(model) { break }
-  }
-
+  while with_one_more(model, all, episodes) is some(larger) { model = larger }
   model
 }
 
-fn best_addition(model: Model, all: [Term], episodes: [Episode]) -> Model? {
+// Adds the best term. Returns none if that doesn't help.
+fn with_one_more(model: Model, all: [Term], episodes: [Episode]) -> Model? {
   proved require every term in all { belongs(term, episodes) }
   claim if result is some(larger) { follows(larger, model, episodes) }
 
   best = try best_untuned(model, all, episodes)
   proof adding_is_allowed(model.terms, best, episodes)
-  tune(try model.adding(best))
+  larger = tune(try model.adding(best))
+  if larger.is_better_than(model) { larger } else { none }
 }
 
 fn best_untuned(model: Model, all: [Term], episodes: [Episode]) -> Term? {
@@ -232,8 +228,7 @@ fn reconsidered(model: Model, all: [Term], episodes: [Episode]) -> Model? {
     curves = all.filter(term => episode.is_settling(term))
     best = best_untuned(model, curves, episodes) else continue
     if is_hopeless_second(model, best, episodes, model.score()) { continue }
-    larger = best_addition(model, curves, episodes) else continue
-    if larger.is_better_than(model) { return larger }
+    if with_one_more(model, curves, episodes) is some(larger) { return larger }
   }
 
   // Such jumps were all tried at first, but settling that wasn't yet fitted may have drowned them.
@@ -264,7 +259,7 @@ fn with_jumps_before_curves(model: Model, all: [Term], episodes: [Episode]) -> M
 
   if fresh.terms.size == model.terms.size { return none }
   uncurved = without_any(fresh, term => term is :settling(_), episodes)
-  pruned(grown(uncurved, all, episodes, _ => false))
+  pruned(grown(uncurved, all, episodes))
 }
 
 // Returns the nearest earlier and later earthquakes that have a curve among `terms`.

@@ -5,7 +5,7 @@ import ./synthetic { Motion, antenna_on, day, earthquake_on, mm, record, white }
 
 fn chosen(observations: [Observation], events: [Event]) -> Model {
   observed = observations.map(each => each.date)
-  choose(Model(observations, white), gather(events, observed), observed, [], _ => false)
+  choose(Model(observations, white), observations, gather(events, observed), :absent)
 }
 
 // Describes the terms after the drift, in alphabetical order.
