@@ -1,7 +1,7 @@
 import ./episodes { gather }
 import ./events { Event }
-import ./screening { Observation }
 import ./synthetic { Motion, antenna_on, day, earthquake_on, mm, record, white }
+import ./terms { Curve }
 
 fn chosen(observations: [Observation], events: [Event]) -> Model {
   observed = observations.map(each => each.date)
