@@ -14,10 +14,23 @@ import ./tuning { tune, tune_last }
 // much.
 const max_loss_in_move = 35.0
 
+// Tries the detours in turn, and takes the first that helps. `cuts` are the jumps in long gaps.
+pub fn improved(model: Model, all: [Term], cuts: [Term], episodes: [Episode]) -> Model? {
+  proved require every term in all { belongs(term, episodes) }
+  proved require every term in cuts { belongs(term, episodes) }
+  claim if result is some(better) { follows(better, model, episodes) }
+
+  with_cuts_exchanged(model, all, cuts, episodes)
+    else with_a_term_dropped_or_moved(model, all, episodes)
+    else with_a_second_curve(model, all, episodes)
+    else with_jumps_retried(model, all, episodes)
+    else with_jumps_before_curves(model, all, episodes)
+}
+
 // With a jump in every gap, the speed is so loose that any one of them can go, and the speed and
 // all the others then bend to its loss. So this puts them back, with no sway at first, and tries
-// the loss of each that was kept. Returns none if that finds nothing better.
-pub fn exchanged(model: Model, all: [Term], cuts: [Term], episodes: [Episode]) -> Model? {
+// the loss of each that was kept.
+fn with_cuts_exchanged(model: Model, all: [Term], cuts: [Term], episodes: [Episode]) -> Model? {
   proved require every term in all { belongs(term, episodes) }
   proved require every term in cuts { belongs(term, episodes) }
   claim if result is some(better) { follows(better, model, episodes) }
@@ -42,10 +55,9 @@ pub fn exchanged(model: Model, all: [Term], cuts: [Term], episodes: [Episode]) -
   none
 }
 
-// Looks for a term that's needless once the time constants adapt to its loss, for a settling curve
-// that belongs to a neighboring earthquake or should be two, or for jumps that only help together
-// or that curves have replaced. Returns none if there's none of those.
-pub fn reconsidered(model: Model, all: [Term], episodes: [Episode]) -> Model? {
+// A term may be needless once the time constants adapt to its loss. If it isn't, and it's a curve,
+// it may belong to another earthquake.
+fn with_a_term_dropped_or_moved(model: Model, all: [Term], episodes: [Episode]) -> Model? {
   proved require every term in all { belongs(term, episodes) }
   claim if result is some(better) { follows(better, model, episodes) }
 
@@ -56,24 +68,47 @@ pub fn reconsidered(model: Model, all: [Term], episodes: [Episode]) -> Model? {
     if smaller.is_better_than(model) { return smaller }
 
     :settling(curve) = model.terms[at] else continue
-    remaining = candidates.remaining(all, without.terms, episodes)
-    for earthquake in neighbors(curve.earthquake, remaining) {
-      rival = Term.settling(Curve { ..curve, earthquake })
-      if is_hopeless_second(without, rival, episodes, model.score() + max_loss_in_move) { continue }
-      moved = without.adding(rival) else continue
-      proof adding_is_allowed(without.terms, rival, episodes)
-      prove follows(moved, model, episodes)
-
-      // The curve may need its new earthquake's jump, and may make its old one's needless.
-      jump = episodes.first_where(episode => episode.events.has(earthquake))?.jump()
-        else panic("every candidate comes from an episode")
-      proof adding_is_allowed(moved.terms, jump, episodes)
-      finished = pruned(tune(moved.adding(jump) else moved))
-      if finished.is_better_than(model) { return finished }
-    }
+    if with_curve_moved(without, curve, model, all, episodes) is some(moved) { return moved }
   }
 
-  // A second curve may show little gain until the first has made way for it.
+  none
+}
+
+// Starts `curve` at the earthquakes on either side of its own. `without` is `model` without it.
+fn with_curve_moved(
+  without: Model,
+  curve: Curve,
+  model: Model,
+  all: [Term],
+  episodes: [Episode],
+) -> Model? {
+  proved require every term in all { belongs(term, episodes) }
+  claim if result is some(better) { follows(better, without, episodes) }
+
+  remaining = candidates.remaining(all, without.terms, episodes)
+  for earthquake in neighbors(curve.earthquake, remaining) {
+    rival = Term.settling(Curve { ..curve, earthquake })
+    if is_hopeless_second(without, rival, episodes, model.score() + max_loss_in_move) { continue }
+    moved = without.adding(rival) else continue
+    proof adding_is_allowed(without.terms, rival, episodes)
+    prove follows(moved, without, episodes)
+
+    // The curve may need its new earthquake's jump, and may make its old one's needless.
+    jump = episodes.first_where(episode => episode.events.has(earthquake))?.jump()
+      else panic("every candidate comes from an episode")
+    proof adding_is_allowed(moved.terms, jump, episodes)
+    finished = pruned(tune(moved.adding(jump) else moved))
+    if finished.is_better_than(model) { return finished }
+  }
+
+  none
+}
+
+// A second curve may show little gain until the first has made way for it.
+fn with_a_second_curve(model: Model, all: [Term], episodes: [Episode]) -> Model? {
+  proved require every term in all { belongs(term, episodes) }
+  claim if result is some(better) { follows(better, model, episodes) }
+
   for episode in episodes {
     if not model.terms.any(term => episode.is_settling(term)) { continue }
     curves = all.filter(term => episode.is_settling(term))
@@ -82,21 +117,24 @@ pub fn reconsidered(model: Model, all: [Term], episodes: [Episode]) -> Model? {
     if with_one_more(model, curves, episodes) is some(larger) { return larger }
   }
 
-  // Such jumps were all tried at first, but settling that wasn't yet fitted may have drowned them.
-  if not model.terms.any(term => term is :settling(_)) { return none }
-  retried = pruned(with_jumps_and_sways(model, all, episodes))
-  if retried.is_better_than(model) { return retried }
+  none
+}
 
-  rebuilt = try with_jumps_before_curves(model, all, episodes)
-  if rebuilt.is_better_than(model) { rebuilt } else { none }
+// Some jumps only help together. They were all tried at first, but settling that wasn't yet fitted
+// may have drowned them.
+fn with_jumps_retried(model: Model, all: [Term], episodes: [Episode]) -> Model? {
+  proved require every term in all { belongs(term, episodes) }
+  claim if result is some(better) { follows(better, model, episodes) }
+
+  if model.curve_count() == 0 { return none }
+  pruned(with_jumps_and_sways(model, all, episodes)).if_better_than(model)
 }
 
 // Among close earthquakes, curves can stand in for each other and for the jumps that they lack.
-// This chooses the curves afresh, with those jumps in place. Returns none if no curve lacks its
-// jump.
+// This chooses the curves afresh, with those jumps in place.
 fn with_jumps_before_curves(model: Model, all: [Term], episodes: [Episode]) -> Model? {
   proved require every term in all { belongs(term, episodes) }
-  claim if result is some(rebuilt) { follows(rebuilt, model, episodes) }
+  claim if result is some(better) { follows(better, model, episodes) }
 
   var fresh = copy model
   for episode in episodes {
@@ -110,7 +148,7 @@ fn with_jumps_before_curves(model: Model, all: [Term], episodes: [Episode]) -> M
 
   if fresh.terms.size == model.terms.size { return none }
   uncurved = without_any(fresh, term => term is :settling(_), episodes)
-  pruned(grown(uncurved, all, episodes))
+  pruned(grown(uncurved, all, episodes)).if_better_than(model)
 }
 
 // Returns true if `curve` would be its episode's second, and tuning those two can't bring the score

@@ -202,6 +202,12 @@ pub fn Model.score_per_day(self) -> F64 {
 // A smaller difference than this may be only rounding, which a search could chase forever.
 pub fn Model.is_better_than(self, other: Model) -> Bool { @score() < other.score() - 0.01 }
 
+pub fn Model.if_better_than(take self, other: Model) -> Model? {
+  claim if result is some(better) { identical(better, old self) }
+
+  if @is_better_than(other) { self } else { none }
+}
+
 // Returns the score that `removing(at)` would have, much sooner than that could.
 pub fn Model.score_without(self, at: Int) -> F64 {
   (first, count) = (@first_column(at), @terms[at].column_count())

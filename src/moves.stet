@@ -53,8 +53,7 @@ pub fn with_one_more(model: Model, all: [Term], episodes: [Episode]) -> Model? {
 
   best = try best_untuned(model, all, episodes)
   proof adding_is_allowed(model.terms, best, episodes)
-  larger = tune(try model.adding(best))
-  if larger.is_better_than(model) { larger } else { none }
+  tune(try model.adding(best)).if_better_than(model)
 }
 
 pub fn best_untuned(model: Model, all: [Term], episodes: [Episode]) -> Term? {

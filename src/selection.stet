@@ -2,7 +2,7 @@
 // and adds one term at a time (moves.stet). When neither helps, it looks for a larger change that
 // does (detours.stet), and goes on from there. The search is local, so it may miss the best model.
 import ./candidates { belongs }
-import ./detours { exchanged, reconsidered }
+import ./detours
 import ./episodes { Episode }
 import ./model { Model }
 import ./moves { follows, pruned, with_jumps_and_sways, with_one_more }
@@ -34,8 +34,8 @@ pub fn choose(
   }
 }
 
-// Returns a model that no step of the search can improve, unless `tracing` ends it early. Every
-// step that's taken lowers the score, so the search ends. `cuts` are the jumps in long gaps.
+// Returns a model that no move or detour can improve, unless `tracing` ends the search early. Every
+// one that's taken lowers the score, so the search ends. `cuts` are the jumps in long gaps.
 fn searched(
   drift_only: Model,
   used: [Observation],
@@ -59,12 +59,8 @@ fn searched(
 
     smaller = pruned(model)
     if tracing.ends_search(smaller, used) { return smaller }
-    model = if smaller.is_better_than(model) {
-      smaller
-    } else {
-      exchanged(model, all, cuts, episodes)
-        else reconsidered(model, all, episodes)
-        else return model
-    }
+    model = smaller.if_better_than(model)
+      else detours.improved(model, all, cuts, episodes)
+      else return model
   }
 }

@@ -34,9 +34,6 @@ fn hides_speed(sway: Term, model: Model, rival: Model) -> Bool {
 }
 
 // Returns the model with the term, if that earns its place.
-fn improved(model: Model, term: Term) -> Model? {
-  larger = try model.adding(term)
-  if larger.is_better_than(model) { larger } else { none }
-}
+fn improved(model: Model, term: Term) -> Model? { (try model.adding(term)).if_better_than(model) }
 
 fn speed(model: Model) -> Vector { model.size(0, column: 1) }
