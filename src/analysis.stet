@@ -198,6 +198,8 @@ pub fn Analysis.cautions(self) -> List<Caution> {
   }
 
   if not @unexplained.is_empty() { cautions.push(:unexplained_motion) }
+
+  // Unlike the choice of terms, this doesn't let a found jump cut the record.
   if visits.are_short(observed, listed) { cautions.push(:short_visits) }
   cautions
 }

@@ -4,16 +4,15 @@
 import ./candidates { belongs }
 import ./detours
 import ./episodes { Episode }
+import ./false_sways
 import ./model { Model }
 import ./moves { follows, pruned, with_jumps_and_sways, with_one_more }
 import ./screening { Observation }
 import ./slow_slip { Tracing }
-import ./stand_ins { is_false_sway }
 import ./terms { Term }
 import ./visits
 
-// Returns the best model that's found, among those whose sways don't stand in for jumps.
-// `drift_only` is fitted to the `used` days.
+// Returns the best model that's found. `drift_only` is fitted to the `used` days.
 pub fn choose(
   drift_only: Model,
   used: [Observation],
@@ -23,20 +22,20 @@ pub fn choose(
   claim follows(result, drift_only, episodes)
 
   observed = used.map(each => each.date)
-  has_short_visits = visits.are_short(observed, episodes.flat_map(episode => episode.events))
-  var all = candidates.list(episodes, observed).filter(term => tracing.allows(term))
-  loop {
-    cuts = all.filter(term => term is :jump(date) and visits.is_cut(date, observed))
-    model = searched(drift_only, used, all, cuts, episodes, tracing)
-    if not has_short_visits { return model }
-    sway = model.terms.first_where(term => is_false_sway(term, model, cuts)) else return model
-    all = all.filter(term => term != sway)
+  all = candidates.list(episodes, observed).filter(term => tracing.allows(term))
+
+  // Found jumps are among these episodes, so they cut the record here, though not for the caution.
+  cuts = all.filter(term => term is :jump(date) and visits.is_cut(date, observed))
+  if visits.are_short(observed, episodes.flat_map(episode => episode.events)) {
+    false_sways.searched_without(drift_only, used, all, cuts, episodes, tracing)
+  } else {
+    searched(drift_only, used, all, cuts, episodes, tracing)
   }
 }
 
 // Returns a model that no move or detour can improve, unless `tracing` ends the search early. Every
 // one that's taken lowers the score, so the search ends. `cuts` are the jumps in long gaps.
-fn searched(
+pub fn searched(
   drift_only: Model,
   used: [Observation],
   all: [Term],

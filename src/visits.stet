@@ -1,5 +1,9 @@
 // An event in a long gap cuts the record, since its jump hides how far the station drifted there.
 // If every piece is short, only the creep within them gives the speed.
+//
+// The two callers differ on purpose. To `selection.choose`, a found jump is an event like any
+// other, and cuts the record. `Analysis.cautions` passes only the listed events, so a found jump
+// never brings the caution.
 import time { Date, days_between }
 import ./events { Event }
 
