@@ -1,5 +1,6 @@
 // Gathers the events that a record can't tell apart, because no observation lies between them.
 import time { Date }
+import ./dates { count_before }
 import ./events { Earthquake, Event }
 import ./terms { Term }
 
@@ -16,6 +17,8 @@ pub spec fn is_observed_between(observed: [Date], earlier: Event, later: Event) 
 
 // Returns the episodes, and the events in each, in order of date.
 pub fn gather(events: [Event], observed: [Date]) -> List<Episode> {
+  require observed.is_sorted()
+
   // No event is lost, repeated or made up.
   claim is_permutation(result.flat_map(episode => episode.events), events)
 
@@ -40,7 +43,8 @@ pub fn gather(events: [Event], observed: [Date]) -> List<Episode> {
   // Counting is enough: an observation parts two events just when more come before the later one.
   prove every a in events {
     every b in events {
-      is_observed_between(observed, a, b) == (count_before(observed, a) < count_before(observed, b))
+      is_observed_between(observed, a, b)
+        == (count_before(observed, a.date) < count_before(observed, b.date))
     }
   } by {
     counts_differ(observed, a, b)  // This shows it for any two events.
@@ -49,20 +53,18 @@ pub fn gather(events: [Event], observed: [Date]) -> List<Episode> {
   episodes
 }
 
-fn count_before(observed: [Date], event: Event) -> Size {
-  observed.count(date => date < event.date)
-}
-
 proof fn counts_differ(observed: [Date], a: Event, b: Event) {
+  require observed.is_sorted()
   claim is_observed_between(observed, a, b)
-    == (count_before(observed, a) < count_before(observed, b))
+    == (count_before(observed, a.date) < count_before(observed, b.date))
 }
 
 fn gather_by_count(events: [Event], observed: [Date]) -> List<Episode> {
+  require observed.is_sorted()
   claim is_permutation(result.flat_map(episode => episode.events), events)
   claim every episode in result {
     every event in episode.events {
-      events.has(event) and count_before(observed, event) == episode.observed_before
+      events.has(event) and count_before(observed, event.date) == episode.observed_before
     }
   }
 
@@ -76,7 +78,7 @@ fn gather_by_count(events: [Event], observed: [Date]) -> List<Episode> {
     invariant episodes.flat_map(episode => episode.events) == in_order[..at]
     invariant every episode in episodes {
       every each in episode.events {
-        events.has(each) and count_before(observed, each) == episode.observed_before
+        events.has(each) and count_before(observed, each.date) == episode.observed_before
       }
     }
 
@@ -85,14 +87,14 @@ fn gather_by_count(events: [Event], observed: [Date]) -> List<Episode> {
     }
 
     invariant every episode in episodes {
-      at > 0 and episode.observed_before <= count_before(observed, in_order[at - 1])
+      at > 0 and episode.observed_before <= count_before(observed, in_order[at - 1].date)
     }
 
     if at > 0 {
       proof counts_differ(observed, event, in_order[at - 1])
     }
 
-    observed_before = count_before(observed, event)
+    observed_before = count_before(observed, event.date)
     if episodes.size > 0 and episodes[episodes.size - 1].observed_before == observed_before {
       episodes[episodes.size - 1].events.push(event)
     } else {

@@ -2,6 +2,7 @@
 import json { Json }
 import time { Date, days_between }
 import ./axes { Vector, each_axis }
+import ./dates { count_before }
 import ./episodes { Episode }
 import ./events { Earthquake, Event }
 import ./model { Estimate, FittedTerm, Model }
@@ -216,7 +217,7 @@ fn has_outliers_beside(episode: Episode, observed: [Date], excluded: [Exclusion]
 fn Outcomes.has_few_days_beside(self, episode: Episode, observed: [Date]) -> Bool {
   var edges: List<Int> = [0, observed.size]
   for each in @kept {
-    if each.term is :jump(start) { edges.push(observed.partition_point(date => date < start)) }
+    if each.term is :jump(start) { edges.push(count_before(observed, start)) }
   }
 
   edges.any(edge => 0 < (edge - episode.observed_before).abs() < min_days_beside_jump)
@@ -228,10 +229,11 @@ pub fn Outcomes.found_jump(
   observed: [Date],
   episodes: [EpisodeFinding],
 ) -> FoundJump {
+  require observed.is_sorted()
   claim result.is_at(step, observed)
   claim (result.jump is :kept(_)) == @kept_terms().has(:jump(step))
 
-  after = observed.count(date => date < step)
+  after = count_before(observed, step)
   (last_day_before, first_day_after) = (observed[after - 1], observed[after])
   FoundJump {
     last_day_before,

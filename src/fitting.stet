@@ -29,10 +29,13 @@ const max_rounds = 6
 // The model is fitted to all the usable days apart from `outliers`.
 pub data Fit { model: Model, noise: Axes<Noise>, outliers: Set<Date>, tracing: Tracing }
 
-// The model is fitted to exactly these days, and has only the terms that their episodes allow.
+// The model is fitted to exactly these days, in order, and has only the terms that their episodes
+// allow.
 pub spec fn is_model_of(model: Model, used: [Observation], events: [Event]) -> Bool {
+  dates = used.map(each => each.date)
   identical(model.record, used)
-    and are_allowed(model.terms, gather(events, used.map(each => each.date)))
+    and dates.is_sorted()
+    and are_allowed(model.terms, gather(events, dates))
 }
 
 pub proof fn curves_start_at_events(model: Model, used: [Observation], events: [Event]) {

@@ -1,6 +1,7 @@
 // A set of terms that's fitted to a record, and a score that says whether they earn their place.
 import time { Date }
 import ./axes { Axes, Axis, Vector, each_axis }
+import ./dates { count_before }
 import ./libm { Libm }
 import ./noise { Filter, Noise }
 import ./screening { Observation }
@@ -15,6 +16,7 @@ const days_to_see_curve = 3
 
 // The axes have the same terms, but each has its own sizes and its own noise.
 pub type Model {
+  dates: Frozen<List<Date>>,
   pub readonly days: Frozen<List<F64>>,
   pub readonly terms: List<Term>,
   pub readonly series: Axes<Series>,
@@ -36,9 +38,15 @@ pub fn Model.new(observations: [Observation], noise: Axes<Noise>) -> Model {
     Series(Filter(days, noise.along(axis)), observations.map(each => each.position.along(axis)))
   })
 
-  Model { days: Frozen.of(days), terms: [], series, record: proof_only(observations) }.adding(
-    :drift(observations[0].date)
-  ) else panic("observations are on different days")
+  empty = Model {
+    dates: Frozen.of(observations.map(each => each.date)),
+    days: Frozen.of(days),
+    terms: [],
+    series,
+    record: proof_only(observations),
+  }
+
+  empty.adding(:drift(observations[0].date)) else panic("observations are on different days")
 }
 
 // Returns none if the record can't tell this term from those that the model has.
@@ -167,9 +175,7 @@ pub fn Model.pairs(self) -> List<(Int, Int)> {
 }
 
 // Two events share an episode if this is the same for both.
-pub fn Model.days_before(self, date: Date) -> Int {
-  @days.value.partition_point(day => day < day_number(date))
-}
+pub fn Model.days_before(self, date: Date) -> Int { count_before(@dates.value, date) }
 
 pub fn Model.curve_count(self) -> Size { @terms.count(term => term is :settling(_)) }
 

@@ -1,8 +1,9 @@
 // Looks at what a model leaves over. Medians are used throughout, so that a bad day doesn't make
 // its neighbors look bad, and a step stays sharp.
 import sorted
-import time { Date, days_between }
+import time { Date }
 import ./axes { Axis, Vector, each_axis }
+import ./dates { is_long_gap }
 import ./events { Event }
 import ./model { Model }
 import ./periods { outvoted, period_of, spares_enough }
@@ -20,9 +21,6 @@ const window = 11
 // are then compared with a wider one.
 const frequent_one_in = 20
 const wide_window = 41
-
-// A longer gap ends a run of days, and so does an event.
-const max_gap_days = 30
 
 // The days of a shorter run are isolated, and are compared with any days across a gap as well.
 const min_run_days = 5
@@ -217,7 +215,7 @@ pub fn split_at_events(residuals: [Residual], events: [Event]) -> List<[Residual
 fn runs(days: [Residual]) -> List<[Residual]> {
   var found = List<[Residual]>(), start = 0
   for end in 1..=days.size {
-    if end == days.size or days_between(days[end - 1].date, days[end].date) - 1 > max_gap_days {
+    if end == days.size or is_long_gap(days[end - 1].date, days[end].date) {
       found.push(days[start..end])
       start = end
     }

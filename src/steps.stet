@@ -1,6 +1,7 @@
 // Looks for sudden steps in what a model leaves over. A step is known by its first day after.
 import time { Date }
 import ./axes { Axis, Vector }
+import ./dates { count_before }
 import ./events { Event }
 import ./residuals { Residual, outliers, quantile, scatter, split_at_events, strays_in }
 import ./suddenness { is_sudden }
@@ -84,14 +85,15 @@ fn rise(days: [Residual], at: Int, axis: Axis) -> F64 {
 // Each suspect is judged by the days up to its neighbors. A false one cuts those short, so the
 // smallest go first, and the rest are judged again.
 fn steps_in(period: [Residual], inside: [Suspect], usual: Vector) -> List<Date> {
+  dates = period.map(day => day.date)
   var steps = inside.map(each => each.date)
   loop {
     count = steps.size
     for suspect in inside.sorted_by(each => each.size) {
       at = steps.find(suspect.date) else continue
-      start = steps.get(at - 1).map(date => count_before(period, date)) else 0
-      end = steps.get(at + 1).map(date => count_before(period, date)) else period.size
-      middle = count_before(period, suspect.date)
+      start = steps.get(at - 1).map(date => count_before(dates, date)) else 0
+      end = steps.get(at + 1).map(date => count_before(dates, date)) else period.size
+      middle = count_before(dates, suspect.date)
       if not is_step(period[start..middle], period[middle..end], usual) { _ = steps.remove(at) }
     }
 
@@ -99,20 +101,15 @@ fn steps_in(period: [Residual], inside: [Suspect], usual: Vector) -> List<Date> 
   }
 }
 
-fn count_before(days: [Residual], date: Date) -> Int {
-  days.partition_point(day => day.date < date)
-}
-
 // Days aren't compared across the step, so one that's caught halfway is an outlier, and is left
 // out.
 fn is_step(earlier: [Residual], later: [Residual], usual: Vector) -> Bool {
-  before = without_strays(earlier.last_items(side_days), usual)
-  after = without_strays(later.first_items(side_days), usual)
+  (last, first) = (earlier.last_items(side_days), later.first_items(side_days))
+  (before, after) = (without_strays(last, usual), without_strays(first, usual))
   if min(before.size, after.size) < min_days_beside { return false }
 
   // Six days in a row count as motion, so they can't all be left out.
-  skipped = earlier.count(day => day.date > before[before.size - 1].date)
-    + count_before(later, after[0].date)
+  skipped = (last + first).count(day => before[before.size - 1].date < day.date < after[0].date)
   skipped < min_days_beside
     and Axis.all.any(axis => is_sudden(before, after, axis, usual.along(axis)))
 }

@@ -2,6 +2,7 @@
 // are looked for in, so looking and fitting take turns.
 import time { Date, days_between }
 import ./candidates
+import ./dates { count_before, gap_days, max_short_gap }
 import ./events { Event }
 import ./fitting { Fit, is_model_of, min_days }
 import ./model { Model }
@@ -15,15 +16,13 @@ import ./tuning { tune }
 // If the steps are still changing after this many rounds, the last fit stands.
 const max_rounds = 6
 
-// The other terms can take up much of a step in a gap that's longer than this.
-const long_gap_days = 7
+// The other terms can take up much of a step in a gap of this many days or more, and so hide it.
+const min_hiding_gap = 7
 
 // The first look takes only changes of this many scatters, since a false step would waste a fit.
 const min_first_size = 6.5
 
-// If its steps in gaps of over this many days take up more of the record than this share, it keeps
-// only one of them.
-const outage_days = 30
+// If its steps in outages take up more of the record than this share, it keeps only one of them.
 const max_first_share = 0.25
 
 // Short campaigns say little about the noise between them. So a step's price rises by this for each
@@ -80,10 +79,16 @@ fn first_look(usable: [Observation], events: [Event]) -> List<Date> {
   found = steps.find(raw_positions(usable), events, min_size: min_first_size)
 
   // Drift makes a step of every outage, and several of those could take its place.
-  in_outages = found.filter(step => days_across(step, dates) > outage_days)
+  in_outages = found.filter(step => is_in_outage(step, dates))
   if in_outages.sum(step => share_of_time(step, dates)) <= max_first_share { return found }
   longest = in_outages.max_by(step => days_across(step, dates))
   found.filter(step => step == longest or not in_outages.has(step))
+}
+
+// An outage is a long gap, or one that's a day too short to be long.
+fn is_in_outage(step: Date, dates: [Date]) -> Bool {
+  after = count_before(dates, step)
+  gap_days(dates[after - 1], dates[after]) >= max_short_gap
 }
 
 // Returns the steps in the record. Those that were found are judged again, now that the rest is
@@ -95,7 +100,7 @@ fn look(latest: Search, usable: [Observation], events: [Event]) -> List<Date> {
   // gap. So wherever a jump would help, the other terms are first fitted with it.
   suspects = steps.suspects(residuals_of(model, usable, without: jumps), events)
   dates = usable.map(each => each.date)
-  gaps = gap_ends(dates)
+  gaps = hiding_gap_ends(dates)
   for date in suspects.map(each => each.date) + gaps {
     if model.adding(:jump(date)) is some(larger) and larger.is_better_than(model) {
       model = larger
@@ -103,18 +108,18 @@ fn look(latest: Search, usable: [Observation], events: [Event]) -> List<Date> {
     }
   }
 
-  // A whole fit is slow, so a step that this model has no use for doesn't get one. One in a long
-  // gap does, since it may have passed for wandering noise.
+  // A whole fit is slow, so a step that this model has no use for doesn't get one. One in a gap
+  // that could hide it does, since it may have passed for wandering noise.
   tuned = tune(model)
   steps.find(residuals_of(tuned, usable, without: jumps), events)
     .filter(date => gaps.has(date) or is_needed(date, dates, tuned.adding(:jump(date)) else tuned))
 }
 
-// Returns the day that ends each long gap.
-fn gap_ends(dates: [Date]) -> List<Date> {
+// Returns the day that ends each gap that could hide a step.
+fn hiding_gap_ends(dates: [Date]) -> List<Date> {
   List
     .filled_by(dates.size - 1, at => (dates[at], dates[at + 1]))
-    .filter(((before, after)) => days_between(before, after) > long_gap_days)
+    .filter(((before, after)) => gap_days(before, after) >= min_hiding_gap)
     .map(((_, after)) => after)
 }
 
@@ -145,6 +150,7 @@ fn sound_steps(found: [Date], used: [Date], events: [Event], model: Model) -> Li
 
 // Returns true if enough used days part the step from both ends, each event and each other step.
 fn is_clear(step: Date, used: [Date], events: [Event], found: [Date]) -> Bool {
+  require used.is_sorted()
   claim result == has_six_days_clear(step, used, events, found)
 
   before = count_before(used, step)
@@ -165,7 +171,7 @@ fn is_needed(step: Date, used: [Date], model: Model) -> Bool {
   has_year = candidates.list([], used).has(:sway(:annual))
   swaying = (if has_year { model.adding(:sway(:annual)) } else { none }) else model
   without = swaying.removing(at)
-  moved = gap_ends(used)
+  moved = hiding_gap_ends(used)
     .filter(date => model.days_before(date) != gap)
     .filter_map(date => without.adding(:jump(date))?.score())
   limit = swaying.score() + surcharge(step, used)
@@ -188,5 +194,3 @@ fn days_across(step: Date, dates: [Date]) -> Int {
   after = count_before(dates, step)
   days_between(dates[after - 1], dates[after])
 }
-
-fn count_before(used: [Date], date: Date) -> Size { used.count(each => each < date) }

@@ -56,6 +56,12 @@ test "the first look finds large steps beside quick settling, and in an outage" 
   expect first_look(usable, [earthquake_on(100)]) == [day(130), day(400)]
 }
 
+test "a gap of 7 days can hide a step, and one of 30 is an outage" {
+  dates = [0, 7, 15, 45, 76][..].map(number => day(number))
+  expect hiding_gap_ends(dates) == [day(15), day(45), day(76)]
+  expect dates[1..].filter(step => is_in_outage(step, dates)) == [day(76)]
+}
+
 test "a step that the fit doesn't need is left out, and the others stay" {
   usable = record(300, [:jump(200, mm(20, 0, 0))])
   expect confirmed([day(100), day(200)], usable, []).found == [day(200)]

@@ -5,19 +5,16 @@
 // other, and cuts the record. `Analysis.cautions` passes only the listed events, so a found jump
 // never brings the caution.
 import time { Date, days_between }
+import ./dates { count_before, is_long_gap }
 import ./events { Event }
-
-// A gap cuts the record only if more days than this are missing.
-const max_gap_days = 30
 
 // Over a shorter piece, a sway can't be told from the drift.
 const min_span_days = 365
 
 // Returns true if an event on this date cuts the record.
 pub fn is_cut(date: Date, observed: [Date]) -> Bool {
-  after = observed.partition_point(each => each < date)
-  0 < after < observed.size
-    and days_between(observed[after - 1], observed[after]) - 1 > max_gap_days
+  after = count_before(observed, date)
+  0 < after < observed.size and is_long_gap(observed[after - 1], observed[after])
 }
 
 // Returns true if the events cut the record, and leave only short pieces.
