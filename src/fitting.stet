@@ -8,7 +8,7 @@ import ./episodes { gather }
 import ./events { Event }
 import ./isolated
 import ./model { Model }
-import ./noise { Noise }
+import ./noise { Noise, typical_noise }
 import ./noise_choice { likelier_noise }
 import ./periods { spares_enough }
 import ./residuals { isolated_days, outliers, raw_positions, residuals_of }
@@ -19,9 +19,6 @@ import ./terms { settling_starts }
 
 // With fewer usable days, a station's noise can't be measured, and it isn't fitted.
 pub const min_days = 10
-
-// This is about what real stations show.
-const first_noise = Noise { flicker: 0.25, walk: 0 }
 
 // If the choices are still changing after this many rounds, the last model stands.
 const max_rounds = 6
@@ -68,7 +65,7 @@ fn fit_in_rounds(usable: [Observation], events: [Event], trusted: Set<Date>) -> 
 
   // The first look is at the raw positions, so that a wild one can't distort the first model.
   var strays = outliers(raw_positions(usable), events, trusted)
-  var noise = each_axis(_ => first_noise), tracing = Tracing.unknown, round = 1
+  var noise = each_axis(_ => typical_noise), tracing = Tracing.unknown, round = 1
   loop {
     used = usable.filter(each => not strays.has(each.date))
     model = best_model(used, noise, events, tracing)

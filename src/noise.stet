@@ -9,6 +9,9 @@
 // and `walk` of one day's step.
 pub data Noise { flicker: F64, walk: F64 }
 
+// This is about what real stations show.
+pub const typical_noise = Noise { flicker: 0.25, walk: 0 }
+
 // How many days each process remembers. The first four are spaced evenly in logarithm, which gives
 // flicker's 1/f spectrum. The last outlasts any record, which makes it a random walk.
 const memories: PerProcess = [2, 16, 128, 1024, walk_memory]

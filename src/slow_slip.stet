@@ -20,7 +20,7 @@ import ./axes { Axis }
 import ./events { Earthquake, Event }
 import ./libm { Libm }
 import ./model { Model }
-import ./noise { Filter, Noise }
+import ./noise { Filter, typical_noise }
 import ./residuals { Residual, raw_positions, residuals_of, scatter, stretches }
 import ./screening { Observation }
 import ./series { Series }
@@ -36,8 +36,6 @@ const max_rough_curves = 15
 // have to have been observed.
 const side_days = 30.0
 const min_days_beside = 10
-
-const typical_noise = Noise { flicker: 0.25, walk: 0 }
 
 // The chi-square that noise alone exceeds once in a thousand times, for a step and a curve.
 const max_gain = 22.46

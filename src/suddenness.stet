@@ -24,8 +24,9 @@ const margin = 3.5
 const min_gain = 12.0
 const min_speed_ratio = 2.0
 
-// The record's own measure of its noise is swollen by the very motion that's being judged.
-const typical_noise = Noise { flicker: 0.5, walk: 0 }
+// The record's own measure of its noise is swollen by the very motion that's being judged. So this
+// is assumed, which has twice the typical flicker.
+const assumed_noise = Noise { flicker: 0.5, walk: 0 }
 
 // In days. The quickest are those of the quickest settling, and of a slip that takes about a month.
 const time_constants: List<F64> = [1, 2, 4, 8, 16]
@@ -38,7 +39,7 @@ pub fn is_sudden(before: [Residual], after: [Residual], axis: Axis, scatter: F64
   days = both.map(day => day_number(day.date) - day_number(after[0].date))
   values = both.map(day => day.offset.along(axis) / scatter)
   step = days.map(day => if day >= 0 { 1.0 } else { 0.0 })
-  level = adding(Series(Filter(days, typical_noise), values), List.filled(days.size, 1.0))
+  level = adding(Series(Filter(days, assumed_noise), values), List.filled(days.size, 1.0))
   drifting = adding(level, days)
   moving = smooth_shapes(days, at).map(shape => adding(drifting, shape))
   (still, smooth) = (adding(level, step), best(moving))
