@@ -8,7 +8,7 @@ import ./fitting { Fit, is_model_of }
 import ./model { Estimate, Model }
 import ./periods { are_enough }
 import ./positions { Day, Station }
-import ./residuals { Stretch, residuals_of, stretches }
+import ./offsets { Stretch, residuals_of, stretches }
 import ./screening { Exclusion, Observation, accounts_for, are_fair, is_true_of, usable_dates }
 import ./steps { with_steps }
 import ./terms { Season, days_per_year, settling_starts }

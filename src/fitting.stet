@@ -11,7 +11,7 @@ import ./model { Model }
 import ./noise { Noise, typical_noise }
 import ./noise_choice { likelier_noise }
 import ./periods { spares_enough }
-import ./residuals { isolated_days, outliers, raw_positions, residuals_of }
+import ./offsets { isolated_days, outliers, raw_positions, residuals_of }
 import ./screening { Observation }
 import ./selection { choose }
 import ./slow_slip { Tracing }

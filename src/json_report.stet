@@ -4,7 +4,7 @@ import time { Date }
 import ./analysis { Analysis, Caution }
 import ./findings { EpisodeFinding, FoundJump, SeasonFinding }
 import ./model { Estimate }
-import ./residuals { Stretch }
+import ./offsets { Stretch }
 import ./screening { Exclusion }
 
 data Summary {

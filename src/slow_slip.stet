@@ -21,7 +21,7 @@ import ./events { Earthquake, Event }
 import ./libm { Libm }
 import ./model { Model }
 import ./noise { Filter, typical_noise }
-import ./residuals { Residual, raw_positions, residuals_of, scatter, stretches }
+import ./offsets { DayOffset, raw_positions, residuals_of, scatter, stretches }
 import ./screening { Observation }
 import ./series { Series }
 import ./terms { Term, day_number }
@@ -82,7 +82,7 @@ fn tracing_in(rough: Model, used: [Observation], events: [Event]) -> Tracing {
 
 // Returns true if the station was seen to pass smoothly through the earthquake, so that a step and
 // a settling curve add little to a cubic.
-fn is_quiet(earthquake: Earthquake, positions: [Residual]) -> Bool {
+fn is_quiet(earthquake: Earthquake, positions: [DayOffset]) -> Bool {
   start = day_number(earthquake.date)
   near = positions.filter(each => (day_number(each.date) - start).abs() <= side_days)
   before = near.count(each => each.date < earthquake.date)

@@ -3,7 +3,7 @@ import time { Date }
 import ./axes { Axis, Vector }
 import ./dates { count_before }
 import ./events { Event }
-import ./residuals { Residual, outliers, quantile, scatter, split_at_events, strays_in }
+import ./offsets { DayOffset, outliers, quantile, scatter, split_at_events, strays_in }
 import ./suddenness { is_sudden }
 
 // A step needs this many days on each side, since fewer can't be told from outliers.
@@ -20,7 +20,7 @@ const side_days = 15
 pub data Suspect { date: Date, size: F64 }
 
 // Returns the steps, in order. None lies across an event.
-pub fn find(days: [Residual], events: [Event], min_size: F64 = min_change) -> List<Date> {
+pub fn find(days: [DayOffset], events: [Event], min_size: F64 = min_change) -> List<Date> {
   (all, usual) = (suspects(days, events).filter(each => each.size >= min_size), scatter(days))
   split_at_events(days, events).flat_map(period => {
     inside = all.filter(each => period[0].date < each.date <= period[period.size - 1].date)
@@ -37,7 +37,7 @@ pub fn with_steps(events: [Event], steps: [Date]) -> List<Event> {
 }
 
 // Returns the days whose change is large, and is the largest for as far as a step has to be alone.
-pub fn suspects(days: [Residual], events: [Event]) -> List<Suspect> {
+pub fn suspects(days: [DayOffset], events: [Event]) -> List<Suspect> {
   (strays, usual) = (outliers(days, events), scatter(days))
   var found = List<Suspect>()
   for period in split_at_events(days.filter(day => not strays.has(day.date)), events) {
@@ -58,7 +58,7 @@ pub fn suspects(days: [Residual], events: [Event]) -> List<Suspect> {
 
 // Returns the size, in scatters, of a step up to the day at `at`. That day's change, apart from the
 // changes around it, says where a step is. The levels on either side are a steadier measure of it.
-fn change(period: [Residual], at: Int, usual: Vector) -> F64 {
+fn change(period: [DayOffset], at: Int, usual: Vector) -> F64 {
   (before, after) =
     (period[..at].last_items(min_days_beside), period[at..].first_items(min_days_beside))
   around = period[at - before.size..at + after.size]
@@ -74,17 +74,17 @@ fn change(period: [Residual], at: Int, usual: Vector) -> F64 {
   sizes.max_by(size => size) else panic("there are three axes")
 }
 
-fn level(days: [Residual], axis: Axis) -> F64 {
+fn level(days: [DayOffset], axis: Axis) -> F64 {
   days.sum(day => day.offset.along(axis)) / F64(days.size)
 }
 
-fn rise(days: [Residual], at: Int, axis: Axis) -> F64 {
+fn rise(days: [DayOffset], at: Int, axis: Axis) -> F64 {
   days[at].offset.along(axis) - days[at - 1].offset.along(axis)
 }
 
 // Each suspect is judged by the days up to its neighbors. A false one cuts those short, so the
 // smallest go first, and the rest are judged again.
-fn steps_in(period: [Residual], inside: [Suspect], usual: Vector) -> List<Date> {
+fn steps_in(period: [DayOffset], inside: [Suspect], usual: Vector) -> List<Date> {
   dates = period.map(day => day.date)
   var steps = inside.map(each => each.date)
   loop {
@@ -103,7 +103,7 @@ fn steps_in(period: [Residual], inside: [Suspect], usual: Vector) -> List<Date> 
 
 // Days aren't compared across the step, so one that's caught halfway is an outlier, and is left
 // out.
-fn is_step(earlier: [Residual], later: [Residual], usual: Vector) -> Bool {
+fn is_step(earlier: [DayOffset], later: [DayOffset], usual: Vector) -> Bool {
   (last, first) = (earlier.last_items(side_days), later.first_items(side_days))
   (before, after) = (without_strays(last, usual), without_strays(first, usual))
   if min(before.size, after.size) < min_days_beside { return false }
@@ -114,7 +114,7 @@ fn is_step(earlier: [Residual], later: [Residual], usual: Vector) -> Bool {
     and Axis.all.any(axis => is_sudden(before, after, axis, usual.along(axis)))
 }
 
-fn without_strays(days: [Residual], usual: Vector) -> List<Residual> {
+fn without_strays(days: [DayOffset], usual: Vector) -> List<DayOffset> {
   strays = strays_in(days, usual)
   days.filter(day => not strays.has(day.date))
 }

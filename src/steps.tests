@@ -1,10 +1,5 @@
 import ./axes { each_axis }
-import ./synthetic { Motion, antenna_on, day, mm, record }
-
-fn leftover(day_count: Size, motions: [Motion], noise: F64 = 1, seed: u64 = 1) -> List<Residual> {
-  record(day_count, motions, noise, seed)
-    .map(each => Residual { date: each.date, offset: each.position })
-}
+import ./synthetic { Motion, antenna_on, day, leftover, mm }
 
 test "a step of 10 times the noise is found on any axis, either way" {
   (axis, size) = (each(Axis.all), each(-10.0, 10.0))

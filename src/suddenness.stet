@@ -3,7 +3,7 @@
 import ./axes { Axis }
 import ./libm { Libm }
 import ./noise { Filter, Noise }
-import ./residuals { Residual }
+import ./offsets { DayOffset }
 import ./series { Series }
 import ./terms { Column, day_number }
 
@@ -32,7 +32,7 @@ const assumed_noise = Noise { flicker: 0.5, walk: 0 }
 const time_constants: List<F64> = [1, 2, 4, 8, 16]
 const slip_widths: List<F64> = [5, 10]
 
-pub fn is_sudden(before: [Residual], after: [Residual], axis: Axis, scatter: F64) -> Bool {
+pub fn is_sudden(before: [DayOffset], after: [DayOffset], axis: Axis, scatter: F64) -> Bool {
   require before.size >= 3 and after.size >= 3
 
   (both, at) = (before + after, before.size)

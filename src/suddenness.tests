@@ -1,8 +1,8 @@
-import ./synthetic { Motion, day, mm, record }
+import ./synthetic { Motion, day, leftover, mm }
 
 // Judges the east axis between the days before `at` and those from `resumed` on.
 fn is_step(motions: [Motion], noise: F64, resumed: Int = 30, at: Int = 30) -> Bool {
-  all = record(200, motions, noise).map(each => Residual { date: each.date, offset: each.position })
+  all = leftover(200, motions, noise)
   is_sudden(all[at - 15..at], all[resumed..resumed + 15], :east, 1)
 }
 

@@ -5,6 +5,7 @@ import time { Date }
 import ./axes { Axis, Vector, each_axis }
 import ./events { Earthquake, Event }
 import ./noise { Noise }
+import ./offsets { DayOffset }
 import ./positions { Day, Station }
 import ./screening { Observation }
 
@@ -57,6 +58,17 @@ pub fn record(
       motions.sum(motion => displacement(motion, number, axis)) + noise * rng.normal()
     }),
   })
+}
+
+// Returns the same days as `record`, as offsets from a model that knows none of the motions.
+pub fn leftover(
+  day_count: Size,
+  motions: [Motion],
+  noise: F64 = 1,
+  seed: u64 = 1,
+) -> List<DayOffset> {
+  record(day_count, motions, noise, seed)
+    .map(each => DayOffset { date: each.date, offset: each.position })
 }
 
 pub fn station(observations: [Observation]) -> Station {

@@ -3,7 +3,7 @@ import ./analysis { Analysis, Caution, reliable_years }
 import ./axes { Axis, Vector }
 import ./findings { EpisodeFinding, Finding, FittedCurve, FoundJump, JumpCaution }
 import ./model { Estimate }
-import ./residuals { Stretch }
+import ./offsets { Stretch }
 import ./screening { Exclusion }
 
 const label_width = 30

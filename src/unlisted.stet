@@ -7,7 +7,7 @@ import ./events { Event }
 import ./fitting { Fit, is_model_of, min_days }
 import ./model { Model }
 import ./periods { fewer_events_need_no_more, spares_enough }
-import ./residuals { raw_positions, residuals_of }
+import ./offsets { raw_positions, residuals_of }
 import ./screening { Observation }
 import ./steps { min_days_beside, with_steps }
 import ./terms { Term }

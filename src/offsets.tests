@@ -1,8 +1,4 @@
-import ./synthetic { Motion, antenna_on, day, is_within, mm, record }
-
-fn leftover(day_count: Size, motions: [Motion], noise: F64 = 1) -> List<Residual> {
-  record(day_count, motions, noise).map(each => Residual { date: each.date, offset: each.position })
-}
+import ./synthetic { Motion, antenna_on, day, is_within, leftover, mm }
 
 test "scatter is the noise, whatever else the station does" {
   residuals = leftover(3000, [:jump(900, mm(500, 0, 0)), :annual(mm(0, 20, 0))], noise: 2)
@@ -107,14 +103,14 @@ test "a day that stands alone is a stretch just if it's over 5 times the usual d
   visits: [Visit; 8],
   is_first: Bool,
 ) {
-  var visited = List<Residual>(), number = 0
+  var visited = List<DayOffset>(), number = 0
   for visit in visits {
     number += visit.missing + 1
     offset = each_axis(axis => if axis == visit.axis { F64(visit.tenths_mm) / 10 } else { 0.0 })
-    visited.push(Residual { date: day(number), offset })
+    visited.push(DayOffset { date: day(number), offset })
   }
 
-  quiet = List.filled_by(100, at => Residual {
+  quiet = List.filled_by(100, at => DayOffset {
     date: day(if is_first { number + 32 + at } else { at - 99 }),
     offset: mm(0, 0, 0),
   })

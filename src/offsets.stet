@@ -10,8 +10,9 @@ import ./periods { outvoted, period_of, spares_enough }
 import ./screening { Observation }
 import ./terms { Term, day_number }
 
-// How far a day's position is from the model, in millimeters.
-pub data Residual { date: Date, offset: Vector }
+// How far a day's position is from some reference, in millimeters. That's the model in
+// `residuals_of`, and the station's own origin in `raw_positions`.
+pub data DayOffset { date: Date, offset: Vector }
 
 // A day is compared with this many days around it, counting itself. An excursion that lasts for
 // over half of them is motion, and a shorter one is outliers.
@@ -47,12 +48,12 @@ const max_wander_scatters = 2.0
 
 // Days on which the station was away from the model. `peak` is the farthest that it went. That's
 // smoothed, unless smoothing would hide the stretch.
-pub data Stretch { first_day: Date, last_day: Date, days_observed: Size, peak: Residual }
+pub data Stretch { first_day: Date, last_day: Date, days_observed: Size, peak: DayOffset }
 
 // Returns the usual change from one day to the next, as the standard deviation of white noise that
 // would cause it. Unlike the residuals' own spread, it isn't raised by motion that the model
 // missed.
-pub fn scatter(residuals: [Residual]) -> Vector {
+pub fn scatter(residuals: [DayOffset]) -> Vector {
   require residuals.size >= 2
 
   // Each bad day spoils two changes, so one in eight is enough to set their upper quartile.
@@ -67,7 +68,7 @@ pub fn scatter(residuals: [Residual]) -> Vector {
   })
 }
 
-fn scatter_of_all(residuals: [Residual]) -> Vector {
+fn scatter_of_all(residuals: [DayOffset]) -> Vector {
   require residuals.size >= 2
 
   each_axis(axis => {
@@ -82,7 +83,7 @@ fn scatter_of_all(residuals: [Residual]) -> Vector {
 
 // Returns the days that are far from their neighbors, unless they're `trusted`. Neighbors never lie
 // across an event.
-pub fn outliers(residuals: [Residual], events: [Event], trusted: Set<Date> = Set()) -> Set<Date> {
+pub fn outliers(residuals: [DayOffset], events: [Event], trusted: Set<Date> = Set()) -> Set<Date> {
   claim spares_enough(result, residuals.map(day => day.date), events)
 
   (periods, usual) = (split_at_events(residuals, events), scatter(residuals))
@@ -95,7 +96,7 @@ pub fn outliers(residuals: [Residual], events: [Event], trusted: Set<Date> = Set
 }
 
 // The wide window would call even a long excursion stray, so those days keep their first verdict.
-fn frequent_strays_in(period: [Residual], usual: Vector, first: Set<Date>) -> List<Date> {
+fn frequent_strays_in(period: [DayOffset], usual: Vector, first: Set<Date>) -> List<Date> {
   wide = Set.of(strays_in(period, usual, wide_window))
   period
     .map(day => day.date)
@@ -106,17 +107,17 @@ fn frequent_strays_in(period: [Residual], usual: Vector, first: Set<Date>) -> Li
 }
 
 // Returns the days that have too few close neighbors for `outliers` to be sure about them.
-pub fn isolated_days(residuals: [Residual], events: [Event]) -> Set<Date> {
+pub fn isolated_days(residuals: [DayOffset], events: [Event]) -> Set<Date> {
   short_runs = split_at_events(residuals, events)
     .flat_map(period => runs(period))
     .filter(run => is_isolated(run))
   Set.of(short_runs.flat_map(run => run.map(day => day.date)))
 }
 
-fn is_isolated(run: [Residual]) -> Bool { run.size < min_run_days }
+fn is_isolated(run: [DayOffset]) -> Bool { run.size < min_run_days }
 
 // `usual` is the scatter of the whole record.
-pub fn strays_in(period: [Residual], usual: Vector, width: Size = window) -> List<Date> {
+pub fn strays_in(period: [DayOffset], usual: Vector, width: Size = window) -> List<Date> {
   var strays = List<Date>(), start = 0
   for run in runs(period) {
     for at, day in run {
@@ -136,7 +137,7 @@ pub fn strays_in(period: [Residual], usual: Vector, width: Size = window) -> Lis
 }
 
 // Where the station moves quickly, the days around spread out, and the limit rises with them.
-fn is_stray(day: Residual, nearby: [Residual], usual: Vector) -> Bool {
+fn is_stray(day: DayOffset, nearby: [DayOffset], usual: Vector) -> Bool {
   center = median(nearby)
   Axis.all.any(axis => {
     distance = (day.offset.along(axis) - center.along(axis)).abs()
@@ -145,21 +146,21 @@ fn is_stray(day: Residual, nearby: [Residual], usual: Vector) -> Bool {
   })
 }
 
-fn spread(days: [Residual], axis: Axis, center: F64) -> F64 {
+fn spread(days: [DayOffset], axis: Axis, center: F64) -> F64 {
   quantile(days.map(day => (day.offset.along(axis) - center).abs()), 0.5)
 }
 
 // Returns the stretches of unexplained motion, in order.
-pub fn stretches(residuals: [Residual]) -> List<Stretch> {
+pub fn stretches(residuals: [DayOffset]) -> List<Stretch> {
   usual = usual_distance(residuals)
   runs(residuals).flat_map(run => stretches_in(run, usual))
 }
 
-fn stretches_in(run: [Residual], usual: Vector) -> List<Stretch> {
+fn stretches_in(run: [DayOffset], usual: Vector) -> List<Stretch> {
   // A day that stands alone can't be smoothed, and its noise often passes the limits below.
   if run.size == 1 { return far_stretches(run, usual) }
 
-  smoothed = List.filled_by(run.size, at => Residual {
+  smoothed = List.filled_by(run.size, at => DayOffset {
     date: run[at].date,
     offset: median(window_at(run, at, window)),
   })
@@ -178,16 +179,16 @@ fn stretches_in(run: [Residual], usual: Vector) -> List<Stretch> {
   found
 }
 
-fn far_stretches(days: [Residual], usual: Vector) -> List<Stretch> {
+fn far_stretches(days: [DayOffset], usual: Vector) -> List<Stretch> {
   days
     .chunks_by(day => is_far(day, usual))
     .filter(chunk => is_far(chunk[0], usual))
     .map(chunk => stretch_of(chunk, usual))
 }
 
-fn is_far(day: Residual, usual: Vector) -> Bool { relative_size(day.offset, usual) > far_day }
+fn is_far(day: DayOffset, usual: Vector) -> Bool { relative_size(day.offset, usual) > far_day }
 
-fn stretch_of(days: [Residual], usual: Vector) -> Stretch {
+fn stretch_of(days: [DayOffset], usual: Vector) -> Stretch {
   Stretch {
     first_day: days[0].date,
     last_day: days[days.size - 1].date,
@@ -198,7 +199,7 @@ fn stretch_of(days: [Residual], usual: Vector) -> Stretch {
 
 // Returns the residuals' standard deviation, so that flicker noise isn't reported as motion. It's
 // capped, or motion that spoils the whole record would hide itself.
-fn usual_distance(residuals: [Residual]) -> Vector {
+fn usual_distance(residuals: [DayOffset]) -> Vector {
   daily = scatter(residuals)
   each_axis(axis => {
     // Half of all standard normal values are within 0.6745 of 0.
@@ -207,13 +208,13 @@ fn usual_distance(residuals: [Residual]) -> Vector {
   })
 }
 
-pub fn split_at_events(residuals: [Residual], events: [Event]) -> List<[Residual]> {
+pub fn split_at_events(residuals: [DayOffset], events: [Event]) -> List<[DayOffset]> {
   residuals.chunks_by(day => period_of(day.date, events))
 }
 
 // Splits the days at each long gap.
-fn runs(days: [Residual]) -> List<[Residual]> {
-  var found = List<[Residual]>(), start = 0
+fn runs(days: [DayOffset]) -> List<[DayOffset]> {
+  var found = List<[DayOffset]>(), start = 0
   for end in 1..=days.size {
     if end == days.size or is_long_gap(days[end - 1].date, days[end].date) {
       found.push(days[start..end])
@@ -225,12 +226,12 @@ fn runs(days: [Residual]) -> List<[Residual]> {
 }
 
 // Near an end of the run, the window slides inward and keeps its size.
-fn window_at(run: [Residual], at: Int, width: Size) -> [Residual] {
+fn window_at(run: [DayOffset], at: Int, width: Size) -> [DayOffset] {
   start = max(min(at - width / 2, run.size - width), 0)
   run[start..].first_items(width)
 }
 
-fn median(days: [Residual]) -> Vector {
+fn median(days: [DayOffset]) -> Vector {
   each_axis(axis => quantile(days.map(day => day.offset.along(axis)), 0.5))
 }
 
@@ -244,10 +245,10 @@ pub fn quantile(values: [F64], fraction: F64) -> F64 {
   (sorted.quantiles(values, [fraction]) else panic("there are values, and all are numbers"))[0]
 }
 
-pub fn raw_positions(observations: [Observation]) -> List<Residual> {
+pub fn raw_positions(observations: [Observation]) -> List<DayOffset> {
   claim result.map(day => day.date) == observations.map(each => each.date)
 
-  observations.map(each => Residual { date: each.date, offset: each.position })
+  observations.map(each => DayOffset { date: each.date, offset: each.position })
 }
 
 // The motion of the terms in `without` is left in the residuals.
@@ -255,12 +256,12 @@ pub fn residuals_of(
   model: Model,
   observations: [Observation],
   without: [Term] = [],
-) -> List<Residual> {
+) -> List<DayOffset> {
   claim result.map(day => day.date) == observations.map(each => each.date)
 
   days = observations.map(each => day_number(each.date))
   modeled = model.motion(days, term => not without.has(term))
-  List.filled_by(observations.size, at => Residual {
+  List.filled_by(observations.size, at => DayOffset {
     date: observations[at].date,
     offset: each_axis(axis => observations[at].position.along(axis) - modeled[at].along(axis)),
   })
