@@ -6,11 +6,12 @@ import ./events { Earthquake, Event }
 import ./findings { EpisodeFinding, FittedDay, FoundJump, Outcomes, SeasonFinding, separate }
 import ./fitting { Fit, is_model_of }
 import ./model { Estimate, Model }
+import ./offsets { residuals_of }
 import ./periods { are_enough }
 import ./positions { Day, Station }
-import ./offsets { Stretch, residuals_of, stretches }
 import ./screening { Exclusion, Observation, accounts_for, are_fair, is_true_of, usable_dates }
 import ./steps { with_steps }
+import ./stretches { Stretch, stretches }
 import ./terms { Season, days_per_year, settling_starts }
 import ./unlisted { are_clear }
 import ./visits

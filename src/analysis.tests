@@ -2,9 +2,9 @@ import random
 import ./axes { Axis, Vector, each_axis }
 import ./daily_report
 import ./positions { Reading }
+import ./synthetic { Motion, antenna_on, day, earthquake_on, is_within, mm, record, station }
 import ./terms { day_number }
 import ./text_report
-import ./synthetic { Motion, antenna_on, day, earthquake_on, is_within, mm, record, station }
 
 // Returns true if the truth is within four standard errors, none of which is above `max_error`.
 fn Estimate.agrees(self, truth: Vector, max_error: F64) -> Bool {

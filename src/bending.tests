@@ -1,5 +1,5 @@
-import ./terms { Curve }
 import ./synthetic { Motion, day, earthquake_on, mm, record, white }
+import ./terms { Curve }
 
 test "a pair that all the days support judges the outliers, even if it has no jump" {
   motions: List<Motion> = [:settling(200, 2, mm(60, 0, 0)), :settling(200, 300, mm(-60, 0, 0))]

@@ -10,11 +10,13 @@ import ./isolated
 import ./model { Model }
 import ./noise { Noise, typical_noise }
 import ./noise_choice { likelier_noise }
+import ./offsets { raw_positions, residuals_of }
+import ./outliers { outliers }
 import ./periods { spares_enough }
-import ./offsets { isolated_days, outliers, raw_positions, residuals_of }
 import ./screening { Observation }
 import ./selection { choose }
 import ./slow_slip { Tracing }
+import ./strays { isolated_days }
 import ./terms { settling_starts }
 
 // With fewer usable days, a station's noise can't be measured, and it isn't fitted.

@@ -4,8 +4,8 @@ import time { Date }
 import ./analysis { Analysis, Caution }
 import ./findings { EpisodeFinding, FoundJump, SeasonFinding }
 import ./model { Estimate }
-import ./offsets { Stretch }
 import ./screening { Exclusion }
+import ./stretches { Stretch }
 
 data Summary {
   station: Text,

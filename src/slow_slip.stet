@@ -21,9 +21,11 @@ import ./events { Earthquake, Event }
 import ./libm { Libm }
 import ./model { Model }
 import ./noise { Filter, typical_noise }
-import ./offsets { DayOffset, raw_positions, residuals_of, scatter, stretches }
+import ./offsets { DayOffset, raw_positions, residuals_of }
+import ./scatter { scatter }
 import ./screening { Observation }
 import ./series { Series }
+import ./stretches { stretches }
 import ./terms { Term, day_number }
 
 // It's slow to perfect a model with this many curves.

@@ -3,7 +3,10 @@ import time { Date }
 import ./axes { Axis, Vector }
 import ./dates { count_before }
 import ./events { Event }
-import ./offsets { DayOffset, outliers, quantile, scatter, split_at_events, strays_in }
+import ./offsets { DayOffset, quantile, split_at_events }
+import ./outliers { outliers }
+import ./scatter { scatter }
+import ./strays { strays_in }
 import ./suddenness { is_sudden }
 
 // A step needs this many days on each side, since fewer can't be told from outliers.

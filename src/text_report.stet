@@ -3,8 +3,8 @@ import ./analysis { Analysis, Caution, reliable_years }
 import ./axes { Axis, Vector }
 import ./findings { EpisodeFinding, Finding, FittedCurve, FoundJump, JumpCaution }
 import ./model { Estimate }
-import ./offsets { Stretch }
 import ./screening { Exclusion }
+import ./stretches { Stretch }
 
 const label_width = 30
 const value_width = 10

@@ -6,8 +6,8 @@ import ./dates { count_before, gap_days, max_short_gap }
 import ./events { Event }
 import ./fitting { Fit, is_model_of, min_days }
 import ./model { Model }
-import ./periods { fewer_events_need_no_more, spares_enough }
 import ./offsets { raw_positions, residuals_of }
+import ./periods { fewer_events_need_no_more, spares_enough }
 import ./screening { Observation }
 import ./steps { min_days_beside, with_steps }
 import ./terms { Term }
