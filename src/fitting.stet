@@ -66,20 +66,22 @@ fn fit_in_rounds(usable: [Observation], events: [Event], trusted: Set<Date>) -> 
   claim is_model_of(result.model, usable.filter(each => not result.outliers.has(each.date)), events)
 
   // The first look is at the raw positions, so that a wild one can't distort the first model.
-  var strays = outliers(raw_positions(usable), events, trusted)
+  var left_out = outliers(raw_positions(usable), events, trusted)
   var noise = each_axis(_ => typical_noise), tracing = Tracing.unknown, round = 1
   loop {
-    used = usable.filter(each => not strays.has(each.date))
+    used = usable.filter(each => not left_out.has(each.date))
     model = best_model(used, noise, events, tracing)
     was_cut_short = tracing.learn_from(model, used, events)
 
     // Every day is judged again, so one that only looked stray, as in quick settling, comes back.
-    next_strays = outliers(residuals_of(unbent(model, used, noise), usable), events, trusted)
+    next_left_out = outliers(residuals_of(unbent(model, used, noise), usable), events, trusted)
     next_noise = likelier_noise(noise, model, used)
-    is_settled = next_noise == noise and next_strays == strays and not was_cut_short
-    if is_settled or round == max_rounds { return Fit { model, noise, outliers: strays, tracing } }
+    is_settled = next_noise == noise and next_left_out == left_out and not was_cut_short
+    if is_settled or round == max_rounds {
+      return Fit { model, noise, outliers: left_out, tracing }
+    }
 
-    strays = next_strays
+    left_out = next_left_out
     noise = next_noise
     round += 1
   }

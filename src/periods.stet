@@ -38,19 +38,19 @@ pub proof fn fewer_events_need_no_more(
   claim spares_enough(lost, dates, events)
 }
 
-// Returns the suspects, apart from those that make up half of their period or more. There's no
+// Returns the strays, apart from those that make up half of their period or more. There's no
 // telling which of those days are right.
-pub fn outvoted(suspects: Set<Date>, dates: [Date], events: [Event]) -> Set<Date> {
+pub fn outvoted(strays: Set<Date>, dates: [Date], events: [Event]) -> Set<Date> {
   claim spares_enough(result, dates, events)
 
   periods = dates.group_by(date => period_of(date, events))
   var lost = Set<Date>()
   for _, days in periods {
     invariant every date in lost {
-      suspects.has(date) and is_minority(suspects, periods.get(period_of(date, events)) else [])
+      strays.has(date) and is_minority(strays, periods.get(period_of(date, events)) else [])
     }
 
-    if is_minority(suspects, days) { lost.extend(days.filter(date => suspects.has(date))) }
+    if is_minority(strays, days) { lost.extend(days.filter(date => strays.has(date))) }
   }
 
   prove every period in 0..=events.size {
@@ -59,9 +59,9 @@ pub fn outvoted(suspects: Set<Date>, dates: [Date], events: [Event]) -> Set<Date
     spec days = dates.filter(date => period_of(date, events) == period)
     prove days.size == size_of(period, dates, events)
     loss_is_among_days(period, lost, dates, events)
-    subset_counts_less(days, lost, suspects)
+    subset_counts_less(days, lost, strays)
     prove if days.size > 0 { periods.has(period) and periods[period] == days }
-    prove if not is_minority(suspects, days) { loss_of(period, lost, dates, events) == 0 }
+    prove if not is_minority(strays, days) { loss_of(period, lost, dates, events) == 0 }
   }
 
   proof most_are_left(lost, dates, events, events.size + 1)
@@ -79,8 +79,8 @@ pub fn outvoted(suspects: Set<Date>, dates: [Date], events: [Event]) -> Set<Date
   lost
 }
 
-fn is_minority(suspects: Set<Date>, days: [Date]) -> Bool {
-  2 * days.count(date => suspects.has(date)) < days.size
+fn is_minority(strays: Set<Date>, days: [Date]) -> Bool {
+  2 * days.count(date => strays.has(date)) < days.size
 }
 
 spec fn spares_each_period(lost: Set<Date>, dates: [Date], events: [Event]) -> Bool {

@@ -1,7 +1,7 @@
 // Measures a record's *scatter*, which is its usual change from one day to the next.
 import ./axes { Vector, each_axis }
 import ./offsets { DayOffset, quantile }
-import ./strays { strays_in }
+import ./strays { without_strays }
 
 // No real station repeats its daily position better than this many millimeters. Without a floor,
 // rounding alone would put outliers in a very smooth record.
@@ -16,16 +16,19 @@ const max_swelling = 2.0
 pub fn scatter(days: [DayOffset]) -> Vector {
   require days.size >= 2
 
-  // Each bad day spoils two changes, so one in eight is enough to set their upper quartile.
-  suspects = Set.of(strays_in(days, each_axis(_ => min_scatter)))
-  others = days.filter(day => not suspects.has(day.date))
   overall = scatter_of_all(days)
-  if others.size <= days.size / 2 { return overall }
-  clean = scatter_of_all(others)
+  clean = scatter_without_strays(days) else return overall
   each_axis(axis => {
     is_swollen = overall.along(axis) > max_swelling * clean.along(axis)
     if is_swollen { clean.along(axis) } else { overall.along(axis) }
   })
+}
+
+// Each bad day spoils two changes, so one in eight is enough to swell the scatter of all the days.
+// This judges strays by the least scatter, and returns none if that leaves only half of the days.
+fn scatter_without_strays(days: [DayOffset]) -> Vector? {
+  others = without_strays(days, each_axis(_ => min_scatter))
+  if others.size <= days.size / 2 { none } else { scatter_of_all(others) }
 }
 
 fn scatter_of_all(days: [DayOffset]) -> Vector {

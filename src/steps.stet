@@ -6,7 +6,7 @@ import ./events { Event }
 import ./offsets { DayOffset, quantile, split_at_events }
 import ./outliers { outliers }
 import ./scatter { scatter }
-import ./strays { strays_in }
+import ./strays { without_strays }
 import ./suddenness { is_sudden }
 
 // A step needs this many days on each side, since fewer can't be told from outliers.
@@ -41,9 +41,9 @@ pub fn with_steps(events: [Event], steps: [Date]) -> List<Event> {
 
 // Returns the days whose change is large, and is the largest for as far as a step has to be alone.
 pub fn suspects(days: [DayOffset], events: [Event]) -> List<Suspect> {
-  (strays, usual) = (outliers(days, events), scatter(days))
+  (bad_days, usual) = (outliers(days, events), scatter(days))
   var found = List<Suspect>()
-  for period in split_at_events(days.filter(day => not strays.has(day.date)), events) {
+  for period in split_at_events(days.filter(day => not bad_days.has(day.date)), events) {
     changes = List.filled_by(period.size - 1, at => Suspect {
       date: period[at + 1].date,
       size: change(period, at + 1, usual),
@@ -104,8 +104,7 @@ fn steps_in(period: [DayOffset], inside: [Suspect], usual: Vector) -> List<Date>
   }
 }
 
-// Days aren't compared across the step, so one that's caught halfway is an outlier, and is left
-// out.
+// Days aren't compared across the step, so one that's caught halfway is a stray, and is left out.
 fn is_step(earlier: [DayOffset], later: [DayOffset], usual: Vector) -> Bool {
   (last, first) = (earlier.last_items(side_days), later.first_items(side_days))
   (before, after) = (without_strays(last, usual), without_strays(first, usual))
@@ -115,9 +114,4 @@ fn is_step(earlier: [DayOffset], later: [DayOffset], usual: Vector) -> Bool {
   skipped = (last + first).count(day => before[before.size - 1].date < day.date < after[0].date)
   skipped < min_days_beside
     and Axis.all.any(axis => is_sudden(before, after, axis, usual.along(axis)))
-}
-
-fn without_strays(days: [DayOffset], usual: Vector) -> List<DayOffset> {
-  strays = strays_in(days, usual)
-  days.filter(day => not strays.has(day.date))
 }
