@@ -61,7 +61,6 @@ test "two great earthquakes with one day between them both keep their jumps" {
   expect found.episodes[1].jump is :kept(jump) and jump.agrees(mm(-1000, 0, 0), 20)
 }
 
-// These are the ticket's two records. Its 2009-02-09 is their day 1,500.
 test "a great earthquake that settles in two parts gets both, and the true speed and jump" {
   (noise, seed) = each((0.0, 1), (1.0, 1), (2.0, 2))
   motions: List<Motion> = [
@@ -421,6 +420,10 @@ test "a station with too few days isn't fitted, and its days and events are list
   expect analyze(station(record(10, [])), []).speed is not none
 }
 
+fn outlier_dates(found: Analysis) -> List<Date> {
+  found.excluded.filter(each => each.reason is :outlier).map(each => each.date)
+}
+
 test "wild days are listed, and don't disturb the fit" {
   size = each(20.0, 1e10)
   observations = record(1000, [
@@ -472,8 +475,7 @@ test "a wild day among the few between two events doesn't spoil their jumps" {
   ])
 
   found = analyze(station(observations), [earthquake_on(500), antenna_on(504)])
-  expect found.excluded.filter(each => each.reason is :outlier).map(each => each.date)
-    == [day(wild)]
+  expect outlier_dates(found) == [day(wild)]
   expect found.episodes[0].jump is :kept(jump) and jump.agrees(mm(-200, 0, 0), 1)
   expect found.episodes[1].jump is :kept(jump) and jump.agrees(mm(0, 0, 30), 1)
 }
@@ -514,7 +516,7 @@ test "a bad first day after an earthquake is excluded, and isn't traced by a sec
   ])
 
   found = analyze(station(observations), [earthquake_on(200)])
-  expect found.excluded.filter(each => each.reason is :outlier).map(each => each.date) == [day(201)]
+  expect outlier_dates(found) == [day(201)]
   expect found.episodes[0].curves().size == 1
   expect found.episodes[0].jump is :kept(jump) and jump.agrees(mm(-2000, 0, 0), 3)
 }
@@ -532,7 +534,7 @@ test "a wild day among three that settle quickly is excluded, and gets no second
   (noisy, exact) = (record(2000, motions), record(204, motions, noise: 0))
   observations = noisy[..201] + exact[201..] + noisy[204..]
   found = analyze(station(observations), [earthquake_on(200), antenna_on(204)])
-  expect found.excluded.filter(each => each.reason is :outlier).map(each => each.date) == [day(203)]
+  expect outlier_dates(found) == [day(203)]
   expect found.episodes[0].curves().size == 1
 }
 
@@ -1062,10 +1064,6 @@ test "a step near an event never joins its jump without a caution, and no other 
 
   // The event's own day isn't used, so a step on it or the next is the event's.
   expect is_warned == [false, step.days_off is not 0 | 1, false]
-}
-
-fn outlier_dates(found: Analysis) -> List<Date> {
-  found.excluded.filter(each => each.reason is :outlier).map(each => each.date)
 }
 
 test "a placeholder on every eighth or fifth day of ten years is listed, and the rest are fitted" {

@@ -3,10 +3,12 @@ import json
 import server/scenarios { CommandResult, run_command, write_file }
 import ./helpers { date }
 import ./plain_network { Expected, Name, Network }
-import ./screening { Observation, Reason }
+import ./screening { Reason }
 import ./synthetic { Motion, day, mm, record }
-
-const header = "station,date,east_mm,north_mm,up_mm\n"
+import ./tool {
+  days_in, expect_report, expect_table, first_days, header, moving_rows, off_origin, refusal, rows,
+  table_header, write_files,
+}
 
 fn with_tool(scene: fn()) {
   scenarios.run(
@@ -15,18 +17,6 @@ fn with_tool(scene: fn()) {
     files: [("p.csv", header + "A,2010-01-01,1,2,3\n"), ("e.csv", "station,date,kind\n")],
     scene,
   )
-}
-
-fn refusal(exit_code: u8, message: Str) -> CommandResult {
-  CommandResult { exit_code, stderr: "groundmotion: {message}\n" }
-}
-
-fn rows(observations: [Observation]) -> Text {
-  observations
-    .map(each => {
-      "CONZ,{each.date},{each.position.east},{each.position.north},{each.position.up}\n"
-    })
-    .join("")
 }
 
 // The record has no noise, so each size in the report is the one that went in.
@@ -121,28 +111,6 @@ test "a speed gets a caution if its days span under 2.5 years" with scenarios {
   })
 }
 
-// Returns the rows of a station that moves east by 0.08 mm a day, and is `further` east as well.
-// Its days are counted from 2005-01-01.
-fn steady_rows(name: Str, numbers: [Int], further: fn(Int) -> F64) -> Text {
-  numbers
-    .map(number => {
-      on = date("2005-01-01").plus_days(number) else panic("a test's day is in range")
-      "{name},{on},{(0.08 * F64(number) + further(number)).to_fixed(2)},5.00,-2.00\n"
-    })
-    .join("")
-}
-
-fn first_days(count: Size, apart: Int = 1) -> List<Int> { List.filled_by(count, at => at * apart) }
-
-fn write_files(position_rows: Str, event_rows: [Str]) {
-  write_file("p.csv", header + position_rows)
-  write_file("e.csv", "station,date,kind\n" + event_rows.join("\n"))
-}
-
-fn expect_report(stdout: Str) {
-  expect run_command("p.csv e.csv") == CommandResult { stdout }
-}
-
 const old_earthquake_line =
   "  Caution: settling from an earthquake long before the record may be part of the speed.\n"
 
@@ -159,7 +127,8 @@ test "a speed that old settling has spoiled gets a caution that says so" with sc
 test "an earthquake is old once its settling isn't tried, and an antenna change never is"
     with scenarios {
   with_tool(() => {
-    write_files(["A", "B", "C"].map(name => steady_rows(name, first_days(20), _ => 0)).join(""), [
+    stations = ["A", "B", "C"].map(name => moving_rows(name, first_days(20), [off_origin]))
+    write_files(stations.join(""), [
       "A,2004-12-12,earthquake", "B,2004-12-13,earthquake", "C,2004-12-12,antenna",
     ])
     expect_report("""
@@ -223,7 +192,9 @@ test "an earthquake is old once its settling isn't tried, and an antenna change 
 
 test "the 1960 earthquake cautions a long record" with scenarios {
   with_tool(() => {
-    write_files(steady_rows("A", first_days(50, apart: 20), _ => 0), ["*,1960-05-22,earthquake"])
+    write_files(moving_rows("A", first_days(50, apart: 20), [off_origin]), [
+      "*,1960-05-22,earthquake",
+    ])
     expect_report("""
       Station A, 2005-01-01 to 2007-09-08
       Days: 50 used, 0 excluded, 931 missing
@@ -248,13 +219,13 @@ test "the 1960 earthquake cautions a long record" with scenarios {
 }
 
 // The rows of January 2005, apart from the 15th and the 17th.
-fn january(further: fn(Int) -> F64) -> Text {
-  steady_rows("A", first_days(31).filter(number => number != 14 and number != 16), further)
+fn january(motion: Motion) -> Text {
+  moving_rows("A", days_in([(0, 13), (15, 15), (17, 30)]), [off_origin, motion])
 }
 
 test "a bad day between two events is kept, and both of its jumps get a caution" with scenarios {
   with_tool(() => {
-    write_files(january(number => if number == 15 { 500 } else { 0 }), [
+    write_files(january(:shift(15, 15, mm(500, 0, 0))), [
       "A,2005-01-15,earthquake", "A,2005-01-17,antenna",
     ])
     expect_report("""
@@ -287,9 +258,7 @@ test "a bad day between two events is kept, and both of its jumps get a caution"
 
 test "a jump beside a dropped one gets no caution" with scenarios {
   with_tool(() => {
-    write_files(january(number => if number >= 15 { 500 } else { 0 }), [
-      "A,2005-01-15,antenna", "A,2005-01-17,antenna",
-    ])
+    write_files(january(:jump(15, mm(500, 0, 0))), ["A,2005-01-15,antenna", "A,2005-01-17,antenna"])
     expect_report("""
       Station A, 2005-01-01 to 2005-01-31
       Days: 29 used, 0 excluded, 2 missing
@@ -315,17 +284,13 @@ test "a jump beside a dropped one gets no caution" with scenarios {
   })
 }
 
-// The station moves east by 40 mm on day `moved`, which is missing.
-fn moved_rows(name: Str, day_count: Size, moved: Int) -> Text {
-  numbers = first_days(day_count).filter(number => number != moved)
-  steady_rows(name, numbers, number => if number > moved { 40 } else { 0 })
-}
-
 test "a jump gets a caution two days from an end of the record, and not three" with scenarios {
   with_tool(() => {
-    write_files(moved_rows("A", 23, 20) + moved_rows("B", 24, 20) + moved_rows("C", 23, 2), [
-      "A,2005-01-21,antenna", "B,2005-01-21,antenna", "C,2005-01-03,antenna",
-    ])
+    (early, late) = (Motion.jump(2, mm(40, 0, 0)), Motion.jump(20, mm(40, 0, 0)))
+    stations = moving_rows("A", days_in([(0, 19), (21, 22)]), [off_origin, late])
+      + moving_rows("B", days_in([(0, 19), (21, 23)]), [off_origin, late])
+      + moving_rows("C", days_in([(0, 1), (3, 22)]), [off_origin, early])
+    write_files(stations, ["A,2005-01-21,antenna", "B,2005-01-21,antenna", "C,2005-01-03,antenna"])
     expect_report("""
       Station A, 2005-01-01 to 2005-01-23
       Days: 22 used, 0 excluded, 1 missing
@@ -422,7 +387,7 @@ test "the caution for unseen settling follows the one for few days" with scenari
 test "a monthly visit that's 2 mm out isn't unexplained motion" with scenarios {
   with_tool(() => {
     visits = first_days(31, apart: 35)
-    write_files(steady_rows("A", visits, number => if number == 525 { 2 } else { 0 }), [])
+    write_files(moving_rows("A", visits, [off_origin, :shift(525, 525, mm(2, 0, 0))]), [])
     expect_report("""
       Station A, 2005-01-01 to 2007-11-17
       Days: 31 used, 0 excluded, 1020 missing
@@ -520,47 +485,33 @@ test "the JSON format has a line for each station" with scenarios {
   })
 }
 
-// Returns the rows of a station that moves east by 0.08 mm a day from 2005-01-01, and has these
-// motions too.
-fn moving_rows(name: Str, numbers: [Int], motions: [Motion]) -> Text {
-  moved = record(1 + numbers[numbers.size - 1], motions, noise: 0)
-  numbers
-    .map(number => {
-      on = date("2005-01-01").plus_days(number) else panic("a test's day is in range")
-      at = moved[number].position
-      "{name},{on},{(0.08 * F64(number) + at.east).to_fixed(2)},{at.north},{at.up}\n"
-    })
-    .join("")
-}
-
-fn expect_found(stdout: Str) {
-  expect run_command("p.csv e.csv --find-jumps") == CommandResult { stdout }
-}
-
 test "a jump that the events file lacks is found, and the speed is right" with scenarios {
   with_tool(() => {
     write_files(moving_rows("A", first_days(60), [:jump(30, mm(-400, -60, 5))]), [])
-    expect_found("""
-      Station A, 2005-01-01 to 2005-03-01
-      Days: 60 used, 0 excluded, 0 missing
+    expect_report(
+      """
+        Station A, 2005-01-01 to 2005-03-01
+        Days: 60 used, 0 excluded, 0 missing
 
-      Motion                              east               north                  up
-        speed (mm/year)                  29.22 +- 0.54        0.00 +- 0.54        0.00 +- 0.54
-        annual sway (mm)            not measurable from this record
-        semiannual sway (mm)        not measurable from this record
-        Caution: under 2.5 years is too short for a reliable long-term speed.
+        Motion                              east               north                  up
+          speed (mm/year)                  29.22 +- 0.54        0.00 +- 0.54        0.00 +- 0.54
+          annual sway (mm)            not measurable from this record
+          semiannual sway (mm)        not measurable from this record
+          Caution: under 2.5 years is too short for a reliable long-term speed.
 
-      Events: none
+        Events: none
 
-      Found jumps
-        between 2005-01-30 and 2005-01-31
-          jump (mm)                    -400.00 +- 0.05      -60.00 +- 0.05        5.00 +- 0.05
+        Found jumps
+          between 2005-01-30 and 2005-01-31
+            jump (mm)                    -400.00 +- 0.05      -60.00 +- 0.05        5.00 +- 0.05
 
-      Unexplained motion: none
+        Unexplained motion: none
 
-      Excluded days: none
+        Excluded days: none
 
-      """)
+        """,
+      "--find-jumps",
+    )
   })
 }
 
@@ -575,34 +526,37 @@ test "jumps are found beside a wild day and an earthquake, and in a gap" with sc
 
     numbers = first_days(120).filter(number => not (80 <= number < 95))
     write_files(moving_rows("A", numbers, motions), ["A,2005-02-15,earthquake"])
-    expect_found("""
-      Station A, 2005-01-01 to 2005-04-30
-      Days: 103 used, 2 excluded, 15 missing
+    expect_report(
+      """
+        Station A, 2005-01-01 to 2005-04-30
+        Days: 103 used, 2 excluded, 15 missing
 
-      Motion                              east               north                  up
-        speed (mm/year)                  29.22 +- 0.45        0.00 +- 0.45        0.00 +- 0.45
-        annual sway (mm)            not measurable from this record
-        semiannual sway (mm)        not measurable from this record
-        Caution: under 2.5 years is too short for a reliable long-term speed.
+        Motion                              east               north                  up
+          speed (mm/year)                  29.22 +- 0.45        0.00 +- 0.45        0.00 +- 0.45
+          annual sway (mm)            not measurable from this record
+          semiannual sway (mm)        not measurable from this record
+          Caution: under 2.5 years is too short for a reliable long-term speed.
 
-      Events
-        2005-02-15 earthquake
-          jump (mm)                   -1500.00 +- 0.05     -200.00 +- 0.05      -40.00 +- 0.05
-          settling (mm)             dropped: it adds too little
+        Events
+          2005-02-15 earthquake
+            jump (mm)                   -1500.00 +- 0.05     -200.00 +- 0.05      -40.00 +- 0.05
+            settling (mm)             dropped: it adds too little
 
-      Found jumps
-        between 2005-01-20 and 2005-01-21
-          jump (mm)                       0.00 +- 0.04        0.00 +- 0.04       18.00 +- 0.04
-        between 2005-03-21 and 2005-04-06
-          jump (mm)                       9.00 +- 0.06       -7.00 +- 0.06        0.00 +- 0.06
+        Found jumps
+          between 2005-01-20 and 2005-01-21
+            jump (mm)                       0.00 +- 0.04        0.00 +- 0.04       18.00 +- 0.04
+          between 2005-03-21 and 2005-04-06
+            jump (mm)                       9.00 +- 0.06       -7.00 +- 0.06        0.00 +- 0.06
 
-      Unexplained motion: none
+        Unexplained motion: none
 
-      Excluded days
-        2005-01-17  it is an outlier, far from the days around it
-        2005-02-15  an event falls on this day
+        Excluded days
+          2005-01-17  it is an outlier, far from the days around it
+          2005-02-15  an event falls on this day
 
-      """)
+        """,
+      "--find-jumps",
+    )
   })
 }
 
@@ -610,49 +564,52 @@ test "a step is found six days from the end, and five days are outliers" with sc
   with_tool(() => {
     five = moving_rows("FIVE", first_days(60), [:jump(55, mm(25, -10, 5))])
     write_files(five + moving_rows("SIX", first_days(60), [:jump(54, mm(25, -10, 5))]), [])
-    expect_found("""
-      Station FIVE, 2005-01-01 to 2005-03-01
-      Days: 55 used, 5 excluded, 0 missing
+    expect_report(
+      """
+        Station FIVE, 2005-01-01 to 2005-03-01
+        Days: 55 used, 5 excluded, 0 missing
 
-      Motion                              east               north                  up
-        speed (mm/year)                  29.22 +- 0.31        0.00 +- 0.31        0.00 +- 0.31
-        annual sway (mm)            not measurable from this record
-        semiannual sway (mm)        not measurable from this record
-        Caution: under 2.5 years is too short for a reliable long-term speed.
+        Motion                              east               north                  up
+          speed (mm/year)                  29.22 +- 0.31        0.00 +- 0.31        0.00 +- 0.31
+          annual sway (mm)            not measurable from this record
+          semiannual sway (mm)        not measurable from this record
+          Caution: under 2.5 years is too short for a reliable long-term speed.
 
-      Events: none
+        Events: none
 
-      Found jumps: none
+        Found jumps: none
 
-      Unexplained motion: none
+        Unexplained motion: none
 
-      Excluded days
-        2005-02-25  it is an outlier, far from the days around it
-        2005-02-26  it is an outlier, far from the days around it
-        2005-02-27  it is an outlier, far from the days around it
-        2005-02-28  it is an outlier, far from the days around it
-        2005-03-01  it is an outlier, far from the days around it
+        Excluded days
+          2005-02-25  it is an outlier, far from the days around it
+          2005-02-26  it is an outlier, far from the days around it
+          2005-02-27  it is an outlier, far from the days around it
+          2005-02-28  it is an outlier, far from the days around it
+          2005-03-01  it is an outlier, far from the days around it
 
-      Station SIX, 2005-01-01 to 2005-03-01
-      Days: 60 used, 0 excluded, 0 missing
+        Station SIX, 2005-01-01 to 2005-03-01
+        Days: 60 used, 0 excluded, 0 missing
 
-      Motion                              east               north                  up
-        speed (mm/year)                  29.22 +- 0.32        0.00 +- 0.32        0.00 +- 0.32
-        annual sway (mm)            not measurable from this record
-        semiannual sway (mm)        not measurable from this record
-        Caution: under 2.5 years is too short for a reliable long-term speed.
+        Motion                              east               north                  up
+          speed (mm/year)                  29.22 +- 0.32        0.00 +- 0.32        0.00 +- 0.32
+          annual sway (mm)            not measurable from this record
+          semiannual sway (mm)        not measurable from this record
+          Caution: under 2.5 years is too short for a reliable long-term speed.
 
-      Events: none
+        Events: none
 
-      Found jumps
-        between 2005-02-23 and 2005-02-24
-          jump (mm)                      25.00 +- 0.05      -10.00 +- 0.05        5.00 +- 0.05
+        Found jumps
+          between 2005-02-23 and 2005-02-24
+            jump (mm)                      25.00 +- 0.05      -10.00 +- 0.05        5.00 +- 0.05
 
-      Unexplained motion: none
+        Unexplained motion: none
 
-      Excluded days: none
+        Excluded days: none
 
-      """)
+        """,
+      "--find-jumps",
+    )
   })
 }
 
@@ -677,31 +634,34 @@ test "an antenna change that's listed ten days late may be misdated" with scenar
     write_files(moving_rows("A", first_days(60), [:jump(30, mm(25, -10, 5))]), [
       "A,2005-02-10,antenna",
     ])
-    expect_found("""
-      Station A, 2005-01-01 to 2005-03-01
-      Days: 59 used, 1 excluded, 0 missing
+    expect_report(
+      """
+        Station A, 2005-01-01 to 2005-03-01
+        Days: 59 used, 1 excluded, 0 missing
 
-      Motion                              east               north                  up
-        speed (mm/year)                  29.22 +- 0.55        0.00 +- 0.55        0.00 +- 0.55
-        annual sway (mm)            not measurable from this record
-        semiannual sway (mm)        not measurable from this record
-        Caution: under 2.5 years is too short for a reliable long-term speed.
+        Motion                              east               north                  up
+          speed (mm/year)                  29.22 +- 0.55        0.00 +- 0.55        0.00 +- 0.55
+          annual sway (mm)            not measurable from this record
+          semiannual sway (mm)        not measurable from this record
+          Caution: under 2.5 years is too short for a reliable long-term speed.
 
-      Events
-        2005-02-10 antenna change
-          jump (mm)                 dropped: it adds too little
+        Events
+          2005-02-10 antenna change
+            jump (mm)                 dropped: it adds too little
 
-      Found jumps
-        between 2005-01-30 and 2005-01-31
-          jump (mm)                      25.00 +- 0.05      -10.00 +- 0.05        5.00 +- 0.05
-          Caution: the antenna change of 2005-02-10 may be misdated.
+        Found jumps
+          between 2005-01-30 and 2005-01-31
+            jump (mm)                      25.00 +- 0.05      -10.00 +- 0.05        5.00 +- 0.05
+            Caution: the antenna change of 2005-02-10 may be misdated.
 
-      Unexplained motion: none
+        Unexplained motion: none
 
-      Excluded days
-        2005-02-10  an event falls on this day
+        Excluded days
+          2005-02-10  an event falls on this day
 
-      """)
+        """,
+      "--find-jumps",
+    )
   })
 }
 
@@ -714,82 +674,85 @@ test "a misdated event is at most 30 days away, and a tie goes to the first" wit
       "AT30,2005-03-12,earthquake", "AT31,2005-03-13,earthquake",
       "TIE,2005-01-28,earthquake", "TIE,2005-02-22,antenna",
     ])
-    expect_found("""
-      Station AT30, 2005-01-01 to 2005-03-31
-      Days: 89 used, 1 excluded, 0 missing
+    expect_report(
+      """
+        Station AT30, 2005-01-01 to 2005-03-31
+        Days: 89 used, 1 excluded, 0 missing
 
-      Motion                              east               north                  up
-        speed (mm/year)                  29.22 +- 0.29        0.00 +- 0.29        0.00 +- 0.29
-        annual sway (mm)            not measurable from this record
-        semiannual sway (mm)        not measurable from this record
-        Caution: under 2.5 years is too short for a reliable long-term speed.
+        Motion                              east               north                  up
+          speed (mm/year)                  29.22 +- 0.29        0.00 +- 0.29        0.00 +- 0.29
+          annual sway (mm)            not measurable from this record
+          semiannual sway (mm)        not measurable from this record
+          Caution: under 2.5 years is too short for a reliable long-term speed.
 
-      Events
-        2005-03-12 earthquake
-          jump (mm)                 dropped: it adds too little
-          settling (mm)             dropped: it adds too little
+        Events
+          2005-03-12 earthquake
+            jump (mm)                 dropped: it adds too little
+            settling (mm)             dropped: it adds too little
 
-      Found jumps
-        between 2005-02-09 and 2005-02-10
-          jump (mm)                      25.00 +- 0.04      -10.00 +- 0.04        5.00 +- 0.04
-          Caution: the earthquake of 2005-03-12 may be misdated.
+        Found jumps
+          between 2005-02-09 and 2005-02-10
+            jump (mm)                      25.00 +- 0.04      -10.00 +- 0.04        5.00 +- 0.04
+            Caution: the earthquake of 2005-03-12 may be misdated.
 
-      Unexplained motion: none
+        Unexplained motion: none
 
-      Excluded days
-        2005-03-12  an event falls on this day
+        Excluded days
+          2005-03-12  an event falls on this day
 
-      Station AT31, 2005-01-01 to 2005-03-31
-      Days: 89 used, 1 excluded, 0 missing
+        Station AT31, 2005-01-01 to 2005-03-31
+        Days: 89 used, 1 excluded, 0 missing
 
-      Motion                              east               north                  up
-        speed (mm/year)                  29.22 +- 0.29        0.00 +- 0.29        0.00 +- 0.29
-        annual sway (mm)            not measurable from this record
-        semiannual sway (mm)        not measurable from this record
-        Caution: under 2.5 years is too short for a reliable long-term speed.
+        Motion                              east               north                  up
+          speed (mm/year)                  29.22 +- 0.29        0.00 +- 0.29        0.00 +- 0.29
+          annual sway (mm)            not measurable from this record
+          semiannual sway (mm)        not measurable from this record
+          Caution: under 2.5 years is too short for a reliable long-term speed.
 
-      Events
-        2005-03-13 earthquake
-          jump (mm)                 dropped: it adds too little
-          settling (mm)             dropped: it adds too little
+        Events
+          2005-03-13 earthquake
+            jump (mm)                 dropped: it adds too little
+            settling (mm)             dropped: it adds too little
 
-      Found jumps
-        between 2005-02-09 and 2005-02-10
-          jump (mm)                      25.00 +- 0.04      -10.00 +- 0.04        5.00 +- 0.04
+        Found jumps
+          between 2005-02-09 and 2005-02-10
+            jump (mm)                      25.00 +- 0.04      -10.00 +- 0.04        5.00 +- 0.04
 
-      Unexplained motion: none
+        Unexplained motion: none
 
-      Excluded days
-        2005-03-13  an event falls on this day
+        Excluded days
+          2005-03-13  an event falls on this day
 
-      Station TIE, 2005-01-01 to 2005-03-31
-      Days: 88 used, 2 excluded, 0 missing
+        Station TIE, 2005-01-01 to 2005-03-31
+        Days: 88 used, 2 excluded, 0 missing
 
-      Motion                              east               north                  up
-        speed (mm/year)                  29.22 +- 0.29        0.00 +- 0.29        0.00 +- 0.29
-        annual sway (mm)            not measurable from this record
-        semiannual sway (mm)        not measurable from this record
-        Caution: under 2.5 years is too short for a reliable long-term speed.
+        Motion                              east               north                  up
+          speed (mm/year)                  29.22 +- 0.29        0.00 +- 0.29        0.00 +- 0.29
+          annual sway (mm)            not measurable from this record
+          semiannual sway (mm)        not measurable from this record
+          Caution: under 2.5 years is too short for a reliable long-term speed.
 
-      Events
-        2005-01-28 earthquake
-          jump (mm)                 dropped: it adds too little
-          settling (mm)             dropped: it adds too little
-        2005-02-22 antenna change
-          jump (mm)                 dropped: it adds too little
+        Events
+          2005-01-28 earthquake
+            jump (mm)                 dropped: it adds too little
+            settling (mm)             dropped: it adds too little
+          2005-02-22 antenna change
+            jump (mm)                 dropped: it adds too little
 
-      Found jumps
-        between 2005-02-09 and 2005-02-10
-          jump (mm)                      25.00 +- 0.04      -10.00 +- 0.04        5.00 +- 0.04
-          Caution: the earthquake of 2005-01-28 may be misdated.
+        Found jumps
+          between 2005-02-09 and 2005-02-10
+            jump (mm)                      25.00 +- 0.04      -10.00 +- 0.04        5.00 +- 0.04
+            Caution: the earthquake of 2005-01-28 may be misdated.
 
-      Unexplained motion: none
+        Unexplained motion: none
 
-      Excluded days
-        2005-01-28  an event falls on this day
-        2005-02-22  an event falls on this day
+        Excluded days
+          2005-01-28  an event falls on this day
+          2005-02-22  an event falls on this day
 
-      """)
+        """,
+      "--find-jumps",
+    )
   })
 }
 
@@ -848,51 +811,46 @@ test "slow slip isn't a jump, and a station that isn't fitted has no such sectio
   with_tool(() => {
     slip = moving_rows("SLIP", first_days(150), [:slip(50, 50, mm(20, 0, 0))])
     write_files(moving_rows("FEW", first_days(3), []) + slip, [])
-    expect_found("""
-      Station FEW, 2005-01-01 to 2005-01-03
-      Days: 0 used, 3 excluded, 0 missing
+    expect_report(
+      """
+        Station FEW, 2005-01-01 to 2005-01-03
+        Days: 0 used, 3 excluded, 0 missing
 
-      Not fitted: there are too few usable days.
+        Not fitted: there are too few usable days.
 
-      Events: none
+        Events: none
 
-      Excluded days
-        2005-01-01  the station has too few days to fit
-        2005-01-02  the station has too few days to fit
-        2005-01-03  the station has too few days to fit
+        Excluded days
+          2005-01-01  the station has too few days to fit
+          2005-01-02  the station has too few days to fit
+          2005-01-03  the station has too few days to fit
 
-      Station SLIP, 2005-01-01 to 2005-05-30
-      Days: 150 used, 0 excluded, 0 missing
+        Station SLIP, 2005-01-01 to 2005-05-30
+        Days: 150 used, 0 excluded, 0 missing
 
-      Motion                              east               north                  up
-        speed (mm/year)                  78.38 +- 8.23        0.00 +- 0.07        0.00 +- 0.07
-        annual sway (mm)            not measurable from this record
-        semiannual sway (mm)        not measurable from this record
-        Caution: under 2.5 years is too short for a reliable long-term speed.
-        Caution: the unexplained motion below may bias the speed and the other terms.
+        Motion                              east               north                  up
+          speed (mm/year)                  78.38 +- 8.23        0.00 +- 0.07        0.00 +- 0.07
+          annual sway (mm)            not measurable from this record
+          semiannual sway (mm)        not measurable from this record
+          Caution: under 2.5 years is too short for a reliable long-term speed.
+          Caution: the unexplained motion below may bias the speed and the other terms.
 
-      Events: none
+        Events: none
 
-      Found jumps: none
+        Found jumps: none
 
-      Unexplained motion
-        2005-01-17 to 2005-03-09, 52 days observed
-          peak on 2005-02-17 (mm)        -6.17                0.00                0.00
-        2005-03-25 to 2005-05-14, 51 days observed
-          peak on 2005-04-09 (mm)         6.04                0.00                0.00
+        Unexplained motion
+          2005-01-17 to 2005-03-09, 52 days observed
+            peak on 2005-02-17 (mm)        -6.17                0.00                0.00
+          2005-03-25 to 2005-05-14, 51 days observed
+            peak on 2005-04-09 (mm)         6.04                0.00                0.00
 
-      Excluded days: none
+        Excluded days: none
 
-      """)
+        """,
+      "--find-jumps",
+    )
   })
-}
-
-const table_header =
-  "station,date,kind,status,east_mm,north_mm,up_mm,east_error_mm,north_error_mm,up_error_mm,notes\n"
-
-fn expect_table(table_rows: [Str], options: Str = "") {
-  stdout = table_header + table_rows.map(row => "{row}\n").join("")
-  expect run_command("p.csv e.csv --format jumps {options}") == CommandResult { stdout }
 }
 
 test "the table has one header, and each station's jump or what became of it" with scenarios {
@@ -1029,11 +987,6 @@ test "a found jump notes unexplained motion, after its own caution" with scenari
     expect found.starts_with("A,2005-01-31,found,kept,")
     expect found.ends_with(",misdated;unexplained_motion")
   })
-}
-
-// Returns the days from the first of each pair to the last.
-fn days_in(spans: [(Int, Int)]) -> List<Int> {
-  spans.flat_map(((first, last)) => List.filled_by(last - first + 1, at => first + at))
 }
 
 test "visits are short if a gap of over 30 days has an event, and no piece spans 365"
@@ -1482,7 +1435,7 @@ test "each excluded day is listed with its reason, in the text and the daily for
     with scenarios {
   with_tool(() => {
     good = days_in([(0, 1), (3, 3), (5, 5), (7, 7), (9, 9), (11, 13), (15, 23)])
-    sound = moving_rows("A", good, [:jump(0, mm(0, 5, -2)), :jump(14, mm(0, 0, 15))])
+    sound = moving_rows("A", good, [off_origin, :jump(14, mm(0, 0, 15))])
     untidy = """
       A,2005-01-01,0.00,5.00,-2.00
       A,2005-01-03,,5.00,-2.00
