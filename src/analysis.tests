@@ -2,17 +2,11 @@ import random
 import ./axes { Axis, Vector, each_axis }
 import ./daily_report
 import ./positions { Reading }
-import ./synthetic { Motion, antenna_on, day, earthquake_on, is_within, mm, record, station }
+import ./synthetic {
+  Motion, Shock, agrees, antenna_on, covers, day, earthquake_on, is_within, mm, record, station,
+}
 import ./terms { day_number }
 import ./text_report
-
-// Returns true if the truth is within four standard errors, none of which is above `max_error`.
-fn Estimate.agrees(self, truth: Vector, max_error: F64) -> Bool {
-  Axis.all.all(axis => {
-    error = @error.along(axis)
-    (@value.along(axis) - truth.along(axis)).abs() <= 4 * error and error <= max_error
-  })
-}
 
 test "a great earthquake is separated into its parts" {
   observations = record(2000, [
@@ -24,18 +18,18 @@ test "a great earthquake is separated into its parts" {
   ])
 
   found = analyze(station(observations), [antenna_on(1400), earthquake_on(700), earthquake_on(300)])
-  expect found.speed is some(speed) and speed.agrees(mm(33, 19, -2), 0.2)
+  expect found.speed is some(speed) and agrees(speed, mm(33, 19, -2), 0.2)
   expect found.seasons[0].sway is :kept(sway) and is_within(sway.amplitude, mm(1, 2, 6), 0.2)
   expect found.seasons[1].sway is :dropped
 
   [distant, great, repair] = found.episodes else panic("there are three episodes")
   expect distant.jump is :dropped and distant.settling is some(:dropped)
   expect great.last_day_before == day(699) and great.first_day_after == day(701)
-  expect great.jump is :kept(jump) and jump.agrees(mm(-2900, -680, -40), 1)
+  expect great.jump is :kept(jump) and agrees(jump, mm(-2900, -680, -40), 1)
   expect great.curves() is [settling]
-    and settling.amplitude.agrees(mm(-80, -9, 12), 0.5)
+    and agrees(settling.amplitude, mm(-80, -9, 12), 0.5)
     and (settling.time_constant_days - 17).abs() < 0.5
-  expect repair.jump is :kept(jump) and jump.agrees(mm(0, 0, 15), 0.5)
+  expect repair.jump is :kept(jump) and agrees(jump, mm(0, 0, 15), 0.5)
   expect repair.settling is none
 }
 
@@ -44,7 +38,7 @@ test "two events in one gap are one jump, whose size is their sum" {
   found = analyze(station(all[..400] + all[450..]), [earthquake_on(410), antenna_on(430)])
   [combined] = found.episodes else panic("there's one episode")
   expect combined.events == [earthquake_on(410), antenna_on(430)]
-  expect combined.jump is :kept(jump) and jump.agrees(mm(-80, 0, 9), 0.5)
+  expect combined.jump is :kept(jump) and agrees(jump, mm(-80, 0, 9), 0.5)
   expect found.used.size == 950 and found.excluded.is_empty()
 }
 
@@ -57,8 +51,8 @@ test "two great earthquakes with one day between them both keep their jumps" {
   ])
 
   found = analyze(station(observations), [earthquake_on(400), earthquake_on(402)])
-  expect found.episodes[0].jump is :kept(jump) and jump.agrees(mm(-1500, 0, 0), 20)
-  expect found.episodes[1].jump is :kept(jump) and jump.agrees(mm(-1000, 0, 0), 20)
+  expect found.episodes[0].jump is :kept(jump) and agrees(jump, mm(-1500, 0, 0), 20)
+  expect found.episodes[1].jump is :kept(jump) and agrees(jump, mm(-1000, 0, 0), 20)
 }
 
 test "a great earthquake that settles in two parts gets both, and the true speed and jump" {
@@ -71,12 +65,12 @@ test "a great earthquake that settles in two parts gets both, and the true speed
   ]
 
   found = analyze(station(record(3650, motions, noise, u64(seed))), [earthquake_on(1500)])
-  expect found.speed is some(speed) and speed.agrees(mm(30, 0, 0), 0.01 + 0.1 * noise)
-  expect found.episodes[0].jump is :kept(jump) and jump.agrees(mm(-3000, 0, 0), 0.2 + 1.5 * noise)
+  expect found.speed is some(speed) and agrees(speed, mm(30, 0, 0), 0.01 + 0.1 * noise)
+  expect found.episodes[0].jump is :kept(jump) and agrees(jump, mm(-3000, 0, 0), 0.2 + 1.5 * noise)
   [quick, slow] = found.episodes[0].curves() else panic("there are two curves")
-  expect quick.amplitude.agrees(mm(-25, 0, 0), 0.1 + noise)
+  expect agrees(quick.amplitude, mm(-25, 0, 0), 0.1 + noise)
     and (quick.time_constant_days - 3).abs() < 0.01 + 0.5 * noise
-  expect slow.amplitude.agrees(mm(-130, 0, 0), 0.1 + noise)
+  expect agrees(slow.amplitude, mm(-130, 0, 0), 0.1 + noise)
     and (slow.time_constant_days - 250).abs() < 0.1 + 5 * noise
   expect found.cautions().is_empty()
 }
@@ -93,23 +87,18 @@ test "two great earthquakes in one outage get a curve each, and the true speed a
 
   all = record(3650, motions, noise, u64(seed))
   found = analyze(station(all[..1500] + all[1591..]), [earthquake_on(1500), earthquake_on(1580)])
-  expect found.speed is some(speed) and speed.agrees(mm(30, 0, 0), 0.01 + 0.1 * noise)
+  expect found.speed is some(speed) and agrees(speed, mm(30, 0, 0), 0.01 + 0.1 * noise)
 
   // The eastward curve would fit as well from the later earthquake, with 104 mm more of a jump.
   expect found.episodes[0].jump is :kept(jump)
-    and jump.agrees(mm(-2000, -1000, 0), 105 + 30 * noise)
+    and agrees(jump, mm(-2000, -1000, 0), 105 + 30 * noise)
     and is_within(jump.value, mm(-2000, -1000, 0), 0.1 + 20 * noise)
   [first, second] = found.episodes[0].curves() else panic("there are two curves")
   expect first.earthquake == earthquake_on(1500)
-    and first.amplitude.agrees(mm(-80, 0, 0), 1 + 7 * noise)
+    and agrees(first.amplitude, mm(-80, 0, 0), 1 + 7 * noise)
   expect second.earthquake == earthquake_on(1580)
-    and second.amplitude.agrees(mm(0, -60, 0), 1 + 7 * noise)
+    and agrees(second.amplitude, mm(0, -60, 0), 1 + 7 * noise)
   expect found.cautions().is_empty()
-}
-
-// Returns true if the truth is within five standard errors, whatever their size.
-fn Estimate.covers(self, truth: Vector) -> Bool {
-  Axis.all.all(axis => (@value.along(axis) - truth.along(axis)).abs() < 5 * @error.along(axis))
 }
 
 // A part of the settling that's large enough to be plain.
@@ -137,8 +126,8 @@ test "the speed and the jump are within their errors, whatever two parts the set
   ]
 
   found = analyze(station(record(360, motions, seed: seed)), [antenna_on(100), earthquake_on(100)])
-  expect found.speed is some(speed) and speed.covers(mm(30, 0, 0))
-  expect found.episodes[0].jump is :kept(jump) and jump.covers(mm(-3000, 0, 0))
+  expect found.speed is some(speed) and covers(speed, mm(30, 0, 0))
+  expect found.episodes[0].jump is :kept(jump) and covers(jump, mm(-3000, 0, 0))
   expect found.episodes[0].curves() is [first, second]
     and second.time_constant_days >= 2 * first.time_constant_days
 }
@@ -163,8 +152,8 @@ test "the speed and the jump are within their errors, if two earthquakes in an o
   all = record(360, motions, seed: seed)
   events: List<Event> = [earthquake_on(100), earthquake_on(100 + apart)]
   found = analyze(station(all[..100] + all[101 + apart..]), events)
-  expect found.speed is some(speed) and speed.covers(mm(30, 0, 0))
-  expect found.episodes[0].jump is :kept(jump) and jump.covers(mm(-2000, -1000, 0))
+  expect found.speed is some(speed) and covers(speed, mm(30, 0, 0))
+  expect found.episodes[0].jump is :kept(jump) and covers(jump, mm(-2000, -1000, 0))
   expect found.episodes[0].curves() is [first, second]
     and (first.earthquake.date, first.time_constant_days)
       < (second.earthquake.date, second.time_constant_days)
@@ -178,7 +167,7 @@ fn after_outage(parts: [Motion], resumed: Int, seed: u64) -> EpisodeFinding {
 
 test "two curves that cancel don't take the place of a jump in an outage" {
   parts: List<Motion> = [:settling(200, 4, mm(-80, 0, 0)), :settling(200, 100, mm(60, 0, 0))]
-  expect after_outage(parts, 300, seed: 1).jump is :kept(jump) and jump.covers(mm(-2000, 0, 0))
+  expect after_outage(parts, 300, seed: 1).jump is :kept(jump) and covers(jump, mm(-2000, 0, 0))
 }
 
 test "two curves that cancel don't take the place of a jump that one day saw before an outage" {
@@ -190,13 +179,14 @@ test "two curves that cancel don't take the place of a jump that one day saw bef
 
   all = record(300, motions, seed: 0)
   found = analyze(station(all[..90] + all[101..]), [earthquake_on(88), earthquake_on(100)])
-  expect found.episodes[0].jump is :kept(jump) and jump.covers(mm(100, 0, 0))
+  expect found.episodes[0].jump is :kept(jump) and covers(jump, mm(100, 0, 0))
 }
 
 // This noise makes the quick part's time constant come out just under 2 days.
 test "the jump's errors allow for the quickest curve that's tried" {
   parts: List<Motion> = [:settling(200, 1, mm(-60, 0, 0)), :settling(200, 67, mm(-50, 0, 0))]
-  expect after_outage(parts, 205, seed: 16).jump is :kept(jump) and jump.agrees(mm(-2000, 0, 0), 20)
+  expect after_outage(parts, 205, seed: 16).jump is :kept(jump)
+    and agrees(jump, mm(-2000, 0, 0), 20)
 }
 
 type Resumed = Int where 205 <= it <= 400
@@ -214,7 +204,7 @@ test "a great earthquake keeps its jump, however much of its settling an outage 
   :kept(jump) = found.jump else panic("the jump is kept")
 
   // The errors don't cover a second curve that's dropped. See README.md.
-  expect found.curves().size < 2 or jump.covers(mm(-2000, 0, 0))
+  expect found.curves().size < 2 or covers(jump, mm(-2000, 0, 0))
 }
 
 test "a second curve that's close to the first is found, whatever else is listed" {
@@ -228,7 +218,7 @@ test "a second curve that's close to the first is found, whatever else is listed
   events: List<Event> = [earthquake_on(200), antenna_on(500), earthquake_on(600), antenna_on(700)]
   found = analyze(station(all[..200] + all[230..]), events[..each(1, 4)]).episodes[0]
   expect found.curves().size == 2
-  expect found.jump is :kept(jump) and jump.covers(mm(-2000, 0, 0))
+  expect found.jump is :kept(jump) and covers(jump, mm(-2000, 0, 0))
 }
 
 test "two earthquakes in one outage that settle alike each get their own sizes" {
@@ -249,7 +239,7 @@ test "two earthquakes in one outage that settle alike each get their own sizes" 
 test "errors stay useful if the record hardly fixes either time constant" {
   parts: List<Motion> = [:settling(200, 4, mm(80, 0, 0)), :settling(200, 100, mm(-60, 0, 0))]
   found = after_outage(parts, 300, seed: u64(each(0..4)))
-  expect found.jump is :kept(jump) and jump.agrees(mm(-2000, 0, 0), 2000)
+  expect found.jump is :kept(jump) and agrees(jump, mm(-2000, 0, 0), 2000)
 }
 
 test "two curves with no jump get none" {
@@ -275,19 +265,6 @@ test "settling that one curve fits gets only one" (
   expect analyze(station(all[..100] + all[100 + apart..]), events).episodes[0].curves().size == 1
 }
 
-// An earthquake that moves a station east by `meters`, and then settles.
-data Shock {
-  meters: Int where 1 <= it <= 3,
-  settling_mm: Int where -90 <= it <= 90,
-  time_constant: Int where 2 <= it <= 200,
-}
-
-fn Shock.jump(self) -> Vector { mm(1000 * F64(@meters), 0, 0) }
-
-fn Shock.motions(self, number: Int) -> List<Motion> {
-  [:jump(number, @jump()), :settling(number, F64(@time_constant), mm(F64(@settling_mm), 0, 0))]
-}
-
 type DaysApart = Int where 2 <= it <= 5
 
 test "a great earthquake keeps its jump, however soon another follows" (
@@ -306,7 +283,7 @@ test "the jump is within its errors when aftershocks fall in the same outage" {
   all = record(1000, [:jump(400, mm(-2000, 0, 0)), :settling(400, 5, mm(-60, 0, 0))])
   shocks: List<Event> = [400, 412, 425].map(number => earthquake_on(number))
   found = analyze(station(all[..400] + all[430..]), shocks)
-  expect found.episodes[0].jump is :kept(jump) and jump.agrees(mm(-2000, 0, 0), 150)
+  expect found.episodes[0].jump is :kept(jump) and agrees(jump, mm(-2000, 0, 0), 150)
 }
 
 // A great earthquake on day 100, two small ones around it, and the days that were lost.
@@ -350,14 +327,14 @@ test "foreshocks with a day after each keep their jumps, and don't take the sett
   found = analyze(station(all[..99] + all[103..]), shocks)
   expect found.episodes.map(each => each.curves().size) == [0, 0, 1]
   for at, size in [100.0, 100.0, 1000.0] {
-    expect found.episodes[at].jump is :kept(jump) and jump.agrees(mm(size, 0, 0), 20)
+    expect found.episodes[at].jump is :kept(jump) and agrees(jump, mm(size, 0, 0), 20)
   }
 }
 
 test "a jump from last week doesn't include the week's settling" {
   observations = record(708, [:jump(700, mm(-2000, 0, 0)), :settling(700, 10, mm(-60, 0, 0))])
   found = analyze(station(observations), [earthquake_on(700)])
-  expect found.episodes[0].jump is :kept(jump) and jump.agrees(mm(-2000, 0, 0), 10)
+  expect found.episodes[0].jump is :kept(jump) and agrees(jump, mm(-2000, 0, 0), 10)
   expect found.episodes[0].settling is some(:kept(_))
 }
 
@@ -384,7 +361,7 @@ test "a station that was set up after an earthquake settles, but has no jump" {
   observations = record(1500, [:speed(mm(30, 0, 0)), :settling(-20, 40, mm(-60, 0, 0))])
   found = analyze(station(observations), [earthquake_on(-20)])
   expect found.episodes[0].jump is :unmeasurable and found.episodes[0].settling is some(:kept(_))
-  expect found.speed is some(speed) and speed.agrees(mm(30, 0, 0), 0.5)
+  expect found.speed is some(speed) and agrees(speed, mm(30, 0, 0), 0.5)
 }
 
 // An event on or before a record's first day.
@@ -440,8 +417,8 @@ test "wild days are listed, and don't disturb the fit" {
     Exclusion { date: day(501), reason: :outlier },
     Exclusion { date: day(502), reason: :outlier },
   ]
-  expect found.speed is some(speed) and speed.agrees(mm(30, 0, 0), 0.2)
-  expect found.episodes[0].jump is :kept(jump) and jump.agrees(mm(10, 0, 0), 0.3)
+  expect found.speed is some(speed) and agrees(speed, mm(30, 0, 0), 0.2)
+  expect found.episodes[0].jump is :kept(jump) and agrees(jump, mm(10, 0, 0), 0.3)
 }
 
 test "a wild day that stands alone is listed, and doesn't disturb the fit" {
@@ -454,7 +431,7 @@ test "a wild day that stands alone is listed, and doesn't disturb the fit" {
 
   found = analyze(station(all[..max(lone - 50, 0)] + [all[lone]] + all[resumed..]), [])
   expect found.excluded == [Exclusion { date: day(lone), reason: :outlier }]
-  expect found.speed is some(speed) and speed.agrees(mm(30, 0, 0), 0.2)
+  expect found.speed is some(speed) and agrees(speed, mm(30, 0, 0), 0.2)
   expect found.seasons[0].sway is :kept(sway) and is_within(sway.amplitude, mm(1.5, 0, 0), 0.2)
 }
 
@@ -463,7 +440,7 @@ test "a wild day is found in a record where every day stands alone" {
   all = record(3500, [:speed(mm(30, 0, 0)), :shift(wild, wild, mm(0, 500, 0))])
   found = analyze(station(List.filled_by(100, visit => all[35 * visit])), [])
   expect found.excluded == [Exclusion { date: day(wild), reason: :outlier }]
-  expect found.speed is some(speed) and speed.agrees(mm(30, 0, 0), 0.2)
+  expect found.speed is some(speed) and agrees(speed, mm(30, 0, 0), 0.2)
 }
 
 test "a wild day among the few between two events doesn't spoil their jumps" {
@@ -476,8 +453,8 @@ test "a wild day among the few between two events doesn't spoil their jumps" {
 
   found = analyze(station(observations), [earthquake_on(500), antenna_on(504)])
   expect outlier_dates(found) == [day(wild)]
-  expect found.episodes[0].jump is :kept(jump) and jump.agrees(mm(-200, 0, 0), 1)
-  expect found.episodes[1].jump is :kept(jump) and jump.agrees(mm(0, 0, 30), 1)
+  expect found.episodes[0].jump is :kept(jump) and agrees(jump, mm(-200, 0, 0), 1)
+  expect found.episodes[1].jump is :kept(jump) and agrees(jump, mm(0, 0, 30), 1)
 }
 
 test "quick settling between close aftershocks isn't outliers" {
@@ -491,14 +468,14 @@ test "a good day from years before the others is used, and fixes the speed" {
   all = record(2000, [:speed(mm(30, 0, 0)), :annual(mm(2, 2, 6))])
   found = analyze(station(all[..1] + all[1800..]), [])
   expect found.excluded.is_empty()
-  expect found.speed is some(speed) and speed.agrees(mm(30, 0, 0), 0.5)
+  expect found.speed is some(speed) and agrees(speed, mm(30, 0, 0), 0.5)
 }
 
 test "a good day between an earthquake and a long outage is used, and fixes the jump" {
   all = record(2000, [:jump(800, mm(-2000, 0, 0)), :settling(800, 3, mm(-60, 0, 0))])
   found = analyze(station(all[..800] + [all[801]] + all[1000..]), [earthquake_on(800)])
   expect found.excluded.is_empty()
-  expect found.episodes[0].jump is :kept(jump) and jump.agrees(mm(-2000, 0, 0), 2)
+  expect found.episodes[0].jump is :kept(jump) and agrees(jump, mm(-2000, 0, 0), 2)
 }
 
 test "the quick first days of settling aren't outliers" {
@@ -518,7 +495,7 @@ test "a bad first day after an earthquake is excluded, and isn't traced by a sec
   found = analyze(station(observations), [earthquake_on(200)])
   expect outlier_dates(found) == [day(201)]
   expect found.episodes[0].curves().size == 1
-  expect found.episodes[0].jump is :kept(jump) and jump.agrees(mm(-2000, 0, 0), 3)
+  expect found.episodes[0].jump is :kept(jump) and agrees(jump, mm(-2000, 0, 0), 3)
 }
 
 // The raw positions don't show which day is wild, since noise makes the first look stray too.
@@ -578,7 +555,7 @@ test "a jump that the events file lacks is where a stretch peaks" {
   expect found.unexplained.any(each => days_between(each.peak.date, day(900)).abs() < 60)
 
   // It does bias the speed, and the error has to show that.
-  expect found.speed is some(speed) and speed.agrees(mm(0, 0, 0), 15)
+  expect found.speed is some(speed) and agrees(speed, mm(0, 0, 0), 15)
   expect found.seasons.all(each => each.sway is :dropped)
 }
 
@@ -833,11 +810,11 @@ test "each unlisted jump of 10 scatters is found between its days, and every siz
   expect found.map(each => (each.last_day_before, each.first_day_after))
     == unlisted.map(((before, after, _)) => (before, after))
   for at, (_, _, size) in unlisted {
-    expect found[at].jump is :kept(jump) and jump.agrees(size, 0.5)
+    expect found[at].jump is :kept(jump) and agrees(jump, size, 0.5)
   }
 
   for at, size in listed {
-    expect searched.episodes[at].jump is :kept(jump) and jump.agrees(size, 0.5)
+    expect searched.episodes[at].jump is :kept(jump) and agrees(jump, size, 0.5)
   }
 
   expect searched.speed is some(speed) and is_within(speed.value, mm(30, 0, 0), 0.01)
@@ -862,7 +839,7 @@ test "a day that's caught halfway through a found jump is an outlier" {
   expect searched.excluded == [Exclusion { date: day(100), reason: :outlier }]
   [found] = (searched.found_jumps else []) else panic("there's one")
   expect (found.last_day_before, found.first_day_after) == (day(99), day(101))
-  expect found.jump is :kept(jump) and jump.agrees(mm(400, 0, 0), 0.5)
+  expect found.jump is :kept(jump) and agrees(jump, mm(400, 0, 0), 0.5)
 }
 
 test "an event that's listed late loses its jump to the found one" {
@@ -872,7 +849,7 @@ test "an event that's listed late loses its jump to the found one" {
   expect searched.found_jumps is some([found])
     and found.misdated == antenna_on(510)
     and found.jump is :kept(jump)
-    and jump.agrees(mm(0, 0, 30), 0.5)
+    and agrees(jump, mm(0, 0, 30), 0.5)
 }
 
 // Returns `size` days from each of the starts.
@@ -882,14 +859,14 @@ fn visited(all: [Observation], starts: [Int], size: Size) -> List<Observation> {
 
 // Expects a speed of 30 mm/year east, no sway, and just these jumps to the east.
 fn expect_drift_and_jumps(found: Analysis, jumps: [F64]) {
-  expect found.speed is some(speed) and speed.covers(mm(30, 0, 0))
+  expect found.speed is some(speed) and covers(speed, mm(30, 0, 0))
   expect found.seasons.all(each => each.sway is not :kept(_))
   expect found.episodes.size == jumps.size
   for at, size in jumps {
     if size == 0 {
       expect found.episodes[at].jump is :dropped
     } else {
-      expect found.episodes[at].jump is :kept(jump) and jump.covers(mm(size, 0, 0))
+      expect found.episodes[at].jump is :kept(jump) and covers(jump, mm(size, 0, 0))
     }
   }
 }
@@ -976,8 +953,8 @@ test "a real sway isn't traded for jumps between short visits" {
   found = analyze(station(visited(all, starts, size)), events)
   expect found.seasons[0].sway is :kept(kept) and is_within(kept.amplitude, sway, 2)
   expect found.episodes.count(each => each.jump is :kept(_)) == 1
-  expect found.episodes[2].jump is :kept(jump) and jump.covers(mm(-3000, 0, 0))
-  expect found.speed is some(speed) and speed.covers(mm(30, 0, 0))
+  expect found.episodes[2].jump is :kept(jump) and covers(jump, mm(-3000, 0, 0))
+  expect found.speed is some(speed) and covers(speed, mm(30, 0, 0))
 }
 
 // Some missing days, perhaps with an event on the first, and then some days that were observed.
@@ -1077,8 +1054,8 @@ test "a placeholder on every eighth or fifth day of ten years is listed, and the
   found = analyze(station(spoiled), [earthquake_on(1501)])
   expect outlier_dates(found)
     == spoiled.filter(each => each.position.up == 9999).map(each => each.date)
-  expect found.speed is some(speed) and speed.agrees(mm(30, 0, 0), 0.05)
-  expect found.episodes[0].jump is :kept(jump) and jump.agrees(mm(-100, 0, 0), 0.2)
+  expect found.speed is some(speed) and agrees(speed, mm(30, 0, 0), 0.05)
+  expect found.episodes[0].jump is :kept(jump) and agrees(jump, mm(-100, 0, 0), 0.2)
   expect found.cautions().is_empty()
 }
 
@@ -1117,8 +1094,8 @@ test "bad days are listed and the fit is as without them, up to one day in five"
   observations = record(300, motions + errors, noise: 0.3, seed: seed)
   found = analyze(station(observations), [earthquake_on(150)])
   expect outlier_dates(found) == bad.map(number => day(number))
-  expect found.speed is some(speed) and speed.covers(mm(30, 0, 0))
-  expect found.episodes[0].jump is :kept(jump) and jump.covers(mm(-100, 0, 0))
+  expect found.speed is some(speed) and covers(speed, mm(30, 0, 0))
+  expect found.episodes[0].jump is :kept(jump) and covers(jump, mm(-100, 0, 0))
   expect found.unexplained.is_empty()
 }
 

@@ -4,6 +4,7 @@ import random
 import time { Date }
 import ./axes { Axis, Vector, each_axis }
 import ./events { Earthquake, Event }
+import ./model { Estimate }
 import ./noise { Noise }
 import ./offsets { DayOffset }
 import ./positions { Day, Station }
@@ -28,6 +29,19 @@ pub fn day(number: Int) -> Date {
 pub fn earthquake_on(number: Int) -> Earthquake { Event { date: day(number), kind: :earthquake } }
 
 pub fn antenna_on(number: Int) -> Event { Event { date: day(number), kind: :antenna } }
+
+// An earthquake that moves a station east by `meters`, and then settles.
+pub data Shock {
+  meters: Int where 1 <= it <= 3,
+  settling_mm: Int where -90 <= it <= 90,
+  time_constant: Int where 2 <= it <= 200,
+}
+
+pub fn Shock.jump(self) -> Vector { mm(1000 * F64(@meters), 0, 0) }
+
+pub fn Shock.motions(self, number: Int) -> List<Motion> {
+  [:jump(number, @jump()), :settling(number, F64(@time_constant), mm(F64(@settling_mm), 0, 0))]
+}
 
 fn displacement(motion: Motion, number: Int, axis: Axis) -> F64 {
   years = F64(number) / 365.25
@@ -78,6 +92,21 @@ pub fn station(observations: [Observation]) -> Station {
 
 pub fn is_within(found: Vector, expected: Vector, tolerance: F64) -> Bool {
   Axis.all.all(axis => (found.along(axis) - expected.along(axis)).abs() <= tolerance)
+}
+
+// Returns true if the truth is within four standard errors, none of which is above `max_error`.
+pub fn agrees(found: Estimate, truth: Vector, max_error: F64) -> Bool {
+  Axis.all.all(axis => {
+    error = found.error.along(axis)
+    (found.value.along(axis) - truth.along(axis)).abs() <= 4 * error and error <= max_error
+  })
+}
+
+// Returns true if the truth is within five standard errors, whatever their size.
+pub fn covers(found: Estimate, truth: Vector) -> Bool {
+  Axis.all.all(
+    axis => (found.value.along(axis) - truth.along(axis)).abs() < 5 * found.error.along(axis)
+  )
 }
 
 // Tells a model that its noise is white.
