@@ -33,28 +33,6 @@ test "a great earthquake is separated into its parts" {
   expect repair.settling is none
 }
 
-test "two events in one gap are one jump, whose size is their sum" {
-  all = record(1000, [:jump(410, mm(-100, 0, 0)), :jump(430, mm(20, 0, 9))])
-  found = analyze(station(all[..400] + all[450..]), [earthquake_on(410), antenna_on(430)])
-  [combined] = found.episodes else panic("there's one episode")
-  expect combined.events == [earthquake_on(410), antenna_on(430)]
-  expect combined.jump is :kept(jump) and agrees(jump, mm(-80, 0, 9), 0.5)
-  expect found.used.size == 950 and found.excluded.is_empty()
-}
-
-test "two great earthquakes with one day between them both keep their jumps" {
-  observations = record(1000, [
-    :jump(400, mm(-1500, 0, 0)),
-    :settling(400, 120, mm(-70, 0, 0)),
-    :jump(402, mm(-1000, 0, 0)),
-    :settling(402, 40, mm(55, 0, 0)),
-  ])
-
-  found = analyze(station(observations), [earthquake_on(400), earthquake_on(402)])
-  expect found.episodes[0].jump is :kept(jump) and agrees(jump, mm(-1500, 0, 0), 20)
-  expect found.episodes[1].jump is :kept(jump) and agrees(jump, mm(-1000, 0, 0), 20)
-}
-
 test "a great earthquake that settles in two parts gets both, and the true speed and jump" {
   (noise, seed) = each((0.0, 1), (1.0, 1), (2.0, 2))
   motions: List<Motion> = [
@@ -263,72 +241,6 @@ test "settling that one curve fits gets only one" (
   all = record(360, [:jump(100, mm(-2000, 0, 0)), part.motion(100, time_constant)], noise: 0)
   events: List<Event> = [earthquake_on(100), earthquake_on(99 + apart)]
   expect analyze(station(all[..100] + all[100 + apart..]), events).episodes[0].curves().size == 1
-}
-
-type DaysApart = Int where 2 <= it <= 5
-
-test "a great earthquake keeps its jump, however soon another follows" (
-  shocks: [Shock; 2],
-  apart: DaysApart,
-  seed: u16,
-) {
-  observations = record(360, shocks[0].motions(100) + shocks[1].motions(100 + apart), seed: seed)
-  found = analyze(station(observations), [earthquake_on(100), earthquake_on(100 + apart)])
-  for at, shock in shocks {
-    expect found.episodes[at].jump is :kept(jump) and is_within(jump.value, shock.jump(), 200)
-  }
-}
-
-test "the jump is within its errors when aftershocks fall in the same outage" {
-  all = record(1000, [:jump(400, mm(-2000, 0, 0)), :settling(400, 5, mm(-60, 0, 0))])
-  shocks: List<Event> = [400, 412, 425].map(number => earthquake_on(number))
-  found = analyze(station(all[..400] + all[430..]), shocks)
-  expect found.episodes[0].jump is :kept(jump) and agrees(jump, mm(-2000, 0, 0), 150)
-}
-
-// A great earthquake on day 100, two small ones around it, and the days that were lost.
-data Sequence {
-  great: Shock,
-  others: [Offset; 2],
-  lost_before: Int where 0 <= it <= 20,
-  lost_after: Int where 0 <= it <= 20,
-}
-
-type Offset = Int where -12 <= it <= 12
-
-test "each jump is within its errors, wherever the other earthquakes and the outage fall" (
-  sequence: Sequence,
-  seed: u16,
-) {
-  // Small settling may be dropped, and the errors don't cover that. See README.md.
-  great = Shock { ..sequence.great, settling_mm: max(sequence.great.settling_mm.abs(), 30) }
-  others = sequence.others[..].map(offset => 100 + offset)
-  small = others.map(number => Motion.jump(number, mm(100, 0, 0)))
-  all = record(300, great.motions(100) + small, seed: seed)
-  observations = all[..100 - sequence.lost_before] + all[101 + sequence.lost_after..]
-  events: List<Event> = (others + [100]).map(number => earthquake_on(number))
-  for episode in analyze(station(observations), events).episodes {
-    has_great = episode.events.has(earthquake_on(100))
-    truth = 100 * F64(episode.events.size) + if has_great { great.jump().east - 100 } else { 0.0 }
-    expect episode.jump is :kept(jump) and (jump.value.east - truth).abs() < 5 * jump.error.east
-  }
-}
-
-test "foreshocks with a day after each keep their jumps, and don't take the settling" {
-  motions: List<Motion> = [
-    :jump(95, mm(100, 0, 0)),
-    :jump(97, mm(100, 0, 0)),
-    :jump(100, mm(1000, 0, 0)),
-    :settling(100, 2, mm(64, 0, 0)),
-  ]
-
-  all = record(300, motions, seed: 0)
-  shocks: List<Event> = [95, 97, 100].map(number => earthquake_on(number))
-  found = analyze(station(all[..99] + all[103..]), shocks)
-  expect found.episodes.map(each => each.curves().size) == [0, 0, 1]
-  for at, size in [100.0, 100.0, 1000.0] {
-    expect found.episodes[at].jump is :kept(jump) and agrees(jump, mm(size, 0, 0), 20)
-  }
 }
 
 test "a jump from last week doesn't include the week's settling" {

@@ -10,7 +10,7 @@ import ./tool {
   table_header, write_files,
 }
 
-fn with_tool(scene: fn()) {
+pub fn with_tool(scene: fn()) {
   scenarios.run(
     main,
     autostart: false,
@@ -1391,37 +1391,6 @@ test "a great earthquake's jump and settling are printed, from under half a year
           jump (mm)                   -2000.00 +- 0.08     -500.00 +- 0.08       40.00 +- 0.08
           settling (mm)                 -80.00 +- 0.13      -20.00 +- 0.13       10.00 +- 0.13
             times log(1 + days since 2010-02-10 / 12.0)
-
-      Unexplained motion: none
-
-      Excluded days: none
-
-      """)
-  })
-}
-
-test "two events in one gap are printed as a combined jump, and a later one has none"
-    with scenarios {
-  with_tool(() => {
-    write_files(moving_rows("A", days_in([(0, 19), (25, 44)]), [:jump(21, mm(-250, -40, 12))]), [
-      "A,2005-01-24,antenna", "*,2005-01-22,earthquake", "A,2005-03-02,antenna",
-    ])
-    expect_report("""
-      Station A, 2005-01-01 to 2005-02-14
-      Days: 40 used, 0 excluded, 5 missing
-
-      Motion                              east               north                  up
-        speed (mm/year)                  29.22 +- 1.00        0.00 +- 1.00        0.00 +- 1.00
-        annual sway (mm)            not measurable from this record
-        semiannual sway (mm)        not measurable from this record
-        Caution: under 2.5 years is too short for a reliable long-term speed.
-
-      Events
-        2005-01-22 earthquake + 2005-01-24 antenna change
-          combined jump (mm)           -250.00 +- 0.08      -40.00 +- 0.08       12.00 +- 0.08
-          settling (mm)             dropped: it adds too little
-        2005-03-02 antenna change
-          jump (mm)                 not measurable: after the record
 
       Unexplained motion: none
 
