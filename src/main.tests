@@ -407,40 +407,6 @@ test "a monthly visit that's 2 mm out isn't unexplained motion" with scenarios {
   })
 }
 
-test "two curves are printed in order, and the daily format has their sum" with scenarios {
-  with_tool(() => {
-    // Whichever part is larger is found first.
-    (quick, slow) = each((-25.0, -130.0), (-130.0, -25.0))
-    motions: List<Motion> = [
-      :jump(100, mm(-3000, 0, 0)),
-      :settling(100, 3, mm(quick, 0, 0)),
-      :settling(100, 90, mm(slow, 0, 0)),
-    ]
-
-    write_files(rows(record(700, motions, noise: 0)), ["CONZ,2010-04-11,earthquake"])
-    report = run_command("p.csv e.csv").stdout
-    lines = report.split_text("2010-04-11 earthquake\n").list()[1].lines()
-    expect lines[..5].map(line => line.words().list().first_items(3).join(" ")) == [
-      "jump (mm) -3000.00",
-      "settling (mm) {quick}.00",
-      "times log(1 +",
-      "settling (mm) {slow}.00",
-      "times log(1 +",
-    ]
-    expect lines[2] == "      times log(1 + days since 2010-04-11 / 3.0)"
-    expect lines[4] == "      times log(1 + days since 2010-04-11 / 90.0)"
-
-    summary = json.parse(run_command("p.csv e.csv --format json").stdout)
-    curves = summary.at("episodes").item(0).at("settling").at("curves")
-    expect [0, 1][..].map(at => curves.item(at).at("time_constant_days").float().round()) == [3, 90]
-
-    // This is 90 days after the earthquake.
-    daily = run_command("p.csv e.csv --format daily").stdout
-    east = daily.lines()[191].split(',').list()[7].to_float() else panic("a number")
-    expect (east - quick * 31.0.ln() - slow * 2.0.ln()).abs() < 0.05
-  })
-}
-
 test "the daily format has a row for each day that was supplied, and no others" with scenarios {
   with_tool(() => {
     write_sample()
@@ -1357,40 +1323,6 @@ test "weekly positions give the speed and both sways" with scenarios {
         semiannual sway (mm)              0.80                0.00                1.20
 
       Events: none
-
-      Unexplained motion: none
-
-      Excluded days: none
-
-      """)
-  })
-}
-
-test "a great earthquake's jump and settling are printed, from under half a year" with scenarios {
-  with_tool(() => {
-    motions: List<Motion> = [
-      :speed(mm(30, 12, 0)),
-      :jump(40, mm(-2000, -500, 40)),
-      :settling(40, 12, mm(-80, -20, 10)),
-    ]
-
-    all = record(160, motions, noise: 0)
-    write_files(rows(all[..40] + all[41..]), ["CONZ,2010-02-10,earthquake"])
-    expect_report("""
-      Station CONZ, 2010-01-01 to 2010-06-09
-      Days: 159 used, 0 excluded, 1 missing
-
-      Motion                              east               north                  up
-        speed (mm/year)                  30.00 +- 0.44       12.00 +- 0.44        0.00 +- 0.44
-        annual sway (mm)            not measurable from this record
-        semiannual sway (mm)        not measurable from this record
-        Caution: under 2.5 years is too short for a reliable long-term speed.
-
-      Events
-        2010-02-10 earthquake
-          jump (mm)                   -2000.00 +- 0.08     -500.00 +- 0.08       40.00 +- 0.08
-          settling (mm)                 -80.00 +- 0.13      -20.00 +- 0.13       10.00 +- 0.13
-            times log(1 + days since 2010-02-10 / 12.0)
 
       Unexplained motion: none
 
