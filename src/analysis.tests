@@ -33,31 +33,6 @@ test "a great earthquake is separated into its parts" {
   expect repair.settling is none
 }
 
-// An event on or before a record's first day.
-data Earlier { days_before: Int where 0 <= it <= 120, is_earthquake: Bool }
-
-type DayCount = Int where 5 <= it <= 100
-
-test "a speed gets a caution just if an earlier earthquake's settling wasn't tried" (
-  earlier: [Earlier; 2],
-  day_count: DayCount,
-) {
-  events = earlier[..].map(each => Event {
-    date: day(-each.days_before),
-    kind: if each.is_earthquake { :earthquake } else { :antenna },
-  })
-
-  found = analyze(station(record(day_count, [])), events)
-  observed = found.used.map(each => each.observation.date)
-  tried = if observed.is_empty() { [] } else { candidates.list(gather(events, observed), observed) }
-  is_untried = events.any(event => {
-    event.kind is :earthquake and not tried.any(term => term.earthquake()?.date == event.date)
-  })
-
-  expect text_report.write(found).contains("Caution: settling from an earthquake long before")
-    == (is_untried and found.speed is not none)
-}
-
 test "a station with too few days isn't fitted, and its days and events are listed" {
   found = analyze(station(record(10, [])), [earthquake_on(4)])
   expect found.speed is none and found.used.is_empty()

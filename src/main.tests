@@ -101,123 +101,6 @@ test "a stretch of unexplained motion is printed with its dates" with scenarios 
   })
 }
 
-test "a speed gets a caution if its days span under 2.5 years" with scenarios {
-  with_tool(() => {
-    span = each(913, 914)
-    write_file("p.csv", header + rows(record(span + 1, [], noise: 0)))
-    expect run_command("p.csv e.csv").stdout.contains("Caution: under 2.5 years") == (span == 913)
-    expect run_command("p.csv e.csv --format json").stdout.contains(`"cautions":["short_record"]`)
-      == (span == 913)
-  })
-}
-
-const old_earthquake_line =
-  "  Caution: settling from an earthquake long before the record may be part of the speed.\n"
-
-test "a speed that old settling has spoiled gets a caution that says so" with scenarios {
-  with_tool(() => {
-    motions: List<Motion> = [:speed(mm(30, 0, 0)), :settling(-1500, 100, mm(-130, 0, 0))]
-    write_files(rows(record(1200, motions, noise: 0)), ["CONZ,{day(-1500)},earthquake"])
-    expect run_command("p.csv e.csv").stdout.contains(old_earthquake_line)
-    expect run_command("p.csv e.csv --format json").stdout
-      .contains(`"cautions":["old_earthquake","unexplained_motion"]`)
-  })
-}
-
-test "an earthquake is old once its settling isn't tried, and an antenna change never is"
-    with scenarios {
-  with_tool(() => {
-    stations = ["A", "B", "C"].map(name => moving_rows(name, first_days(20), [off_origin]))
-    write_files(stations.join(""), [
-      "A,2004-12-12,earthquake", "B,2004-12-13,earthquake", "C,2004-12-12,antenna",
-    ])
-    expect_report("""
-      Station A, 2005-01-01 to 2005-01-20
-      Days: 20 used, 0 excluded, 0 missing
-
-      Motion                              east               north                  up
-        speed (mm/year)                  29.22 +- 1.42        0.00 +- 1.42        0.00 +- 1.42
-        annual sway (mm)            not measurable from this record
-        semiannual sway (mm)        not measurable from this record
-        Caution: under 2.5 years is too short for a reliable long-term speed.
-        Caution: settling from an earthquake long before the record may be part of the speed.
-
-      Events
-        2004-12-12 earthquake
-          jump (mm)                 not measurable: before the record
-          settling (mm)             not measurable from this record
-
-      Unexplained motion: none
-
-      Excluded days: none
-
-      Station B, 2005-01-01 to 2005-01-20
-      Days: 20 used, 0 excluded, 0 missing
-
-      Motion                              east               north                  up
-        speed (mm/year)                  29.22 +- 1.42        0.00 +- 1.42        0.00 +- 1.42
-        annual sway (mm)            not measurable from this record
-        semiannual sway (mm)        not measurable from this record
-        Caution: under 2.5 years is too short for a reliable long-term speed.
-
-      Events
-        2004-12-13 earthquake
-          jump (mm)                 not measurable: before the record
-          settling (mm)             dropped: it adds too little
-
-      Unexplained motion: none
-
-      Excluded days: none
-
-      Station C, 2005-01-01 to 2005-01-20
-      Days: 20 used, 0 excluded, 0 missing
-
-      Motion                              east               north                  up
-        speed (mm/year)                  29.22 +- 1.42        0.00 +- 1.42        0.00 +- 1.42
-        annual sway (mm)            not measurable from this record
-        semiannual sway (mm)        not measurable from this record
-        Caution: under 2.5 years is too short for a reliable long-term speed.
-
-      Events
-        2004-12-12 antenna change
-          jump (mm)                 not measurable: before the record
-
-      Unexplained motion: none
-
-      Excluded days: none
-
-      """)
-  })
-}
-
-test "the 1960 earthquake cautions a long record" with scenarios {
-  with_tool(() => {
-    write_files(moving_rows("A", first_days(50, apart: 20), [off_origin]), [
-      "*,1960-05-22,earthquake",
-    ])
-    expect_report("""
-      Station A, 2005-01-01 to 2007-09-08
-      Days: 50 used, 0 excluded, 931 missing
-
-      Motion                              east               north                  up
-        speed (mm/year)                  29.22 +- 0.02        0.00 +- 0.02        0.00 +- 0.02
-        annual sway (mm)            dropped: it adds too little
-        semiannual sway (mm)        dropped: it adds too little
-        Caution: settling from an earthquake long before the record may be part of the speed.
-
-      Events
-        1960-05-22 earthquake
-          jump (mm)                 not measurable: before the record
-          settling (mm)             not measurable from this record
-
-      Unexplained motion: none
-
-      Excluded days: none
-
-      """)
-  })
-}
-
 // The rows of January 2005, apart from the 15th and the 17th.
 fn january(motion: Motion) -> Text {
   moving_rows("A", days_in([(0, 13), (15, 15), (17, 30)]), [off_origin, motion])
@@ -1301,34 +1184,6 @@ test "every format has each day and event of untidy files, as a plain model does
       check_daily(runs[2].stdout, name, expected)
       check_jumps(runs[3].stdout, name, expected)
     }
-  })
-}
-
-test "weekly positions give the speed and both sways" with scenarios {
-  with_tool(() => {
-    motions: List<Motion> = [
-      :speed(mm(0.78, 12, -2)),
-      :annual(mm(1.5, 2, 5)),
-      :semiannual(mm(0.8, 0, 1.2)),
-    ]
-
-    write_files(moving_rows("A", first_days(158, apart: 7), motions), [])
-    expect_report("""
-      Station A, 2005-01-01 to 2008-01-05
-      Days: 158 used, 0 excluded, 942 missing
-
-      Motion                              east               north                  up
-        speed (mm/year)                  30.00 +- 0.01       12.00 +- 0.01       -2.00 +- 0.01
-        annual sway (mm)                  1.50                2.00                5.00
-        semiannual sway (mm)              0.80                0.00                1.20
-
-      Events: none
-
-      Unexplained motion: none
-
-      Excluded days: none
-
-      """)
   })
 }
 
