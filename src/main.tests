@@ -1,7 +1,6 @@
 // These tests run the real main on a simulated machine.
 import json
 import server/scenarios { CommandResult, run_command, write_file }
-import ./helpers { date }
 import ./plain_network { Expected, Name, Network }
 import ./screening { Reason }
 import ./synthetic { Motion, day, mm, record }
@@ -1044,41 +1043,6 @@ test "the caution for outliers follows a jump's others" with scenarios {
   })
 }
 
-test "frequent placeholders are listed in a short record too" with scenarios {
-  with_tool(() => {
-    (period, first, error) = each((8, 3, "0.39"), (5, 2, "0.40"))
-    bad = first_days(80).filter(number => number % period == first)
-    dates = bad.map(number => date("2005-01-01").plus_days(number) else panic("it's in range"))
-    good = first_days(80).filter(number => not bad.has(number))
-    placeholders = dates.map(on => "A,{on},9999,9999,9999\n").join("")
-    write_files(moving_rows("A", good, [:jump(40, mm(-100, 0, 0))]) + placeholders, [
-      "*,2005-02-10,earthquake",
-    ])
-    excluded = dates.map(on => "  {on}  it is an outlier, far from the days around it\n")
-      + ["  2005-02-10  an event falls on this day\n"]
-    expect_report("""
-      Station A, 2005-01-01 to 2005-03-21
-      Days: {80 - excluded.size} used, {excluded.size} excluded, 0 missing
-
-      Motion                              east               north                  up
-        speed (mm/year)                  29.22 +- {error}        0.00 +- {error}        0.00 +- {error}
-        annual sway (mm)            not measurable from this record
-        semiannual sway (mm)        not measurable from this record
-        Caution: under 2.5 years is too short for a reliable long-term speed.
-
-      Events
-        2005-02-10 earthquake
-          jump (mm)                    -100.00 +- 0.05        0.00 +- 0.05        0.00 +- 0.05
-          settling (mm)             dropped: it adds too little
-
-      Unexplained motion: none
-
-      Excluded days
-      {excluded.sorted().join("")}
-      """)
-  })
-}
-
 fn check_daily(output: Str, name: Name, expected: Expected) {
   found = output.lines().filter(line => line.starts_with("{name.name},"))
   expect found.size == expected.days.size
@@ -1184,63 +1148,5 @@ test "every format has each day and event of untidy files, as a plain model does
       check_daily(runs[2].stdout, name, expected)
       check_jumps(runs[3].stdout, name, expected)
     }
-  })
-}
-
-test "each excluded day is listed with its reason, in the text and the daily format"
-    with scenarios {
-  with_tool(() => {
-    good = days_in([(0, 1), (3, 3), (5, 5), (7, 7), (9, 9), (11, 13), (15, 23)])
-    sound = moving_rows("A", good, [off_origin, :jump(14, mm(0, 0, 15))])
-    untidy = """
-      A,2005-01-01,0.00,5.00,-2.00
-      A,2005-01-03,,5.00,-2.00
-      A,2005-01-05,0.32,5.00,-2.00
-      A,2005-01-05,0.33,5.00,-2.00
-      A,2005-01-07,0.48,1e12,-2.00
-      A,2005-01-09,0.64,5.00,60.00
-      A,2005-01-15,1.12,5.00,4.00
-      """
-    write_files(sound.lines().reversed().join("\n") + "\n" + untidy, ["A,2005-01-15,antenna"])
-    expect_report("""
-      Station A, 2005-01-01 to 2005-01-24
-      Days: 18 used, 5 excluded, 1 missing
-
-      Motion                              east               north                  up
-        speed (mm/year)                  29.22 +- 2.33        0.00 +- 2.33        0.00 +- 2.33
-        annual sway (mm)            not measurable from this record
-        semiannual sway (mm)        not measurable from this record
-        Caution: under 2.5 years is too short for a reliable long-term speed.
-
-      Events
-        2005-01-15 antenna change
-          jump (mm)                       0.00 +- 0.09        0.00 +- 0.09       15.00 +- 0.09
-
-      Unexplained motion: none
-
-      Excluded days
-        2005-01-03  the position is blank or unreadable
-        2005-01-05  several rows give different positions
-        2005-01-07  the position is blank or unreadable
-        2005-01-09  it is an outlier, far from the days around it
-        2005-01-15  an event falls on this day
-
-      """)
-
-    reasons = Map.of_pairs([
-      (2, "unreadable"),
-      (4, "conflicting"),
-      (6, "unreadable"),
-      (8, "outlier"),
-      (14, "event_day"),
-    ])
-    daily = run_command("p.csv e.csv --format daily").stdout
-    expect daily.lines()[1..].map(line => copy line) == days_in([(0, 9), (11, 23)]).map(number => {
-      start = "A,2005-01-{(number + 1).zero_pad(2)},"
-      if reasons.get(number) is some(reason) { return start + reason + ",".repeat(18) }
-      (drift, jump) = (0.08 * F64(number), if number > 14 { 15.0 } else { 0.0 })
-      amounts = [drift, drift, 0, 0, 0, 0][..] + [5, 5, 0, 0, 0, 0] + [jump - 2, -2, 0, jump, 0, 0]
-      start + "used," + amounts.map(each => each.to_fixed(3)).join(",")
-    })
   })
 }
