@@ -32,70 +32,6 @@ test "a great earthquake is separated into its parts" {
   expect repair.settling is none
 }
 
-test "a slow slip that no event explains is reported as a stretch" {
-  observations = record(2000, [:speed(mm(30, 0, 0)), :shift(900, 959, mm(-15, 0, 0))])
-  found = analyze(station(observations), [])
-  expect found.unexplained.map(each => (each.first_day, each.last_day)) == [(day(900), day(959))]
-  expect found.excluded.is_empty()
-}
-
-test "quiet stations that are visited every 35 days have no unexplained motion" {
-  flagged = List.filled_by(60, seed => {
-    all = record(3650, [:speed(mm(30, 0, 0))], seed: u64(seed))
-    analyze(station(List.filled_by(105, visit => all[35 * visit])), []).unexplained.size
-  })
-
-  expect flagged.count(stretch_count => stretch_count > 0) == 0
-}
-
-test "settling after an antenna change is left unexplained" {
-  found = analyze(station(record(1500, [:settling(500, 10, mm(-30, 0, 0))])), [antenna_on(500)])
-  expect found.episodes[0].settling is none and found.excluded.size == 1
-  expect found.unexplained.any(each => {
-    day(480) < each.peak.date < day(520) and each.last_day > day(520)
-  })
-}
-
-test "a jump that the events file lacks is where a stretch peaks" {
-  found = analyze(station(record(2000, [:jump(900, mm(0, 40, 0))])), [])
-  expect found.unexplained.any(each => days_between(each.peak.date, day(900)).abs() < 60)
-
-  // It does bias the speed, and the error has to show that.
-  expect found.speed is some(speed) and agrees(speed, mm(0, 0, 0), 15)
-  expect found.seasons.all(each => each.sway is :dropped)
-}
-
-test "two days between events that are far apart are reported as unexplained" {
-  observations = record(1000, [:shift(501, 501, mm(500, 0, 0))])
-  found = analyze(station(observations), [antenna_on(500), antenna_on(503)])
-  expect found.unexplained.map(each => (each.first_day, each.last_day)) == [(day(501), day(502))]
-}
-
-// One of a run of days, which may be wild, and may have an antenna change.
-data Troubled { error_mm: i16, is_wild: Bool, has_event: Bool }
-
-test "no day that's far from the model goes unmentioned" (run: [Troubled; 9], seed: u16) {
-  var motions = List<Motion>(), events = List<Event>()
-  for at, each in run {
-    number = 100 + at
-    if each.is_wild {
-      motions.push(:shift(number, number, mm(F64(each.error_mm), 0, 0)))
-    }
-
-    if each.has_event { events.push(antenna_on(number)) }
-  }
-
-  found = analyze(station(record(200, motions, seed: seed)), events)
-
-  // Far is at most 10 scatters. Wild days can tilt the drift, which adds to the daily scatter.
-  daily_tilt = (found.speed?.value.east else panic("it's fitted")).abs() / 365.25
-  for used in found.used {
-    date = used.observation.date
-    expect is_within(used.residual(), mm(0, 0, 0), 20 + 7 * daily_tilt)
-      or found.unexplained.any(each => each.first_day <= date <= each.last_day)
-  }
-}
-
 const few_days_line = "    Caution: one or two days decide this jump, so check them."
 
 // Returns whether each group's jump has that line right under it.

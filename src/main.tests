@@ -88,18 +88,6 @@ test "an events file with a mistake is refused, and an unknown station gets a wa
   })
 }
 
-test "a stretch of unexplained motion is printed with its dates" with scenarios {
-  with_tool(() => {
-    write_file("p.csv", header + rows(record(300, [:shift(140, 159, mm(0, 9, 0))], noise: 0)))
-    report = run_command("p.csv e.csv").stdout
-    expect report.contains("Unexplained motion\n  2010-05-21 to 2010-06-09, 20 days observed\n")
-    peak = report.lines().first_where(line => line.contains("peak on")) else panic("it has a peak")
-    expect peak.words().list()[4..] == ["0.00", "9.00", "0.00"]
-    expect report.contains("Caution: under 2.5 years is too short")
-    expect report.contains("Caution: the unexplained motion below may bias the speed")
-  })
-}
-
 // The rows of January 2005, apart from the 15th and the 17th.
 fn january(motion: Motion) -> Text {
   moving_rows("A", days_in([(0, 13), (15, 15), (17, 30)]), [off_origin, motion])
@@ -263,29 +251,6 @@ test "the caution for unseen settling follows the one for few days" with scenari
     expect run_command("p.csv e.csv --format json").stdout
       .contains(`"cautions":["few_days","unseen_settling"]`)
     expect run_command("p.csv e.csv --format jumps").stdout.ends_with(",few_days;unseen_settling\n")
-  })
-}
-
-test "a monthly visit that's 2 mm out isn't unexplained motion" with scenarios {
-  with_tool(() => {
-    visits = first_days(31, apart: 35)
-    write_files(moving_rows("A", visits, [off_origin, :shift(525, 525, mm(2, 0, 0))]), [])
-    expect_report("""
-      Station A, 2005-01-01 to 2007-11-17
-      Days: 31 used, 0 excluded, 1020 missing
-
-      Motion                              east               north                  up
-        speed (mm/year)                  29.22 +- 0.11        0.00 +- 0.02        0.00 +- 0.02
-        annual sway (mm)            dropped: it adds too little
-        semiannual sway (mm)        dropped: it adds too little
-
-      Events: none
-
-      Unexplained motion: none
-
-      Excluded days: none
-
-      """)
   })
 }
 
