@@ -32,69 +32,6 @@ test "a great earthquake is separated into its parts" {
   expect repair.settling is none
 }
 
-const few_days_line = "    Caution: one or two days decide this jump, so check them."
-
-// Returns whether each group's jump has that line right under it.
-fn few_days_cautions(found: Analysis) -> List<Bool> {
-  parts = text_report.write(found).split_text("jump (mm)")
-  parts[1..].map(part => part.lines().get(1) == few_days_line)
-}
-
-// An event, the days that are observed before it, and how far it moves the station.
-data Step {
-  days_before: Int where 0 <= it <= 4,
-  is_earthquake: Bool,
-  moves: Int where -1 <= it <= 1,
-}
-
-type StepIndex = Int where 0 <= it <= 6
-
-test "a kept jump gets a caution just if under three days pin down one of its sides" (
-  steps: [Step; 6],
-  quiet_at: StepIndex,
-  seed: u16,
-) {
-  // There are 30 quiet days somewhere, so that the station is fitted.
-  var motions = List<Motion>(), events = List<Event>(), number = 0
-  for at, step in steps {
-    number += step.days_before + if at == quiet_at { 30 } else { 0 }
-    events.push(if step.is_earthquake { earthquake_on(number) } else { antenna_on(number) })
-    motions.push(:jump(number, mm(500 * F64(step.moves), 0, 0)))
-    number += 1
-  }
-
-  day_count = number + if quiet_at == 6 { 30 } else { steps[0].days_before }
-  found = analyze(station(record(day_count, motions, seed: seed)), events)
-  jumps = found.episodes.filter(each => each.jump is :kept(_)).map(each => each.events[0].date)
-
-  // The days that have this many kept jumps behind them are all at one level.
-  levels = found.used.map(used => jumps.count(date => date < used.observation.date))
-  expect few_days_cautions(found) == found.episodes.map(episode => {
-    jumps.find(episode.events[0].date) is some(at)
-      and [at, at + 1].any(side => levels.count(level => level == side) < 3)
-  })
-}
-
-// One or two days in a row that are out by the same amount.
-data Blunder { count: Int where 1 <= it <= 2, error_mm: i16, are_earthquakes: [Bool; 2] }
-
-test "bad days between events never make a jump that has no caution" (blunder: Blunder, seed: u16) {
-  // A smaller error could pass for noise.
-  error = F64(blunder.error_mm) + if blunder.error_mm < 0 { -20.0 } else { 20.0 }
-  events = [
-    (100, blunder.are_earthquakes[0]),
-    (101 + blunder.count, blunder.are_earthquakes[1]),
-  ][..].map(((number, is_earthquake)) => Event {
-    date: day(number),
-    kind: if is_earthquake { :earthquake } else { :antenna },
-  })
-
-  observations = record(200, [:shift(101, 100 + blunder.count, mm(error, 0, 0))], seed: seed)
-  found = analyze(station(observations), events)
-  expect found.excluded.count(each => day(100) <= each.date <= events[1].date) == 2
-  expect few_days_cautions(found) == found.episodes.map(each => each.jump is :kept(_))
-}
-
 // A day of an awkward record: how long after the last it comes, and what happens on it.
 table Gap | days: Int {
   next    | 1

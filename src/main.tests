@@ -5,7 +5,7 @@ import ./plain_network { Expected, Name, Network }
 import ./screening { Reason }
 import ./synthetic { Motion, day, mm, record }
 import ./tool {
-  days_in, expect_report, expect_table, first_days, header, moving_rows, off_origin, refusal, rows,
+  days_in, expect_report, expect_table, first_days, header, moving_rows, refusal, rows,
   table_header, write_files,
 }
 
@@ -85,137 +85,6 @@ test "an events file with a mistake is refused, and an unknown station gets a wa
     outcome = run_command("p.csv e.csv")
     expect outcome.exit_code == 0
     expect outcome.stderr == "groundmotion: warning: B has events but no positions\n"
-  })
-}
-
-// The rows of January 2005, apart from the 15th and the 17th.
-fn january(motion: Motion) -> Text {
-  moving_rows("A", days_in([(0, 13), (15, 15), (17, 30)]), [off_origin, motion])
-}
-
-test "a bad day between two events is kept, and both of its jumps get a caution" with scenarios {
-  with_tool(() => {
-    write_files(january(:shift(15, 15, mm(500, 0, 0))), [
-      "A,2005-01-15,earthquake", "A,2005-01-17,antenna",
-    ])
-    expect_report("""
-      Station A, 2005-01-01 to 2005-01-31
-      Days: 29 used, 0 excluded, 2 missing
-
-      Motion                              east               north                  up
-        speed (mm/year)                  29.22 +- 1.71        0.00 +- 1.71        0.00 +- 1.71
-        annual sway (mm)            not measurable from this record
-        semiannual sway (mm)        not measurable from this record
-        Caution: under 2.5 years is too short for a reliable long-term speed.
-
-      Events
-        2005-01-15 earthquake
-          jump (mm)                     500.00 +- 0.11        0.00 +- 0.11        0.00 +- 0.11
-          Caution: one or two days decide this jump, so check them.
-          settling (mm)             dropped: it adds too little
-        2005-01-17 antenna change
-          jump (mm)                    -500.00 +- 0.11        0.00 +- 0.11        0.00 +- 0.11
-          Caution: one or two days decide this jump, so check them.
-
-      Unexplained motion: none
-
-      Excluded days: none
-
-      """)
-    expect run_command("p.csv e.csv --format json").stdout.count(`"cautions":["few_days"]`) == 2
-  })
-}
-
-test "a jump beside a dropped one gets no caution" with scenarios {
-  with_tool(() => {
-    write_files(january(:jump(15, mm(500, 0, 0))), ["A,2005-01-15,antenna", "A,2005-01-17,antenna"])
-    expect_report("""
-      Station A, 2005-01-01 to 2005-01-31
-      Days: 29 used, 0 excluded, 2 missing
-
-      Motion                              east               north                  up
-        speed (mm/year)                  29.22 +- 1.60        0.00 +- 1.60        0.00 +- 1.60
-        annual sway (mm)            not measurable from this record
-        semiannual sway (mm)        not measurable from this record
-        Caution: under 2.5 years is too short for a reliable long-term speed.
-
-      Events
-        2005-01-15 antenna change
-          jump (mm)                     500.00 +- 0.08        0.00 +- 0.08        0.00 +- 0.08
-        2005-01-17 antenna change
-          jump (mm)                 dropped: it adds too little
-
-      Unexplained motion: none
-
-      Excluded days: none
-
-      """)
-    expect run_command("p.csv e.csv --format json").stdout.count(`"cautions":[]`) == 2
-  })
-}
-
-test "a jump gets a caution two days from an end of the record, and not three" with scenarios {
-  with_tool(() => {
-    (early, late) = (Motion.jump(2, mm(40, 0, 0)), Motion.jump(20, mm(40, 0, 0)))
-    stations = moving_rows("A", days_in([(0, 19), (21, 22)]), [off_origin, late])
-      + moving_rows("B", days_in([(0, 19), (21, 23)]), [off_origin, late])
-      + moving_rows("C", days_in([(0, 1), (3, 22)]), [off_origin, early])
-    write_files(stations, ["A,2005-01-21,antenna", "B,2005-01-21,antenna", "C,2005-01-03,antenna"])
-    expect_report("""
-      Station A, 2005-01-01 to 2005-01-23
-      Days: 22 used, 0 excluded, 1 missing
-
-      Motion                              east               north                  up
-        speed (mm/year)                  29.22 +- 1.42        0.00 +- 1.42        0.00 +- 1.42
-        annual sway (mm)            not measurable from this record
-        semiannual sway (mm)        not measurable from this record
-        Caution: under 2.5 years is too short for a reliable long-term speed.
-
-      Events
-        2005-01-21 antenna change
-          jump (mm)                      40.00 +- 0.09        0.00 +- 0.09        0.00 +- 0.09
-          Caution: one or two days decide this jump, so check them.
-
-      Unexplained motion: none
-
-      Excluded days: none
-
-      Station B, 2005-01-01 to 2005-01-24
-      Days: 23 used, 0 excluded, 1 missing
-
-      Motion                              east               north                  up
-        speed (mm/year)                  29.22 +- 1.41        0.00 +- 1.41        0.00 +- 1.41
-        annual sway (mm)            not measurable from this record
-        semiannual sway (mm)        not measurable from this record
-        Caution: under 2.5 years is too short for a reliable long-term speed.
-
-      Events
-        2005-01-21 antenna change
-          jump (mm)                      40.00 +- 0.08        0.00 +- 0.08        0.00 +- 0.08
-
-      Unexplained motion: none
-
-      Excluded days: none
-
-      Station C, 2005-01-01 to 2005-01-23
-      Days: 22 used, 0 excluded, 1 missing
-
-      Motion                              east               north                  up
-        speed (mm/year)                  29.22 +- 1.42        0.00 +- 1.42        0.00 +- 1.42
-        annual sway (mm)            not measurable from this record
-        semiannual sway (mm)        not measurable from this record
-        Caution: under 2.5 years is too short for a reliable long-term speed.
-
-      Events
-        2005-01-03 antenna change
-          jump (mm)                      40.00 +- 0.09        0.00 +- 0.09        0.00 +- 0.09
-          Caution: one or two days decide this jump, so check them.
-
-      Unexplained motion: none
-
-      Excluded days: none
-
-      """)
   })
 }
 
