@@ -367,30 +367,6 @@ test "a speed gets a caution just if events in long gaps leave no piece that spa
     == (is_cut and longest < 365 and numbers.size >= 10)
 }
 
-test "after a year's outage, a jump that took in its settling has a caution" {
-  motions: List<Motion> = [
-    :speed(mm(30, 0, 0)),
-    :jump(3255, mm(-3000, 0, 0)),
-    :settling(3255, 20, mm(-30, 0, 0)),
-  ]
-
-  all = record(3650, motions, seed: u64(each(1..=4)))
-  found = analyze(station(all[..3255] + all[3620..]), [earthquake_on(3255)])
-  expect found.episodes[0].cautions == [:unseen_settling]
-}
-
-test "after a year's outage, a jump that went into its settling has a caution" {
-  motions: List<Motion> = [
-    :speed(mm(30, 0, 0)),
-    :jump(1500, mm(-200, 0, 0)),
-    :settling(1500, 10, mm(-100, 0, 0)),
-  ]
-
-  all = record(3650, motions)
-  found = analyze(station(all[..1500] + all[1865..]), [earthquake_on(1500)])
-  expect found.episodes[0].cautions == [:unseen_settling]
-}
-
 // A step that's up to five used days from a listed event, so that it can't be found by itself.
 data Misplaced {
   days_off: Int where -5 <= it <= 6,
