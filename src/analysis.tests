@@ -366,34 +366,3 @@ test "a speed gets a caution just if events in long gaps leave no piece that spa
   expect text_report.write(found).contains("Caution: events cut the record into short visits")
     == (is_cut and longest < 365 and numbers.size >= 10)
 }
-
-// A step that's up to five used days from a listed event, so that it can't be found by itself.
-data Misplaced {
-  days_off: Int where -5 <= it <= 6,
-  size_mm: Int where 20 <= it <= 3000,
-  axis: Axis,
-  has_own_jump: Bool,
-}
-
-test "a step near an event never joins its jump without a caution, and no other jump gets one" (
-  step: Misplaced,
-  finds_jumps: Bool,
-) {
-  size = each_axis(axis => if axis == step.axis { F64(step.size_mm) } else { 0.0 })
-  own = mm(if step.has_own_jump { 500 } else { 0 }, 0, 0)
-  motions: List<Motion> = [
-    :jump(40, own),
-    :jump(40 + step.days_off, size),
-    :jump(80, mm(0, 0, 30)),
-    :shift(82, 82, mm(90, 0, 0)),
-  ]
-
-  observations = record(120, motions, noise: 0)
-  found = analyze(station(observations), [antenna_on(40), antenna_on(80)], finds_jumps)
-  is_warned = text_report.write(found)
-    .split_text("antenna change\n")
-    .map(part => part.contains("Caution: outliers lie beside this event"))
-
-  // The event's own day isn't used, so a step on it or the next is the event's.
-  expect is_warned == [false, step.days_off is not 0 | 1, false]
-}

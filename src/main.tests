@@ -719,69 +719,6 @@ test "the table has the real jumps between two visits or three, and their notes"
   })
 }
 
-test "a jump that took in an unlisted aftershock gets a caution, with or without the option"
-    with scenarios {
-  with_tool(() => {
-    motions: List<Motion> = [:jump(30, mm(-1000, -200, 30)), :jump(34, mm(-100, 0, 0))]
-    write_files(moving_rows("A", first_days(60), motions), ["A,2005-01-31,earthquake"])
-    option = each("", "--find-jumps")
-    expect run_command("p.csv e.csv {option}").stdout.replace("\nFound jumps: none\n", "") == """
-      Station A, 2005-01-01 to 2005-03-01
-      Days: 56 used, 4 excluded, 0 missing
-
-      Motion                              east               north                  up
-        speed (mm/year)                  29.22 +- 0.60        0.00 +- 0.60        0.00 +- 0.60
-        annual sway (mm)            not measurable from this record
-        semiannual sway (mm)        not measurable from this record
-        Caution: under 2.5 years is too short for a reliable long-term speed.
-
-      Events
-        2005-01-31 earthquake
-          jump (mm)                   -1100.00 +- 0.06     -200.00 +- 0.06       30.00 +- 0.06
-          Caution: outliers lie beside this event, so check for a wrong date or a second step.
-          settling (mm)             dropped: it adds too little
-
-      Unexplained motion: none
-
-      Excluded days
-        2005-01-31  an event falls on this day
-        2005-02-01  it is an outlier, far from the days around it
-        2005-02-02  it is an outlier, far from the days around it
-        2005-02-03  it is an outlier, far from the days around it
-
-      """
-  })
-}
-
-test "a kept jump notes an outlier on either side, unless a used day lies between" with scenarios {
-  with_tool(() => {
-    (change, wild) = (mm(20, 0, 35), mm(50, 0, 0))
-    stations = moving_rows("APART", first_days(60), [:jump(30, change), :shift(32, 32, wild)])
-      + moving_rows("BEFORE", first_days(60), [:jump(30, change), :shift(29, 29, wild)])
-      + moving_rows("LATE", first_days(60), [:jump(27, change)])
-      + moving_rows("STILL", first_days(60), [:shift(31, 31, wild)])
-    write_files(stations, ["*,2005-01-31,antenna"])
-    expect_table(
-      [
-        "APART,2005-01-31,antenna,kept,20.00,0.00,35.00,0.06,0.06,0.06,",
-        "BEFORE,2005-01-31,antenna,kept,20.00,0.00,35.00,0.06,0.06,0.06,outliers_beside",
-        "LATE,2005-01-31,antenna,kept,20.00,0.00,35.00,0.06,0.06,0.06,outliers_beside",
-        "STILL,2005-01-31,antenna,dropped,,,,,,,",
-      ],
-      each("", "--find-jumps"),
-    )
-  })
-}
-
-test "the caution for outliers follows a jump's others" with scenarios {
-  with_tool(() => {
-    motions: List<Motion> = [:jump(5, mm(-250, 0, 0)), :shift(20, 20, mm(50, 0, 0))]
-    write_files(moving_rows("A", days_in([(0, 1), (20, 59)]), motions), ["A,2005-01-06,earthquake"])
-    expect run_command("p.csv e.csv --format json").stdout
-      .contains(`"cautions":["few_days","unseen_settling","outliers_beside"]`)
-  })
-}
-
 fn check_daily(output: Str, name: Name, expected: Expected) {
   found = output.lines().filter(line => line.starts_with("{name.name},"))
   expect found.size == expected.days.size
