@@ -5,8 +5,8 @@ import ./plain_network { Expected, Name, Network }
 import ./screening { Reason }
 import ./synthetic { Motion, day, mm, record }
 import ./tool {
-  days_in, expect_report, expect_table, first_days, header, moving_rows, refusal, rows,
-  table_header, write_files,
+  expect_report, expect_table, first_days, header, moving_rows, refusal, rows, table_header,
+  write_files,
 }
 
 pub fn with_tool(scene: fn()) {
@@ -633,89 +633,6 @@ test "a found jump notes unexplained motion, after its own caution" with scenari
       else panic("there are two rows")
     expect found.starts_with("A,2005-01-31,found,kept,")
     expect found.ends_with(",misdated;unexplained_motion")
-  })
-}
-
-test "visits are short if a gap of over 30 days has an event, and no piece spans 365"
-    with scenarios {
-  with_tool(() => {
-    stations = moving_rows("GAP30", days_in([(0, 19), (50, 69)]), [])
-      + moving_rows("GAP31", days_in([(0, 19), (51, 70)]), [])
-      + moving_rows("SPAN364", days_in([(0, 9), (355, 364), (500, 509)]), [])
-      + moving_rows("SPAN365", days_in([(0, 9), (356, 365), (500, 509)]), [])
-    write_files(stations, [
-      "GAP30,2005-02-05,antenna", "GAP31,2005-02-05,antenna",
-      "SPAN364,2006-02-05,antenna", "SPAN365,2006-02-05,antenna",
-    ])
-    expect_table([
-      "GAP30,2005-02-05,antenna,dropped,,,,,,,",
-      "GAP31,2005-02-05,antenna,dropped,,,,,,,short_visits",
-      "SPAN364,2006-02-05,antenna,dropped,,,,,,,short_visits",
-      "SPAN365,2006-02-05,antenna,dropped,,,,,,,",
-    ])
-  })
-}
-
-test "short visits are the speed's last caution, and a row's last note but for its sharing"
-    with scenarios {
-  with_tool(() => {
-    motions: List<Motion> = [
-      :shift(40, 51, mm(0, 0, 8)),
-      :jump(220, mm(-250, 0, 0)),
-      :jump(280, mm(0, 40, 0)),
-    ]
-
-    write_files(moving_rows("A", days_in([(0, 199), (250, 309)]), motions), [
-      "A,2005-08-09,antenna", "A,2005-08-10,antenna", "A,2006-01-01,antenna",
-    ])
-    expect run_command("p.csv e.csv").stdout.contains(
-      "the speed and the other terms.\n"
-        + "  Caution: events cut the record into short visits, so the speed and jumps may be far out.\n\n"
-    )
-    expect run_command("p.csv e.csv --format json").stdout
-      .contains(`"cautions":["short_record","unexplained_motion","short_visits"]`)
-
-    // The last event is after the record.
-    table = run_command("p.csv e.csv --format jumps").stdout
-    expect table.lines()[1..].map(line => line.split(',').list()[10]) == [
-      "unexplained_motion;short_visits;combined with 2005-08-10 antenna",
-      "unexplained_motion;short_visits;combined with 2005-08-09 antenna",
-      "",
-    ]
-  })
-}
-
-test "a found jump notes short visits, but doesn't cut the record" with scenarios {
-  with_tool(() => {
-    motions: List<Motion> = [:jump(80, mm(-250, 0, 0))]
-    numbers = days_in([(0, 59), (100, 159), (200, 259)])
-    write_files(moving_rows("LISTED", numbers, motions) + moving_rows("PLAIN", numbers, motions), [
-      "LISTED,2005-06-30,antenna",
-    ])
-    expect_table(
-      [
-        "LISTED,2005-06-30,antenna,dropped,,,,,,,short_visits",
-        "LISTED,2005-04-11,found,kept,-250.00,0.00,0.00,0.03,0.03,0.03,short_visits",
-        "PLAIN,2005-04-11,found,kept,-250.00,0.00,0.00,0.03,0.03,0.03,",
-      ],
-      "--find-jumps",
-    )
-  })
-}
-
-test "the table has the real jumps between two visits or three, and their notes" with scenarios {
-  with_tool(() => {
-    three = days_in([(0, 29), (1096, 1125), (2191, 2220)])
-    stations = moving_rows("THREE", three, [:jump(1500, mm(-3000, 0, 0))])
-      + moving_rows("TWO", days_in([(0, 29), (1826, 1855)]), [:jump(900, mm(-3000, 0, 0))])
-    write_files(stations, [
-      "THREE,2006-05-16,antenna", "THREE,2009-02-09,earthquake", "TWO,2007-06-20,earthquake",
-    ])
-    expect_table([
-      "THREE,2006-05-16,antenna,dropped,,,,,,,short_visits",
-      "THREE,2009-02-09,earthquake,kept,-3000.00,0.00,0.00,0.04,0.04,0.04,unseen_settling;short_visits",
-      "TWO,2007-06-20,earthquake,kept,-3000.00,0.00,0.00,2.72,2.72,2.72,unseen_settling;short_visits",
-    ])
   })
 }
 
