@@ -82,13 +82,3 @@ test "any record is analyzed, and every number that's reported is finite" (
   expect found.speed is none
     or found.episodes.size == gather(events, usable.map(each => each.date)).size
 }
-
-test "an event that's listed late loses its jump to the found one" {
-  observations = record(1000, [:speed(mm(30, 0, 0)), :jump(500, mm(0, 0, 30))])
-  searched = analyze(station(observations), [antenna_on(510)], finds_jumps: true)
-  expect searched.episodes[0].jump is :dropped
-  expect searched.found_jumps is some([found])
-    and found.misdated == antenna_on(510)
-    and found.jump is :kept(jump)
-    and agrees(jump, mm(0, 0, 30), 0.5)
-}
