@@ -8,13 +8,14 @@ import math
 import sys
 import time
 
-from made_up import WHITE_NOISE, analyze, check_errors, date, flicker, misses, noise, rng, vector
+from made_up import (WHITE_NOISE, Curve, analyze, check_errors, date, drifting, episode, flicker,
+                     logarithm, misses, noise, rng, slip, vector, white_noise)
 
 STATIONS = int(sys.argv[1]) if sys.argv[1:] else 12
 
 # Each has the day-to-day noise that it's given.
 NOISES = {
-    "white": lambda size, count: [rng.gauss(0, size) for _ in range(count)],
+    "white": white_noise,
     "mixed": lambda size, count: noise(size / 1.19, count),
     "flicker": lambda size, count: [size / 1.284 * value for value in flicker(count)],
 }
@@ -30,30 +31,22 @@ def between(low, high):
 
 
 def settling(start):
-    time_constant = between(1, 200)
-    return lambda day: math.log(1 + max(day - start, 0) / time_constant)
+    return logarithm(start, between(1, 200))
 
 
-def slip(start, days):
-    return lambda day: min(max((day - start) / days, 0), 1)
+def great_settling(start):
+    return Curve(settling(start), vector(60, 15, 15))
 
 
-class Station:
-    """`unlisted` and `listed` have each jump's size by its day. `other` is a shape and its size."""
+def made(days, unlisted=(), listed=(), quiet=(), **details):
+    """`unlisted` and `listed` have each jump's size by its day."""
+    events = [(day, "earthquake") for day in [*listed, *quiet]]
+    return drifting(days, events, jumps={**dict(unlisted), **dict(listed)}, **details)
 
-    def __init__(self, days, unlisted=(), listed=(), quiet=(), other=(lambda day: 0, [0, 0, 0])):
-        self.days, self.unlisted, self.listed = list(days), dict(unlisted), dict(listed)
-        self.events = [(day, "earthquake") for day in [*self.listed, *quiet]]
-        self.speed, self.annual, self.phase = vector(30, 15, 3), vector(2, 2, 6), rng.uniform(0, 6)
-        self.other, self.other_size = other
 
-    def position(self, day, axis):
-        years = day / 365.25
-        jumps = [*self.unlisted.items(), *self.listed.items()]
-        return (self.speed[axis] * years
-                + self.annual[axis] * math.cos(math.tau * years + self.phase)
-                + sum(size[axis] for start, size in jumps if day >= start)
-                + self.other_size[axis] * self.other(day))
+def jumps_of(station, are_listed):
+    listed = {day for day, _ in station.events}
+    return {day: size for day, size in station.jumps.items() if (day in listed) == are_listed}
 
 
 def run(make, make_noise, count=STATIONS):
@@ -69,18 +62,17 @@ def found_at(report, day):
 
 
 def one_step(times_noise):
-    return Station(range(500), {rng.randrange(6, 495): on_one_axis(times_noise)})
+    return made(range(500), {rng.randrange(6, 495): on_one_axis(times_noise)})
 
 
 def in_outage(days, times_noise):
-    return Station([*range(400), *range(400 + days, 900)], {400 + days: on_one_axis(times_noise)})
+    return made([*range(400), *range(400 + days, 900)], {400 + days: on_one_axis(times_noise)})
 
 
 def beside_great_earthquake():
     days = [400 - rng.randrange(6, 30), 400 + rng.randrange(7, 30)]
     unlisted = {100: on_one_axis(400), **{day: on_one_axis(10) for day in days}}
-    return Station(range(800), unlisted, {400: vector(2000, 500, 100)},
-                   other=(settling(400), vector(60, 15, 15)))
+    return made(range(800), unlisted, {400: vector(2000, 500, 100)}, settling=great_settling(400))
 
 
 # Every step has to be found and no other, apart from the few that README.md allows for.
@@ -94,18 +86,18 @@ speeds, jumps, steps, missed, false = [], [], 0, 0, 0
 for name, make in FOUND:
     for noise_name, make_noise in NOISES.items():
         results = run(make, make_noise)
-        found = [(found_at(report, day), size)
-                 for station, report in results for day, size in station.unlisted.items()]
+        found = [(found_at(report, day), size) for station, report in results
+                 for day, size in jumps_of(station, are_listed=False).items()]
         count = sum(jump is not None for jump, _ in found)
         print(f"{name}, {noise_name} noise: {count} of {len(found)} were found")
         steps, missed = steps + len(found), missed + len(found) - count
         false += sum(len(report["found_jumps"]) for _, report in results) - count
         jumps += [miss for jump, size in found if jump for miss in misses(jump, size)]
         for station, report in results:
-            if all(found_at(report, day) for day in station.unlisted):
+            if all(found_at(report, day) for day in jumps_of(station, are_listed=False)):
                 speeds += misses(report["speed"], station.speed)
-                for episode, size in zip(report["episodes"], station.listed.values()):
-                    jumps += misses(episode["jump"], size)
+                for day, size in jumps_of(station, are_listed=True).items():
+                    jumps += misses(episode(report, day)["jump"], size)
 
 print(f"{missed} of {steps} steps were missed, and {false} false ones were found")
 assert missed <= 0.01 * steps and false <= 0.005 * steps
@@ -114,7 +106,7 @@ check_errors("jumps", jumps)
 
 
 def moving(shape, days=range(500)):
-    return Station(days, other=(shape, on_one_axis(between(5, 1000))))
+    return made(days, other=Curve(shape, on_one_axis(between(5, 1000))))
 
 
 def campaigns():
@@ -123,9 +115,9 @@ def campaigns():
 
 
 NOTHING = [
-    ("noise alone", lambda: Station(range(1000))),
-    ("a week's campaign each year", lambda: Station(campaigns())),
-    ("300 days with an outage", lambda: Station([*range(100), *range(200, 300)])),
+    ("noise alone", lambda: made(range(1000))),
+    ("a week's campaign each year", lambda: made(campaigns())),
+    ("300 days with an outage", lambda: made([*range(100), *range(200, 300)])),
     ("a month's slip", lambda: moving(slip(200, 30))),
     ("a slip with an outage in it", lambda: moving(slip(200, 60), [*range(225), *range(235, 500)])),
     ("settling with no jump", lambda: moving(settling(200))),
@@ -152,12 +144,12 @@ for name, make in [
     print(f"{name}: of {STATIONS}, these were found: {dict(zip(NOISES, counts))}")
 
 # The model can't fit this, so the report has to show unexplained motion, which brings its caution.
-results = run(lambda: Station(range(1500), {701: vector(2000, 500, 100)},
-                              other=(settling(700), vector(60, 15, 15))), NOISES["mixed"])
+results = run(lambda: made(range(1500), {701: vector(2000, 500, 100)},
+                           settling=great_settling(700)), NOISES["mixed"])
 assert all(len(report["found_jumps"]) == 1 and report["unexplained"] for _, report in results)
 speeds_out = sum(max(map(abs, misses(report["speed"], station.speed))) > 4
                  for station, report in results)
-jumps_out = sum(max(map(abs, misses(found_at(report, 701), station.unlisted[701]))) > 4
+jumps_out = sum(max(map(abs, misses(found_at(report, 701), station.jumps[701]))) > 4
                 for station, report in results)
 print(f"an unlisted earthquake that settles: of {STATIONS} stations, {speeds_out} speeds and "
       f"{jumps_out} jumps are over 4 errors out")
@@ -167,12 +159,13 @@ def ten_years():
     great, *days = rng.sample(range(100, 3550, 20), 14)
     unlisted = {day: on_one_axis(size) for day, size in zip(days, [15, 40, 400])}
     listed = {great: vector(2000, 500, 100), days[3]: vector(15, 10, 10)}
-    return Station(range(3650), unlisted, listed, days[4:], (settling(great), vector(60, 15, 15)))
+    return made(range(3650), unlisted, listed, days[4:], settling=great_settling(great))
 
 
 started = time.monotonic()
 results = run(ten_years, NOISES["mixed"], 4)
 seconds = (time.monotonic() - started) / len(results)
 print(f"ten years with 11 events and three unlisted jumps take {seconds:.1f} s")
-assert all(found_at(report, day) for station, report in results for day in station.unlisted)
+assert all(found_at(report, day) for station, report in results
+           for day in jumps_of(station, are_listed=False))
 assert seconds < 5

@@ -8,55 +8,34 @@ import math
 import statistics
 import sys
 
-from made_up import analyze, check_errors, date, misses, rng, vector
+from made_up import (Curve, analyze, check_errors, date, drifting, episode, logarithm, misses, rng,
+                     slip, vector)
 
 STATIONS = int(sys.argv[1]) if sys.argv[1:] else 8
 
 
-def logarithm(days, time_constant):
-    return math.log(1 + days / time_constant)
+def made(days, wild=(), great=None, antenna=None, quiet=(), settles=None, other=lambda day: 0):
+    """`great` and `antenna` are the days of events that move it, and `quiet` of those that don't.
+    `settles` and `other` are shapes."""
+    station = drifting(days, [(day, "earthquake") for day in quiet], great=great, quiet=quiet)
+    if great is not None:
+        station.events.append((great, "earthquake"))
+        station.jumps[great] = vector(2000, 500, 100)
+    if antenna is not None:
+        station.events.append((antenna, "antenna"))
+        station.jumps[antenna] = vector(10, 10, 30)
 
-
-class Station:
-    """`great` and `antenna` are the days of events that move it, and `quiet` of those that don't."""
-
-    def __init__(self, days, wild=(), great=None, antenna=None, quiet=(), settles=None, other=None):
-        self.days, self.wild = list(days), set(wild)
-        self.great, self.quiet = great, quiet
-        self.speed, self.annual, self.phase = vector(30, 15, 3), vector(2, 2, 6), rng.uniform(0, 6)
-        self.events = [(day, "earthquake") for day in quiet]
-        self.jumps = {}
-        if great is not None:
-            self.events.append((great, "earthquake"))
-            self.jumps[great] = vector(2000, 500, 100)
-        if antenna is not None:
-            self.events.append((antenna, "antenna"))
-            self.jumps[antenna] = vector(10, 10, 30)
-
-        time_constant = math.exp(rng.uniform(1, 5.5))
-        self.settling = vector(60, 15, 15)
-        self.settles = settles or (lambda days: logarithm(days, time_constant))
-        self.other, self.other_size = other or (lambda day: 0), vector(1, 1, 3)
-
-    def position(self, day, axis):
-        years = day / 365.25
-        has_settled = self.great is not None and day > self.great
-        return (self.speed[axis] * years
-                + self.annual[axis] * math.cos(math.tau * years + self.phase)
-                + sum(size[axis] for start, size in self.jumps.items() if day >= start)
-                + (self.settling[axis] * self.settles(day - self.great) if has_settled else 0)
-                + self.other_size[axis] * self.other(day)
-                + (500 if day in self.wild and axis == day % 3 else 0))
+    time_constant, size = math.exp(rng.uniform(1, 5.5)), vector(60, 15, 15)
+    if great is not None:
+        station.settling = Curve(settles or logarithm(great, time_constant), size)
+    station.other = Curve(other, vector(1, 1, 3))
+    station.wild = {day: [500 * (axis == day % 3) for axis in range(3)] for day in wild}
+    return station
 
 
 def run(make):
     stations = [make() for _ in range(STATIONS)]
     return list(zip(stations, analyze(stations, 1 + max(each.days[-1] for each in stations))))
-
-
-def episode(report, day):
-    [found] = [each for each in report["episodes"] if each["events"][0]["date"] == date(day)]
-    return found
 
 
 def jump_misses(station, report):
@@ -75,31 +54,31 @@ def campaigns():
 
 
 def with_wild(days, count, **details):
-    return Station(days, wild=rng.sample(list(days), count), **details)
+    return made(days, wild=rng.sample(list(days), count), **details)
 
 
 def with_swapped_antenna():
     """A station that settles, whose antenna is changed and then put back three days later."""
-    station = Station(range(2000), great=800, settles=lambda days: logarithm(days, 3))
+    station = made(range(2000), great=800, settles=logarithm(800, 3))
     station.events += [(1400, "antenna"), (1403, "antenna")]
     station.jumps.update({1400: [10, 0, 0], 1403: [-10, 0, 0]})
     return station
 
 
-def quick_and_slow():
-    quick, slow = rng.uniform(1, 8), rng.uniform(100, 500)
-    return lambda days: logarithm(days, quick) + logarithm(days, slow)
+def quick_and_slow(start):
+    quick, slow = logarithm(start, rng.uniform(1, 8)), logarithm(start, rng.uniform(100, 500))
+    return lambda day: quick(day) + slow(day)
 
 
-def exponential():
+def exponential(start):
     time_constant = rng.uniform(20, 300)
-    return lambda days: 2 * (1 - math.exp(-days / time_constant))
+    return lambda day: 2 * (1 - math.exp(-max(day - start, 0) / time_constant))
 
 
 def with_second_earthquake():
     """Two great earthquakes, 50 days apart in one outage. `jumps` has the sum of theirs."""
-    station = Station([*range(800), *range(855, 2000)], great=800,
-                      other=lambda day: 40 * logarithm(max(day - 850, 0), 5))
+    station = made([*range(800), *range(855, 2000)], great=800,
+                   other=lambda day: 40 * logarithm(850, 5)(day))
     station.events.append((850, "earthquake"))
     return station
 
@@ -107,37 +86,37 @@ def with_second_earthquake():
 # The errors have to be honest on these. Huge errors would be honest too, so each kind has a limit
 # for that of its east speed, in mm/year.
 HONEST = [
-    ("a wild first day, alone", 0.5, lambda: Station([0, *range(50, 2000)], wild=[0])),
+    ("a wild first day, alone", 0.5, lambda: made([0, *range(50, 2000)], wild=[0])),
     ("four wild last days, alone", 0.5,
-     lambda: Station([*range(1900), *range(1996, 2000)], wild=range(1996, 2000))),
+     lambda: made([*range(1900), *range(1996, 2000)], wild=range(1996, 2000))),
     ("a wild day alone before an earthquake", 1.2,
-     lambda: Station([*range(700), 790, *range(801, 2000)], wild=[790], great=800)),
+     lambda: made([*range(700), 790, *range(801, 2000)], wild=[790], great=800)),
     ("a good day alone after an earthquake", 1.2,
-     lambda: Station([*range(800), 801, *range(1000, 2000)], great=800)),
-    ("a good day alone, years before a short record", 1, lambda: Station([0, *range(1800, 2000)])),
+     lambda: made([*range(800), 801, *range(1000, 2000)], great=800)),
+    ("a good day alone, years before a short record", 1, lambda: made([0, *range(1800, 2000)])),
     ("a wild day among three between events", 1.2,
-     lambda: Station(range(2000), wild=[rng.randrange(801, 804)], great=800, antenna=804)),
+     lambda: made(range(2000), wild=[rng.randrange(801, 804)], great=800, antenna=804)),
     ("one day in 20 is wild", 0.5, lambda: with_wild(range(2000), 100, antenna=800)),
     ("weekly", 0.8, lambda: with_wild(range(0, 3000, 7), 3, great=1200, quiet=[500])),
     ("monthly", 0.8, lambda: with_wild(range(0, 3600, 35), 2, great=1200, quiet=[500])),
     ("yearly campaigns", 0.5, lambda: with_wild(campaigns(), 1)),
     ("summers only", 0.5,
-     lambda: Station([day for day in range(2000) if day % 365 < 90], antenna=1130, quiet=[400])),
+     lambda: made([day for day in range(2000) if day % 365 < 90], antenna=1130, quiet=[400])),
     ("most days missing", 1.2,
-     lambda: Station(sorted(rng.sample(range(2000), 700)), great=800, antenna=1300, quiet=[400])),
+     lambda: made(sorted(rng.sample(range(2000), 700)), great=800, antenna=1300, quiet=[400])),
     ("an earthquake in a long outage", 1.5,
-     lambda: Station([*range(700), *range(1000, 2000)], great=800, quiet=[400])),
-    ("just over a year", 2.5, lambda: Station(range(400), quiet=[200])),
-    ("two years", 4, lambda: Station(range(730), great=300, antenna=550, quiet=[150])),
+     lambda: made([*range(700), *range(1000, 2000)], great=800, quiet=[400])),
+    ("just over a year", 2.5, lambda: made(range(400), quiet=[200])),
+    ("two years", 4, lambda: made(range(730), great=300, antenna=550, quiet=[150])),
     ("a sway that changes from year to year, and so counts as noise", 1.2,
-     lambda: Station(range(2000), antenna=800,
-                     other=lambda day: math.sin(day / 300) * math.sin(math.tau * day / 365.25))),
+     lambda: made(range(2000), antenna=800,
+                  other=lambda day: math.sin(day / 300) * math.sin(math.tau * day / 365.25))),
     ("an antenna that's swapped and soon put back", 1.2, with_swapped_antenna),
     ("settling with a quick part and a slow part", 0.8,
-     lambda: Station(range(3650), great=1200, settles=quick_and_slow())),
+     lambda: made(range(3650), great=1200, settles=quick_and_slow(1200))),
     ("two great earthquakes in one outage", 1.2, with_second_earthquake),
     ("exponential settling, which two curves can follow", 2,
-     lambda: Station(range(2000), great=800, settles=exponential())),
+     lambda: made(range(2000), great=800, settles=exponential(800))),
 ]
 
 speeds, jumps = [], []
@@ -148,7 +127,7 @@ for name, max_error, make in HONEST:
     assert east_speed_error(results) < max_error
     for station, report in results:
         excluded = {each["date"]: each["reason"] for each in report["excluded"]}
-        wild = {date(day) for day in station.wild - set(station.jumps)}
+        wild = {date(day) for day in station.wild if day not in station.jumps}
         outliers = {day for day, reason in excluded.items() if reason == "outlier"}
         assert report["days_used"] + len(excluded) == len(station.days)
         assert wild <= outliers, name
@@ -175,11 +154,11 @@ assert false_outliers <= 0.001 * all_days
 # to show unexplained motion, which is what brings its caution.
 MISSHAPEN = [
     ("an unlisted jump in an outage",
-     lambda: Station([*range(850), *range(950, 2000)], other=lambda day: 100 * (day > 900))),
+     lambda: made([*range(850), *range(950, 2000)], other=lambda day: 100 * (day > 900))),
     ("slow slip",
-     lambda: Station(range(2000), other=lambda day: 20 * min(max((day - 900) / 60, 0), 1))),
-    ("five wild first days, alone", lambda: Station([*range(5), *range(50, 2000)],
-                                                   other=lambda day: 500 * (day < 5))),
+     lambda: made(range(2000), other=lambda day: 20 * slip(900, 60)(day))),
+    ("five wild first days, alone", lambda: made([*range(5), *range(50, 2000)],
+                                                other=lambda day: 500 * (day < 5))),
 ]
 
 for name, make in MISSHAPEN:
@@ -194,8 +173,8 @@ for name, make in MISSHAPEN:
 
 
 def hidden_quick_part():
-    return Station([*range(800), *range(800 + rng.randrange(10, 200), 2000)], great=800,
-                   settles=quick_and_slow())
+    return made([*range(800), *range(800 + rng.randrange(10, 200), 2000)], great=800,
+                settles=quick_and_slow(800))
 
 
 # An outage may hide so much of the quick part that the record supports only one curve. README.md

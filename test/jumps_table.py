@@ -5,11 +5,10 @@ Usage: jumps_table.py [STATIONS [DAYS]]
 """
 import collections
 import csv
-import math
 import re
 import sys
 
-from made_up import date, rng, run, vector, write_files
+from made_up import Curve, Station, date, logarithm, rng, run, slip, vector, write_files
 
 given = [int(argument) for argument in sys.argv[1:]]
 STATIONS, DAYS = given + [30, 500][len(given):]
@@ -17,26 +16,21 @@ CAUTIONS = {"one or two days": "few_days", "a gap hides": "unseen_settling",
             "outliers lie beside": "outliers_beside", "may be misdated": "misdated"}
 
 
-class Station:
-    def __init__(self):
-        self.great, unlisted, self.slip = rng.sample(range(40, DAYS - 40, 60), 3)
-        self.jumps = {self.great: vector(900, 200, 50), unlisted: vector(30, 30, 30),
-                      DAYS - 3: vector(20, 20, 40)}
-        self.slipped = rng.choice([0, 25])
-        self.wild = rng.choice([None, self.great - 3])
-        outage = range(self.great - 2, self.great + rng.choice([1, 12, 35]))
-        self.days = [day for day in range(DAYS) if rng.random() > 0.05 and day not in outage]
+def made():
+    great, unlisted, slip_start = rng.sample(range(40, DAYS - 40, 60), 3)
+    jumps = {great: vector(900, 200, 50), unlisted: vector(30, 30, 30),
+             DAYS - 3: vector(20, 20, 40)}
+    slipped = Curve(slip(slip_start, 40), [rng.choice([0, 25])] * 3)
+    wild = rng.choice([{}, {great - 3: [500] * 3}])
+    outage = range(great - 2, great + rng.choice([1, 12, 35]))
+    days = [day for day in range(DAYS) if rng.random() > 0.05 and day not in outage]
 
-        # These may share an outage, be misdated, have few days after them or be outside the record.
-        others = [self.great + 5, unlisted + 15, DAYS - 3, -20, DAYS + 20]
-        self.events = [(self.great, "earthquake")] + [
-            (day, rng.choice(["earthquake", "antenna"])) for day in others if rng.random() < 0.6]
-
-    def position(self, day, axis):
-        return (sum(size[axis] for start, size in self.jumps.items() if day >= start)
-                - 20 * math.log(1 + max(day - self.great, 0) / 20)
-                + self.slipped * min(max((day - self.slip) / 40, 0), 1)
-                + 500 * (day == self.wild))
+    # These may share an outage, be misdated, have few days after them or be outside the record.
+    others = [great + 5, unlisted + 15, DAYS - 3, -20, DAYS + 20]
+    events = [(great, "earthquake")] + [
+        (day, rng.choice(["earthquake", "antenna"])) for day in others if rng.random() < 0.6]
+    return Station(days, events, jumps=jumps, settling=Curve(logarithm(great, 20), [-20] * 3),
+                   other=slipped, wild=wild)
 
 
 def copied_rows(report):
@@ -61,7 +55,7 @@ def copied_rows(report):
             yield [station, *event.split(), status, *numbers, ";".join(cautions + shared)]
 
 
-stations = [Station() for _ in range(STATIONS)]
+stations = [made() for _ in range(STATIONS)]
 names = write_files(stations, DAYS)
 listed = [[name, date(day), kind]
           for name, station in zip(names, stations) for day, kind in sorted(station.events)]

@@ -6,39 +6,31 @@ Usage: network.py [STATIONS [YEARS [QUIET_EARTHQUAKES]]]
 import math
 import sys
 
-from made_up import analyze, check_errors, date, misses, rng, vector
+from made_up import (Curve, Station, analyze, annual, check_errors, date, episode, logarithm,
+                     misses, rng, vector)
 
 given = [int(argument) for argument in sys.argv[1:]]
 STATIONS, YEARS, QUIET_EARTHQUAKES = given + [40, 10, 8][len(given):]
 DAYS = round(YEARS * 365.25)
 
 
-class Station:
-    def __init__(self):
-        days = rng.sample(range(100, DAYS - 100, 20), 3 + QUIET_EARTHQUAKES)
-        self.great, moderate, self.antenna = days[:3]
-        self.quiet = days[3:]
-        self.speed, self.annual = vector(30, 15, 3), vector(2, 2, 6)
-        self.jumps = {self.great: vector(2000, 500, 100), moderate: vector(15, 10, 10),
-                      self.antenna: vector(3, 3, 30)}
-        self.settling, self.time_constant = vector(60, 15, 15), math.exp(rng.uniform(1, 5.5))
-        self.events = [(day, "antenna" if day == self.antenna else "earthquake") for day in days]
+def made():
+    event_days = rng.sample(range(100, DAYS - 100, 20), 3 + QUIET_EARTHQUAKES)
+    great, moderate, antenna, *quiet = event_days
+    speed, sway = vector(30, 15, 3), Curve(annual(0), vector(2, 2, 6))
+    jumps = {great: vector(2000, 500, 100), moderate: vector(15, 10, 10), antenna: vector(3, 3, 30)}
+    size, time_constant = vector(60, 15, 15), math.exp(rng.uniform(1, 5.5))
+    events = [(day, "antenna" if day == antenna else "earthquake") for day in event_days]
 
-        # Each station has an outage and scattered missing days, and a few days are wild.
-        outage = rng.randrange(DAYS)
-        self.days = [day for day in range(DAYS)
-                     if rng.random() > 0.05 and not outage <= day < outage + 15]
-        self.wild = set(rng.sample(self.days, 5)) - set(days)
-
-    def position(self, day, axis):
-        years = day / 365.25
-        return (self.speed[axis] * years + self.annual[axis] * math.cos(math.tau * years)
-                + sum(size[axis] for start, size in self.jumps.items() if day >= start)
-                + self.settling[axis] * math.log(1 + max(day - self.great, 0) / self.time_constant)
-                + (500 if day in self.wild else 0))
+    # Each station has an outage and scattered missing days, and a few days are wild.
+    outage = rng.randrange(DAYS)
+    days = [day for day in range(DAYS) if rng.random() > 0.05 and not outage <= day < outage + 15]
+    wild = {day: [500] * 3 for day in rng.sample(days, 5) if day not in event_days}
+    return Station(days, events, speed, sway, jumps, Curve(logarithm(great, time_constant), size),
+                   wild=wild, great=great, quiet=quiet)
 
 
-stations = [Station() for _ in range(STATIONS)]
+stations = [made() for _ in range(STATIONS)]
 reports = analyze(stations, DAYS)
 
 speeds, jumps, settlings = [], [], []
@@ -50,18 +42,18 @@ for station, report in zip(stations, reports):
     false_outliers += list(excluded.values()).count("outlier") - len(station.wild)
     unexplained_days += sum(stretch["days_observed"] for stretch in report["unexplained"])
 
-    episodes = {episode["events"][0]["date"]: episode for episode in report["episodes"]}
-    assert len(episodes) == len(station.events)
-    assert "settling" not in episodes[date(station.antenna)]
+    assert len(report["episodes"]) == len(station.events)
+    [antenna] = [day for day, kind in station.events if kind == "antenna"]
+    assert "settling" not in episode(report, antenna)
     assert report["seasons"][0]["sway"]["status"] == "kept", report["station"]
     speeds += misses(report["speed"], station.speed)
     for day, size in station.jumps.items():
-        assert episodes[date(day)]["jump"]["status"] == "kept", (report["station"], date(day))
-        jumps += misses(episodes[date(day)]["jump"], size)
-    [curve] = episodes[date(station.great)]["settling"]["curves"]
-    settlings += misses(curve["amplitude"], station.settling)
+        assert episode(report, day)["jump"]["status"] == "kept", (report["station"], date(day))
+        jumps += misses(episode(report, day)["jump"], size)
+    [curve] = episode(report, station.great)["settling"]["curves"]
+    settlings += misses(curve["amplitude"], station.settling.size)
 
-    absent = [episodes[date(day)][term] for day in station.quiet for term in ["jump", "settling"]]
+    absent = [episode(report, day)[term] for day in station.quiet for term in ["jump", "settling"]]
     false_terms += sum(each["status"] == "kept" for each in absent + [report["seasons"][1]["sway"]])
 
 absent_terms, all_days = STATIONS * (2 * QUIET_EARTHQUAKES + 1), STATIONS * DAYS
