@@ -101,8 +101,7 @@ for name, make in FOUND:
 
 print(f"{missed} of {steps} steps were missed, and {false} false ones were found")
 assert missed <= 0.01 * steps and false <= 0.005 * steps
-check_errors("speeds", speeds)
-check_errors("jumps", jumps)
+check_errors(speeds=speeds, jumps=jumps)
 
 
 def moving(shape, days=range(500)):

@@ -144,8 +144,6 @@ for name, max_error, make in HONEST:
 
 print(f"{absent_terms.count('kept')} of {len(absent_terms)} absent terms were kept")
 print(f"of {all_days} days, {false_outliers} good ones were excluded")
-check_errors("speeds", speeds)
-check_errors("jumps", jumps)
 assert absent_terms.count("kept") <= 0.02 * len(absent_terms)
 assert false_outliers <= 0.001 * all_days
 
@@ -189,3 +187,7 @@ for count in [1, 2]:
     print(f"a quick part in an outage: of {len(worst)} stations with {count} of the 2 curves, "
           f"{sum(miss > 4 for miss in worst)} have a speed or a jump over 4 errors out")
     assert count == 1 or (worst and max(worst) < 4.5)
+
+# This is for the HONEST records. It comes last, so that every count above is printed even if one
+# estimate is past the limit, as a speed is with 60 stations.
+check_errors(speeds=speeds, jumps=jumps)

@@ -145,8 +145,13 @@ def misses(estimate, truth):
             for axis, true in zip(AXES, truth)]
 
 
-def check_errors(name, found):
-    typical = math.sqrt(sum(miss * miss for miss in found) / len(found))
-    worst = max(map(abs, found))
-    print(f"{name}: typically {typical:.2f} standard errors off, and at worst {worst:.2f}")
-    assert 0.6 < typical < 1.4 and worst < 4.5
+def check_errors(**misses_by_name):
+    """Prints how far out each kind of estimate is, and only then fails if any is too far."""
+    dishonest = []
+    for name, found in misses_by_name.items():
+        typical = math.sqrt(sum(miss * miss for miss in found) / len(found))
+        worst = max(map(abs, found))
+        print(f"{name}: typically {typical:.2f} standard errors off, and at worst {worst:.2f}")
+        if not (0.6 < typical < 1.4 and worst < 4.5):
+            dishonest.append(name)
+    assert not dishonest, dishonest

@@ -59,9 +59,7 @@ for station, report in zip(stations, reports):
 absent_terms, all_days = STATIONS * (2 * QUIET_EARTHQUAKES + 1), STATIONS * DAYS
 print(f"{false_terms} of {absent_terms} absent terms were kept")
 print(f"of {all_days} days, {false_outliers} good ones were excluded and {unexplained_days} unexplained")
-check_errors("speeds", speeds)
-check_errors("jumps", jumps)
-check_errors("settling", settlings)
+check_errors(speeds=speeds, jumps=jumps, settling=settlings)
 assert false_terms <= 0.01 * absent_terms
 assert false_outliers <= 0.001 * all_days
 assert unexplained_days <= 0.02 * all_days
