@@ -100,6 +100,8 @@ fn gather_by_count(events: [Event], observed: [Date]) -> List<Episode> {
     } else {
       episodes.push(Episode { observed_before, events: [event] })
     }
+
+    prove episodes.flat_map(episode => episode.events) == in_order[..at] + [event]
   }
 
   episodes
